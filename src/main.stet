@@ -1,0 +1,37 @@
+// TOKENS=ASN:TOKEN,… route-server --listen HOST:PORT --config FILE
+//
+// Picks each member network's best route to every address block. README.md has the protocol.
+
+import cli
+import net
+import settings
+import tasks
+import server/config
+import server/listener
+import ./exchange { Shared }
+import ./session
+import ./setup { Setup }
+
+data Options is cli.Cli {
+  listen: net.Address,  // where members connect
+  config: cli.File,     // the members and their policies, as JSON
+}
+
+// The exit code is 2 for a bad option, config or token, and 1 for any other failure.
+fn main() {
+  Options { listen: address, config: file } = cli.read<Options>("route-server")
+  setup = settings.json_file<Setup>(file.path())
+  tokens = config.tokens_from_env("TOKENS")
+  setup.check(tokens.names())
+  with Shared = exchange.new() {
+    has_listened = listener.serve(
+      address.host,
+      address.port,
+      session.options,
+      port => Console.line("listening on {address.line_with_port(port)}"),
+      connection => session.handle_connection(edit connection, setup, tokens),
+      session.send_goodbye,
+    )
+    if not has_listened { tasks.quit(1) }
+  }
+}

@@ -1,0 +1,114 @@
+// These tests run the real main on a simulated network and clock. The members are the networks
+// 1, 2 and 3, and each has a connection that's named by its number.
+import tasks
+import server/scenarios { checkpoint, close, send_sigterm, start, wait, write_bytes }
+
+with scenarios
+
+const plain_config = `{"members": [{"asn": 1}, {"asn": 2}, {"asn": 3}]}`
+
+const server_settings: List<Str> = [
+  "--listen",
+  "127.0.0.1:8090",
+  "--config",
+  "config.json",
+  "TOKENS=1:the-token-of-member-1,2:the-token-of-member-2,3:the-token-of-member-3",
+]
+
+fn with_server(config_text: Str = plain_config, scenario: fn()) {
+  scenarios.run(main, settings: server_settings, files: [("config.json", config_text)], scenario)
+}
+
+// Sends text on the named connection, which stays open, and returns what arrives within a second.
+fn send(connection: Str, text: Str) -> Text {
+  write_bytes(connection, text, 1s).bytes().utf8_lossy()
+}
+
+fn receive(connection: Str) -> Text { send(connection, "") }
+
+// Sends text, and returns the reply, after which the server has to close the connection.
+fn send_last(connection: Str, text: Str) -> Text {
+  reply = write_bytes(connection, text, 1s)
+  expect reply.is_closed()
+  close(connection)
+  reply.bytes().utf8_lossy()
+}
+
+fn hello(member: Str) -> Text { "hello the-token-of-member-{member}\n" }
+
+// Signs a member in, and returns what follows its welcome.
+fn join(member: Str) -> Text {
+  (welcome, rest) = send(member, hello(member)).cut('\n')
+  expect welcome.starts_with("welcome {member} hold ")
+  rest else panic("the welcome is a whole line")
+}
+
+test "a token says which member is calling" {
+  with_server(() => {
+    expect send("2", hello("2") + "sync\r\n") == "welcome 2 hold 90\nsynced\n"
+    expect send_last("stranger", hello("4") + "sync\n") == "bye bad-token\n"
+    expect send_last("stranger", "sync\n") == "bye bad-line\n"
+  })
+}
+
+test "a member has one session at a time" {
+  with_server(() => {
+    replies = simulate(only: [], () => tasks.map_index(3, i => send("try-{i}", hello("1"))))
+    expect replies.count(reply => reply == "welcome 1 hold 90\n") == 1
+    expect replies.count(reply => reply == "bye already-connected\n") == 2
+  })
+}
+
+test "a bad line ends the session, and the member may come back" {
+  with_server(() => {
+    expect join("1") == ""
+    expect send_last("1", "dance\nsync\n") == "bye bad-line\n"
+    expect join("1") == ""
+    expect send_last("1", "x".repeat(5000) + "\n") == "bye line-too-long\n"
+  })
+}
+
+test "a session lasts while its member speaks within the hold time" {
+  with_server(() => {
+    expect join("1") == ""
+    wait(80s)
+    expect send("1", "sync\n") == "synced\n"
+    wait(80s)
+    expect receive("1") == ""
+    wait(10s)
+    expect send_last("1", "") == "bye silent\n"
+  })
+}
+
+test "a shutdown says goodbye, and doesn't wait for an idle member" {
+  with_server(() => {
+    expect join("1") == ""
+    since = checkpoint()
+    send_sigterm()
+    expect since.exit_codes() == [0]
+    expect checkpoint().at - since.at < 1000
+    expect receive("1") == "bye shutting-down\n"
+  })
+}
+
+// Expects the server not to start with this config, and to log `reason`.
+fn expect_bad_config(config_text: Str, reason: Str) {
+  files: List<(Str, [u8])> = [("config.json", config_text)]
+  scenarios.run(main, autostart: false, settings: server_settings, files: files, () => {
+    since = checkpoint()
+    _ = start([])
+    expect since.exit_codes() == [2]
+    expect since.was_logged(reason)
+  })
+}
+
+test "the server doesn't start with a bad config" {
+  (config_text, reason) = each(
+    (plain_config.replace("3", "2"), "member 2 is listed twice"),
+    (plain_config.replace("3", "4"), "isn't a member's number"),
+    (plain_config.replace("3", "0"), "asn"),
+    (plain_config.replace("members", "membres"), "membres"),
+  )
+
+  expect_bad_config(config_text, reason)
+}
