@@ -1,0 +1,32 @@
+import ./route { AsPath, Audience }
+
+fn offer(path: AsPath, only: List<Asn> = [], never_to: List<Asn> = []) -> Offer {
+  Offer { route: Frozen.of(Route { path }), audience: Audience { only, never_to } }
+}
+
+// The announcer of the route that the member gets.
+fn winner(member: Asn, offers: [Offer]) -> Asn? { (try best_route(member, offers)).announcer() }
+
+test "the shortest path wins, and then the lowest announcer" {
+  expect winner(9, []) is none
+  expect winner(9, [offer([1, 7, 8]), offer([2, 8])]) == 2
+  expect winner(9, [offer([3, 8]), offer([1, 8]), offer([2, 8])]) == 1
+}
+
+test "a member gets no path that contains it" {
+  offers = [offer([1, 9]), offer([2, 7, 8])]
+  expect winner(1, offers) == 2
+  expect winner(9, offers) == 2
+  expect winner(9, offers[..1]) is none
+}
+
+test "a member that the best route is withheld from gets the second best" {
+  offers = [offer([1], never_to: [8]), offer([2, 5], only: [7, 8]), offer([3, 4, 5])]
+  expect winner(7, offers) == 1
+  expect winner(8, offers) == 2
+  expect winner(1, offers) == 3
+}
+
+test "a member that's both named and excluded is excluded" {
+  expect winner(8, [offer([1], only: [8], never_to: [8])]) is none
+}
