@@ -1,43 +1,67 @@
 // Chooses one member's route to one block.
-import ./route { Asn, Offer, Route }
+import ./member { Member }
+import ./policy { judge }
+import ./route { Asn, Block, Offer, Route }
 
-// The rules, as the spec words them. Only claims use these.
+// These are the rules as the spec words them. Only claims use them.
 
-pub spec fn is_withheld(offer: Offer, member: Asn) -> Bool {
-  offer.audience.never_to.has(member)
-    or (offer.audience.only.size > 0 and not offer.audience.only.has(member))
+pub spec fn is_withheld(offer: Offer, asn: Asn) -> Bool {
+  offer.audience.never_to.has(asn)
+    or (offer.audience.only.size > 0 and not offer.audience.only.has(asn))
 }
 
-spec fn is_allowed(offer: Offer, member: Asn) -> Bool {
-  not offer.route.path.has(member) and not is_withheld(offer, member)
+pub spec fn is_allowed(offer: Offer, member: Member, block: Block) -> Bool {
+  not offer.route.path.has(member.asn)
+    and not is_withheld(offer, member.asn)
+    and judge(member.policy, block, offer.route.value) is not :reject
 }
 
-spec fn is_better(a: Route, b: Route) -> Bool {
+spec fn is_better(a: Route, b: Route, member: Member, block: Block) -> Bool {
+  :prefer(for_a) = judge(member.policy, block, a) else return false
+  :prefer(for_b) = judge(member.policy, block, b) else return true
+  if for_a != for_b { return for_a > for_b }
   if a.path.size != b.path.size { a.path.size < b.path.size } else { a.path[0] < b.path[0] }
 }
 
 // Returns the best of the routes that the member may have. Each offer is filtered before it's
 // compared, so one that's hidden from the member can't hide another.
-pub fn best_route(member: Asn, offers: [Offer]) -> Frozen<Route>? {
+pub fn best_route(member: Member, block: Block, offers: [Offer]) -> Frozen<Route>? {
   claim if result is some(best) {
-    any offer in offers { offer.route == best and is_allowed(offer, member) }
+    any offer in offers { offer.route == best and is_allowed(offer, member, block) }
   }
 
   claim every offer in offers {
-    if is_allowed(offer, member) {
-      result is some(best) and not is_better(offer.route.value, best.value)
+    if is_allowed(offer, member, block) {
+      result is some(best) and not is_better(offer.route.value, best.value, member, block)
     }
   }
 
-  var best: Frozen<Route>? = none
-  for offer in offers {
-    if offer.route.path.has(member) or not offer.audience.includes(member) { continue }
-    if best is some(leader) and not (rank(offer.route.value) < rank(leader.value)) { continue }
-    best = offer.route
+  var leader: Candidate? = none
+  for at, offer in offers {
+    invariant if leader is some(best) {
+      judge(member.policy, block, best.route.value) == :prefer(best.preference)
+    }
+
+    invariant every seen in offers[..at] {
+      if is_allowed(seen, member, block) {
+        leader is some(best) and not is_better(seen.route.value, best.route.value, member, block)
+      }
+    }
+
+    if offer.route.path.has(member.asn) or not offer.audience.includes(member.asn) { continue }
+    :prefer(preference) = judge(member.policy, block, offer.route.value) else continue
+    candidate = Candidate { route: offer.route, preference }
+    if leader is some(other) and not candidate.beats(other) { continue }
+    leader = candidate
   }
 
-  best
+  leader?.route
 }
 
-// The lowest rank wins. A block has one route from each announcer, so there are no ties.
-fn rank(route: Route) -> (Int, Asn) { (route.path.size, route.announcer()) }
+type Candidate { route: Frozen<Route>, preference: Int }
+
+// A block has one route from each announcer, so there are no ties.
+fn Candidate.beats(self, other: Candidate) -> Bool {
+  if @preference != other.preference { return @preference > other.preference }
+  (@route.path.size, @route.announcer()) < (other.route.path.size, other.route.announcer())
+}

@@ -1,3 +1,5 @@
+import addr
+import ./policy { Rule }
 import ./route { AsPath, Audience }
 
 fn offer(path: AsPath, only: List<Asn> = [], never_to: List<Asn> = []) -> Offer {
@@ -5,7 +7,10 @@ fn offer(path: AsPath, only: List<Asn> = [], never_to: List<Asn> = []) -> Offer 
 }
 
 // The announcer of the route that the member gets.
-fn winner(member: Asn, offers: [Offer]) -> Asn? { (try best_route(member, offers)).announcer() }
+fn winner(asn: Asn, offers: [Offer], rules: List<Rule> = []) -> Asn? {
+  block = addr.parse_net("192.0.2.0/24") else panic("the test's block is valid")
+  (try best_route(Member { asn, policy: rules }, block, offers)).announcer()
+}
 
 test "the shortest path wins, and then the lowest announcer" {
   expect winner(9, []) is none
@@ -29,4 +34,21 @@ test "a member that the best route is withheld from gets the second best" {
 
 test "a member that's both named and excluded is excluded" {
   expect winner(8, [offer([1], only: [8], never_to: [8])]) is none
+}
+
+test "a member's preference comes before a path's length" {
+  offers = [offer([1]), offer([2, 5, 6]), offer([3, 5])]
+  expect winner(9, offers, [Rule { from: [2], then: :prefer(101) }]) == 2
+  expect winner(9, offers, [Rule { from: [1], then: :prefer(99) }]) == 3
+}
+
+test "a member that rejects the best route gets the second best" {
+  offers = [offer([1]), offer([2, 5])]
+  expect winner(9, offers, [Rule { from: [1], then: :reject }]) == 2
+  expect winner(9, offers, [Rule { then: :reject }]) is none
+}
+
+test "no preference gets a member a route that it may not have" {
+  offers = [offer([1, 9]), offer([2], never_to: [9]), offer([3, 4, 5])]
+  expect winner(9, offers, [Rule { from: [1, 2], then: :prefer(Int.max_value()) }]) == 3
 }

@@ -1,4 +1,8 @@
 // The things that members tell each other about.
+import addr
+
+// An address block, such as 192.0.2.0/24 or 2001:db8::/32.
+pub type Block = addr.Net
 
 // A network's number (its autonomous system number). Zero is reserved.
 pub type Asn = u32 where it > 0
@@ -8,10 +12,19 @@ pub fn parse_asn(text: Str) -> Asn? { Asn.of(try u32.of(try text.parse_digits(10
 // The chain of networks that leads to a block, from the announcer to the block's origin.
 pub type AsPath = List<Asn> where it.size > 0
 
+// A word that an announcer puts on a route, for other members' policies to match.
+pub type Label = Text where is_label(it), "must be lower-case letters, digits and hyphens"
+
+fn is_label(text: Str) -> Bool {
+  not text.is_empty() and text.bytes.all(byte => byte is 'a'..='z' | '0'..='9' | '-')
+}
+
 // All that a member is told about the way to a block.
-pub data Route { path: AsPath }
+pub data Route { path: AsPath, labels: List<Label> = [] }
 
 pub fn Route.announcer(self) -> Asn { @path[0] }
+
+pub fn Route.origin(self) -> Asn { @path[@path.size - 1] }
 
 // Who may hear of a route. If `only` is empty, that's everyone who isn't in `never_to`.
 pub data Audience { only: List<Asn> = [], never_to: List<Asn> = [] }

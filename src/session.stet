@@ -5,9 +5,10 @@ import server/auth_throttle
 import server/config
 import server/listener
 import ./exchange { Shared }
+import ./member { Member }
 import ./protocol { max_line_size }
 import ./route { Asn }
-import ./setup { Member, Setup }
+import ./setup { Setup }
 
 pub const options: listener.Options = listener.Options {
   idle_timeout: 10s,  // This is the wait for a hello. After that, the hold time applies.

@@ -1,9 +1,8 @@
 // The operator's config file, and its checks.
 import json { Json }
 import server/config
+import ./member { Member }
 import ./route { Asn }
-
-pub data Member is Json { asn: Asn }
 
 // A session ends when its member has sent nothing for `hold_seconds`.
 pub data Setup is Json { members: List<Member>, hold_seconds: Seconds = 90 }
