@@ -1,14 +1,9 @@
-import addr
 import ./policy { Rule }
-import ./route { AsPath, Audience }
-
-fn offer(path: AsPath, only: List<Asn> = [], never_to: List<Asn> = []) -> Offer {
-  Offer { route: Frozen.of(Route { path }), audience: Audience { only, never_to } }
-}
+import ./samples { offer }
 
 // The announcer of the route that the member gets.
 fn winner(asn: Asn, offers: [Offer], rules: List<Rule> = []) -> Asn? {
-  block = addr.parse_net("192.0.2.0/24") else panic("the test's block is valid")
+  block = samples.block("192.0.2.0/24")
   (try best_route(Member { asn, policy: rules }, block, offers)).announcer()
 }
 

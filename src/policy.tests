@@ -1,12 +1,11 @@
-import addr
+import ./samples
 
 // Judges a labeled route through 1, 2 and 3 by a policy in JSON.
 fn verdict(policy: Str, block: Str = "10.1.0.0/16") -> Verdict {
-  judge(
-    json.decode_strict<List<Rule>>(policy),
-    addr.parse_net(block) else panic("the test's block is valid"),
-    Route { path: [1, 2, 3], labels: ["backup"] },
-  )
+  judge(json.decode_strict<List<Rule>>(policy), samples.block(block), Route {
+    path: [1, 2, 3],
+    labels: ["backup"],
+  })
 }
 
 fn is_matched(conditions: Str, block: Str = "10.1.0.0/16") -> Bool {

@@ -1,0 +1,9 @@
+// Values for other tests.
+import addr
+import ./route { AsPath, Asn, Audience, Block, Offer, Route }
+
+pub fn block(text: Str) -> Block { addr.parse_net(text) else panic("a test's block is valid") }
+
+pub fn offer(path: AsPath, only: List<Asn> = [], never_to: List<Asn> = []) -> Offer {
+  Offer { route: Frozen.of(Route { path }), audience: Audience { only, never_to } }
+}

@@ -1,0 +1,223 @@
+// Every member's table, and the updates that keep its own copy in step.
+//
+// No table is stored. A member's route to a block is worked out from the block's offers. When those
+// change, each feed keeps the offers that its member last heard about, until its session gets round
+// to comparing the two. So a member that's up to date costs no memory, and one that's slow costs an
+// entry for each block, however often that block changes.
+import shared_state { Table, Visitor }
+import ./choice { best_route, is_withheld }
+import ./member { Member }
+import ./route { Asn, Block, Offer, Route }
+
+// The offers for one block, with at most one from each announcer.
+type Offers = Frozen<List<Offer>>
+
+// Tells a member its new route to a block, or that it no longer has one.
+pub data Update { block: Block, route: Frozen<Route>? }
+
+// The route to `block` that a member has once it has applied `updates` to an empty table.
+spec fn replay(updates: [Update], block: Block) -> Frozen<Route>? {
+  last = updates.last() else return none
+  if last.block == block { last.route } else { replay(updates[..updates.size - 1], block) }
+}
+
+// One connected member's updates.
+type Feed {
+  member: Frozen<Member>,
+  stale: Table<Block, Offers> = Table(),           // what each changed block's offers used to be
+  sent: ProofOnly<List<Update>> = proof_only([]),  // every update that its session has taken
+}
+
+pub type Tables { offers: Table<Block, Offers> = Table(), feeds: Table<Asn, Feed> = Table() }
+  claim every asn: Asn {
+    if @feeds.get(asn) is some(feed) { feed.member.asn == asn }
+  }
+  // Replaying a member's updates gives its best route among the offers that it last heard about.
+  claim every asn: Asn {
+    every block: Block {
+      if @feeds.get(asn) is some(feed) { feed.is_in_step(block, offers_in(@offers, block)) }
+    }
+  }
+
+spec fn Feed.is_in_step(self, block: Block, current: [Offer]) -> Bool {
+  heard: [Offer] = if @stale.get(block) is some(before) { before.value } else { current }
+  replay(@sent, block) == best_route(@member.value, block, heard)
+}
+
+fn offers_in(offers: Table<Block, Offers>, block: Block) -> [Offer] {
+  if offers.get(block) is some(found) { found.value } else { [] }
+}
+
+pub spec fn Tables.has_offer(self, block: Block, offer: Offer) -> Bool {
+  offers_in(@offers, block).has(offer)
+}
+
+pub fn Tables.new() -> Tables { Tables {} }
+
+pub fn Tables.visit_tables(edit self, edit visitor: Visitor) {
+  @offers.visit(edit visitor)
+  @feeds.visit_with_rows(edit visitor, Feed.visit_tables)
+}
+
+fn Feed.visit_tables(edit self, edit visitor: Visitor) { @stale.visit(edit visitor) }
+
+pub fn Tables.has_feed(self, asn: Asn) -> Bool { @feeds.has(asn) }
+
+// Starts a member's updates from an empty table.
+pub fn Tables.open_feed(edit self, member: Member) {
+  claim @sent_to(member.asn).is_empty()
+  claim identical(@offers, old @offers)
+
+  feed = Feed { member: Frozen.of(member), stale: as_if_empty(@offers) }
+  prove every block: Block { feed.is_in_step(block, offers_in(@offers, block)) }
+  @feeds.put(member.asn, feed)
+}
+
+// Returns a table with the same blocks, and no offers for any of them.
+fn as_if_empty(offers: Table<Block, Offers>) -> Table<Block, Offers> {
+  claim every block: Block {
+    if result.get(block) is some(found) {
+      found.value.is_empty()
+    } else {
+      offers.get(block) is none
+    }
+  }
+
+  no_offers: Offers = Frozen.of([])
+  blocks = offers.keys()
+  prove every block: Block { blocks.has(block) or offers.get(block) is none }
+  var emptied = Table<Block, Offers>()
+  for at, block in blocks {
+    invariant every each: Block {
+      if emptied.get(each) is some(found) {
+        found.value.is_empty()
+      } else {
+        not blocks[..at].has(each)
+      }
+    }
+
+    emptied.put(block, no_offers)
+  }
+
+  emptied
+}
+
+pub fn Tables.close_feed(edit self, asn: Asn) { @feeds.remove(asn) }
+
+// Replaces an announcer's offer for a block, or with none removes it.
+pub fn Tables.set_offer(edit self, announcer: Asn, block: Block, take offer: Offer?) {
+  require if offer is some(added) { added.route.announcer() == announcer }
+
+  // Every other offer stays as it was.
+  claim every each_block: Block {
+    every each: Offer {
+      @has_offer(each_block, each)
+        == if each_block == block and each.route.path[0] == announcer {
+          offer == each
+        } else {
+          (old self).has_offer(each_block, each)
+        }
+    }
+  }
+
+  before: Offers = @offers.get(block) else Frozen.of([])
+  @mark_stale(block, before)
+
+  var after = before.value.filter(other => other.route.announcer() != announcer)
+  if offer is some(added) { after.push(added) }
+  spec earlier = @offers
+  if after.is_empty() { @offers.remove(block) } else { @offers.put(block, Frozen.of(after)) }
+  prove every other: Block {
+    other == block or identical(@offers.get(other), earlier.get(other))
+  }
+
+  prove every asn: Asn {
+    if @feeds.get(asn) is some(feed) {
+      every other: Block { feed.is_in_step(other, offers_in(earlier, other)) }
+    }
+  }
+}
+
+// Has every feed remember a block's offers, unless it remembers older ones.
+fn Tables.mark_stale(edit self, block: Block, current: Offers) {
+  proved require identical(current.value[..], offers_in(@offers, block))
+  claim identical(@offers, old @offers)
+  claim every asn: Asn {
+    if @feeds.get(asn) is some(feed) { feed.stale.has(block) }
+  }
+
+  members = @feeds.keys()
+  prove every asn: Asn { members.has(asn) or @feeds.get(asn) is none }
+  for at, asn in members {
+    invariant every each: Asn { @feeds.has(each) == (old @feeds).has(each) }
+    invariant every each in members[..at] {
+      @feeds.get(each) is some(feed) and feed.stale.has(block)
+    }
+
+    invariant every each: Asn {
+      if @feeds.get(each) is some(feed) { feed.member.asn == each }
+    }
+
+    invariant every each: Asn {
+      every other: Block {
+        if @feeds.get(each) is some(feed) { feed.is_in_step(other, offers_in(@offers, other)) }
+      }
+    }
+
+    edit feed = @feeds.at_to_edit(asn)
+    if not feed.stale.has(block) { feed.stale.put(block, current) }
+  }
+}
+
+pub fn Tables.has_stale_blocks(self, asn: Asn) -> Bool { not @feeds.at(asn).stale.is_empty() }
+
+// The blocks for which a member may be due an update.
+pub fn Tables.stale_blocks(self, asn: Asn) -> List<Block> {
+  // For every other block, the member's updates already add up to its best route.
+  claim every block: Block { result.has(block) or @is_up_to_date(asn, block) }
+
+  feed = @feeds.at(asn)
+  prove every block: Block { feed.is_in_step(block, offers_in(@offers, block)) }
+  blocks = feed.stale.keys()
+  prove every block: Block { blocks.has(block) or feed.stale.get(block) is none }
+  blocks
+}
+
+spec fn Tables.is_up_to_date(self, asn: Asn, block: Block) -> Bool {
+  @feeds.get(asn) is some(feed)
+    and replay(feed.sent, block) == best_route(feed.member.value, block, offers_in(@offers, block))
+}
+
+spec fn Tables.sent_to(self, asn: Asn) -> [Update] {
+  if @feeds.get(asn) is some(feed) { feed.sent } else { [] }
+}
+
+// Brings a member up to date on one block. The caller has to send the update, if there is one.
+pub fn Tables.take_update(edit self, asn: Asn, block: Block) -> Update? {
+  claim @is_up_to_date(asn, block)
+  claim @sent_to(asn)
+    == (old self).sent_to(asn) + if result is some(update) { [update] } else { [] }
+
+  // Each update is a change.
+  claim if result is some(update) {
+    update.route != replay((old self).sent_to(asn), update.block)
+  }
+
+  // A route doesn't contain the member, and is on offer now with the member among its audience.
+  claim if result is some(update) and update.route is some(route) {
+    not route.path.has(asn) and any offer in offers_in(@offers, update.block) {
+      offer.route == route and not is_withheld(offer, asn)
+    }
+  }
+
+  edit feed = @feeds.at_to_edit(asn)
+  before = feed.stale.get(block) else return none
+  told = best_route(feed.member.value, block, before.value)
+  route = best_route(feed.member.value, block, offers_in(@offers, block))
+  feed.stale.remove(block)
+  if route == told { return none }
+
+  update = Update { block, route }
+  feed.sent = proof_only(feed.sent + [update])
+  update
+}

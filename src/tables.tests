@@ -1,0 +1,61 @@
+import ./samples { offer }
+
+fn home() -> Block { samples.block("192.0.2.0/24") }
+
+fn with_member(asn: Asn) -> Tables {
+  var tables = Tables()
+  tables.open_feed(Member { asn })
+  tables
+}
+
+// Takes all of a member's updates, and returns their paths, with [] for a withdrawal.
+fn Tables.take_paths(edit self, asn: Asn) -> List<List<Asn>> {
+  var paths = List<List<Asn>>()
+  for block in @stale_blocks(asn) {
+    update = @take_update(asn, block) else continue
+    paths.push(if update.route is some(route) { route.path } else { [] })
+  }
+
+  expect not @has_stale_blocks(asn)
+  paths
+}
+
+test "a member hears of its best route, then the next best, and then that there's none" {
+  var tables = with_member(9)
+  tables.set_offer(1, home(), offer([1]))
+  expect tables.take_paths(9) == [[1]]
+  tables.set_offer(2, home(), offer([2, 5]))
+  expect tables.take_paths(9).is_empty()
+  tables.set_offer(1, home(), none)
+  expect tables.take_paths(9) == [[2, 5]]
+  tables.set_offer(2, home(), none)
+  expect tables.take_paths(9) == [[]]
+}
+
+test "a slow member hears only the net change" {
+  var tables = with_member(9)
+  tables.set_offer(1, home(), offer([1, 5]))
+  tables.set_offer(1, home(), offer([1, 6]))
+  expect tables.take_paths(9) == [[1, 6]]
+  tables.set_offer(1, home(), none)
+  tables.set_offer(1, home(), offer([1, 6]))
+  expect tables.take_paths(9).is_empty()
+}
+
+test "a change of audience reaches only those that it adds or removes" {
+  var tables = with_member(9)
+  tables.open_feed(Member { asn: 8 })
+  tables.set_offer(1, home(), offer([1]))
+  expect tables.take_paths(8) == [[1]] and tables.take_paths(9) == [[1]]
+  tables.set_offer(1, home(), offer([1], never_to: [8]))
+  expect tables.take_paths(8) == [[]] and tables.take_paths(9).is_empty()
+}
+
+test "a new feed starts with the whole table" {
+  var tables = with_member(9)
+  tables.set_offer(1, home(), offer([1]))
+  expect tables.take_paths(9) == [[1]]
+  tables.close_feed(9)
+  tables.open_feed(Member { asn: 9 })
+  expect tables.take_paths(9) == [[1]]
+}
