@@ -1,8 +1,11 @@
 // The lines that members send and receive.
+import addr
+import ./route { AsPath, Asn, Audience, Block, Label, Offer, Route, parse_asn }
+import ./tables { Update }
 
 pub const max_line_size = 4096
 
-pub type Command = sync
+pub type Command = announce(Block, Offer) | withdraw(Block) | sync
 
 // Returns the token in a session's first line.
 pub fn parse_hello(line: [u8]) -> Text? {
@@ -11,8 +14,43 @@ pub fn parse_hello(line: [u8]) -> Text? {
 }
 
 pub fn parse_command(line: [u8]) -> Command? {
-  match (try line.utf8()).words().list() {
+  words = (try line.utf8()).words().list()
+  match words {
+    ["announce", block, ..] => :announce(try addr.parse_net(block), try parse_offer(words[2..]))
+    ["withdraw", block] => :withdraw(try addr.parse_net(block))
     ["sync"] => :sync
     else => none
   }
+}
+
+// Reads a path and then its tags. An unknown tag is an error, since it may be a misspelled `not`.
+fn parse_offer(words: [Str]) -> Offer? {
+  path_size = words.find_where(word => word.has(':')) else words.size
+  var path = List<Asn>(), labels = List<Label>(), audience = Audience {}
+  for word in words[..path_size] { path.push(try parse_asn(word)) }
+  for tag in words[path_size..] {
+    match tag.cut(':') {
+      ("only", some(network)) => audience.only.push(try parse_asn(network))
+      ("not", some(network)) => audience.never_to.push(try parse_asn(network))
+      ("label", some(label)) => labels.push(try Label.of(label))
+      else => return none
+    }
+  }
+
+  // The same labels in another order aren't a change.
+  labels.sort()
+  labels.dedup()
+  Offer { route: Frozen.of(Route { path: try AsPath.of(path), labels }), audience }
+}
+
+pub fn update_line(update: Update) -> Text {
+  route = update.route else return "withdraw {update.block}\n"
+  route_line("announce", update.block, route.value)
+}
+
+fn route_line(verb: Str, block: Block, route: Route) -> Text {
+  var line = "{verb} {block}"
+  for asn in route.path { line.add(" {asn}") }
+  for label in route.labels { line.add(" label:{label}") }
+  line + "\n"
 }

@@ -40,7 +40,7 @@ pub fn handle_connection(
     connection.mark_idle()
     match protocol.parse_command(connection.read_line(max_line_size)) {
       some(:sync) => connection.send("synced\n")
-      none => return connection.send("bye bad-line\n")
+      else => return connection.send("bye bad-line\n")
     }
   }
 }
