@@ -11,6 +11,7 @@ import server/listener
 import ./exchange { Shared }
 import ./session
 import ./setup { Setup }
+import ./upkeep
 
 data Options is cli.Cli {
   listen: net.Address,  // where members connect
@@ -31,6 +32,7 @@ fn main() {
       port => Console.line("listening on {address.line_with_port(port)}"),
       connection => session.handle_connection(edit connection, setup, tokens),
       session.send_goodbye,
+      background: upkeep.run,
     )
     if not has_listened { tasks.quit(1) }
   }

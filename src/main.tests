@@ -91,6 +91,70 @@ test "a shutdown says goodbye, and doesn't wait for an idle member" {
   })
 }
 
+test "a route reaches the other members, even one that joins later, until it's withdrawn" {
+  with_server(() => {
+    expect join("1") == "" and join("2") == ""
+    expect send("1", "announce 10.0.0.0/8 1 7 label:near not:9\nsync\n") == "synced\n"
+    expect receive("2") == "announce 10.0.0.0/8 1 7 label:near\n"
+    expect join("3") == "announce 10.0.0.0/8 1 7 label:near\n"
+
+    expect send("2", "withdraw 10.0.0.0/8\n") == ""
+    expect send("1", "announce 10.0.0.0/8 1 7 label:near\n") == ""
+    expect receive("3") == ""
+
+    expect send("1", "withdraw 10.0.0.0/8\n") == ""
+    expect receive("2") == "withdraw 10.0.0.0/8\n" and receive("3") == "withdraw 10.0.0.0/8\n"
+  })
+}
+
+test "a member that can't have the best route is sent the second best" {
+  best = each("1 3", "1 not:3", "1 only:2")
+  with_server(() => {
+    expect join("1") == "" and join("2") == "" and join("3") == ""
+    _ = send("1", "announce 2001:db8::/32 {best}\n")
+    expect receive("3") == ""
+    _ = send("2", "announce 2001:db8::/32 2 7 8\n")
+    expect receive("3") == "announce 2001:db8::/32 2 7 8\n"
+  })
+}
+
+test "each member is served by its own policy" {
+  rule = `{"asn": 3, "policy": [{"label": "backup", "then": {"prefer": 50}}]}`
+  with_server(plain_config.replace(`{"asn": 3}`, rule), () => {
+    expect join("1") == "" and join("2") == ""
+    _ = send("1", "announce 10.0.0.0/8 1 label:backup\n")
+    expect send("2", "announce 10.0.0.0/8 2 7\n") == "announce 10.0.0.0/8 1 label:backup\n"
+    expect join("3") == "announce 10.0.0.0/8 2 7\n"
+  })
+}
+
+test "a member can't announce in another's name, and loses the route that it tried to replace" {
+  with_server(() => {
+    expect join("1") == "" and join("3") == ""
+    _ = send("1", "announce 10.0.0.0/8 1\n")
+    expect receive("3") == "announce 10.0.0.0/8 1\n"
+    expect send("1", "announce 10.0.0.0/8 2 1\n") == "refused 10.0.0.0/8 wrong-first-network\n"
+    expect receive("3") == "withdraw 10.0.0.0/8\n"
+  })
+}
+
+test "a member's routes go with its session, however that ends" {
+  ending = each("close", "bad line", "silence")
+  with_server(() => {
+    expect join("1") == ""
+    _ = send("1", "announce 10.0.0.0/8 1\n")
+    wait(60s)
+    expect join("2") == "announce 10.0.0.0/8 1\n"
+    match ending {
+      "close" => close("1")
+      "bad line" => _ = send("1", "announce 10.0.0.0/8 1 nto:2\n")
+      else => wait(31s)
+    }
+
+    expect receive("2") == "withdraw 10.0.0.0/8\n"
+  })
+}
+
 // Expects the server not to start with this config, and to log `reason`.
 fn expect_bad_config(config_text: Str, reason: Str) {
   files: List<(Str, [u8])> = [("config.json", config_text)]

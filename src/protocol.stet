@@ -1,5 +1,6 @@
 // The lines that members send and receive.
 import addr
+import ./exchange { Outcome }
 import ./route { AsPath, Asn, Audience, Block, Label, Offer, Route, parse_asn }
 import ./tables { Update }
 
@@ -41,6 +42,14 @@ fn parse_offer(words: [Str]) -> Offer? {
   labels.sort()
   labels.dedup()
   Offer { route: Frozen.of(Route { path: try AsPath.of(path), labels }), audience }
+}
+
+// The reply to an announcement, which is nothing if all is well.
+pub fn outcome_line(block: Block, outcome: Outcome) -> Text {
+  match outcome {
+    :accepted => ""
+    :refused(reason) => "refused {block} {reason.name.replace("_", "-")}\n"
+  }
 }
 
 pub fn update_line(update: Update) -> Text {

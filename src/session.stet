@@ -1,13 +1,14 @@
 // One member's connection, from its hello to its end.
 import net
 import shared_state
+import tasks
 import server/auth_throttle
 import server/config
 import server/listener
-import ./exchange { Shared }
+import ./exchange { Shared, batch_size }
 import ./member { Member }
-import ./protocol { max_line_size }
-import ./route { Asn }
+import ./protocol { Command, max_line_size }
+import ./route { Asn, Block }
 import ./setup { Setup }
 
 pub const options: listener.Options = listener.Options {
@@ -16,11 +17,25 @@ pub const options: listener.Options = listener.Options {
   shutdown_timeout: 4s,
 }
 
-// However the connection ends, even in a panic, its Session is dropped, and that runs the cleanup.
-unique type Session { member: Asn } cleanup leave(member)
+// How much a member may send while it isn't reading what it's sent.
+const max_unread_input = 16 << 20
 
-fn leave(member: Asn) {
-  shared_state.change(Shared, (state, _) => state.leave(member))
+// How long a member that reconnects waits for its last session's routes to be withdrawn.
+const max_departure_wait = 10s
+
+// However the connection ends, even in a panic, its Seat is dropped, and that runs the cleanup.
+unique type Seat { asn: Asn } cleanup leave(asn)
+
+fn leave(asn: Asn) {
+  shared_state.change(Shared, (state, tx) => state.leave(edit tx, asn))
+}
+
+type Session {
+  member: read Member,
+  // The stale blocks that are left from the last look, with the next at the end. They're finished
+  // before the session looks again, so a block that keeps changing can't hold the others up.
+  backlog: List<Block> = [],
+  output: Text = "",
 }
 
 pub fn handle_connection(
@@ -29,20 +44,103 @@ pub fn handle_connection(
   tokens: config.Tokens,
 ) {
   member = sign_in(edit connection, setup, tokens) else return
-  if not shared_state.change(Shared, (state, _) => state.join(member.asn)) {
-    return connection.send("bye already-connected\n")
-  }
-
-  session = Session { member: member.asn }
+  _seat = take_seat(edit connection, member) else return
   connection.idle_timeout = Duration.from_seconds(setup.hold_seconds)
-  connection.send("welcome {session.member} hold {setup.hold_seconds}\n")
+  var session = Session { member, output: "welcome {member.asn} hold {setup.hold_seconds}\n" }
+  session.run(edit connection)
+}
+
+// Takes turns at sending a batch of updates and handling the lines that have arrived.
+fn Session.run(edit self, edit connection: listener.Connection) {
+  asn = @member.asn
   loop {
-    connection.mark_idle()
-    match protocol.parse_command(connection.read_line(max_line_size)) {
-      some(:sync) => connection.send("synced\n")
-      else => return connection.send("bye bad-line\n")
+    if @backlog.is_empty() { @refill_backlog() }
+    @add_updates()
+    @flush(edit connection)
+
+    var line = connection.read_line_or(
+      max_line_size,
+      exchange.offers_changed,
+      () => shared_state.read(Shared, state => state.tables.has_stale_blocks(asn)),
+    ) else continue
+
+    loop {
+      command = protocol.parse_command(line) else {
+        @output.add("bye bad-line\n")
+        return @flush(edit connection)
+      }
+
+      @obey(edit connection, command)
+      if not connection.buffered().has('\n') { break }
+      line = connection.read_line(max_line_size)
     }
   }
+}
+
+fn Session.obey(edit self, edit connection: listener.Connection, command: Command) {
+  member = @member
+  match command {
+    :announce(block, offer) => {
+      outcome =
+        shared_state.change(Shared, (state, tx) => state.announce(edit tx, member, block, offer))
+      @output.add(protocol.outcome_line(block, outcome))
+    }
+    :withdraw(block) =>
+      shared_state.change(Shared, (state, tx) => state.withdraw(edit tx, member.asn, block))
+    :sync => {
+      @catch_up(edit connection)
+      @output.add("synced\n")
+    }
+  }
+}
+
+// Sends the updates for every change that has been made so far.
+fn Session.catch_up(edit self, edit connection: listener.Connection) {
+  @refill_backlog()
+  while not @backlog.is_empty() {
+    @add_updates()
+    @flush(edit connection)
+  }
+}
+
+fn Session.refill_backlog(edit self) {
+  asn = @member.asn
+  @backlog = shared_state.read(Shared, state => state.tables.stale_blocks(asn))
+  @backlog.reverse()
+}
+
+// Moves a batch from the backlog to the output.
+fn Session.add_updates(edit self) {
+  if @backlog.is_empty() { return }
+  asn = @member.asn
+  batch = @backlog.split_off(max(@backlog.size - batch_size, 0)).reversed()
+  updates = shared_state.change(Shared, (state, _) => state.take_updates(asn, batch))
+  for update in updates { @output.add(protocol.update_line(update)) }
+}
+
+// Sends the output, and gives other sessions a turn.
+fn Session.flush(edit self, edit connection: listener.Connection) {
+  output = replace(edit @output, "")
+  if not output.is_empty() { connection.send_while_reading(output, max_unread_input) }
+  connection.mark_idle()
+  if not tasks.yield_now() { fail listener.EndReason.draining }
+}
+
+// Joins the exchange, once the member's last session has been cleared away. If it can't, this says
+// goodbye.
+fn take_seat(edit connection: listener.Connection, member: Member) -> Seat? {
+  _ = exchange.departures_changed.wait_until(
+    max_departure_wait,
+    () => not shared_state.read(Shared, state => state.departing_members().has(member.asn)),
+  )
+
+  match shared_state.change(Shared, (state, _) => state.join(member)) {
+    :joined => return Seat { asn: member.asn }
+    :already_connected => connection.send("bye already-connected\n")
+    :still_departing => connection.send("bye try-later\n")
+  }
+
+  none
 }
 
 // Reads the hello, and returns whose token it has. If it's nobody's, this says goodbye.
