@@ -155,6 +155,15 @@ test "a member's routes go with its session, however that ends" {
   })
 }
 
+test "a member's table is listed after the updates that lead to it" {
+  with_server(() => {
+    expect join("1") == ""
+    expect send("1", "announce 10.0.0.0/8 1 label:a\nannounce ::/0 1 not:2\ntable\n") == "end\n"
+    expect send("2", hello("2") + "table\n").lines()
+      == ["welcome 2 hold 90", "announce 10.0.0.0/8 1 label:a", "route 10.0.0.0/8 1 label:a", "end"]
+  })
+}
+
 // Expects the server not to start with this config, and to log `reason`.
 fn expect_bad_config(config_text: Str, reason: Str) {
   files: List<(Str, [u8])> = [("config.json", config_text)]

@@ -6,7 +6,7 @@ import ./tables { Update }
 
 pub const max_line_size = 4096
 
-pub type Command = announce(Block, Offer) | withdraw(Block) | sync
+pub type Command = announce(Block, Offer) | withdraw(Block) | sync | list_table
 
 // Returns the token in a session's first line.
 pub fn parse_hello(line: [u8]) -> Text? {
@@ -20,6 +20,7 @@ pub fn parse_command(line: [u8]) -> Command? {
     ["announce", block, ..] => :announce(try addr.parse_net(block), try parse_offer(words[2..]))
     ["withdraw", block] => :withdraw(try addr.parse_net(block))
     ["sync"] => :sync
+    ["table"] => :list_table
     else => none
   }
 }
@@ -56,6 +57,8 @@ pub fn update_line(update: Update) -> Text {
   route = update.route else return "withdraw {update.block}\n"
   route_line("announce", update.block, route.value)
 }
+
+pub fn table_line(block: Block, route: Route) -> Text { route_line("route", block, route) }
 
 fn route_line(verb: Str, block: Block, route: Route) -> Text {
   var line = "{verb} {block}"

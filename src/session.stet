@@ -91,6 +91,11 @@ fn Session.obey(edit self, edit connection: listener.Connection, command: Comman
       @catch_up(edit connection)
       @output.add("synced\n")
     }
+    :list_table => {
+      @catch_up(edit connection)
+      @list_table(edit connection)
+      @output.add("end\n")
+    }
   }
 }
 
@@ -99,6 +104,19 @@ fn Session.catch_up(edit self, edit connection: listener.Connection) {
   @refill_backlog()
   while not @backlog.is_empty() {
     @add_updates()
+    @flush(edit connection)
+  }
+}
+
+fn Session.list_table(edit self, edit connection: listener.Connection) {
+  asn = @member.asn
+  blocks = shared_state.read(Shared, state => state.tables.blocks_of(asn))
+  for batch in blocks.chunks(batch_size) {
+    for block in batch {
+      route = shared_state.read(Shared, state => state.tables.route_of(asn, block)) else continue
+      @output.add(protocol.table_line(block, route.value))
+    }
+
     @flush(edit connection)
   }
 }

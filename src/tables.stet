@@ -221,3 +221,31 @@ pub fn Tables.take_update(edit self, asn: Asn, block: Block) -> Update? {
   feed.sent = proof_only(feed.sent + [update])
   update
 }
+
+// Every block that may be in a member's table.
+pub fn Tables.blocks_of(self, asn: Asn) -> List<Block> {
+  claim every block: Block { result.has(block) or replay(@sent_to(asn), block) is none }
+
+  feed = @feeds.at(asn)
+  offered = @offers.keys()
+  stale = feed.stale.keys()
+  prove every block: Block { feed.is_in_step(block, offers_in(@offers, block)) }
+  prove every block: Block { offered.has(block) or @offers.get(block) is none }
+  prove every block: Block { stale.has(block) or feed.stale.get(block) is none }
+  offered + stale.filter(block => not @offers.has(block))
+}
+
+// A member's route to a block, as of its last update. So a table that's listed a few blocks at a
+// time stays the same throughout, as long as the member takes no updates.
+pub fn Tables.route_of(self, asn: Asn, block: Block) -> Frozen<Route>? {
+  claim result == replay(@sent_to(asn), block)
+
+  feed = @feeds.at(asn)
+  heard: [Offer] = if feed.stale.get(block) is some(before) {
+    before.value
+  } else {
+    offers_in(@offers, block)
+  }
+
+  best_route(feed.member.value, block, heard)
+}

@@ -59,3 +59,16 @@ test "a new feed starts with the whole table" {
   tables.open_feed(Member { asn: 9 })
   expect tables.take_paths(9) == [[1]]
 }
+
+test "a member's table is as of its last update" {
+  var tables = with_member(9)
+  tables.set_offer(1, home(), offer([1]))
+  expect tables.route_of(9, home()) is none
+  expect tables.take_paths(9) == [[1]]
+  tables.set_offer(1, home(), offer([1, 5]))
+  expect tables.blocks_of(9) == [home()]
+  tables.set_offer(1, home(), none)
+  expect tables.blocks_of(9) == [home()] and tables.route_of(9, home()) == offer([1]).route
+  expect tables.take_paths(9) == [[]]
+  expect tables.blocks_of(9).is_empty()
+}
