@@ -1,0 +1,75 @@
+// The penalty that a route collects by flapping, after RFC 2439.
+import json { Json }
+
+const withdrawal_points = 1000
+const forgotten_points = 100  // A penalty that has faded to this is forgotten.
+
+pub type HalfLife = Int where 1 <= it <= 86_400
+pub type Points = Int where 0 <= it <= 1_000_000_000
+
+// A route is suppressed when its penalty passes `suppress_above`, until that has faded to
+// `reuse_at`. With these defaults it takes three withdrawals, and lasts at most an hour.
+pub data Damping is Json {
+  half_life_seconds: HalfLife = 900,
+  suppress_above: Points = 2000,
+  reuse_at: Points = 750,
+  max_penalty: Points = 12_000,
+}
+  where forgotten_points < reuse_at < suppress_above < max_penalty,
+    "needs 100 < reuse_at < suppress_above < max_penalty",
+    suppress_above >= withdrawal_points, "needs suppress_above to be at least 1000"
+
+// The two deadlines are worked out once, so that no rounding can make two readers disagree.
+pub type Penalty {
+  points: Points,  // as of `last_withdrawal`
+  last_withdrawal: MonotonicTime,
+  pub readonly suppressed_until: MonotonicTime?,
+  forgotten_at: MonotonicTime,
+}
+
+// Returns a route's penalty once it has been withdrawn again.
+pub fn Damping.penalize(self, earlier: Penalty?, now: MonotonicTime) -> Penalty {
+  // One withdrawal never suppresses a route, and another never ends a suppression.
+  claim if earlier is none { result.suppressed_until is none }
+  claim if earlier?.suppressed_until is some(end) and now < end {
+    result.suppressed_until is not none
+  }
+
+  var points: Points = withdrawal_points, was_suppressed = false
+  if earlier is some(penalty) and penalty.as_of(now) is some(left) {
+    points = min(@faded(left.points, now - left.last_withdrawal) + withdrawal_points, @max_penalty)
+    was_suppressed = left.suppressed_until is not none
+  }
+
+  is_suppressed = was_suppressed or points > @suppress_above
+  Penalty {
+    points,
+    last_withdrawal: now,
+    suppressed_until: if is_suppressed { now + @time_to_fade(points, @reuse_at) } else { none },
+    forgotten_at: now + @time_to_fade(points, forgotten_points),
+  }
+}
+
+// Applies the deadlines that have passed, and returns none if the penalty is forgotten.
+pub fn Penalty.as_of(self, now: MonotonicTime) -> Penalty? {
+  // A suppression lasts exactly until its deadline.
+  claim result?.suppressed_until
+    == if @suppressed_until is some(end) and now < end { end } else { none }
+
+  if @suppressed_until is some(end) and now < end { return self }
+  if now < @forgotten_at { Penalty { ..self, suppressed_until: none } } else { none }
+}
+
+// When `as_of` will next have something to do.
+pub fn Penalty.next_deadline(self) -> MonotonicTime { @suppressed_until else @forgotten_at }
+
+fn Damping.faded(self, points: Points, elapsed: Duration) -> Points {
+  half_lives = elapsed.float_seconds() / F64(@half_life_seconds)
+  (F64(points) / F64(2).pow(half_lives)).round().to_int(0, points) else panic("time goes forward")
+}
+
+fn Damping.time_to_fade(self, points: Points, to: Points) -> Duration {
+  half_lives = (F64(points) / F64(to)).log2()
+  Duration.from_float_seconds(half_lives * F64(@half_life_seconds))
+    else panic("points are positive")
+}
