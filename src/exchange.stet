@@ -1,6 +1,8 @@
 // The state that all sessions share: what each member has announced, and who is connected.
 import shared_state { SharedState, Table, Tx, Visitor }
 import tasks
+import ./agenda { Agenda }
+import ./damping { Damping, Penalty }
 import ./member { Member }
 import ./route { Asn, Block, Offer }
 import ./tables { Tables, Update }
@@ -13,23 +15,38 @@ pub const departures_changed = tasks.Notify.new()
 
 pub shared port Shared = SharedState<Exchange>
 
-type Announcer { entries: Table<Block, Offer> = Table() }
+// One member's route to one block. It outlives a withdrawal, and the session, until its penalty is
+// forgotten.
+type Entry { offer: Offer? = none, penalty: Penalty? = none, review_at: MonotonicTime? = none }
+
+fn Entry.usable_offer(self) -> Offer? {
+  if @penalty?.suppressed_until is none { @offer } else { none }
+}
+
+fn Entry.penalty_as_of(self, now: MonotonicTime) -> Penalty? { (try @penalty).as_of(now) }
+
+type Announcer { entries: Table<Block, Entry> = Table() }
 
 pub type Exchange {
+  damping: Damping,
   pub readonly tables: Tables = Tables(),
   announcers: Table<Asn, Announcer> = Table(),
   departing: Table<Asn, ()> = Table(),  // members whose ended sessions' routes are being withdrawn
+  reviews: Agenda<(Asn, Block)> = Agenda(),
 }
 
 fn Exchange.visit_tables(edit self, edit visitor: Visitor) {
   @tables.visit_tables(edit visitor)
   @announcers.visit_with_rows(edit visitor, Announcer.visit_tables)
   @departing.visit(edit visitor)
+  @reviews.visit_tables(edit visitor)
 }
 
 fn Announcer.visit_tables(edit self, edit visitor: Visitor) { @entries.visit(edit visitor) }
 
-pub fn new() -> SharedState<Exchange> { shared_state.new(Exchange {}, Exchange.visit_tables) }
+pub fn new(damping: Damping) -> SharedState<Exchange> {
+  shared_state.new(Exchange { damping }, Exchange.visit_tables)
+}
 
 pub type Admission = joined | already_connected | still_departing
 
@@ -51,7 +68,7 @@ pub fn Exchange.departing_members(self) -> List<Asn> { @departing.keys() }
 
 pub fn Exchange.announced_blocks(self, asn: Asn) -> List<Block> {
   announcer = @announcers.get(asn) else return []
-  announcer.entries.keys()
+  announcer.entries.keys_where((_, entry) => entry.offer is not none)
 }
 
 // Lets a member join again, once its last session's routes have all been withdrawn.
@@ -61,7 +78,9 @@ pub fn Exchange.finish_departure(edit self, edit tx: Tx, asn: Asn) {
 }
 
 pub type Refusal = wrong_first_network
-pub type Outcome = accepted | refused(Refusal)
+
+// A suppressed route is kept, and is offered after that long, unless it's withdrawn again.
+pub type Outcome = accepted | suppressed(Duration) | refused(Refusal)
 
 // Replaces the member's route to a block. A refused announcement withdraws the earlier one, which
 // the member no longer stands by, and which may have had a wider audience.
@@ -71,29 +90,65 @@ pub fn Exchange.announce(
   member: Member,
   block: Block,
   offer: Offer,
+  now: MonotonicTime,
 ) -> Outcome {
   if offer.route.announcer() != member.asn {
-    @withdraw(edit tx, member.asn, block)
+    @withdraw(edit tx, member.asn, block, now)
     return :refused(:wrong_first_network)
   }
 
-  if @entry(member.asn, block) != offer { @store(edit tx, member.asn, block, offer) }
-  :accepted
+  earlier = @entry(member.asn, block)
+  penalty = earlier.penalty_as_of(now)
+  @store(edit tx, member.asn, block, Entry { ..earlier, offer, penalty })
+  if penalty?.suppressed_until is some(end) { :suppressed(end - now) } else { :accepted }
 }
 
-pub fn Exchange.withdraw(edit self, edit tx: Tx, asn: Asn, block: Block) {
-  if @entry(asn, block) is not none { @store(edit tx, asn, block, none) }
+pub fn Exchange.withdraw(edit self, edit tx: Tx, asn: Asn, block: Block, now: MonotonicTime) {
+  earlier = @entry(asn, block)
+  if earlier.offer is none { return }
+  penalty = @damping.penalize(earlier.penalty, now)
+  @store(edit tx, asn, block, Entry { ..earlier, offer: none, penalty })
 }
 
-fn Exchange.entry(self, asn: Asn, block: Block) -> Offer? {
-  (try @announcers.get(asn)).entries.get(block)
+pub fn Exchange.has_due_review(self, now: MonotonicTime) -> Bool { @reviews.has_due(now) }
+
+// Ends a batch of the suppressions that are over, and forgets penalties that have faded.
+pub fn Exchange.review_penalties(edit self, edit tx: Tx, now: MonotonicTime) {
+  for _ in 0..batch_size {
+    (due, (asn, block)) = @reviews.take_due(now) else return
+    entry = @entry(asn, block)
+    if entry.review_at != due { continue }  // An earlier review has replaced this one.
+    @store(edit tx, asn, block, Entry { offer: entry.offer, penalty: entry.penalty_as_of(now) })
+  }
 }
 
-fn Exchange.store(edit self, edit tx: Tx, asn: Asn, block: Block, offer: Offer?) {
+fn Exchange.entry(self, asn: Asn, block: Block) -> Entry {
+  announcer = @announcers.get(asn) else return Entry {}
+  announcer.entries.get(block) else Entry {}
+}
+
+// Every change of an entry goes through here, which keeps the tables and the reviews in step.
+fn Exchange.store(edit self, edit tx: Tx, asn: Asn, block: Block, take entry: Entry) {
+  if entry.usable_offer() != @entry(asn, block).usable_offer() {
+    @tables.set_offer(asn, block, entry.usable_offer())
+    tx.wake_all(offers_changed)
+  }
+
+  // A review that comes too soon schedules the next, so a flap seldom has to add one.
+  if entry.penalty is some(penalty) {
+    deadline = penalty.next_deadline()
+    if deadline < (entry.review_at else MonotonicTime.distant_future()) {
+      entry.review_at = deadline
+      @reviews.add(deadline, (asn, block))
+    }
+  }
+
   edit entries = @announcers.get_or_insert(asn, Announcer {}).entries
-  if offer is some(announced) { entries.put(block, announced) } else { entries.remove(block) }
-  @tables.set_offer(asn, block, offer)
-  tx.wake_all(offers_changed)
+  if entry.offer is none and entry.penalty is none {
+    entries.remove(block)
+  } else {
+    entries.put(block, entry)
+  }
 }
 
 // Brings a member up to date on these blocks. The caller has to send the updates, in order.

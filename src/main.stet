@@ -24,7 +24,7 @@ fn main() {
   setup = settings.json_file<Setup>(file.path())
   tokens = config.tokens_from_env("TOKENS")
   setup.check(tokens.names())
-  with Shared = exchange.new() {
+  with Shared = exchange.new(setup.damping) {
     has_listened = listener.serve(
       address.host,
       address.port,

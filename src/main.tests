@@ -164,6 +164,36 @@ test "a member's table is listed after the updates that lead to it" {
   })
 }
 
+// Adds fields to the plain config.
+fn config_with(fields: Str) -> Text { "\{" + fields + ", " + plain_config[1..] }
+
+test "a flapping route gives way to the second best, and returns by itself once it has settled" {
+  with_server(config_with(`"damping": {"half_life_seconds": 30}`), () => {
+    expect join("1") == "" and join("2") == ""
+    _ = send("2", "announce 10.0.0.0/8 2 7\n")
+    flap = "withdraw 10.0.0.0/8\nannounce 10.0.0.0/8 1\n"
+    expect send("1", flap.repeat(4)).ends_with("suppressed 10.0.0.0/8 60\n")
+    expect join("3") == "announce 10.0.0.0/8 2 7\n"
+    wait(58s)
+    expect receive("3") == ""
+    wait(1s)
+    expect receive("3") == "announce 10.0.0.0/8 1\n"
+  })
+}
+
+test "a session that keeps dropping is flapping too" {
+  with_server(() => {
+    for _ in 0..3 {
+      expect join("1") == "" and send("1", "announce 10.0.0.0/8 1\n") == ""
+      close("1")
+    }
+
+    expect join("1") == ""
+    expect send("1", "announce 10.0.0.0/8 1\n").starts_with("suppressed 10.0.0.0/8 179")
+    expect join("2") == ""
+  })
+}
+
 // Expects the server not to start with this config, and to log `reason`.
 fn expect_bad_config(config_text: Str, reason: Str) {
   files: List<(Str, [u8])> = [("config.json", config_text)]
@@ -181,6 +211,8 @@ test "the server doesn't start with a bad config" {
     (plain_config.replace("3", "4"), "isn't a member's number"),
     (plain_config.replace("3", "0"), "asn"),
     (plain_config.replace("members", "membres"), "membres"),
+    (config_with(`"damping": {"reuse_at": 2000}`), "reuse_at < suppress_above"),
+    (config_with(`"damping": {"suppress_above": 999}`), "at least 1000"),
   )
 
   expect_bad_config(config_text, reason)

@@ -49,6 +49,7 @@ fn parse_offer(words: [Str]) -> Offer? {
 pub fn outcome_line(block: Block, outcome: Outcome) -> Text {
   match outcome {
     :accepted => ""
+    :suppressed(wait) => "suppressed {block} {wait.round_up(1s).seconds()}\n"
     :refused(reason) => "refused {block} {reason.name.replace("_", "-")}\n"
   }
 }

@@ -81,12 +81,16 @@ fn Session.obey(edit self, edit connection: listener.Connection, command: Comman
   member = @member
   match command {
     :announce(block, offer) => {
-      outcome =
-        shared_state.change(Shared, (state, tx) => state.announce(edit tx, member, block, offer))
+      outcome = shared_state.change(
+        Shared,
+        (state, tx) => state.announce(edit tx, member, block, offer, Clock.monotonic()),
+      )
       @output.add(protocol.outcome_line(block, outcome))
     }
-    :withdraw(block) =>
-      shared_state.change(Shared, (state, tx) => state.withdraw(edit tx, member.asn, block))
+    :withdraw(block) => shared_state.change(
+      Shared,
+      (state, tx) => state.withdraw(edit tx, member.asn, block, Clock.monotonic()),
+    )
     :sync => {
       @catch_up(edit connection)
       @output.add("synced\n")

@@ -1,11 +1,16 @@
 // The operator's config file, and its checks.
 import json { Json }
 import server/config
+import ./damping { Damping }
 import ./member { Member }
 import ./route { Asn }
 
 // A session ends when its member has sent nothing for `hold_seconds`.
-pub data Setup is Json { members: List<Member>, hold_seconds: Seconds = 90 }
+pub data Setup is Json {
+  members: List<Member>,
+  hold_seconds: Seconds = 90,
+  damping: Damping = Damping {},
+}
 
 pub type Seconds = Int where 1 <= it <= 86_400
 
