@@ -4,7 +4,7 @@ import ./samples { offer }
 // The announcer of the route that the member gets.
 fn winner(asn: Asn, offers: [Offer], rules: List<Rule> = []) -> Asn? {
   block = samples.block("192.0.2.0/24")
-  (try best_route(Member { asn, policy: rules }, block, offers)).announcer()
+  (try best_route(Member { asn, may_announce: [], policy: rules }, block, offers)).announcer()
 }
 
 test "the shortest path wins, and then the lowest announcer" {

@@ -19,6 +19,8 @@ pub shared port Shared = SharedState<Exchange>
 // forgotten.
 type Entry { offer: Offer? = none, penalty: Penalty? = none, review_at: MonotonicTime? = none }
 
+fn Entry.is_empty(self) -> Bool { @offer is none and @penalty is none }
+
 fn Entry.usable_offer(self) -> Offer? {
   if @penalty?.suppressed_until is none { @offer } else { none }
 }
@@ -77,7 +79,7 @@ pub fn Exchange.finish_departure(edit self, edit tx: Tx, asn: Asn) {
   tx.wake_all(departures_changed)
 }
 
-pub type Refusal = wrong_first_network
+pub type Refusal = wrong_first_network | block_not_allowed | too_many_blocks | server_full
 
 // A suppressed route is kept, and is offered after that long, unless it's withdrawn again.
 pub type Outcome = accepted | suppressed(Duration) | refused(Refusal)
@@ -91,16 +93,34 @@ pub fn Exchange.announce(
   block: Block,
   offer: Offer,
   now: MonotonicTime,
+  has_memory: Bool = true,
 ) -> Outcome {
-  if offer.route.announcer() != member.asn {
+  if @refusal(member, block, offer, has_memory) is some(reason) {
     @withdraw(edit tx, member.asn, block, now)
-    return :refused(:wrong_first_network)
+    return :refused(reason)
   }
 
   earlier = @entry(member.asn, block)
   penalty = earlier.penalty_as_of(now)
   @store(edit tx, member.asn, block, Entry { ..earlier, offer, penalty })
   if penalty?.suppressed_until is some(end) { :suppressed(end - now) } else { :accepted }
+}
+
+fn Exchange.refusal(
+  self,
+  member: Member,
+  block: Block,
+  offer: Offer,
+  has_memory: Bool,
+) -> Refusal? {
+  if offer.route.announcer() != member.asn { return :wrong_first_network }
+  if not member.may_announce.any(outer => outer.contains_net(block)) { return :block_not_allowed }
+
+  earlier = @entry(member.asn, block)
+  block_count = @announcers.get(member.asn)?.entries.size() else 0
+  if earlier.is_empty() and block_count >= member.max_blocks { return :too_many_blocks }
+  if not has_memory and earlier.offer != offer { return :server_full }
+  none
 }
 
 pub fn Exchange.withdraw(edit self, edit tx: Tx, asn: Asn, block: Block, now: MonotonicTime) {
@@ -144,11 +164,7 @@ fn Exchange.store(edit self, edit tx: Tx, asn: Asn, block: Block, take entry: En
   }
 
   edit entries = @announcers.get_or_insert(asn, Announcer {}).entries
-  if entry.offer is none and entry.penalty is none {
-    entries.remove(block)
-  } else {
-    entries.put(block, entry)
-  }
+  if entry.is_empty() { entries.remove(block) } else { entries.put(block, entry) }
 }
 
 // Brings a member up to date on these blocks. The caller has to send the updates, in order.

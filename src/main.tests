@@ -5,7 +5,13 @@ import server/scenarios { checkpoint, close, send_sigterm, start, wait, write_by
 
 with scenarios
 
-const plain_config = `{"members": [{"asn": 1}, {"asn": 2}, {"asn": 3}]}`
+const plain_config = `
+  {"members": [
+    {"asn": 1, "may_announce": ["10.0.0.0/8", "::/0"]},
+    {"asn": 2, "may_announce": ["10.0.0.0/8", "::/0"]},
+    {"asn": 3, "may_announce": ["10.0.0.0/8", "::/0"]}
+  ]}
+  `
 
 const server_settings: List<Str> = [
   "--listen",
@@ -119,8 +125,8 @@ test "a member that can't have the best route is sent the second best" {
 }
 
 test "each member is served by its own policy" {
-  rule = `{"asn": 3, "policy": [{"label": "backup", "then": {"prefer": 50}}]}`
-  with_server(plain_config.replace(`{"asn": 3}`, rule), () => {
+  rule = `"asn": 3, "policy": [{"label": "backup", "then": {"prefer": 50}}]`
+  with_server(plain_config.replace(`"asn": 3`, rule), () => {
     expect join("1") == "" and join("2") == ""
     _ = send("1", "announce 10.0.0.0/8 1 label:backup\n")
     expect send("2", "announce 10.0.0.0/8 2 7\n") == "announce 10.0.0.0/8 1 label:backup\n"
@@ -135,6 +141,15 @@ test "a member can't announce in another's name, and loses the route that it tri
     expect receive("3") == "announce 10.0.0.0/8 1\n"
     expect send("1", "announce 10.0.0.0/8 2 1\n") == "refused 10.0.0.0/8 wrong-first-network\n"
     expect receive("3") == "withdraw 10.0.0.0/8\n"
+  })
+}
+
+test "a member announces only inside the blocks that it's allowed" {
+  with_server(() => {
+    expect join("1") == ""
+    expect send("1", "announce 10.0.0.0/7 1\nannounce 10.1.0.0/16 1\nannounce 11.0.0.0/8 1\n")
+      == "refused 10.0.0.0/7 block-not-allowed\nrefused 11.0.0.0/8 block-not-allowed\n"
+    expect join("2") == "announce 10.1.0.0/16 1\n"
   })
 }
 
@@ -165,7 +180,7 @@ test "a member's table is listed after the updates that lead to it" {
 }
 
 // Adds fields to the plain config.
-fn config_with(fields: Str) -> Text { "\{" + fields + ", " + plain_config[1..] }
+fn config_with(fields: Str) -> Text { "\{" + fields + ", " + plain_config.trim_prefix("\{") }
 
 test "a flapping route gives way to the second best, and returns by itself once it has settled" {
   with_server(config_with(`"damping": {"half_life_seconds": 30}`), () => {
@@ -210,6 +225,7 @@ test "the server doesn't start with a bad config" {
     (plain_config.replace("3", "2"), "member 2 is listed twice"),
     (plain_config.replace("3", "4"), "isn't a member's number"),
     (plain_config.replace("3", "0"), "asn"),
+    (`{"members": [{"asn": 1}]}`, "may_announce"),
     (plain_config.replace("members", "membres"), "membres"),
     (config_with(`"damping": {"reuse_at": 2000}`), "reuse_at < suppress_above"),
     (config_with(`"damping": {"suppress_above": 999}`), "at least 1000"),

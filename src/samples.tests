@@ -1,5 +1,6 @@
 // Values for other tests.
 import addr
+import ./member { Member }
 import ./route { AsPath, Asn, Audience, Block, Offer, Route }
 
 pub fn block(text: Str) -> Block { addr.parse_net(text) else panic("a test's block is valid") }
@@ -7,3 +8,5 @@ pub fn block(text: Str) -> Block { addr.parse_net(text) else panic("a test's blo
 pub fn offer(path: AsPath, only: List<Asn> = [], never_to: List<Asn> = []) -> Offer {
   Offer { route: Frozen.of(Route { path }), audience: Audience { only, never_to } }
 }
+
+pub fn member(asn: Asn) -> Member { Member { asn, may_announce: [block("0.0.0.0/0")] } }

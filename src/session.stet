@@ -81,9 +81,10 @@ fn Session.obey(edit self, edit connection: listener.Connection, command: Comman
   member = @member
   match command {
     :announce(block, offer) => {
+      has_memory = config.has_memory_for_growth()
       outcome = shared_state.change(
         Shared,
-        (state, tx) => state.announce(edit tx, member, block, offer, Clock.monotonic()),
+        (state, tx) => state.announce(edit tx, member, block, offer, Clock.monotonic(), has_memory),
       )
       @output.add(protocol.outcome_line(block, outcome))
     }

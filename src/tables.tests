@@ -4,7 +4,7 @@ fn home() -> Block { samples.block("192.0.2.0/24") }
 
 fn with_member(asn: Asn) -> Tables {
   var tables = Tables()
-  tables.open_feed(Member { asn })
+  tables.open_feed(samples.member(asn))
   tables
 }
 
@@ -44,7 +44,7 @@ test "a slow member hears only the net change" {
 
 test "a change of audience reaches only those that it adds or removes" {
   var tables = with_member(9)
-  tables.open_feed(Member { asn: 8 })
+  tables.open_feed(samples.member(8))
   tables.set_offer(1, home(), offer([1]))
   expect tables.take_paths(8) == [[1]] and tables.take_paths(9) == [[1]]
   tables.set_offer(1, home(), offer([1], never_to: [8]))
@@ -56,7 +56,7 @@ test "a new feed starts with the whole table" {
   tables.set_offer(1, home(), offer([1]))
   expect tables.take_paths(9) == [[1]]
   tables.close_feed(9)
-  tables.open_feed(Member { asn: 9 })
+  tables.open_feed(samples.member(9))
   expect tables.take_paths(9) == [[1]]
 }
 

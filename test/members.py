@@ -49,7 +49,7 @@ class Member:
 
 
 def many_members():
-    with server({"members": [{"asn": asn} for asn in range(1, 101)]}):
+    with server({"members": [{"asn": asn, "may_announce": ["10.0.0.0/8"]} for asn in range(1, 101)]}):
         for member in [Member(asn) for asn in range(1, 101)]:
             member.sync()
 

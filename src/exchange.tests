@@ -1,0 +1,83 @@
+import ./samples { offer }
+
+const first = "10.1.0.0/16"
+const second = "10.2.0.0/16"
+
+// An exchange in which member 1 announces, with a quota of one block, and member 9 listens.
+type Bench { exchange: Exchange, tx: Tx, now: MonotonicTime }
+
+fn Bench.new() -> Bench {
+  var exchange = Exchange { damping: Damping {} }
+  expect exchange.join(samples.member(9)) is :joined
+  Bench { exchange, tx: Tx.for_test(), now: Clock.monotonic() }
+}
+
+fn Bench.announce(
+  edit self,
+  block: Str,
+  path: List<Asn> = [1],
+  has_memory: Bool = true,
+) -> Outcome {
+  member = Member { ..samples.member(1), max_blocks: 1 }
+  @exchange.announce(edit @tx, member, samples.block(block), offer(path), @now, has_memory)
+}
+
+fn Bench.withdraw(edit self, block: Str) {
+  @exchange.withdraw(edit @tx, 1, samples.block(block), @now)
+}
+
+fn Bench.wait(edit self, time: Duration) {
+  @now += time
+  @exchange.review_penalties(edit @tx, @now)
+}
+
+// Whether member 9 has a route to the block, once it has taken its updates.
+fn Bench.is_heard(edit self, block: Str) -> Bool {
+  _ = @exchange.take_updates(9, [samples.block(block)])
+  @exchange.tables.route_of(9, samples.block(block)) is not none
+}
+
+test "a member at its quota may replace a route, but not add one" {
+  var bench = Bench()
+  expect bench.announce(first) is :accepted and bench.announce(first, [1, 5]) is :accepted
+  expect bench.announce(second) == :refused(:too_many_blocks)
+  expect bench.is_heard(first) and not bench.is_heard(second)
+}
+
+test "a withdrawn block counts toward the quota until its penalty is forgotten" {
+  var bench = Bench()
+  expect bench.announce(first) is :accepted
+  bench.withdraw(first)
+  bench.wait(49m)
+  expect bench.announce(second) == :refused(:too_many_blocks)
+  bench.wait(1m)
+  expect bench.announce(second) is :accepted
+}
+
+test "a full server takes no new or changed route" {
+  var bench = Bench()
+  expect bench.announce(first, has_memory: false) == :refused(:server_full)
+  expect bench.announce(first) is :accepted
+  expect bench.announce(first, has_memory: false) is :accepted and bench.is_heard(first)
+  expect bench.announce(first, [1, 5], has_memory: false) == :refused(:server_full)
+  expect not bench.is_heard(first)
+}
+
+test "changing a route, or withdrawing one that's gone, costs nothing" {
+  var bench = Bench()
+  for hop in 2..8 { expect bench.announce(first, [1, Asn(hop)]) is :accepted }
+  for _ in 0..8 { bench.withdraw(first) }
+  expect bench.announce(first) is :accepted
+}
+
+test "a route that's withdrawn while it's suppressed doesn't come back" {
+  var bench = Bench()
+  for _ in 0..5 {
+    _ = bench.announce(first)
+    bench.withdraw(first)
+  }
+
+  bench.wait(1h)
+  expect not bench.is_heard(first)
+  expect bench.announce(first) is :accepted and bench.is_heard(first)
+}
