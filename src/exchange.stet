@@ -46,8 +46,10 @@ fn Exchange.visit_tables(edit self, edit visitor: Visitor) {
 
 fn Announcer.visit_tables(edit self, edit visitor: Visitor) { @entries.visit(edit visitor) }
 
+pub fn Exchange.new(damping: Damping) -> Exchange { Exchange { damping } }
+
 pub fn new(damping: Damping) -> SharedState<Exchange> {
-  shared_state.new(Exchange { damping }, Exchange.visit_tables)
+  shared_state.new(Exchange(damping), Exchange.visit_tables)
 }
 
 pub type Admission = joined | already_connected | still_departing

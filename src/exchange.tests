@@ -7,7 +7,7 @@ const second = "10.2.0.0/16"
 type Bench { exchange: Exchange, tx: Tx, now: MonotonicTime }
 
 fn Bench.new() -> Bench {
-  var exchange = Exchange { damping: Damping {} }
+  var exchange = Exchange(Damping {})
   expect exchange.join(samples.member(9)) is :joined
   Bench { exchange, tx: Tx.for_test(), now: Clock.monotonic() }
 }
