@@ -1,10 +1,11 @@
 #!/usr/bin/env python3
-"""Runs the built server, and plays its members over real sockets."""
+"""Runs the built server under load, and plays its members over real sockets."""
 import contextlib
 import json
 import os
 import socket
 import subprocess
+import time
 
 PORT = int(os.environ["PORT"])
 
@@ -13,45 +14,149 @@ def token(asn):
     return f"the-token-of-member-{asn}"
 
 
+def block(number):
+    return f"{1 + (number >> 16)}.{number >> 8 & 255}.{number & 255}.0/24"
+
+
 @contextlib.contextmanager
-def server(config):
+def server(member_count, environment={}, **config):
+    asns = range(1, member_count + 1)
+    config["members"] = [{"asn": asn, "may_announce": ["0.0.0.0/0"]} for asn in asns]
     with open("config.json", "w") as file:
         json.dump(config, file)
-    tokens = ",".join(f"{member['asn']}:{token(member['asn'])}" for member in config["members"])
     process = subprocess.Popen(
         [os.environ["PROGRAM"], "--listen", f"127.0.0.1:{PORT}", "--config", "config.json"],
-        env={**os.environ, "TOKENS": tokens},
+        env={**os.environ, **environment, "TOKENS": ",".join(f"{n}:{token(n)}" for n in asns)},
         stdout=subprocess.PIPE,
     )
     try:
         assert process.stdout.readline().startswith(b"listening on")
         yield process
         process.terminate()
-        assert process.wait(10) == 0
+        assert process.wait(30) == 0
     finally:
         process.kill()
 
 
 class Member:
+    """Keeps a table by replaying the updates that it reads."""
+
     def __init__(self, asn):
-        self.asn = asn
-        self.socket = socket.create_connection(("127.0.0.1", PORT), timeout=60)
+        self.socket = socket.create_connection(("127.0.0.1", PORT), timeout=120)
         self.lines = self.socket.makefile("r")
+        self.table = {}
         self.send([f"hello {token(asn)}"])
-        assert self.lines.readline().startswith(f"welcome {asn} ")
+        welcome = self.lines.readline()
+        assert welcome.startswith(f"welcome {asn} "), welcome
 
     def send(self, lines):
         self.socket.sendall("".join(line + "\n" for line in lines).encode())
 
+    def close(self):
+        self.lines.close()
+        self.socket.close()
+
+    def read(self):
+        """Applies the next line and returns None if it's an update, or else returns its words."""
+        words = self.lines.readline().rstrip("\n").split(" ", 2)
+        assert words[0] not in ("", "bye"), words
+        if words[0] == "announce":
+            assert self.table.get(words[1]) != words[2]
+            self.table[words[1]] = words[2]
+        elif words[0] == "withdraw":
+            del self.table[words[1]]
+        else:
+            return words
+
+    def ask(self, command, last_word):
+        """Returns the lines of the reply, apart from updates."""
+        self.send([command])
+        replies = []
+        while (words := self.read()) != [last_word]:
+            if words:
+                replies.append(words)
+        return replies
+
     def sync(self):
-        self.send(["sync"])
-        assert self.lines.readline() == "synced\n"
+        return self.ask("sync", "synced")
+
+    def expect_table(self, expected):
+        listed = self.ask("table", "end")
+        assert len(listed) == len(expected)
+        assert {name: route for _, name, route in listed} == self.table == expected
+
+    def read_until_empty(self):
+        while self.table:
+            self.read()
 
 
-def many_members():
-    with server({"members": [{"asn": asn, "may_announce": ["10.0.0.0/8"]} for asn in range(1, 101)]}):
-        for member in [Member(asn) for asn in range(1, 101)]:
-            member.sync()
+def many_members(count, blocks_each):
+    with server(count):
+        members = {asn: Member(asn) for asn in range(1, count + 1)}
+        routes = {}
+        for asn, member in members.items():
+            own = [block(asn * blocks_each + i) for i in range(blocks_each)]
+            member.send(f"announce {name} {asn}" for name in own)
+            routes.update(dict.fromkeys(own, str(asn)))
+        for member in members.values():
+            assert member.sync() == []
+        for asn, member in members.items():
+            member.expect_table({name: path for name, path in routes.items() if path != str(asn)})
 
 
-many_members()
+def large_table(size):
+    """Member 3 reads nothing while the table comes and goes, which mustn't hold up member 2."""
+    with server(4, hold_seconds=600):
+        announcer, reader, slow = Member(1), Member(2), Member(3)
+        routes = {block(i): f"1 {100 + i}" for i in range(size)}
+        announcer.send(f"announce {name} {path}" for name, path in routes.items())
+        assert announcer.sync() == []
+        reader.expect_table(routes)
+        Member(4).expect_table(routes)
+        announcer.close()
+        reader.read_until_empty()
+        slow.expect_table({})
+
+
+def longest_lines(count):
+    with server(2):
+        announcer, reader = Member(1), Member(2)
+        routes = {}
+        for name in map(block, range(count)):
+            room = 4096 - len(f"announce {name} 1 10")
+            routes[name] = "1" + " 3" * (room // 2) + (" 100" if room % 2 else " 10")
+        announcer.send(f"announce {name} {path}" for name, path in routes.items())
+        assert announcer.sync() == []
+        reader.expect_table(routes)
+
+
+def full_server():
+    """A server that's out of memory refuses routes, and can still withdraw those that it has."""
+    with server(2, {"STET_MEMORY": "64M"}):
+        announcer, reader = Member(1), Member(2)
+        routes, refusals = {}, []
+        while not refusals:
+            batch = [block(len(routes) + i) for i in range(5000)]
+            announcer.send(f"announce {name} 1" for name in batch)
+            routes.update(dict.fromkeys(batch, "1"))
+            refusals = announcer.sync()
+        for word, name, reason in refusals:
+            assert (word, reason) == ("refused", "server-full")
+            del routes[name]
+        reader.sync()
+        assert reader.table == routes
+        announcer.close()
+        reader.read_until_empty()
+
+
+def timed(check, *arguments):
+    start = time.monotonic()
+    check(*arguments)
+    print(f"{check.__name__}{arguments}: {time.monotonic() - start:.1f} s", flush=True)
+
+
+if __name__ == "__main__":
+    timed(many_members, 100, 50)
+    timed(large_table, 100_000)
+    timed(longest_lines, 2000)
+    timed(full_server)
