@@ -36,12 +36,55 @@ pub type Exchange {
   departing: Table<Asn, ()> = Table(),  // members whose ended sessions' routes are being withdrawn
   reviews: Agenda<(Asn, Block)> = Agenda(),
 }
+  // Every route is in its own announcer's name.
+  claim every asn: Asn {
+    every block: Block {
+      if entry_in(@announcers, asn, block).offer is some(offer) { offer.route.path[0] == asn }
+    }
+  }
+  // Members choose from exactly the routes that are announced and aren't suppressed.
+  claim every block: Block {
+    every offer: Offer {
+      @tables.has_offer(block, offer)
+        == entry_in(@announcers, offer.route.path[0], block).is_offering(offer)
+    }
+  }
+
+spec fn Entry.is_offering(self, offer: Offer) -> Bool {
+  @offer == offer and not (@penalty is some(penalty) and penalty.suppressed_until is not none)
+}
+
+// Whether the two have the same offers, apart from one member's for one block.
+spec fn differ_only_at(a: Exchange, b: Exchange, asn: Asn, block: Block) -> Bool {
+  every each_block: Block {
+    every offer: Offer {
+      (each_block == block and offer.route.path[0] == asn)
+        or a.tables.has_offer(each_block, offer) == b.tables.has_offer(each_block, offer)
+    }
+  }
+}
+
+spec fn Exchange.has_no_offer_from(self, asn: Asn, block: Block) -> Bool {
+  every offer: Offer {
+    offer.route.path[0] != asn or not @tables.has_offer(block, offer)
+  }
+}
 
 fn Exchange.visit_tables(edit self, edit visitor: Visitor) {
   @tables.visit_tables(edit visitor)
-  @announcers.visit_with_rows(edit visitor, Announcer.visit_tables)
+  visit_announcers(edit @announcers, edit visitor)
   @departing.visit(edit visitor)
   @reviews.visit_tables(edit visitor)
+}
+
+fn visit_announcers(edit announcers: Table<Asn, Announcer>, edit visitor: Visitor) {
+  claim every asn: Asn {
+    every block: Block {
+      identical(entry_in(announcers, asn, block), entry_in(old announcers, asn, block))
+    }
+  }
+
+  announcers.visit_with_rows(edit visitor, Announcer.visit_tables)
 }
 
 fn Announcer.visit_tables(edit self, edit visitor: Visitor) { @entries.visit(edit visitor) }
@@ -97,6 +140,13 @@ pub fn Exchange.announce(
   now: MonotonicTime,
   has_memory: Bool = true,
 ) -> Outcome {
+  claim differ_only_at(self, old self, member.asn, block)
+  claim if result is :accepted {
+    @tables.has_offer(block, offer)
+  } else {
+    @has_no_offer_from(member.asn, block)
+  }
+
   if @refusal(member, block, offer, has_memory) is some(reason) {
     @withdraw(edit tx, member.asn, block, now)
     return :refused(reason)
@@ -126,6 +176,9 @@ fn Exchange.refusal(
 }
 
 pub fn Exchange.withdraw(edit self, edit tx: Tx, asn: Asn, block: Block, now: MonotonicTime) {
+  claim differ_only_at(self, old self, asn, block)
+  claim @has_no_offer_from(asn, block)
+
   earlier = @entry(asn, block)
   if earlier.offer is none { return }
   penalty = @damping.penalize(earlier.penalty, now)
@@ -144,13 +197,20 @@ pub fn Exchange.review_penalties(edit self, edit tx: Tx, now: MonotonicTime) {
   }
 }
 
-fn Exchange.entry(self, asn: Asn, block: Block) -> Entry {
-  announcer = @announcers.get(asn) else return Entry {}
+fn Exchange.entry(self, asn: Asn, block: Block) -> Entry { entry_in(@announcers, asn, block) }
+
+fn entry_in(announcers: Table<Asn, Announcer>, asn: Asn, block: Block) -> Entry {
+  announcer = announcers.get(asn) else return Entry {}
   announcer.entries.get(block) else Entry {}
 }
 
 // Every change of an entry goes through here, which keeps the tables and the reviews in step.
 fn Exchange.store(edit self, edit tx: Tx, asn: Asn, block: Block, take entry: Entry) {
+  proved require if entry.offer is some(offer) { offer.route.path[0] == asn }
+  claim differ_only_at(self, old self, asn, block)
+  claim @entry(asn, block).offer == (old entry).offer
+    and @entry(asn, block).penalty == (old entry).penalty
+
   if entry.usable_offer() != @entry(asn, block).usable_offer() {
     @tables.set_offer(asn, block, entry.usable_offer())
     tx.wake_all(offers_changed)
@@ -171,8 +231,12 @@ fn Exchange.store(edit self, edit tx: Tx, asn: Asn, block: Block, take entry: En
 
 // Brings a member up to date on these blocks. The caller has to send the updates, in order.
 pub fn Exchange.take_updates(edit self, asn: Asn, blocks: [Block]) -> List<Update> {
+  claim @tables.sent_to(asn) == (old @tables).sent_to(asn) + result
+
   var updates = List<Update>()
   for block in blocks {
+    invariant @tables.sent_to(asn) == (old @tables).sent_to(asn) + updates
+
     if @tables.take_update(asn, block) is some(update) { updates.push(update) }
   }
 

@@ -55,6 +55,12 @@ pub spec fn Tables.has_offer(self, block: Block, offer: Offer) -> Bool {
 pub fn Tables.new() -> Tables { Tables {} }
 
 pub fn Tables.visit_tables(edit self, edit visitor: Visitor) {
+  claim every block: Block {
+    every offer: Offer {
+      @has_offer(block, offer) == (old self).has_offer(block, offer)
+    }
+  }
+
   @offers.visit(edit visitor)
   @feeds.visit_with_rows(edit visitor, Feed.visit_tables)
 }
@@ -188,7 +194,7 @@ spec fn Tables.is_up_to_date(self, asn: Asn, block: Block) -> Bool {
     and replay(feed.sent, block) == best_route(feed.member.value, block, offers_in(@offers, block))
 }
 
-spec fn Tables.sent_to(self, asn: Asn) -> [Update] {
+pub spec fn Tables.sent_to(self, asn: Asn) -> [Update] {
   if @feeds.get(asn) is some(feed) { feed.sent } else { [] }
 }
 
