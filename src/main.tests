@@ -179,6 +179,74 @@ test "a member's table is listed after the updates that lead to it" {
   })
 }
 
+// Applies a session's updates to an empty table, which has to equal the one that's listed at its
+// end. Returns that table's lines, in order.
+fn replay(transcript: Str) -> List<Text> {
+  var replayed = Map<Text, Text>(), listed = Map<Text, Text>()
+  expect transcript.ends_with("end\n")
+  for line in transcript.lines() {
+    match line.words().list() {
+      ["announce", block, ..] => {
+        route = line.trim_prefix("announce ")
+        expect replayed.put(block, route) != route
+      }
+      ["withdraw", block] => expect replayed.swap_remove(block) is not none
+      ["route", block, ..] => listed[block] = line.trim_prefix("route ")
+      else => expect line == "end"
+    }
+  }
+
+  expect replayed == listed
+  listed.values().sorted()
+}
+
+test "members that change their routes at once each replay to the right table" {
+  scripts = [
+    "announce 10.0.0.0/8 1\nannounce ::/0 1\nwithdraw ::/0\nannounce 10.0.0.0/8 1 not:3\n",
+    "announce ::/0 2 3\nannounce 10.0.0.0/8 2 7 8\nannounce 10.0.0.0/8 2 7\n",
+    "announce 10.0.0.0/8 3\nannounce ::/0 3 7 8\nwithdraw 10.0.0.0/8\n",
+  ]
+
+  with_server(() => {
+    expect join("1") == "" and join("2") == "" and join("3") == ""
+    heard = simulate(only: [], () => tasks.map_index(3, i => send("{i + 1}", scripts[i])))
+    expect replay(heard[0] + send("1", "table\n")) == ["10.0.0.0/8 2 7", "::/0 2 3"]
+    expect replay(heard[1] + send("2", "table\n")) == ["10.0.0.0/8 1", "::/0 3 7 8"]
+    expect replay(heard[2] + send("3", "table\n")) == ["10.0.0.0/8 2 7"]
+  })
+}
+
+test "clearing a member's last session away doesn't take its new routes" {
+  with_server(() => {
+    expect join("1") == "" and join("2") == ""
+    _ = send("1", "announce 10.0.0.0/8 1\nannounce ::/0 1\n")
+    again = hello("1") + "announce ::/0 1 7\n"
+    (_, reply) =
+      simulate(only: [], () => tasks.all(() => send("1", "quit\n"), () => send("new", again)))
+
+    // The new hello may come before the old session has ended.
+    if reply != "welcome 1 hold 90\n" {
+      expect reply == "bye already-connected\n"
+      expect send("newer", again) == "welcome 1 hold 90\n"
+    }
+
+    expect replay(send("2", "table\n")) == ["::/0 1 7"]
+  })
+}
+
+test "a member that stops reading holds nobody up, and catches up when it reads again" {
+  blocks = List.filled_by(1200, i => "10.{i / 256}.{i % 256}.0/24")
+  long_path = "1" + " 4000000000".repeat(20)
+  with_server(() => {
+    expect join("1") == "" and join("3") == ""
+    expect send("1", blocks.map(block => "announce {block} {long_path}\n").join("")) == ""
+    expect send("1", blocks[1..].map(block => "withdraw {block}\n").join("") + "sync\n")
+      == "synced\n"
+    expect join("2") == "announce 10.0.0.0/24 {long_path}\n"
+    expect replay(send("3", "table\n")) == ["10.0.0.0/24 {long_path}"]
+  })
+}
+
 // Adds fields to the plain config.
 fn config_with(fields: Str) -> Text { "\{" + fields + ", " + plain_config.trim_prefix("\{") }
 
