@@ -10,6 +10,8 @@ import ./tables { Tables, Update }
 // Long work is done in changes of this many blocks, so that other sessions can run in between.
 pub const batch_size = 500
 
+const bytes_per_stale_block = 128  // This allows for a table that has just doubled.
+
 pub const offers_changed = tasks.Notify.new()
 pub const departures_changed = tasks.Notify.new()
 
@@ -33,6 +35,7 @@ pub type Exchange {
   damping: Damping,
   pub readonly tables: Tables = Tables(),
   announcers: Table<Asn, Announcer> = Table(),
+  entry_count: Int = 0,
   departing: Table<Asn, ()> = Table(),  // members whose ended sessions' routes are being withdrawn
   reviews: Agenda<(Asn, Block)> = Agenda(),
 }
@@ -122,6 +125,13 @@ pub fn Exchange.announced_blocks(self, asn: Asn) -> List<Block> {
 pub fn Exchange.finish_departure(edit self, edit tx: Tx, asn: Asn) {
   @departing.remove(asn)
   tx.wake_all(departures_changed)
+}
+
+// The memory that the feeds would need if every member fell behind on every block. It has to be
+// kept free, since withdrawals and joins make feeds grow too, and a server that had run out
+// couldn't even end a session.
+pub fn Exchange.memory_to_reserve(self, member_count: Size) -> Int {
+  @entry_count * member_count * bytes_per_stale_block
 }
 
 pub type Refusal = wrong_first_network | block_not_allowed | too_many_blocks | server_full
@@ -226,7 +236,9 @@ fn Exchange.store(edit self, edit tx: Tx, asn: Asn, block: Block, take entry: En
   }
 
   edit entries = @announcers.get_or_insert(asn, Announcer {}).entries
+  size_before = entries.size()
   if entry.is_empty() { entries.remove(block) } else { entries.put(block, entry) }
+  @entry_count += entries.size() - size_before
 }
 
 // Brings a member up to date on these blocks. The caller has to send the updates, in order.

@@ -20,6 +20,9 @@ pub const options: listener.Options = listener.Options {
 // How much a member may send while it isn't reading what it's sent.
 const max_unread_input = 16 << 20
 
+// Output is sent once there's this much, so a member that has stopped reading holds little of it.
+const max_output_size = 32 << 10
+
 // How long a member that reconnects waits for its last session's routes to be withdrawn.
 const max_departure_wait = 10s
 
@@ -32,6 +35,7 @@ fn leave(asn: Asn) {
 
 type Session {
   member: read Member,
+  member_count: Size,
   // The stale blocks that are left from the last look, with the next at the end. They're finished
   // before the session looks again, so a block that keeps changing can't hold the others up.
   backlog: List<Block> = [],
@@ -46,7 +50,12 @@ pub fn handle_connection(
   member = sign_in(edit connection, setup, tokens) else return
   _seat = take_seat(edit connection, member) else return
   connection.idle_timeout = Duration.from_seconds(setup.hold_seconds)
-  var session = Session { member, output: "welcome {member.asn} hold {setup.hold_seconds}\n" }
+  var session = Session {
+    member,
+    member_count: setup.members.size,
+    output: "welcome {member.asn} hold {setup.hold_seconds}\n",
+  }
+
   session.run(edit connection)
 }
 
@@ -55,8 +64,7 @@ fn Session.run(edit self, edit connection: listener.Connection) {
   asn = @member.asn
   loop {
     if @backlog.is_empty() { @refill_backlog() }
-    @add_updates()
-    @flush(edit connection)
+    @send_batch(edit connection)
 
     var line = connection.read_line_or(
       max_line_size,
@@ -66,7 +74,7 @@ fn Session.run(edit self, edit connection: listener.Connection) {
 
     loop {
       command = protocol.parse_command(line) else {
-        @output.add("bye bad-line\n")
+        @write(edit connection, "bye bad-line\n")
         return @flush(edit connection)
       }
 
@@ -81,12 +89,14 @@ fn Session.obey(edit self, edit connection: listener.Connection, command: Comman
   member = @member
   match command {
     :announce(block, offer) => {
-      has_memory = config.has_memory_for_growth()
+      member_count = @member_count
+      reserve = shared_state.read(Shared, state => state.memory_to_reserve(member_count))
+      has_memory = config.has_memory_for_growth(reserve)
       outcome = shared_state.change(
         Shared,
         (state, tx) => state.announce(edit tx, member, block, offer, Clock.monotonic(), has_memory),
       )
-      @output.add(protocol.outcome_line(block, outcome))
+      @write(edit connection, protocol.outcome_line(block, outcome))
     }
     :withdraw(block) => shared_state.change(
       Shared,
@@ -94,12 +104,12 @@ fn Session.obey(edit self, edit connection: listener.Connection, command: Comman
     )
     :sync => {
       @catch_up(edit connection)
-      @output.add("synced\n")
+      @write(edit connection, "synced\n")
     }
     :list_table => {
       @catch_up(edit connection)
       @list_table(edit connection)
-      @output.add("end\n")
+      @write(edit connection, "end\n")
     }
   }
 }
@@ -107,10 +117,7 @@ fn Session.obey(edit self, edit connection: listener.Connection, command: Comman
 // Sends the updates for every change that has been made so far.
 fn Session.catch_up(edit self, edit connection: listener.Connection) {
   @refill_backlog()
-  while not @backlog.is_empty() {
-    @add_updates()
-    @flush(edit connection)
-  }
+  while not @backlog.is_empty() { @send_batch(edit connection) }
 }
 
 fn Session.list_table(edit self, edit connection: listener.Connection) {
@@ -119,7 +126,7 @@ fn Session.list_table(edit self, edit connection: listener.Connection) {
   for batch in blocks.chunks(batch_size) {
     for block in batch {
       route = shared_state.read(Shared, state => state.tables.route_of(asn, block)) else continue
-      @output.add(protocol.table_line(block, route.value))
+      @write(edit connection, protocol.table_line(block, route.value))
     }
 
     @flush(edit connection)
@@ -132,13 +139,21 @@ fn Session.refill_backlog(edit self) {
   @backlog.reverse()
 }
 
-// Moves a batch from the backlog to the output.
-fn Session.add_updates(edit self) {
-  if @backlog.is_empty() { return }
+// Sends the output so far, and the updates for a batch of the backlog.
+fn Session.send_batch(edit self, edit connection: listener.Connection) {
   asn = @member.asn
   batch = @backlog.split_off(max(@backlog.size - batch_size, 0)).reversed()
-  updates = shared_state.change(Shared, (state, _) => state.take_updates(asn, batch))
-  for update in updates { @output.add(protocol.update_line(update)) }
+  if not batch.is_empty() {
+    updates = shared_state.change(Shared, (state, _) => state.take_updates(asn, batch))
+    for update in updates { @write(edit connection, protocol.update_line(update)) }
+  }
+
+  @flush(edit connection)
+}
+
+fn Session.write(edit self, edit connection: listener.Connection, line: Str) {
+  @output.add(line)
+  if @output.size >= max_output_size { @flush(edit connection) }
 }
 
 // Sends the output, and gives other sessions a turn.

@@ -42,7 +42,7 @@ class Member:
     """Keeps a table by replaying the updates that it reads."""
 
     def __init__(self, asn):
-        self.socket = socket.create_connection(("127.0.0.1", PORT), timeout=120)
+        self.socket = socket.create_connection(("127.0.0.1", PORT), timeout=60)
         self.lines = self.socket.makefile("r")
         self.table = {}
         self.send([f"hello {token(asn)}"])
@@ -149,6 +149,24 @@ def full_server():
         reader.read_until_empty()
 
 
+def stalled_members(count):
+    """Members that all stop reading can't use up the memory that's needed to withdraw routes."""
+    with server(2 + count, {"STET_MEMORY": "200M"}):
+        announcer, reader = Member(1), Member(2)
+        stalled = [Member(3 + i) for i in range(count)]
+        long_path = "1" + " 4000000000" * 300  # These routes fill the stalled members' sockets.
+        announcer.send(f"announce {block(i)} {long_path}" for i in range(2000))
+        while not announcer.sync():
+            reader.sync()
+            announcer.send(f"announce {block(len(reader.table) + i)} 1" for i in range(1000))
+        reader.sync()
+        announcer.close()
+        reader.read_until_empty()
+        for member in stalled:
+            member.close()
+        Member(1).expect_table({})
+
+
 def timed(check, *arguments):
     start = time.monotonic()
     check(*arguments)
@@ -160,3 +178,4 @@ if __name__ == "__main__":
     timed(large_table, 100_000)
     timed(longest_lines, 2000)
     timed(full_server)
+    timed(stalled_members, 200)
