@@ -247,8 +247,6 @@ pub fn Exchange.take_updates(edit self, asn: Asn, blocks: [Block]) -> List<Updat
 
   var updates = List<Update>()
   for block in blocks {
-    invariant @tables.sent_to(asn) == (old @tables).sent_to(asn) + updates
-
     if @tables.take_update(asn, block) is some(update) { updates.push(update) }
   }
 

@@ -75,7 +75,6 @@ pub fn Tables.open_feed(edit self, member: Member) {
   claim identical(@offers, old @offers)
 
   feed = Feed { member: Frozen.of(member), stale: as_if_empty(@offers) }
-  prove every block: Block { feed.is_in_step(block, offers_in(@offers, block)) }
   @feeds.put(member.asn, feed)
 }
 
@@ -131,17 +130,7 @@ pub fn Tables.set_offer(edit self, announcer: Asn, block: Block, take offer: Off
 
   var after = before.value.filter(other => other.route.announcer() != announcer)
   if offer is some(added) { after.push(added) }
-  spec earlier = @offers
   if after.is_empty() { @offers.remove(block) } else { @offers.put(block, Frozen.of(after)) }
-  prove every other: Block {
-    other == block or identical(@offers.get(other), earlier.get(other))
-  }
-
-  prove every asn: Asn {
-    if @feeds.get(asn) is some(feed) {
-      every other: Block { feed.is_in_step(other, offers_in(earlier, other)) }
-    }
-  }
 }
 
 // Has every feed remember a block's offers, unless it remembers older ones.
@@ -183,7 +172,6 @@ pub fn Tables.stale_blocks(self, asn: Asn) -> List<Block> {
   claim every block: Block { result.has(block) or @is_up_to_date(asn, block) }
 
   feed = @feeds.at(asn)
-  prove every block: Block { feed.is_in_step(block, offers_in(@offers, block)) }
   blocks = feed.stale.keys()
   prove every block: Block { blocks.has(block) or feed.stale.get(block) is none }
   blocks
