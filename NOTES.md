@@ -17,3 +17,21 @@
 6. A route that keeps flapping is kept from me, and comes back by itself once it has settled. One
    withdrawal never suppresses a route.
 7. Nobody else can announce or withdraw routes in my name.
+
+## Other rules
+- A penalty belongs to one announcer's route to one block. It outlasts the session, and a route that
+  goes with its session, or is replaced by a refused one, is penalized as if it were withdrawn.
+- A penalty is rounded to a whole number at each withdrawal, and forgotten once it has faded to 100.
+  Until then, a withdrawn block counts toward its member's `max_blocks`.
+- A suppressed route returns up to a second after its time.
+- A member that's behind is sent only the net change to a block, so it may never hear of a route that
+  came and went. Updates for different blocks, and a table's lines, come in no promised order.
+- A route's labels are sorted and sent once each. A block is sent in its standard spelling.
+- An address with no prefix length is a block of one address. A block with bits set after its prefix,
+  an unknown tag and an empty line are bad lines, which end the session.
+- A second session for a member is refused, and the first carries on. A member that reconnects waits
+  up to 10 seconds for its old routes to be withdrawn, and is then told to try later.
+- A connection has 10 seconds to say hello. A member that reads nothing for 60 seconds while there's
+  output for it is disconnected, with no `bye`.
+- A member in the config that has no token can't sign in. A token for anyone else stops the server
+  from starting.
