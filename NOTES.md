@@ -32,6 +32,9 @@
 - A second session for a member is refused, and the first carries on. A member that reconnects waits
   up to 10 seconds for its old routes to be withdrawn, and is then told to try later.
 - A connection has 10 seconds to say hello. A member that reads nothing for 60 seconds while there's
-  output for it is disconnected, with no `bye`.
+  output for it is disconnected, with no `bye`. So is one whose hold time runs out while its socket
+  is full.
+- Any input restarts the hold time, even part of a line, or input that the server has no room to read
+  yet. Reading updates doesn't.
 - A member in the config that has no token can't sign in. A token for anyone else stops the server
   from starting.

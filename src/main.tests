@@ -1,7 +1,7 @@
 // These tests run the real main on a simulated network and clock. The members are the networks
 // 1, 2 and 3, and each has a connection that's named by its number.
 import tasks
-import server/scenarios { checkpoint, close, send_sigterm, start, wait, write_bytes }
+import server/scenarios { becomes_true, checkpoint, close, send_sigterm, start, wait, write_bytes }
 
 with scenarios
 
@@ -249,6 +249,51 @@ test "a member that stops reading holds nobody up, and catches up when it reads 
 
 // Adds fields to the plain config.
 fn config_with(fields: Str) -> Text { "\{" + fields + ", " + plain_config.trim_prefix("\{") }
+
+// Member 1 announces a block, and then sends and reads nothing. A second later, member 2 announces
+// more than fits in member 1's socket. Returns the whole seconds for which member 1's route lasts.
+fn seconds_that_a_stalled_members_route_lasts() -> Int {
+  expect join("1") == "" and join("2") == ""
+  since = checkpoint()
+  expect send("1", "announce ::/0 1\n") == ""
+  path = "2" + " 4000000000".repeat(300)
+  routes = List.filled_by(50, i => "announce 10.{i}.0.0/16 {path}\n")
+  expect send("2", routes.join("")) == "announce ::/0 1\n"
+  expect becomes_true(100s, () => send("2", "sync\n").contains("withdraw ::/0\n"))
+  (checkpoint().at - since.at) / 1000
+}
+
+test "a silent member whose socket is full loses its routes after the hold time" {
+  with_server(config_with(`"hold_seconds": 3`), () => {
+    expect seconds_that_a_stalled_members_route_lasts() == 3
+  })
+}
+
+test "a member that reads nothing loses its routes after a minute, even with a longer hold time" {
+  with_server(() => { expect seconds_that_a_stalled_members_route_lasts() == 61 })
+}
+
+test "being sent updates doesn't keep a silent member's session alive" {
+  with_server(config_with(`"hold_seconds": 5`), () => {
+    expect join("1") == "" and join("2") == ""
+    for hop in 10..14 {
+      expect send("2", "announce ::/0 2 {hop}\n") == ""
+      expect receive("1") == "announce ::/0 2 {hop}\n"
+    }
+
+    expect send_last("1", "") == "bye silent\n"
+  })
+}
+
+test "a line may arrive in pieces, each within the hold time, and may have 4096 bytes" {
+  ending = each("\n", " ")
+  with_server(config_with(`"hold_seconds": 2`), () => {
+    expect join("1") == ""
+    for piece in ["sy", "nc", " ".repeat(4092), "\r"] { expect send("1", piece) == "" }
+    expect send("1", "\n") == "synced\n"
+    expect send_last("1", "sync" + " ".repeat(4093) + ending) == "bye line-too-long\n"
+  })
+}
 
 test "a flapping route gives way to the second best, and returns by itself once it has settled" {
   with_server(config_with(`"damping": {"half_life_seconds": 30}`), () => {

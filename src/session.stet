@@ -1,11 +1,11 @@
 // One member's connection, from its hello to its end.
 import net
 import shared_state
-import tasks
 import server/auth_throttle
 import server/config
 import server/listener
 import ./exchange { Shared, batch_size }
+import ./link { Link }
 import ./member { Member }
 import ./protocol { Command, max_line_size }
 import ./route { Asn, Block }
@@ -16,12 +16,6 @@ pub const options: listener.Options = listener.Options {
   files_per_connection: 0,
   shutdown_timeout: 4s,
 }
-
-// How much a member may send while it isn't reading what it's sent.
-const max_unread_input = 16 << 20
-
-// Output is sent once there's this much, so a member that has stopped reading holds little of it.
-const max_output_size = 32 << 10
 
 // How long a member that reconnects waits for its last session's routes to be withdrawn.
 const max_departure_wait = 10s
@@ -36,10 +30,10 @@ fn leave(asn: Asn) {
 type Session {
   member: read Member,
   member_count: Size,
+  link: Link,
   // The stale blocks that are left from the last look, with the next at the end. They're finished
   // before the session looks again, so a block that keeps changing can't hold the others up.
   backlog: List<Block> = [],
-  output: Text = "",
 }
 
 pub fn handle_connection(
@@ -49,13 +43,13 @@ pub fn handle_connection(
 ) {
   member = sign_in(edit connection, setup, tokens) else return
   _seat = take_seat(edit connection, member) else return
-  connection.idle_timeout = Duration.from_seconds(setup.hold_seconds)
   var session = Session {
     member,
     member_count: setup.members.size,
-    output: "welcome {member.asn} hold {setup.hold_seconds}\n",
+    link: Link(edit connection, Duration.from_seconds(setup.hold_seconds)),
   }
 
+  session.link.write(edit connection, "welcome {member.asn} hold {setup.hold_seconds}\n")
   session.run(edit connection)
 }
 
@@ -66,21 +60,19 @@ fn Session.run(edit self, edit connection: listener.Connection) {
     if @backlog.is_empty() { @refill_backlog() }
     @send_batch(edit connection)
 
-    var line = connection.read_line_or(
-      max_line_size,
+    @link.wait(
+      edit connection,
       exchange.offers_changed,
       () => shared_state.read(Shared, state => state.tables.has_stale_blocks(asn)),
-    ) else continue
+    )
 
-    loop {
+    while link.next_line(edit connection) is some(line) {
       command = protocol.parse_command(line) else {
-        @write(edit connection, "bye bad-line\n")
-        return @flush(edit connection)
+        @link.write(edit connection, "bye bad-line\n")
+        return @link.flush(edit connection)
       }
 
       @obey(edit connection, command)
-      if not connection.buffered().has('\n') { break }
-      line = connection.read_line(max_line_size)
     }
   }
 }
@@ -96,7 +88,7 @@ fn Session.obey(edit self, edit connection: listener.Connection, command: Comman
         Shared,
         (state, tx) => state.announce(edit tx, member, block, offer, Clock.monotonic(), has_memory),
       )
-      @write(edit connection, protocol.outcome_line(block, outcome))
+      @link.write(edit connection, protocol.outcome_line(block, outcome))
     }
     :withdraw(block) => shared_state.change(
       Shared,
@@ -104,12 +96,12 @@ fn Session.obey(edit self, edit connection: listener.Connection, command: Comman
     )
     :sync => {
       @catch_up(edit connection)
-      @write(edit connection, "synced\n")
+      @link.write(edit connection, "synced\n")
     }
     :list_table => {
       @catch_up(edit connection)
       @list_table(edit connection)
-      @write(edit connection, "end\n")
+      @link.write(edit connection, "end\n")
     }
   }
 }
@@ -126,10 +118,10 @@ fn Session.list_table(edit self, edit connection: listener.Connection) {
   for batch in blocks.chunks(batch_size) {
     for block in batch {
       route = shared_state.read(Shared, state => state.tables.route_of(asn, block)) else continue
-      @write(edit connection, protocol.table_line(block, route.value))
+      @link.write(edit connection, protocol.table_line(block, route.value))
     }
 
-    @flush(edit connection)
+    @link.flush(edit connection)
   }
 }
 
@@ -145,23 +137,10 @@ fn Session.send_batch(edit self, edit connection: listener.Connection) {
   batch = @backlog.split_off(max(@backlog.size - batch_size, 0)).reversed()
   if not batch.is_empty() {
     updates = shared_state.change(Shared, (state, _) => state.take_updates(asn, batch))
-    for update in updates { @write(edit connection, protocol.update_line(update)) }
+    for update in updates { @link.write(edit connection, protocol.update_line(update)) }
   }
 
-  @flush(edit connection)
-}
-
-fn Session.write(edit self, edit connection: listener.Connection, line: Str) {
-  @output.add(line)
-  if @output.size >= max_output_size { @flush(edit connection) }
-}
-
-// Sends the output, and gives other sessions a turn.
-fn Session.flush(edit self, edit connection: listener.Connection) {
-  output = replace(edit @output, "")
-  if not output.is_empty() { connection.send_while_reading(output, max_unread_input) }
-  connection.mark_idle()
-  if not tasks.yield_now() { fail listener.EndReason.draining }
+  @link.flush(edit connection)
 }
 
 // Joins the exchange, once the member's last session has been cleared away. If it can't, this says

@@ -167,6 +167,49 @@ def stalled_members(count):
         Member(1).expect_table({})
 
 
+def behind_member(behavior):
+    """Member 1 has far more updates waiting than its socket holds. Only speaking keeps it in."""
+    hold = 2
+    with server(2, hold_seconds=hold):
+        behind, watcher = Member(1), Member(2)
+        behind.send([f"announce {block(0)} 1"])
+        spoke_at = time.monotonic()
+        routes = {block(i): "2" + " 4000000000" * 300 for i in range(1, 6000)}
+        watcher.send(f"announce {name} {path}" for name, path in routes.items())
+        watcher.sync()
+        while watcher.table and time.monotonic() < spoke_at + 2.5 * hold:
+            time.sleep(0.05)
+            if behavior == "speaks":
+                behind.send([f"announce {block(0)} 1"])
+            elif behavior == "reads":
+                with contextlib.suppress(ConnectionResetError):
+                    behind.socket.recv(64 << 10)
+            watcher.sync()
+        if behavior == "speaks":
+            assert watcher.table == {block(0): "1"}
+            behind.expect_table(routes)
+        else:
+            assert watcher.table == {}
+            assert hold - 0.1 <= time.monotonic() - spoke_at < hold + 1.5
+
+
+def sends_before_reading():
+    """A member may send more than its socket holds, and close its side, before it reads anything."""
+    with server(2):
+        announcer = Member(1)
+        routes = {block(i): "1" + " 4000000000" * 300 for i in range(6000)}
+        announcer.send(f"announce {name} {path}" for name, path in routes.items())
+        assert announcer.sync() == []
+        sender = Member(2)
+        sender.send(["sync"] + ["withdraw 192.0.2.0/24" + " " * 4000] * 3000 + ["table"])
+        sender.socket.shutdown(socket.SHUT_WR)
+        time.sleep(0.2)
+        replies = []
+        while replies[-1:] != [["end"]]:
+            replies += filter(None, [sender.read()])
+        assert len(replies) == len(routes) + 2 and sender.table == routes
+
+
 def timed(check, *arguments):
     start = time.monotonic()
     check(*arguments)
@@ -179,3 +222,6 @@ if __name__ == "__main__":
     timed(longest_lines, 2000)
     timed(full_server)
     timed(stalled_members, 200)
+    timed(sends_before_reading)
+    for behavior in ("does nothing", "reads", "speaks"):
+        timed(behind_member, behavior)
