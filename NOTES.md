@@ -9,7 +9,8 @@
 
 ## Rules that must always hold
 1. I'm never sent a path that already contains my network.
-2. I'm never sent a route that its announcer withheld from me.
+2. I'm never sent a route that its announcer withheld from me, and it makes no difference to the
+   lines that I'm sent, or to their order.
 3. I get the best route that I'm allowed, by my own policy. Hiding the best one from me never hides
    the second best.
 4. Replaying the updates that I was sent gives exactly my table, and each of them changes it.
@@ -25,7 +26,8 @@
   Until then, a withdrawn block counts toward its member's `max_blocks`.
 - A suppressed route returns up to a second after its time.
 - A member that's behind is sent only the net change to a block, so it may never hear of a route that
-  came and went. Updates for different blocks, and a table's lines, come in no promised order.
+  came and went. Updates for different blocks come in no promised order.
+- A table is listed by address, with IPv4 first, and a block before those inside it.
 - A route's labels are sorted and sent once each. A block is sent in its standard spelling.
 - An address with no prefix length is a block of one address. A block with bits set after its prefix,
   an unknown tag and an empty line are bad lines, which end the session.

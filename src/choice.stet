@@ -58,6 +58,20 @@ pub fn best_route(member: Member, block: Block, offers: [Offer]) -> Frozen<Route
   leader?.route
 }
 
+pub spec fn has_one_from_each(offers: [Offer]) -> Bool {
+  every a in offers {
+    every b in offers { a.route.path[0] != b.route.path[0] or a == b }
+  }
+}
+
+// Offers that are withheld from a member make no difference to its route.
+pub proof fn withheld_offers_are_ignored(member: Member, block: Block, a: [Offer], b: [Offer]) {
+  require has_one_from_each(a)
+  require every offer in a { is_withheld(offer, member.asn) or b.has(offer) }
+  require every offer in b { is_withheld(offer, member.asn) or a.has(offer) }
+  claim best_route(member, block, a) == best_route(member, block, b)
+}
+
 type Candidate { route: Frozen<Route>, preference: Int }
 
 // A block has one route from each announcer, so there are no ties.

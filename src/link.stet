@@ -57,13 +57,18 @@ pub fn Link.write(edit self, edit connection: Connection, line: Str) {
   if @output.size >= max_output_size { @flush(edit connection) }
 }
 
-// Sends the output, and gives other sessions a turn. It fails if the hold time has run out.
+// Sends the output, and then pauses.
 pub fn Link.flush(edit self, edit connection: Connection) {
   output = replace(edit @output, "")
 
   // Part of a line may have gone, so no goodbye can follow a failure.
   @send(edit connection, output) catch _ { fail EndReason.aborted }
   connection.mark_idle()
+  @pause(edit connection)
+}
+
+// Gives other sessions a turn. It fails if the hold time has run out.
+pub fn Link.pause(edit self, edit connection: Connection) {
   if not tasks.yield_now() { fail EndReason.draining }
   @check_hold_time(edit connection)
 }

@@ -179,6 +179,33 @@ test "a member's table is listed after the updates that lead to it" {
   })
 }
 
+test "a withheld route doesn't show in the order of a member's lines" {
+  secret = each("", "announce 10.2.0.0/16 1 not:3\n", "announce 10.2.0.0/16 1 only:2\n")
+  is_early = each(true, false)
+  with_server(() => {
+    expect join("1") == "" and join("2") == ""
+    if is_early { expect join("3") == "" }
+    _ = send("1", secret)
+    _ = send("2", "announce 10.1.0.0/16 2\nannounce 10.2.0.0/16 2\n")
+    expect (if is_early { receive("3") } else { join("3") })
+      == "announce 10.1.0.0/16 2\nannounce 10.2.0.0/16 2\n"
+    expect send("3", "table\n") == "route 10.1.0.0/16 2\nroute 10.2.0.0/16 2\nend\n"
+  })
+}
+
+// Updates go out in batches, with replies in between, so a reply's place shows what filled a batch.
+test "withheld routes don't show in where a reply comes among a member's updates" {
+  secret_count = each(0, 600)
+  with_server(() => {
+    expect join("1") == "" and join("2") == ""
+    secrets = List.filled_by(secret_count, i => "announce 10.0.{i / 256}.{i % 256} 1 only:9\n")
+    _ = send("1", secrets.join(""))
+    _ = send("2", "announce 10.1.0.0/16 2\n")
+    expect send("3", hello("3") + "announce 11.0.0.0/8 3\n")
+      == "welcome 3 hold 90\nannounce 10.1.0.0/16 2\nrefused 11.0.0.0/8 block-not-allowed\n"
+  })
+}
+
 // Applies a session's updates to an empty table, which has to equal the one that's listed at its
 // end. Returns that table's lines, in order.
 fn replay(transcript: Str) -> List<Text> {

@@ -4,6 +4,28 @@ import addr
 // An address block, such as 192.0.2.0/24 or 2001:db8::/32.
 pub type Block = addr.Net
 
+// IPv4 comes before IPv6, and a block before those inside it.
+fn address_key(block: Block) -> (Int, u64, u64, Int) {
+  match block.first {
+    :v4(address) => (4, 0, address, block.prefix_length)
+    :v6(high, low) => (6, high, low, block.prefix_length)
+  }
+}
+
+pub spec fn is_in_address_order(blocks: [Block]) -> Bool {
+  blocks.strictly_sorted((a, b) => address_key(a) < address_key(b))
+}
+
+// Sorts blocks, and drops any repeats.
+pub fn in_address_order(take blocks: List<Block>) -> List<Block> {
+  claim is_in_address_order(result)
+  claim every block: Block { result.has(block) == (old blocks).has(block) }
+
+  blocks.sort_by(block => address_key(block))
+  blocks.dedup()
+  blocks
+}
+
 // A network's number (its autonomous system number). Zero is reserved.
 pub type Asn = u32 where it > 0
 

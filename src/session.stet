@@ -121,7 +121,8 @@ fn Session.list_table(edit self, edit connection: listener.Connection) {
       @link.write(edit connection, protocol.table_line(block, route.value))
     }
 
-    @link.flush(edit connection)
+    // A flush here would show where a batch ends, and so how many of its blocks were withheld.
+    @link.pause(edit connection)
   }
 }
 

@@ -4,10 +4,14 @@
 // change, each feed keeps the offers that its member last heard about, until its session gets round
 // to comparing the two. So a member that's up to date costs no memory, and one that's slow costs an
 // entry for each block, however often that block changes.
+//
+// A member mustn't be able to infer a route that's withheld from it. So such a route never touches
+// its feed, and blocks are listed by address, and not in the order of a table that all members
+// share.
 import shared_state { Table, Visitor }
-import ./choice { best_route, is_withheld }
+import ./choice { best_route, has_one_from_each, is_withheld, withheld_offers_are_ignored }
 import ./member { Member }
-import ./route { Asn, Block, Offer, Route }
+import ./route { Asn, Block, Offer, Route, in_address_order }
 
 // The offers for one block, with at most one from each announcer.
 type Offers = Frozen<List<Offer>>
@@ -32,6 +36,7 @@ pub type Tables { offers: Table<Block, Offers> = Table(), feeds: Table<Asn, Feed
   claim every asn: Asn {
     if @feeds.get(asn) is some(feed) { feed.member.asn == asn }
   }
+  claim every block: Block { has_one_from_each(offers_in(@offers, block)) }
   // Replaying a member's updates gives its best route among the offers that it last heard about.
   claim every asn: Asn {
     every block: Block {
@@ -74,37 +79,43 @@ pub fn Tables.open_feed(edit self, member: Member) {
   claim @sent_to(member.asn).is_empty()
   claim identical(@offers, old @offers)
 
-  feed = Feed { member: Frozen.of(member), stale: as_if_empty(@offers) }
+  feed = Feed { member: Frozen.of(member), stale: as_if_empty(@offers, member.asn) }
+  prove every block: Block { feed.is_in_step(block, offers_in(@offers, block)) }
   @feeds.put(member.asn, feed)
 }
 
-// Returns a table with the same blocks, and no offers for any of them.
-fn as_if_empty(offers: Table<Block, Offers>) -> Table<Block, Offers> {
+// Returns a table with the blocks that a member may hear of, and no offers for any of them.
+fn as_if_empty(offers: Table<Block, Offers>, asn: Asn) -> Table<Block, Offers> {
   claim every block: Block {
-    if result.get(block) is some(found) {
-      found.value.is_empty()
-    } else {
-      offers.get(block) is none
-    }
+    if result.get(block) is some(found) { found.value.is_empty() }
+  }
+
+  claim every block: Block {
+    result.has(block) == is_any_for(offers_in(offers, block), asn)
   }
 
   no_offers: Offers = Frozen.of([])
-  blocks = offers.keys()
-  prove every block: Block { blocks.has(block) or offers.get(block) is none }
+  blocks = offers.keys_where((_, found) => is_any_for(found.value, asn))
+  prove every block: Block {
+    blocks.has(block) == is_any_for(offers_in(offers, block), asn)
+  }
+
   var emptied = Table<Block, Offers>()
   for at, block in blocks {
     invariant every each: Block {
-      if emptied.get(each) is some(found) {
-        found.value.is_empty()
-      } else {
-        not blocks[..at].has(each)
-      }
+      if emptied.get(each) is some(found) { found.value.is_empty() }
     }
+
+    invariant every each: Block { emptied.has(each) == blocks[..at].has(each) }
 
     emptied.put(block, no_offers)
   }
 
   emptied
+}
+
+fn is_any_for(offers: [Offer], asn: Asn) -> Bool {
+  offers.any(offer => offer.audience.includes(asn))
 }
 
 pub fn Tables.close_feed(edit self, asn: Asn) { @feeds.remove(asn) }
@@ -126,19 +137,37 @@ pub fn Tables.set_offer(edit self, announcer: Asn, block: Block, take offer: Off
   }
 
   before: Offers = @offers.get(block) else Frozen.of([])
-  @mark_stale(block, before)
+  replaced = before.value.first_where(other => other.route.announcer() == announcer)
+  @mark_stale(block, before, replaced, offer)
 
   var after = before.value.filter(other => other.route.announcer() != announcer)
   if offer is some(added) { after.push(added) }
+  prove has_one_from_each(after)
+  prove every asn: Asn {
+    if @feeds.get(asn) is some(feed) and not feed.stale.has(block) {
+      best_route(feed.member.value, block, before.value)
+        == best_route(feed.member.value, block, after)
+    }
+  } by {
+    if @feeds.get(asn) is some(feed) {
+      withheld_offers_are_ignored(feed.member.value, block, before.value, after)
+    }
+  }
+
   if after.is_empty() { @offers.remove(block) } else { @offers.put(block, Frozen.of(after)) }
 }
 
-// Has every feed remember a block's offers, unless it remembers older ones.
-fn Tables.mark_stale(edit self, block: Block, current: Offers) {
+fn is_for(offer: Offer?, asn: Asn) -> Bool { offer is some(found) and found.audience.includes(asn) }
+
+// Has each feed that may hear of either offer remember the block's offers, unless it remembers
+// older ones.
+fn Tables.mark_stale(edit self, block: Block, current: Offers, replaced: Offer?, added: Offer?) {
   proved require identical(current.value[..], offers_in(@offers, block))
   claim identical(@offers, old @offers)
   claim every asn: Asn {
-    if @feeds.get(asn) is some(feed) { feed.stale.has(block) }
+    if @feeds.get(asn) is some(feed) and (is_for(replaced, asn) or is_for(added, asn)) {
+      feed.stale.has(block)
+    }
   }
 
   members = @feeds.keys()
@@ -146,7 +175,9 @@ fn Tables.mark_stale(edit self, block: Block, current: Offers) {
   for at, asn in members {
     invariant every each: Asn { @feeds.has(each) == (old @feeds).has(each) }
     invariant every each in members[..at] {
-      @feeds.get(each) is some(feed) and feed.stale.has(block)
+      if is_for(replaced, each) or is_for(added, each) {
+        @feeds.get(each) is some(feed) and feed.stale.has(block)
+      }
     }
 
     invariant every each: Asn {
@@ -159,6 +190,7 @@ fn Tables.mark_stale(edit self, block: Block, current: Offers) {
       }
     }
 
+    if not is_for(replaced, asn) and not is_for(added, asn) { continue }
     edit feed = @feeds.at_to_edit(asn)
     if not feed.stale.has(block) { feed.stale.put(block, current) }
   }
@@ -174,7 +206,7 @@ pub fn Tables.stale_blocks(self, asn: Asn) -> List<Block> {
   feed = @feeds.at(asn)
   blocks = feed.stale.keys()
   prove every block: Block { blocks.has(block) or feed.stale.get(block) is none }
-  blocks
+  in_address_order(blocks)
 }
 
 spec fn Tables.is_up_to_date(self, asn: Asn, block: Block) -> Bool {
@@ -226,7 +258,7 @@ pub fn Tables.blocks_of(self, asn: Asn) -> List<Block> {
   prove every block: Block { feed.is_in_step(block, offers_in(@offers, block)) }
   prove every block: Block { offered.has(block) or @offers.get(block) is none }
   prove every block: Block { stale.has(block) or feed.stale.get(block) is none }
-  offered + stale.filter(block => not @offers.has(block))
+  in_address_order(offered + stale.filter(block => not @offers.has(block)))
 }
 
 // A member's route to a block, as of its last update. So a table that's listed a few blocks at a

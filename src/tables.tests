@@ -72,3 +72,13 @@ test "a member's table is as of its last update" {
   expect tables.take_paths(9) == [[]]
   expect tables.blocks_of(9).is_empty()
 }
+
+test "blocks are listed by address, whatever order they came in" {
+  names: List<Str> = [
+    "9.0.0.0/8", "10.0.0.0/8", "10.0.0.0/16", "200.0.0.0/8", "::/0", "::1", "1::/16",
+  ]
+  blocks = names.map(name => samples.block(name))
+  var tables = with_member(9)
+  for block in reverse blocks { tables.set_offer(1, block, offer([1])) }
+  expect tables.stale_blocks(9) == blocks and tables.blocks_of(9) == blocks
+}
