@@ -16,6 +16,15 @@ pub spec fn is_in_address_order(blocks: [Block]) -> Bool {
   blocks.strictly_sorted((a, b) => address_key(a) < address_key(b))
 }
 
+// Blocks that are in address order can't tell which came first.
+pub proof fn one_address_order(a: [Block], b: [Block]) {
+  require is_in_address_order(a), is_in_address_order(b)
+  require every block: Block { a.has(block) == b.has(block) }
+  claim a == b
+
+  same_members_sorted(a, b, (x, y) => address_key(x) < address_key(y))
+}
+
 // Sorts blocks, and drops any repeats.
 pub fn in_address_order(take blocks: List<Block>) -> List<Block> {
   claim is_in_address_order(result)

@@ -7,11 +7,15 @@
 //
 // A member mustn't be able to infer a route that's withheld from it. So such a route never touches
 // its feed, and blocks are listed by address, and not in the order of a table that all members
-// share.
+// share. secrecy.stet proves that this is enough.
+part secrecy
+
 import shared_state { Table, Visitor }
 import ./choice { best_route, has_one_from_each, is_withheld, withheld_offers_are_ignored }
 import ./member { Member }
-import ./route { Asn, Block, Offer, Route, in_address_order }
+import ./route {
+  Asn, Block, Offer, Route, in_address_order, is_in_address_order, one_address_order,
+}
 
 // The offers for one block, with at most one from each announcer.
 type Offers = Frozen<List<Offer>>
@@ -57,6 +61,21 @@ pub spec fn Tables.has_offer(self, block: Block, offer: Offer) -> Bool {
   offers_in(@offers, block).has(offer)
 }
 
+spec fn Tables.member_of(self, asn: Asn) -> Member? {
+  if @feeds.get(asn) is some(feed) { feed.member.value } else { none }
+}
+
+spec fn Tables.is_stale(self, asn: Asn, block: Block) -> Bool {
+  @feeds.get(asn) is some(feed) and feed.stale.has(block)
+}
+
+// Whether the two have the same members, who have been sent the same updates.
+spec fn have_same_feeds(a: Tables, b: Tables) -> Bool {
+  every asn: Asn {
+    a.member_of(asn) == b.member_of(asn) and a.sent_to(asn) == b.sent_to(asn)
+  }
+}
+
 pub fn Tables.new() -> Tables { Tables {} }
 
 pub fn Tables.visit_tables(edit self, edit visitor: Visitor) {
@@ -64,6 +83,11 @@ pub fn Tables.visit_tables(edit self, edit visitor: Visitor) {
     every offer: Offer {
       @has_offer(block, offer) == (old self).has_offer(block, offer)
     }
+  }
+
+  claim have_same_feeds(self, old self)
+  claim every asn: Asn {
+    every block: Block { @is_stale(asn, block) == (old self).is_stale(asn, block) }
   }
 
   @offers.visit(edit visitor)
@@ -136,8 +160,21 @@ pub fn Tables.set_offer(edit self, announcer: Asn, block: Block, take offer: Off
     }
   }
 
+  // Just the members that may hear of the old offer or the new one are due another look at the
+  // block.
+  claim have_same_feeds(self, old self)
+  claim every asn: Asn {
+    every each: Block {
+      @is_stale(asn, each)
+        == ((old self).is_stale(asn, each)
+          or (each == block
+            and @has_feed(asn)
+            and (is_for(offer, asn) or is_for((old self).offer_from(announcer, block), asn))))
+    }
+  }
+
   before: Offers = @offers.get(block) else Frozen.of([])
-  replaced = before.value.first_where(other => other.route.announcer() == announcer)
+  replaced = @offer_from(announcer, block)
   @mark_stale(block, before, replaced, offer)
 
   var after = before.value.filter(other => other.route.announcer() != announcer)
@@ -157,6 +194,10 @@ pub fn Tables.set_offer(edit self, announcer: Asn, block: Block, take offer: Off
   if after.is_empty() { @offers.remove(block) } else { @offers.put(block, Frozen.of(after)) }
 }
 
+fn Tables.offer_from(self, announcer: Asn, block: Block) -> read Offer? {
+  offers_in(@offers, block).first_where(offer => offer.route.announcer() == announcer)
+}
+
 fn is_for(offer: Offer?, asn: Asn) -> Bool { offer is some(found) and found.audience.includes(asn) }
 
 // Has each feed that may hear of either offer remember the block's offers, unless it remembers
@@ -164,9 +205,12 @@ fn is_for(offer: Offer?, asn: Asn) -> Bool { offer is some(found) and found.audi
 fn Tables.mark_stale(edit self, block: Block, current: Offers, replaced: Offer?, added: Offer?) {
   proved require identical(current.value[..], offers_in(@offers, block))
   claim identical(@offers, old @offers)
+  claim have_same_feeds(self, old self)
   claim every asn: Asn {
-    if @feeds.get(asn) is some(feed) and (is_for(replaced, asn) or is_for(added, asn)) {
-      feed.stale.has(block)
+    every each: Block {
+      @is_stale(asn, each)
+        == ((old self).is_stale(asn, each)
+          or (each == block and @has_feed(asn) and (is_for(replaced, asn) or is_for(added, asn))))
     }
   }
 
@@ -174,9 +218,14 @@ fn Tables.mark_stale(edit self, block: Block, current: Offers, replaced: Offer?,
   prove every asn: Asn { members.has(asn) or @feeds.get(asn) is none }
   for at, asn in members {
     invariant every each: Asn { @feeds.has(each) == (old @feeds).has(each) }
-    invariant every each in members[..at] {
-      if is_for(replaced, each) or is_for(added, each) {
-        @feeds.get(each) is some(feed) and feed.stale.has(block)
+    invariant have_same_feeds(self, old self)
+    invariant every each: Asn {
+      every other: Block {
+        @is_stale(each, other)
+          == ((old self).is_stale(each, other)
+            or (other == block
+              and members[..at].has(each)
+              and (is_for(replaced, each) or is_for(added, each))))
       }
     }
 
@@ -202,6 +251,8 @@ pub fn Tables.has_stale_blocks(self, asn: Asn) -> Bool { not @feeds.at(asn).stal
 pub fn Tables.stale_blocks(self, asn: Asn) -> List<Block> {
   // For every other block, the member's updates already add up to its best route.
   claim every block: Block { result.has(block) or @is_up_to_date(asn, block) }
+  claim every block: Block { result.has(block) == @is_stale(asn, block) }
+  claim is_in_address_order(result)
 
   feed = @feeds.at(asn)
   blocks = feed.stale.keys()
@@ -251,6 +302,7 @@ pub fn Tables.take_update(edit self, asn: Asn, block: Block) -> Update? {
 // Every block that may be in a member's table.
 pub fn Tables.blocks_of(self, asn: Asn) -> List<Block> {
   claim every block: Block { result.has(block) or replay(@sent_to(asn), block) is none }
+  claim is_in_address_order(result)
 
   feed = @feeds.at(asn)
   offered = @offers.keys()
