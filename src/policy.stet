@@ -1,6 +1,6 @@
 // A member's filters and preferences, as the config file gives them.
 import json { Json }
-import ./route { Asn, Block, Label, Route }
+import ./route { Asn, Block, Label, Route, is_within }
 
 pub const default_preference = 100
 
@@ -22,7 +22,20 @@ pub data Rule is Json {
   then: Verdict,
 }
 
+// This is README.md's table of conditions. Only claims use it.
+spec fn meets_conditions(rule: Rule, block: Block, route: Route) -> Bool {
+  path = route.path
+  (rule.within is not some(outer) or is_within(block, outer))
+    and (rule.longer_than is not some(bits) or block.prefix_length > bits)
+    and (rule.from is not some(announcers) or announcers.has(path[0]))
+    and (rule.through is not some(networks) or any hop in path { networks.has(hop) })
+    and (rule.origin is not some(origins) or origins.has(path[path.size - 1]))
+    and (rule.label is not some(label) or route.labels.has(label))
+}
+
 fn Rule.matches(self, block: Block, route: Route) -> Bool {
+  claim result == meets_conditions(self, block, route)
+
   if @within is some(outer) and not outer.any(each => each.contains_net(block)) { return false }
   if @longer_than is some(length) and block.prefix_length <= length { return false }
   if @from is some(networks) and not networks.has(route.announcer()) { return false }
@@ -34,6 +47,24 @@ fn Rule.matches(self, block: Block, route: Route) -> Bool {
 
 // The first rule that matches decides.
 pub fn judge(policy: [Rule], block: Block, route: Route) -> Verdict {
+  claim every at, rule in policy {
+    if meets_conditions(rule, block, route)
+        and every earlier in policy[..at] { not meets_conditions(earlier, block, route) } {
+      result == rule.then
+    }
+  }
+
+  claim if every rule in policy { not meets_conditions(rule, block, route) } {
+    result == :prefer(100)
+  }
+
+  // A member never loses a route unless it asked to.
+  claim if result is :reject {
+    any rule in policy {
+      rule.then is :reject and meets_conditions(rule, block, route)
+    }
+  }
+
   rule =
     policy.first_where(rule => rule.matches(block, route)) else return :prefer(default_preference)
   rule.then

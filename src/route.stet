@@ -4,6 +4,14 @@ import addr
 // An address block, such as 192.0.2.0/24 or 2001:db8::/32.
 pub type Block = addr.Net
 
+// Whether a block is one of these, or is inside one.
+pub spec fn is_within(block: Block, outer_blocks: [Block]) -> Bool {
+  any outer in outer_blocks {
+    outer.prefix_length <= block.prefix_length
+      and addr.shares_prefix(outer.first, outer.prefix_length, block.first)
+  }
+}
+
 // IPv4 comes before IPv6, and a block before those inside it.
 fn address_key(block: Block) -> (Int, u64, u64, Int) {
   match block.first {
