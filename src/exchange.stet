@@ -4,7 +4,7 @@ import tasks
 import ./agenda { Agenda }
 import ./damping { Damping, Penalty }
 import ./member { Member }
-import ./route { Asn, Block, Offer }
+import ./route { Asn, Block, Offer, is_within }
 import ./tables { Tables, Update }
 
 // Long work is done in changes of this many blocks, so that other sessions can run in between.
@@ -157,6 +157,19 @@ pub fn Exchange.announce(
     @has_no_offer_from(member.asn, block)
   }
 
+  // It's refused if there's a reason to, and only for a reason that's true.
+  claim match result {
+    :refused(reason) => (old self).has_grounds(reason, member, block, offer, has_memory)
+    else => every reason: Refusal {
+      not (old self).has_grounds(reason, member, block, offer, has_memory)
+    }
+  }
+
+  // Whatever it sends, a member gets no block that isn't its to announce, and no more than its
+  // quota.
+  claim is_within(block, member.may_announce) or @entry(member.asn, block).offer is none
+  claim @block_count(member.asn) <= max((old self).block_count(member.asn), member.max_blocks)
+
   if @refusal(member, block, offer, has_memory) is some(reason) {
     @withdraw(edit tx, member.asn, block, now)
     return :refused(reason)
@@ -167,6 +180,28 @@ pub fn Exchange.announce(
   @store(edit tx, member.asn, block, Entry { ..earlier, offer, penalty })
   if penalty?.suppressed_until is some(end) { :suppressed(end - now) } else { :accepted }
 }
+
+spec fn Exchange.has_grounds(
+  self,
+  reason: Refusal,
+  member: Member,
+  block: Block,
+  offer: Offer,
+  has_memory: Bool,
+) -> Bool {
+  earlier = @entry(member.asn, block)
+  match reason {
+    :wrong_first_network => offer.route.path[0] != member.asn
+    :block_not_allowed => not is_within(block, member.may_announce)
+    :too_many_blocks => earlier.offer is none
+      and earlier.penalty is none
+      and @block_count(member.asn) >= member.max_blocks
+    :server_full => not has_memory and earlier.offer != offer
+  }
+}
+
+// The blocks for which a member has a route or a penalty.
+fn Exchange.block_count(self, asn: Asn) -> Int { @announcers.get(asn)?.entries.size() else 0 }
 
 fn Exchange.refusal(
   self,
@@ -179,8 +214,10 @@ fn Exchange.refusal(
   if not member.may_announce.any(outer => outer.contains_net(block)) { return :block_not_allowed }
 
   earlier = @entry(member.asn, block)
-  block_count = @announcers.get(member.asn)?.entries.size() else 0
-  if earlier.is_empty() and block_count >= member.max_blocks { return :too_many_blocks }
+  if earlier.is_empty() and @block_count(member.asn) >= member.max_blocks {
+    return :too_many_blocks
+  }
+
   if not has_memory and earlier.offer != offer { return :server_full }
   none
 }
@@ -220,6 +257,8 @@ fn Exchange.store(edit self, edit tx: Tx, asn: Asn, block: Block, take entry: En
   claim differ_only_at(self, old self, asn, block)
   claim @entry(asn, block).offer == (old entry).offer
     and @entry(asn, block).penalty == (old entry).penalty
+  claim @block_count(asn)
+    <= (old self).block_count(asn) + if (old self).entry(asn, block).is_empty() { 1 } else { 0 }
 
   if entry.usable_offer() != @entry(asn, block).usable_offer() {
     @tables.set_offer(asn, block, entry.usable_offer())
