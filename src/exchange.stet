@@ -52,24 +52,56 @@ pub type Exchange {
         == entry_in(@announcers, offer.route.path[0], block).is_offering(offer)
     }
   }
+  // No route outlasts its announcer's departure.
+  claim every asn: Asn {
+    every block: Block {
+      entry_in(@announcers, asn, block).offer is none
+        or @tables.has_feed(asn)
+        or @departing.has(asn)
+    }
+  }
+  // So clearing a departed member's routes can't take those of its next session.
+  claim every asn: Asn { not (@tables.has_feed(asn) and @departing.has(asn)) }
 
 spec fn Entry.is_offering(self, offer: Offer) -> Bool {
   @offer == offer and not (@penalty is some(penalty) and penalty.suppressed_until is not none)
 }
 
-// Whether the two have the same offers, apart from one member's for one block.
+// Whether the two have the same members, routes and penalties, apart from one member's route to one
+// block and its penalty.
 spec fn differ_only_at(a: Exchange, b: Exchange, asn: Asn, block: Block) -> Bool {
-  every each_block: Block {
-    every offer: Offer {
-      (each_block == block and offer.route.path[0] == asn)
-        or a.tables.has_offer(each_block, offer) == b.tables.has_offer(each_block, offer)
+  have_same_members(a, b)
+    and every each_block: Block {
+      every offer: Offer {
+        (each_block == block and offer.route.path[0] == asn)
+          or a.tables.has_offer(each_block, offer) == b.tables.has_offer(each_block, offer)
+      }
     }
-  }
+    and every each_asn: Asn {
+      every each_block: Block {
+        (each_asn == asn and each_block == block)
+          or a.entry(each_asn, each_block) == b.entry(each_asn, each_block)
+      }
+    }
 }
 
 spec fn Exchange.has_no_offer_from(self, asn: Asn, block: Block) -> Bool {
   every offer: Offer {
     offer.route.path[0] != asn or not @tables.has_offer(block, offer)
+  }
+}
+
+spec fn Exchange.has_no_routes_from(self, asn: Asn) -> Bool {
+  every block: Block {
+    @entry(asn, block).offer is none and @has_no_offer_from(asn, block)
+  }
+}
+
+// Whether the two have the same members connected, and the same ones departing.
+spec fn have_same_members(a: Exchange, b: Exchange) -> Bool {
+  every asn: Asn {
+    a.tables.has_feed(asn) == b.tables.has_feed(asn)
+      and a.departing.has(asn) == b.departing.has(asn)
   }
 }
 
@@ -101,6 +133,12 @@ pub fn new(damping: Damping) -> SharedState<Exchange> {
 pub type Admission = joined | already_connected | still_departing
 
 pub fn Exchange.join(edit self, member: Member) -> Admission {
+  claim (result is :joined)
+    == not ((old @tables).has_feed(member.asn) or (old @departing).has(member.asn))
+  claim if result is :joined {
+    @tables.has_feed(member.asn) and @has_no_routes_from(member.asn)
+  }
+
   if @tables.has_feed(member.asn) { return :already_connected }
   if @departing.has(member.asn) { return :still_departing }
   @tables.open_feed(member)
@@ -109,6 +147,8 @@ pub fn Exchange.join(edit self, member: Member) -> Admission {
 
 // Ends a member's session. Its routes may be many, so they're left for upkeep to withdraw.
 pub fn Exchange.leave(edit self, edit tx: Tx, asn: Asn) {
+  claim @departing.has(asn)
+
   @tables.close_feed(asn)
   @departing.put(asn, ())
   tx.wake_all(departures_changed)
@@ -117,12 +157,40 @@ pub fn Exchange.leave(edit self, edit tx: Tx, asn: Asn) {
 pub fn Exchange.departing_members(self) -> List<Asn> { @departing.keys() }
 
 pub fn Exchange.announced_blocks(self, asn: Asn) -> List<Block> {
+  claim every block: Block { result.has(block) or @entry(asn, block).offer is none }
+
   announcer = @announcers.get(asn) else return []
-  announcer.entries.keys_where((_, entry) => entry.offer is not none)
+  blocks = announcer.entries.keys_where((_, entry) => entry.offer is not none)
+  prove every block: Block {
+    if announcer.entries.get(block) is some(entry) and entry.offer is not none { blocks.has(block) }
+  }
+
+  blocks
 }
 
-// Lets a member join again, once its last session's routes have all been withdrawn.
-pub fn Exchange.finish_departure(edit self, edit tx: Tx, asn: Asn) {
+// Withdraws whatever is left of a departing member's routes, and lets it join again.
+pub fn Exchange.finish_departure(edit self, edit tx: Tx, asn: Asn, now: MonotonicTime) {
+  require @departing.has(asn)
+  claim @has_no_routes_from(asn) and not @departing.has(asn)
+  claim every other: Asn {
+    every block: Block {
+      other == asn or @entry(other, block) == (old self).entry(other, block)
+    }
+  }
+
+  blocks = @announced_blocks(asn)
+  for at, block in blocks {
+    invariant have_same_members(self, old self)
+    invariant every each: Block { @entry(asn, each).offer is none or blocks[at..].has(each) }
+    invariant every other: Asn {
+      every each: Block {
+        other == asn or @entry(other, each) == (old self).entry(other, each)
+      }
+    }
+
+    @withdraw(edit tx, asn, block, now)
+  }
+
   @departing.remove(asn)
   tx.wake_all(departures_changed)
 }
@@ -150,6 +218,7 @@ pub fn Exchange.announce(
   now: MonotonicTime,
   has_memory: Bool = true,
 ) -> Outcome {
+  require @tables.has_feed(member.asn)
   claim differ_only_at(self, old self, member.asn, block)
   claim if result is :accepted {
     @tables.has_offer(block, offer)
@@ -224,7 +293,7 @@ fn Exchange.refusal(
 
 pub fn Exchange.withdraw(edit self, edit tx: Tx, asn: Asn, block: Block, now: MonotonicTime) {
   claim differ_only_at(self, old self, asn, block)
-  claim @has_no_offer_from(asn, block)
+  claim @has_no_offer_from(asn, block) and @entry(asn, block).offer is none
 
   earlier = @entry(asn, block)
   if earlier.offer is none { return }
@@ -254,6 +323,7 @@ fn entry_in(announcers: Table<Asn, Announcer>, asn: Asn, block: Block) -> Entry 
 // Every change of an entry goes through here, which keeps the tables and the reviews in step.
 fn Exchange.store(edit self, edit tx: Tx, asn: Asn, block: Block, take entry: Entry) {
   proved require if entry.offer is some(offer) { offer.route.path[0] == asn }
+  proved require entry.offer is none or @tables.has_feed(asn) or @departing.has(asn)
   claim differ_only_at(self, old self, asn, block)
   claim @entry(asn, block).offer == (old entry).offer
     and @entry(asn, block).penalty == (old entry).penalty
@@ -286,6 +356,8 @@ pub fn Exchange.take_updates(edit self, asn: Asn, blocks: [Block]) -> List<Updat
 
   var updates = List<Update>()
   for block in blocks {
+    invariant every each: Asn { @tables.has_feed(each) == (old @tables).has_feed(each) }
+
     if @tables.take_update(asn, block) is some(update) { updates.push(update) }
   }
 

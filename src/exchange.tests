@@ -8,7 +8,7 @@ type Bench { exchange: Exchange, tx: Tx, now: MonotonicTime }
 
 fn Bench.new() -> Bench {
   var exchange = Exchange(Damping {})
-  expect exchange.join(samples.member(9)) is :joined
+  for asn in [1, 9] { expect exchange.join(samples.member(Asn(asn))) is :joined }
   Bench { exchange, tx: Tx.for_test(), now: Clock.monotonic() }
 }
 
@@ -80,4 +80,21 @@ test "a route that's withdrawn while it's suppressed doesn't come back" {
   bench.wait(1h)
   expect not bench.is_heard(first)
   expect bench.announce(first) is :accepted and bench.is_heard(first)
+}
+
+test "a member can't join again until its departure has taken its routes, suppressed or not" {
+  var bench = Bench()
+  for _ in 0..each(0, 3) {
+    _ = bench.announce(first)
+    bench.withdraw(first)
+  }
+
+  _ = bench.announce(first)
+  bench.exchange.leave(edit bench.tx, 1)
+  expect bench.exchange.join(samples.member(1)) is :still_departing
+  bench.exchange.finish_departure(edit bench.tx, 1, bench.now)
+  expect bench.exchange.join(samples.member(1)) is :joined
+  expect not bench.is_heard(first)
+  bench.wait(2h)
+  expect not bench.is_heard(first)
 }

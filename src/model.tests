@@ -139,7 +139,7 @@ fn World.leave(edit self, asn: Int) {
     @exchange.withdraw(edit @tx, Asn(asn), block, @now)
   }
 
-  @exchange.finish_departure(edit @tx, Asn(asn))
+  @exchange.finish_departure(edit @tx, Asn(asn), @now)
   @replayed.swap_remove(asn)
   for block in blocks { @model.route(asn, block).withdraw() }
 }

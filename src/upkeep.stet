@@ -38,7 +38,8 @@ fn departing_members() -> List<Asn> {
   shared_state.read(Shared, state => state.departing_members())
 }
 
-// The member can't join while it's departing, so it announces nothing between these changes.
+// `finish_departure` alone would do, but it would hold every session up for a large table. The
+// member can't join while it's departing, so it announces nothing between these changes.
 fn withdraw_routes(asn: Asn) {
   blocks = shared_state.read(Shared, state => state.announced_blocks(asn))
   for batch in blocks.chunks(batch_size) {
@@ -50,5 +51,8 @@ fn withdraw_routes(asn: Asn) {
     if not tasks.yield_now() { return }
   }
 
-  shared_state.change(Shared, (state, tx) => state.finish_departure(edit tx, asn))
+  shared_state.change(
+    Shared,
+    (state, tx) => state.finish_departure(edit tx, asn, Clock.monotonic()),
+  )
 }
