@@ -21,7 +21,7 @@ pub data Damping is Json {
 
 // The two deadlines are worked out once, so that no rounding can make two readers disagree.
 pub type Penalty {
-  points: Points,  // as of `last_withdrawal`
+  pub readonly points: Points,  // as of `last_withdrawal`
   last_withdrawal: MonotonicTime,
   pub readonly suppressed_until: MonotonicTime?,
   forgotten_at: MonotonicTime,
@@ -34,6 +34,14 @@ pub fn Damping.penalize(self, earlier: Penalty?, now: MonotonicTime) -> Penalty 
   claim if earlier?.suppressed_until is some(end) and now < end {
     result.suppressed_until is not none
   }
+
+  // Otherwise a route is suppressed just if its penalty has passed the limit.
+  claim if not (earlier?.suppressed_until is some(end) and now < end) {
+    (result.suppressed_until is not none) == (result.points > @suppress_above)
+  }
+
+  // A withdrawal adds 1000 to whatever is left, up to the maximum.
+  claim 1000 <= result.points <= min((earlier?.points else 0) + 1000, @max_penalty)
 
   var points: Points = withdrawal_points, was_suppressed = false
   if earlier is some(penalty) and penalty.as_of(now) is some(left) {
@@ -55,6 +63,8 @@ pub fn Penalty.as_of(self, now: MonotonicTime) -> Penalty? {
   // A suppression lasts exactly until its deadline.
   claim result?.suppressed_until
     == if @suppressed_until is some(end) and now < end { end } else { none }
+
+  claim if result is some(left) { now < left.next_deadline() and left.points == @points }
 
   if @suppressed_until is some(end) and now < end { return self }
   if now < @forgotten_at { Penalty { ..self, suppressed_until: none } } else { none }

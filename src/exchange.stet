@@ -70,7 +70,8 @@ spec fn Entry.is_offering(self, offer: Offer) -> Bool {
 // Whether the two have the same members, routes and penalties, apart from one member's route to one
 // block and its penalty.
 spec fn differ_only_at(a: Exchange, b: Exchange, asn: Asn, block: Block) -> Bool {
-  have_same_members(a, b)
+  a.damping == b.damping
+    and have_same_members(a, b)
     and every each_block: Block {
       every offer: Offer {
         (each_block == block and offer.route.path[0] == asn)
@@ -105,6 +106,24 @@ spec fn have_same_members(a: Exchange, b: Exchange) -> Bool {
   }
 }
 
+// Whether `after` has `before`'s route to a block withdrawn, and penalized if there was one.
+spec fn is_withdrawn(
+  after: Exchange,
+  before: Exchange,
+  asn: Asn,
+  block: Block,
+  now: MonotonicTime,
+) -> Bool {
+  earlier = before.entry(asn, block)
+  after.entry(asn, block).offer is none
+    and after.entry(asn, block).penalty
+      == if earlier.offer is none {
+        earlier.penalty
+      } else {
+        before.damping.penalize(earlier.penalty, now)
+      }
+}
+
 fn Exchange.visit_tables(edit self, edit visitor: Visitor) {
   @tables.visit_tables(edit visitor)
   visit_announcers(edit @announcers, edit visitor)
@@ -133,6 +152,7 @@ pub fn new(damping: Damping) -> SharedState<Exchange> {
 pub type Admission = joined | already_connected | still_departing
 
 pub fn Exchange.join(edit self, member: Member) -> Admission {
+  claim identical(@announcers, old @announcers)
   claim (result is :joined)
     == not ((old @tables).has_feed(member.asn) or (old @departing).has(member.asn))
   claim if result is :joined {
@@ -148,6 +168,7 @@ pub fn Exchange.join(edit self, member: Member) -> Admission {
 // Ends a member's session. Its routes may be many, so they're left for upkeep to withdraw.
 pub fn Exchange.leave(edit self, edit tx: Tx, asn: Asn) {
   claim @departing.has(asn)
+  claim identical(@announcers, old @announcers)
 
   @tables.close_feed(asn)
   @departing.put(asn, ())
@@ -172,6 +193,7 @@ pub fn Exchange.announced_blocks(self, asn: Asn) -> List<Block> {
 pub fn Exchange.finish_departure(edit self, edit tx: Tx, asn: Asn, now: MonotonicTime) {
   require @departing.has(asn)
   claim @has_no_routes_from(asn) and not @departing.has(asn)
+  claim every block: Block { is_withdrawn(self, old self, asn, block, now) }
   claim every other: Asn {
     every block: Block {
       other == asn or @entry(other, block) == (old self).entry(other, block)
@@ -180,7 +202,12 @@ pub fn Exchange.finish_departure(edit self, edit tx: Tx, asn: Asn, now: Monotoni
 
   blocks = @announced_blocks(asn)
   for at, block in blocks {
-    invariant have_same_members(self, old self)
+    invariant have_same_members(self, old self) and @damping == old @damping
+    invariant every each: Block {
+      @entry(asn, each) == (old self).entry(asn, each)
+        or is_withdrawn(self, old self, asn, each, now)
+    }
+
     invariant every each: Block { @entry(asn, each).offer is none or blocks[at..].has(each) }
     invariant every other: Asn {
       every each: Block {
@@ -232,6 +259,20 @@ pub fn Exchange.announce(
     else => every reason: Refusal {
       not (old self).has_grounds(reason, member, block, offer, has_memory)
     }
+  }
+
+  // Announcing a route again neither adds to its penalty nor gets it out of a suppression.
+  claim if result is :refused(_) {
+    is_withdrawn(self, old self, member.asn, block, now)
+  } else {
+    earlier = (old self).entry(member.asn, block)
+    @entry(member.asn, block).offer == offer
+      and @entry(member.asn, block).penalty == earlier.penalty_as_of(now)
+      and if earlier.penalty?.suppressed_until is some(end) and now < end {
+        result == :suppressed(end - now)
+      } else {
+        result is :accepted
+      }
   }
 
   // Whatever it sends, a member gets no block that isn't its to announce, and no more than its
@@ -293,7 +334,7 @@ fn Exchange.refusal(
 
 pub fn Exchange.withdraw(edit self, edit tx: Tx, asn: Asn, block: Block, now: MonotonicTime) {
   claim differ_only_at(self, old self, asn, block)
-  claim @has_no_offer_from(asn, block) and @entry(asn, block).offer is none
+  claim @has_no_offer_from(asn, block) and is_withdrawn(self, old self, asn, block, now)
 
   earlier = @entry(asn, block)
   if earlier.offer is none { return }
@@ -305,12 +346,30 @@ pub fn Exchange.has_due_review(self, now: MonotonicTime) -> Bool { @reviews.has_
 
 // Ends a batch of the suppressions that are over, and forgets penalties that have faded.
 pub fn Exchange.review_penalties(edit self, edit tx: Tx, now: MonotonicTime) {
+  // It changes no announcement, and ends no suppression early.
+  claim every asn: Asn {
+    every block: Block {
+      @entry(asn, block).is_at_most_aged((old self).entry(asn, block), now)
+    }
+  }
+
   for _ in 0..batch_size {
+    invariant every each_asn: Asn {
+      every each: Block {
+        @entry(each_asn, each).is_at_most_aged((old self).entry(each_asn, each), now)
+      }
+    }
+
     (due, (asn, block)) = @reviews.take_due(now) else return
     entry = @entry(asn, block)
     if entry.review_at != due { continue }  // An earlier review has replaced this one.
     @store(edit tx, asn, block, Entry { offer: entry.offer, penalty: entry.penalty_as_of(now) })
   }
+}
+
+spec fn Entry.is_at_most_aged(self, earlier: Entry, now: MonotonicTime) -> Bool {
+  @offer == earlier.offer
+    and (@penalty == earlier.penalty or @penalty == earlier.penalty_as_of(now))
 }
 
 fn Exchange.entry(self, asn: Asn, block: Block) -> Entry { entry_in(@announcers, asn, block) }
@@ -353,6 +412,7 @@ fn Exchange.store(edit self, edit tx: Tx, asn: Asn, block: Block, take entry: En
 // Brings a member up to date on these blocks. The caller has to send the updates, in order.
 pub fn Exchange.take_updates(edit self, asn: Asn, blocks: [Block]) -> List<Update> {
   claim @tables.sent_to(asn) == (old @tables).sent_to(asn) + result
+  claim identical(@announcers, old @announcers)
 
   var updates = List<Update>()
   for block in blocks {
