@@ -1,7 +1,7 @@
 // The state that all sessions share: what each member has announced, and who is connected.
 import shared_state { SharedState, Table, Tx, Visitor }
 import tasks
-import ./agenda { Agenda }
+import ./agenda { Agenda, Appointment }
 import ./damping { Damping, Penalty }
 import ./member { Member }
 import ./route { Asn, Block, Offer, is_within }
@@ -50,6 +50,23 @@ pub type Exchange {
     every offer: Offer {
       @tables.has_offer(block, offer)
         == entry_in(@announcers, offer.route.path[0], block).is_offering(offer)
+    }
+  }
+  // Every penalty has a review waiting, which is due by the time that its suppression ends or it's
+  // forgotten.
+  claim every asn: Asn {
+    every block: Block {
+      entry = entry_in(@announcers, asn, block)
+      if entry.penalty is some(penalty) {
+        entry.review_at is some(due) and due <= penalty.next_deadline()
+      }
+    }
+  }
+  claim every asn: Asn {
+    every block: Block {
+      if entry_in(@announcers, asn, block).review_at is some(due) {
+        @reviews.has(Appointment { due, item: (asn, block) })
+      }
     }
   }
   // No route outlasts its announcer's departure.
@@ -342,7 +359,9 @@ pub fn Exchange.withdraw(edit self, edit tx: Tx, asn: Asn, block: Block, now: Mo
   @store(edit tx, asn, block, Entry { ..earlier, offer: none, penalty })
 }
 
-pub fn Exchange.has_due_review(self, now: MonotonicTime) -> Bool { @reviews.has_due(now) }
+pub fn Exchange.has_due_review(self, now: MonotonicTime) -> Bool {
+  @reviews.first_due(now) is not none
+}
 
 // Ends a batch of the suppressions that are over, and forgets penalties that have faded.
 pub fn Exchange.review_penalties(edit self, edit tx: Tx, now: MonotonicTime) {
@@ -360,10 +379,45 @@ pub fn Exchange.review_penalties(edit self, edit tx: Tx, now: MonotonicTime) {
       }
     }
 
-    (due, (asn, block)) = @reviews.take_due(now) else return
-    entry = @entry(asn, block)
-    if entry.review_at != due { continue }  // An earlier review has replaced this one.
-    @store(edit tx, asn, block, Entry { offer: entry.offer, penalty: entry.penalty_as_of(now) })
+    review = @reviews.first_due(now) else return
+    @carry_out(edit tx, review, now)
+    @reviews.remove_first(review)
+  }
+}
+
+fn Exchange.carry_out(
+  edit self,
+  edit tx: Tx,
+  review: Appointment<(Asn, Block)>,
+  now: MonotonicTime,
+) {
+  proved require review.due <= now
+  claim differ_only_at(self, old self, review.item.0, review.item.1)
+  claim @entry(review.item.0, review.item.1)
+    .is_at_most_aged((old self).entry(review.item.0, review.item.1), now)
+  claim @entry(review.item.0, review.item.1).review_at != review.due
+
+  (asn, block) = review.item
+  entry = @entry(asn, block)
+  if entry.review_at != review.due { return }  // An earlier review has replaced this one.
+  @store(edit tx, asn, block, Entry { offer: entry.offer, penalty: entry.penalty_as_of(now) })
+}
+
+// Once the reviews that are due have been done, each announced route is in use, unless it has more
+// of its suppression to serve.
+pub proof fn settled_routes_are_back(
+  exchange: Exchange,
+  now: MonotonicTime,
+  asn: Asn,
+  block: Block,
+) {
+  require every review: Appointment<(Asn, Block)> {
+    not exchange.reviews.has(review) or now < review.due
+  }
+
+  claim if exchange.entry(asn, block).offer is some(offer) {
+    exchange.tables.has_offer(block, offer)
+      or (exchange.entry(asn, block).penalty?.suppressed_until is some(end) and now < end)
   }
 }
 
@@ -383,6 +437,12 @@ fn entry_in(announcers: Table<Asn, Announcer>, asn: Asn, block: Block) -> Entry 
 fn Exchange.store(edit self, edit tx: Tx, asn: Asn, block: Block, take entry: Entry) {
   proved require if entry.offer is some(offer) { offer.route.path[0] == asn }
   proved require entry.offer is none or @tables.has_feed(asn) or @departing.has(asn)
+  proved require entry.review_at is none or entry.review_at == @entry(asn, block).review_at
+  claim if @entry(asn, block).review_at is some(due) {
+    (old entry).review_at == due
+      or ((old entry).penalty is some(penalty) and due == penalty.next_deadline())
+  }
+
   claim differ_only_at(self, old self, asn, block)
   claim @entry(asn, block).offer == (old entry).offer
     and @entry(asn, block).penalty == (old entry).penalty
@@ -397,9 +457,9 @@ fn Exchange.store(edit self, edit tx: Tx, asn: Asn, block: Block, take entry: En
   // A review that comes too soon schedules the next, so a flap seldom has to add one.
   if entry.penalty is some(penalty) {
     deadline = penalty.next_deadline()
-    if deadline < (entry.review_at else MonotonicTime.distant_future()) {
+    if entry.review_at is not some(due) or deadline < due {
       entry.review_at = deadline
-      @reviews.add(deadline, (asn, block))
+      @reviews.add(Appointment { due: deadline, item: (asn, block) })
     }
   }
 
