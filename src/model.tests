@@ -1,5 +1,5 @@
 // Compares the exchange with a slow, plain model that's written from the spec and README.md. The
-// two share only the text of the protocol's lines.
+// two share only the damping settings and the text of the protocol's lines.
 import json
 import random
 import shared_state { Tx }
@@ -9,7 +9,7 @@ import ./member { Member }
 import ./protocol
 import ./route { Asn }
 
-const blocks: List<Str> = ["10.0.0.0/8", "10.1.0.0/16", "2001:db8::/32"]
+const blocks: List<Str> = ["10.0.0.0/8", "10.1.0.0/16", "11.0.0.0/8", "2001:db8::/32"]
 const member_count = 4
 
 // `preference` says the same in code.
@@ -20,7 +20,21 @@ const policies: List<Str> = [
   `[{"within": ["10.0.0.0/8"], "longer_than": 8, "origin": [1, 2], "then": "reject"}]`,
 ]
 
-data Announcement { path: List<Int>, only: Int?, never_to: Int?, is_backup: Bool }
+// `Model.refusal` says the same in code.
+const limits: List<Str> = [
+  `"may_announce": ["0.0.0.0/0", "::/0"]`,
+  `"may_announce": ["0.0.0.0/0", "::/0"], "max_blocks": 2`,
+  `"may_announce": ["10.0.0.0/15", "2001:db8::/32"]`,
+  `"may_announce": ["10.0.0.0/8", "2001:db8::/33"], "max_blocks": 1`,
+]
+
+// The defaults, and settings under which the second withdrawal suppresses a route.
+const dampings: List<Damping> = [
+  Damping {},
+  Damping { half_life_seconds: 70, suppress_above: 1000, reuse_at: 400, max_penalty: 2500 },
+]
+
+data Announcement { path: List<Int>, only: List<Int>, never_to: List<Int>, is_backup: Bool }
 
 fn Announcement.public_text(self) -> Text {
   @path.map(asn => "{asn}").join(" ") + if @is_backup { " label:backup" } else { "" }
@@ -28,8 +42,8 @@ fn Announcement.public_text(self) -> Text {
 
 fn Announcement.line(self, block: Str) -> Text {
   var line = "announce {block} {@public_text()}"
-  if @only is some(asn) { line.add(" only:{asn}") }
-  if @never_to is some(asn) { line.add(" not:{asn}") }
+  for asn in @only { line.add(" only:{asn}") }
+  for asn in @never_to { line.add(" not:{asn}") }
   line
 }
 
@@ -37,11 +51,15 @@ data ModelRoute {
   announcer: Int,
   block: Text,
   announcement: Announcement? = none,
-  penalty: F64 = 0,
+  penalty: F64 = 0,  // as of `withdrawn_at`
+  withdrawn_at: Int = 0,
   is_suppressed: Bool = false,
 }
 
-data Model { routes: List<ModelRoute> = [] }
+fn ModelRoute.counts_toward_quota(self) -> Bool { @announcement is not none or @penalty > 0 }
+
+// Its times are in seconds.
+data Model { damping: Damping, now: Int = 0, routes: List<ModelRoute> = [] }
 
 fn Model.route(edit self, announcer: Int, block: Str) -> edit ModelRoute {
   at = @routes.find_where(each => each.announcer == announcer and each.block == block)
@@ -49,26 +67,72 @@ fn Model.route(edit self, announcer: Int, block: Str) -> edit ModelRoute {
   @routes[at else (@routes.size - 1)]
 }
 
-fn ModelRoute.withdraw(edit self) {
-  if @announcement.take() is none { return }
-  @penalty = min(@penalty.round() + 1000, 12_000)
-  if @penalty > 2000 { @is_suppressed = true }
+fn ModelRoute.penalty_at(self, time: Int, damping: Damping) -> F64 {
+  @penalty * F64(0.5).pow(F64(time - @withdrawn_at) / F64(damping.half_life_seconds))
 }
 
-fn Model.pass_half_life(edit self) {
-  for edit route in @routes {
-    route.penalty /= 2
-    if route.penalty <= 750 { route.is_suppressed = false }
-    if route.penalty <= 100 { route.penalty = 0 }
+fn ModelRoute.settle(edit self, now: Int, damping: Damping) {
+  left = @penalty_at(now, damping)
+  if left <= F64(damping.reuse_at) { @is_suppressed = false }
+  if left <= 100 { @penalty = 0 }
+}
+
+fn Model.withdraw(edit self, asn: Int, block: Str) {
+  (now, damping) = (@now, @damping)
+  edit route = @route(asn, block)
+  if route.announcement.take() is none { return }
+  route.settle(now, damping)
+  route.penalty = min(route.penalty_at(now, damping).round() + 1000, F64(damping.max_penalty))
+  route.withdrawn_at = now
+  if route.penalty > F64(damping.suppress_above) { route.is_suppressed = true }
+}
+
+fn Model.refusal(self, asn: Int, block: Str, announcement: Announcement, has_memory: Bool) -> Str? {
+  (may_announce, quota) = match asn {
+    2 => (true, 2)
+    3 => (block == "10.1.0.0/16" or block == "2001:db8::/32", blocks.size)
+    4 => (block.starts_with("10."), 1)
+    else => (true, blocks.size)
   }
+
+  held = @routes.filter(route => route.announcer == asn and route.counts_toward_quota())
+  earlier = held.first_where(route => route.block == block)
+  if announcement.path[0] != asn { return "wrong-first-network" }
+  if not may_announce { return "block-not-allowed" }
+  if earlier is none and held.size >= quota { return "too-many-blocks" }
+  if not has_memory and earlier?.announcement != announcement { return "server-full" }
+  none
+}
+
+// Returns the reply.
+fn Model.announce(
+  edit self,
+  asn: Int,
+  block: Str,
+  announcement: Announcement,
+  has_memory: Bool,
+) -> Text {
+  if @refusal(asn, block, announcement, has_memory) is some(reason) {
+    reply = "refused {block} {reason}\n"
+    @withdraw(asn, block)
+    return reply
+  }
+
+  (now, damping) = (@now, @damping)
+  edit route = @route(asn, block)
+  route.announcement = announcement
+  route.settle(now, damping)
+  if not route.is_suppressed { return "" }
+  var wait = 1
+  while route.penalty_at(now + wait, damping) > F64(damping.reuse_at) { wait += 1 }
+  "suppressed {block} {wait}\n"
 }
 
 // Returns none if the member may not have the route, or doesn't want it.
 fn preference(asn: Int, block: Str, announcement: Announcement) -> Int? {
   path = announcement.path
-  if path.has(asn) or announcement.never_to == asn or (announcement.only else asn) != asn {
-    return none
-  }
+  if path.has(asn) or announcement.never_to.has(asn) { return none }
+  if not announcement.only.is_empty() and not announcement.only.has(asn) { return none }
 
   match asn {
     2 if path.has(7) => none
@@ -96,26 +160,39 @@ fn Model.table_of(self, asn: Int) -> Map<Text, Text> {
 
 // The real exchange, and the table that each connected member has made by replaying its updates.
 type World {
-  model: Model = Model {},
+  model: Model,
   exchange: Exchange,
   tx: Tx,
   now: MonotonicTime,
   replayed: Map<Int, Map<Text, Text>> = Map(),
+  departing: Set<Int> = Set(),
 }
 
 fn member_of(asn: Int) -> Member {
   json.decode_strict<Member>(
-    "\{\"asn\": {asn}, \"may_announce\": [\"0.0.0.0/0\", \"::/0\"], \"policy\": {policies[asn - 1]}}"
+    "\{\"asn\": {asn}, {limits[asn - 1]}, \"policy\": {policies[asn - 1]}}"
   )
 }
 
-fn World.send(edit self, asn: Int, line: Str) {
+// Returns the reply.
+fn World.send(edit self, asn: Int, line: Str, has_memory: Bool = true) -> Text {
   match protocol.parse_command(line) {
-    some(:announce(block, offer)) =>
-      _ = @exchange.announce(edit @tx, member_of(asn), block, offer, @now)
-    some(:withdraw(block)) => @exchange.withdraw(edit @tx, Asn(asn), block, @now)
+    some(:announce(block, offer)) => {
+      outcome = @exchange.announce(edit @tx, member_of(asn), block, offer, @now, has_memory)
+      protocol.outcome_line(block, outcome)
+    }
+    some(:withdraw(block)) => {
+      @exchange.withdraw(edit @tx, Asn(asn), block, @now)
+      ""
+    }
     else => panic("the test sent a bad line")
   }
+}
+
+// Usually none, and otherwise up to three, which may repeat.
+fn some_members(edit rng: random.Rng, one_in: Int) -> List<Int> {
+  count = if rng.below(one_in) == 0 { 1 + rng.below(3) } else { 0 }
+  List.filled_by(count, _ => 1 + rng.below(member_count))
 }
 
 fn World.announce(edit self, edit rng: random.Rng, asn: Int, block: Str) {
@@ -123,25 +200,58 @@ fn World.announce(edit self, edit rng: random.Rng, asn: Int, block: Str) {
   for _ in 0..rng.below(3) { path.push(1 + rng.below(8)) }
   announcement = Announcement {
     path,
-    only: if rng.below(5) == 0 { 1 + rng.below(member_count) } else { none },
-    never_to: if rng.below(3) == 0 { 1 + rng.below(member_count) } else { none },
+    only: some_members(edit rng, one_in: 5),
+    never_to: some_members(edit rng, one_in: 3),
     is_backup: rng.below(3) == 0,
   }
 
-  @send(asn, announcement.line(block))
-  edit route = @model.route(asn, block)
-  if path[0] == asn { route.announcement = announcement } else { route.withdraw() }
+  has_memory = rng.below(15) > 0
+  expect @send(asn, announcement.line(block), has_memory)
+    == @model.announce(asn, block, announcement, has_memory)
+}
+
+fn World.withdraw(edit self, asn: Int, block: Str) {
+  expect @send(asn, "withdraw {block}") == ""
+  @model.withdraw(asn, block)
 }
 
 fn World.leave(edit self, asn: Int) {
   @exchange.leave(edit @tx, Asn(asn))
-  for block in @exchange.announced_blocks(Asn(asn)) {
-    @exchange.withdraw(edit @tx, Asn(asn), block, @now)
+  @replayed.swap_remove(asn)
+  @departing.add(asn)
+}
+
+// Does one step of upkeep's work for a departing member, while the others carry on.
+fn World.clear_away(edit self, edit rng: random.Rng, asn: Int) {
+  expect @exchange.join(member_of(asn)) is :still_departing
+  if rng.below(2) == 0 and @exchange.announced_blocks(Asn(asn)).first() is some(block) {
+    return @withdraw(asn, "{block}")
   }
 
   @exchange.finish_departure(edit @tx, Asn(asn), @now)
-  @replayed.swap_remove(asn)
-  for block in blocks { @model.route(asn, block).withdraw() }
+  @departing.swap_remove(asn)
+  for block in blocks { @model.withdraw(asn, block) }
+}
+
+// Whole half-lives land exactly on the limits. Upkeep may be late, so a review needn't follow.
+fn World.pass_time(edit self, edit rng: random.Rng) {
+  half_life = @model.damping.half_life_seconds
+  seconds = if rng.below(3) == 0 { half_life } else { rng.below(half_life) }
+  @now += Duration.from_seconds(seconds)
+  @model.now += seconds
+  if rng.below(4) == 0 { return }
+
+  @exchange.review_penalties(edit @tx, @now)
+  expect not @exchange.has_due_review(@now)
+  for edit route in @model.routes { route.settle(@model.now, @model.damping) }
+}
+
+// What `table` would list for a member now.
+fn World.listing(self, asn: Int) -> List<Text> {
+  tables = @exchange.tables
+  tables.blocks_of(Asn(asn)).filter_map(block => {
+    protocol.table_line(block, (try tables.route_of(Asn(asn), block)).value)
+  })
 }
 
 // Has a member read the updates for at most `limit` blocks. Each has to change its table.
@@ -157,15 +267,29 @@ fn World.read_updates(edit self, asn: Int, limit: Size) {
     }
   }
 
+  expect @listing(asn)
+    == blocks.filter_map(block => "route {block} {try @replayed[asn].get(block)}\n")
   if limit >= stale.size { expect @replayed[asn] == @model.table_of(asn) }
 }
 
 test "each member's updates add up to the model's table for it" (seed: u64) {
   var rng = random.new(seed)
-  var world = World { exchange: Exchange(Damping {}), tx: Tx.for_test(), now: Clock.monotonic() }
-  for _ in 0..300 {
+  damping = dampings[rng.below(dampings.size)]
+  var world = World {
+    model: Model { damping },
+    exchange: Exchange(damping),
+    tx: Tx.for_test(),
+    now: Clock.monotonic(),
+  }
+
+  for _ in 0..400 {
     asn = 1 + rng.below(member_count)
     block = blocks[rng.below(blocks.size)]
+    if world.departing.has(asn) {
+      world.clear_away(edit rng, asn)
+      continue
+    }
+
     if not world.replayed.has(asn) {
       expect world.exchange.join(member_of(asn)) is :joined
       world.replayed[asn] = Map()
@@ -173,17 +297,10 @@ test "each member's updates add up to the model's table for it" (seed: u64) {
 
     match rng.below(50) {
       0 => world.leave(asn)
-      1 => {
-        world.now += 15m
-        world.exchange.review_penalties(edit world.tx, world.now)
-        world.model.pass_half_life()
-      }
-      2..=21 => world.announce(edit rng, asn, block)
-      22..=29 => {
-        world.send(asn, "withdraw {block}")
-        world.model.route(asn, block).withdraw()
-      }
-      30..=35 => world.read_updates(asn, 1)
+      1..=2 => world.pass_time(edit rng)
+      3..=22 => world.announce(edit rng, asn, block)
+      23..=30 => world.withdraw(asn, block)
+      31..=36 => world.read_updates(asn, 1)
       else => world.read_updates(asn, blocks.size)
     }
   }
