@@ -65,6 +65,16 @@ test "a member has one session at a time" {
   })
 }
 
+test "a second session that's refused leaves the first one's routes alone" {
+  with_server(() => {
+    expect join("1") == "" and join("2") == ""
+    _ = send("1", "announce 10.0.0.0/8 1\n")
+    expect send_last("again", hello("1") + "withdraw 10.0.0.0/8\n") == "bye already-connected\n"
+    expect send("2", "table\n") == "announce 10.0.0.0/8 1\nroute 10.0.0.0/8 1\nend\n"
+    expect send("1", "sync\n") == "synced\n"
+  })
+}
+
 test "a bad line ends the session, and the member may come back" {
   with_server(() => {
     expect join("1") == ""

@@ -4,7 +4,7 @@ import shared_state
 import server/auth_throttle
 import server/config
 import server/listener
-import ./exchange { Shared, batch_size }
+import ./exchange { Exchange, Shared, batch_size }
 import ./link { Link }
 import ./member { Member }
 import ./protocol { Command, max_line_size }
@@ -41,6 +41,15 @@ pub fn handle_connection(
   setup: Setup,
   tokens: config.Tokens,
 ) {
+  // A connection changes only the routes of the member that it signed in as.
+  claim before Exchange.announce(member: announcer) {
+    any sign_in returned signed_in { signed_in == announcer }
+  }
+
+  claim before Exchange.withdraw(asn: announcer) {
+    any sign_in returned signed_in { signed_in?.asn == announcer }
+  }
+
   member = sign_in(edit connection, setup, tokens) else return
   _seat = take_seat(edit connection, member) else return
   var session = Session {
@@ -163,6 +172,12 @@ fn take_seat(edit connection: listener.Connection, member: Member) -> Seat? {
 
 // Reads the hello, and returns whose token it has. If it's nobody's, this says goodbye.
 fn sign_in(edit connection: listener.Connection, setup: Setup, tokens: config.Tokens) -> Member? {
+  claim if succeeds and result is some(member) {
+    any auth_throttle.verify_token_text returned check {
+      check is :valid(name) and name == "{member.asn}"
+    }
+  }
+
   connection.mark_idle()
   token = protocol.parse_hello(connection.read_line(max_line_size)) else {
     connection.send("bye bad-line\n")
