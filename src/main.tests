@@ -346,6 +346,22 @@ test "a flapping route gives way to the second best, and returns by itself once 
   })
 }
 
+test "more than a batch of suppressed routes return together, and go with their session" {
+  blocks = List.filled_by(1100, i => "10.{i / 256}.{i % 256}.0/24")
+  announcements = blocks.map(block => "announce {block} 1\n").join("")
+  withdrawals = blocks.map(block => "withdraw {block}\n").join("")
+  with_server(config_with(`"damping": {"half_life_seconds": 5}`), () => {
+    expect join("1") == ""
+    since = checkpoint()
+    _ = send("1", (announcements + withdrawals).repeat(3) + announcements)
+    expect join("2") == ""
+    expect write_bytes("2", "", 20s).bytes().utf8_lossy() == announcements
+    expect 10_000 <= checkpoint().at - since.at <= 11_200
+    close("1")
+    expect receive("2").lines().sorted() == withdrawals.lines().sorted()
+  })
+}
+
 test "a session that keeps dropping is flapping too" {
   with_server(() => {
     for _ in 0..3 {
