@@ -54,6 +54,15 @@ test "a withdrawn block counts toward the quota until its penalty is forgotten" 
   expect bench.announce(second) is :accepted
 }
 
+test "memory is reserved for a block until its penalty is forgotten" {
+  var bench = Bench()
+  expect bench.announce(first) is :accepted and bench.announce(first, [1, 5]) is :accepted
+  bench.withdraw(first)
+  expect bench.exchange.memory_to_reserve(10) == 10 * bytes_per_stale_block
+  bench.wait(50m)
+  expect bench.exchange.memory_to_reserve(10) == 0
+}
+
 test "a full server takes no new or changed route" {
   var bench = Bench()
   expect bench.announce(first, has_memory: false) == :refused(:server_full)

@@ -111,6 +111,7 @@ fn Session.obey(edit self, edit connection: listener.Connection, command: Comman
       @catch_up(edit connection)
       @list_table(edit connection)
       @link.write(edit connection, "end\n")
+      @link.flush(edit connection)
     }
   }
 }

@@ -193,6 +193,20 @@ def behind_member(behavior):
             assert hold - 0.1 <= time.monotonic() - spoke_at < hold + 1.5
 
 
+def busy_session():
+    """A member isn't silent just because its session is still working through its earlier lines."""
+    with server(1, hold_seconds=2):
+        member = Member(1)
+        for start in range(0, 100_000, 10_000):
+            member.send(f"announce {block(start + i)} 1" for i in range(10_000))
+        assert member.sync() == []
+        member.send(["table"] * 400)
+        for _ in range(400):
+            assert member.read() == ["end"]
+            member.send(["withdraw 192.0.2.0/24"])
+        assert member.sync() == []
+
+
 def sends_before_reading():
     """A member may send more than its socket holds, and close its side, before it reads anything."""
     with server(2):
@@ -222,6 +236,7 @@ if __name__ == "__main__":
     timed(longest_lines, 2000)
     timed(full_server)
     timed(stalled_members, 200)
+    timed(busy_session)
     timed(sends_before_reading)
     for behavior in ("does nothing", "reads", "speaks"):
         timed(behind_member, behavior)
