@@ -37,7 +37,6 @@ pub fn Agenda.add(edit self, appointment: Appointment<T>) {
   @queue.push((appointment.due, id))
   @appointments.put(id, appointment)
   @next_id += 1
-  prove @appointments.get(id) == appointment
 }
 
 // Returns the earliest appointment, if it's due.

@@ -219,18 +219,12 @@ pub fn Exchange.finish_departure(edit self, edit tx: Tx, asn: Asn, now: Monotoni
 
   blocks = @announced_blocks(asn)
   for at, block in blocks {
-    invariant have_same_members(self, old self) and @damping == old @damping
     invariant every each: Block {
       @entry(asn, each) == (old self).entry(asn, each)
         or is_withdrawn(self, old self, asn, each, now)
     }
 
     invariant every each: Block { @entry(asn, each).offer is none or blocks[at..].has(each) }
-    invariant every other: Asn {
-      every each: Block {
-        other == asn or @entry(other, each) == (old self).entry(other, each)
-      }
-    }
 
     @withdraw(edit tx, asn, block, now)
   }

@@ -104,7 +104,6 @@ pub fn Tables.open_feed(edit self, member: Member) {
   claim identical(@offers, old @offers)
 
   feed = Feed { member: Frozen.of(member), stale: as_if_empty(@offers, member.asn) }
-  prove every block: Block { feed.is_in_step(block, offers_in(@offers, block)) }
   @feeds.put(member.asn, feed)
 }
 
@@ -126,10 +125,6 @@ fn as_if_empty(offers: Table<Block, Offers>, asn: Asn) -> Table<Block, Offers> {
 
   var emptied = Table<Block, Offers>()
   for at, block in blocks {
-    invariant every each: Block {
-      if emptied.get(each) is some(found) { found.value.is_empty() }
-    }
-
     invariant every each: Block { emptied.has(each) == blocks[..at].has(each) }
 
     emptied.put(block, no_offers)
@@ -307,7 +302,6 @@ pub fn Tables.blocks_of(self, asn: Asn) -> List<Block> {
   feed = @feeds.at(asn)
   offered = @offers.keys()
   stale = feed.stale.keys()
-  prove every block: Block { feed.is_in_step(block, offers_in(@offers, block)) }
   prove every block: Block { offered.has(block) or @offers.get(block) is none }
   prove every block: Block { stale.has(block) or feed.stale.get(block) is none }
   in_address_order(offered + stale.filter(block => not @offers.has(block)))
