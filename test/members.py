@@ -172,25 +172,31 @@ def behind_member(behavior):
     hold = 2
     with server(2, hold_seconds=hold):
         behind, watcher = Member(1), Member(2)
-        behind.send([f"announce {block(0)} 1"])
-        spoke_at = time.monotonic()
+        own_route = [f"announce {block(0)} 1"]
         routes = {block(i): "2" + " 4000000000" * 300 for i in range(1, 6000)}
-        watcher.send(f"announce {name} {path}" for name, path in routes.items())
+        for name, path in routes.items():
+            watcher.send([f"announce {name} {path}"])
+            spoke_at = time.monotonic()
+            behind.send(own_route)
         watcher.sync()
         while watcher.table and time.monotonic() < spoke_at + 2.5 * hold:
             time.sleep(0.05)
             if behavior == "speaks":
-                behind.send([f"announce {block(0)} 1"])
+                behind.send(own_route)
             elif behavior == "reads":
                 with contextlib.suppress(ConnectionResetError):
                     behind.socket.recv(64 << 10)
             watcher.sync()
         if behavior == "speaks":
             assert watcher.table == {block(0): "1"}
-            behind.expect_table(routes)
+            for _ in routes:
+                behind.send(own_route)
+                watcher.send(["withdraw 192.0.2.0/24"])
+                behind.read()
+            assert behind.table == routes
         else:
             assert watcher.table == {}
-            assert hold - 0.1 <= time.monotonic() - spoke_at < hold + 1.5
+            assert hold <= time.monotonic() - spoke_at < hold + 1.5
 
 
 def busy_session():
