@@ -6,11 +6,14 @@
 - **Who sets a member's policy?** Here the operator does, in a file that's read at the start.
 - **Is changing a route a flap?** The spec penalizes routes that "vanish and return", so only a
   withdrawal costs anything. A route whose path or tags keep changing is never suppressed.
+- **How secret is a withheld route?** Here it doesn't show in a member's lines. It still takes memory,
+  which can make the server full for everyone, and time, which a member could measure. Flapping while
+  it's withheld also counts against it once it's offered to that member.
 
 ## Rules that must always hold
 1. I'm never sent a path that already contains my network.
-2. I'm never sent a route that its announcer withheld from me, and it makes no difference to the
-   lines that I'm sent, or to their order.
+2. I'm never sent a route that its announcer withheld from me, and it doesn't show in the lines
+   that I'm sent, or in their order.
 3. I get the best route that I'm allowed, by my own policy. Hiding the best one from me never hides
    the second best.
 4. Replaying the updates that I was sent gives exactly my table, and each of them changes it.
