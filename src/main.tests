@@ -84,6 +84,16 @@ test "a bad line ends the session, and the member may come back" {
   })
 }
 
+test "a line that's too long doesn't cost the replies to those before it" {
+  // After a burst of input, the server reads enough at once to get the last three lines together.
+  burst = "withdraw 10.0.0.0/8\n".repeat(2000)
+  with_server(() => {
+    expect join("1") == ""
+    expect send_last("1", burst + "announce 11.0.0.0/8 1\nsync\n" + "x".repeat(5000) + "\n")
+      == "refused 11.0.0.0/8 block-not-allowed\nsynced\nbye line-too-long\n"
+  })
+}
+
 test "a session lasts while its member speaks within the hold time" {
   with_server(() => {
     expect join("1") == ""
