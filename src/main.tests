@@ -1,7 +1,9 @@
 // These tests run the real main on a simulated network and clock. The members are the networks
 // 1, 2 and 3, and each has a connection that's named by its number.
 import tasks
-import server/scenarios { becomes_true, checkpoint, close, send_sigterm, start, wait, write_bytes }
+import server/scenarios {
+  becomes_true, checkpoint, close, send_sigterm, start, wait, write_bytes, write_bytes_until,
+}
 
 with scenarios
 
@@ -91,6 +93,36 @@ test "a line that's too long doesn't cost the replies to those before it" {
     expect join("1") == ""
     expect send_last("1", burst + "announce 11.0.0.0/8 1\nsync\n" + "x".repeat(5000) + "\n")
       == "refused 11.0.0.0/8 block-not-allowed\nsynced\nbye line-too-long\n"
+  })
+}
+
+// What member 1 may send, and the reply if it's alone at the exchange.
+table Request | line: Str               | reply: Str {
+  accepted    | "announce 10.0.0.0/8 1" | ""
+  refused     | "announce 11.0.0.0/8 1" | "refused 11.0.0.0/8 block-not-allowed\n"
+  withdrawal  | "withdraw ::/0"         | ""
+  sync        | "sync"                  | "synced\n"
+  listing     | "table"                 | "end\n"
+}
+
+type BurstSize = Int where 0 <= it <= 2000
+
+test "each line is answered once and in order, however the session then ends" (
+  burst_size: BurstSize,
+  requests: List<Request>,
+) {
+  (ending, reason) = each(
+    ("dance\nsync\n", "bad-line"),
+    ("x".repeat(5000) + "\nsync\n", "line-too-long"),
+    ("sy", "silent"),
+  )
+
+  sent = List.filled(burst_size, Request.withdrawal) + requests
+  with_server(() => {
+    expect join("1") == ""
+    lines = sent.map(request => "{request.line}\n").join("") + ending
+    expect write_bytes_until("1", lines, 100s, _ => false).bytes().utf8_lossy()
+      == sent.map(request => request.reply).join("") + "bye {reason}\n"
   })
 }
 
