@@ -29,13 +29,8 @@ pub fn Link.new(edit connection: Connection, hold_time: Duration) -> Link {
   Link { hold_time, heard_at: Clock.monotonic() }
 }
 
-// Returns the next line, if all of it has arrived.
-pub fn next_line(edit connection: Connection) -> List<u8>? {
-  if has_line(connection) { connection.read_line(max_line_size) } else { none }
-}
-
 // Whether `read_line` can return a line, or refuse one as too long, without waiting.
-fn has_line(connection: Connection) -> Bool {
+pub fn has_line(connection: Connection) -> Bool {
   connection.buffered().has('\n') or connection.buffered_size() > max_line_size + "\r".size
 }
 

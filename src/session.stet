@@ -75,15 +75,21 @@ fn Session.run(edit self, edit connection: listener.Connection) {
       () => shared_state.read(Shared, state => state.tables.has_stale_blocks(asn)),
     )
 
-    while link.next_line(edit connection) is some(line) {
-      command = protocol.parse_command(line) else {
-        @link.write(edit connection, "bye bad-line\n")
-        return @link.flush(edit connection)
+    while link.has_line(connection) {
+      line = connection.read_line(max_line_size) catch :too_long {
+        return @say_goodbye(edit connection, "line-too-long")
       }
 
+      command = protocol.parse_command(line) else return @say_goodbye(edit connection, "bad-line")
       @obey(edit connection, command)
     }
   }
+}
+
+// The listener's goodbye would leave out the replies that are still to be sent.
+fn Session.say_goodbye(edit self, edit connection: listener.Connection, reason: Str) {
+  @link.write(edit connection, "bye {reason}\n")
+  @link.flush(edit connection)
 }
 
 fn Session.obey(edit self, edit connection: listener.Connection, command: Command) {
