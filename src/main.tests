@@ -59,6 +59,22 @@ test "a token says which member is calling" {
   })
 }
 
+test "a connection has ten seconds to say hello, however it spreads its bytes out" {
+  piece = each("", "h")
+  with_server(() => {
+    for _ in 0..3 {
+      expect write_bytes_until("stranger", piece, 3s, _ => false).bytes().is_empty()
+    }
+
+    expect write_bytes("stranger", piece, 2s).bytes().utf8_lossy() == "bye silent\n"
+
+    expect write_bytes("1", "hello", 9s).bytes().is_empty()
+    expect send("1", " the-token-of-member-1\n") == "welcome 1 hold 90\n"
+    wait(20s)
+    expect send("1", "sync\n") == "synced\n"
+  })
+}
+
 test "a member has one session at a time" {
   with_server(() => {
     replies = simulate(only: [], () => tasks.map_index(3, i => send("try-{i}", hello("1"))))
