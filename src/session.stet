@@ -1,6 +1,7 @@
 // One member's connection, from its hello to its end.
 import net
 import shared_state
+import tasks
 import server/auth_throttle
 import server/config
 import server/listener
@@ -12,10 +13,12 @@ import ./route { Asn, Block }
 import ./setup { Setup }
 
 pub const options: listener.Options = listener.Options {
-  idle_timeout: 10s,  // This is the wait for a hello. After that, the hold time applies.
   files_per_connection: 0,
   shutdown_timeout: 4s,
 }
+
+// How long the whole hello may take. After that, the hold time applies.
+const max_hello_wait = 10s
 
 // How long a member that reconnects waits for its last session's routes to be withdrawn.
 const max_departure_wait = 10s
@@ -186,7 +189,8 @@ fn sign_in(edit connection: listener.Connection, setup: Setup, tokens: config.To
   }
 
   connection.mark_idle()
-  token = protocol.parse_hello(connection.read_line(max_line_size)) else {
+  hello = tasks.limit_waits(max_hello_wait, () => connection.read_line(max_line_size))
+  token = protocol.parse_hello(hello) else {
     connection.send("bye bad-line\n")
     return none
   }
