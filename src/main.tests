@@ -342,6 +342,30 @@ test "a member that stops reading holds nobody up, and catches up when it reads 
   })
 }
 
+// Sends text, and returns no more than what the socket already holds, which is at most 64 KB.
+fn send_and_read_once(connection: Str, text: Str) -> Text {
+  write_bytes_until(connection, text, 0s, _ => true).bytes().utf8_lossy()
+}
+
+// Has member 2 announce five times what fits in member 1's socket. Returns member 1's updates.
+fn fill_first_members_socket() -> Text {
+  path = "2" + " 4000000000".repeat(300)
+  routes = List.filled_by(100, i => "announce 10.{i}.0.0/16 {path}\n").join("")
+  _ = send("2", routes.replace("\n", " only:1\n"))
+  routes
+}
+
+test "a member that's behind on its updates can still withhold its route" {
+  with_server(() => {
+    expect join("1") == "" and join("2") == ""
+    expect send("1", "announce ::/0 1\n") == ""
+    _ = fill_first_members_socket()
+    _ = send_and_read_once("1", "sync\nannounce ::/0 1 not:3\n")
+    wait(30s)
+    expect join("3") == ""
+  })
+}
+
 // Adds fields to the plain config.
 fn config_with(fields: Str) -> Text { "\{" + fields + ", " + plain_config.trim_prefix("\{") }
 
