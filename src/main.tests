@@ -366,6 +366,47 @@ test "a member that's behind on its updates can still withhold its route" {
   })
 }
 
+type FewRequests = List<Request> where it.size <= 4
+
+test "a change takes effect at once, whatever its member is still to be sent" (
+  earlier: FewRequests,
+  is_held_up_in_a_table: Bool,
+) {
+  (change, update, reply) = each(
+    ("withdraw 2001:db8::/32", "withdraw 2001:db8::/32\n", ""),
+    ("announce 2001:db8::/32 1 only:2", "withdraw 2001:db8::/32\n", ""),
+    ("announce 2001:db8::/32 1 7", "announce 2001:db8::/32 1 7\n", ""),
+    (
+      "announce 2001:db8::/32 7",
+      "withdraw 2001:db8::/32\n",
+      "refused 2001:db8::/32 wrong-first-network\n",
+    ),
+  )
+
+  with_server(() => {
+    expect join("1") == "" and join("2") == ""
+    expect send("1", "announce 10.0.0.0/8 1\nannounce 2001:db8::/32 1\n") == ""
+    _ = join("3")
+    updates = fill_first_members_socket()
+    listing = updates.replace("announce", "route") + "end\n"
+    var heard = if is_held_up_in_a_table {
+      receive("1") + send_and_read_once("1", "table\n")
+    } else {
+      ""
+    }
+
+    lines = earlier.map(request => "{request.line}\n").join("")
+    heard.add(send_and_read_once("1", "{lines}{change}\n"))
+    expect receive("3") == update
+
+    // The member then gets all of its updates, and each reply in its turn.
+    heard.add(receive("1"))
+    replies = earlier.map(request => if request is :listing { listing } else { request.reply })
+    expect heard
+      == updates + (if is_held_up_in_a_table { listing } else { "" }) + replies.join("") + reply
+  })
+}
+
 // Adds fields to the plain config.
 fn config_with(fields: Str) -> Text { "\{" + fields + ", " + plain_config.trim_prefix("\{") }
 
