@@ -230,6 +230,28 @@ def sends_before_reading():
         assert len(replies) == len(routes) + 2 and sender.table == routes
 
 
+def flood_without_reading(line):
+    """Members that are behind send all that the server will take, and none loses its session."""
+    count = 6
+    with server(1 + count, {"STET_MEMORY": "64M"}):
+        watcher = Member(1)
+        senders = {asn: Member(asn) for asn in range(2, 2 + count)}
+        for asn, sender in senders.items():
+            sender.send([f"announce 200.{asn}.0.0/16 {asn}"])
+            sender.sync()
+        watcher.send(f"announce {block(i)} 1" + " 4000000000" * 300 for i in range(3000))
+        watcher.sync()
+        for sender in senders.values():
+            sender.socket.settimeout(0.2)
+            with contextlib.suppress(TimeoutError, ConnectionError):
+                for _ in range(16):
+                    sender.send([line] * ((1 << 20) // len(line)))
+        watcher.sync()
+        assert len(watcher.table) == count, watcher.table
+        for sender in senders.values():
+            sender.close()
+
+
 def timed(check, *arguments):
     start = time.monotonic()
     check(*arguments)
@@ -244,5 +266,6 @@ if __name__ == "__main__":
     timed(stalled_members, 200)
     timed(busy_session)
     timed(sends_before_reading)
+    timed(flood_without_reading, "withdraw 192.0.2.0/24")
     for behavior in ("does nothing", "reads", "speaks"):
         timed(behind_member, behavior)
