@@ -230,10 +230,15 @@ def sends_before_reading():
         assert len(replies) == len(routes) + 2 and sender.table == routes
 
 
+def peak_megabytes(process):
+    with open(f"/proc/{process.pid}/status") as status:
+        return next(int(line.split()[1]) for line in status if line.startswith("VmHWM:")) / 1024
+
+
 def flood_without_reading(line):
-    """Members that are behind send all that the server will take, and none loses its session."""
+    """Whatever members send while they're behind, they keep their sessions, and cost 2 MB each."""
     count = 6
-    with server(1 + count, {"STET_MEMORY": "64M"}):
+    with server(1 + count, {"STET_MEMORY": "64M"}) as process:
         watcher = Member(1)
         senders = {asn: Member(asn) for asn in range(2, 2 + count)}
         for asn, sender in senders.items():
@@ -241,12 +246,15 @@ def flood_without_reading(line):
             sender.sync()
         watcher.send(f"announce {block(i)} 1" + " 4000000000" * 300 for i in range(3000))
         watcher.sync()
+        peak_before = peak_megabytes(process)
         for sender in senders.values():
             sender.socket.settimeout(0.2)
             with contextlib.suppress(TimeoutError, ConnectionError):
                 for _ in range(16):
                     sender.send([line] * ((1 << 20) // len(line)))
         watcher.sync()
+        growth = peak_megabytes(process) - peak_before
+        assert growth < 2 * count, f"grew by {growth:.0f} MB"
         assert len(watcher.table) == count, watcher.table
         for sender in senders.values():
             sender.close()
@@ -266,6 +274,7 @@ if __name__ == "__main__":
     timed(stalled_members, 200)
     timed(busy_session)
     timed(sends_before_reading)
-    timed(flood_without_reading, "withdraw 192.0.2.0/24")
+    for line in ("withdraw 192.0.2.0/24", "announce 2001:db8::/32 9", "sync", "table"):
+        timed(flood_without_reading, line)
     for behavior in ("does nothing", "reads", "speaks"):
         timed(behind_member, behavior)
