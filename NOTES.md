@@ -30,6 +30,10 @@
 - A suppressed route returns up to a second after its time.
 - A member that's behind is sent only the net change to a block, so it may never hear of a route that
   came and went. Updates for different blocks come in no promised order.
+- An announcement or a withdrawal takes effect when it arrives, even if its member is behind. Replies
+  come in the order of their lines. Once a member is owed 10,000, its later lines wait until it reads.
+- After a bad line, or when a member closes its side, its session and its routes last until its
+  earlier lines have been answered.
 - A table is listed by address, with IPv4 first, and a block before those inside it.
 - A route's labels are sorted and sent once each. A block is sent in its standard spelling.
 - An address with no prefix length is a block of one address. A block with bits set after its prefix,

@@ -4,12 +4,8 @@
 // being sent something. The hold time mustn't be, so a session does its waiting through here.
 import net
 import tasks
-import server/config
 import server/listener { Connection, EndReason }
-import ./protocol { max_line_size }
-
-// How much a member may send while it isn't reading what it's sent.
-const max_unread_input = 16 << 20
+import ./inbox { Inbox, Reply }
 
 // Output is sent once there's this much, so a member that has stopped reading holds little of it.
 const max_output_size = 32 << 10
@@ -18,33 +14,34 @@ const max_output_size = 32 << 10
 const max_stall = 60s
 
 pub type Link {
+  inbox: Inbox,
   hold_time: Duration,
   heard_at: MonotonicTime,
   has_input_ended: Bool = false,  // The member has closed its side, but may still be reading.
   output: Text = "",
 }
 
-pub fn Link.new(edit connection: Connection, hold_time: Duration) -> Link {
+pub fn Link.new(edit connection: Connection, take inbox: Inbox, hold_time: Duration) -> Link {
   connection.idle_timeout = forever
-  Link { hold_time, heard_at: Clock.monotonic() }
+  Link { inbox, hold_time, heard_at: Clock.monotonic() }
 }
 
-// Whether `read_line` can return a line, or refuse one as too long, without waiting.
-pub fn has_line(connection: Connection) -> Bool {
-  connection.buffered().has('\n') or connection.buffered_size() > max_line_size + "\r".size
-}
-
-// Waits for input, or for `has_news` to be true after a wake of `news`.
+// Returns the replies that the member is owed. If there are none, this first waits for input, or
+// for `has_news` to be true after a wake of `news`.
 pub fn Link.wait(
   edit self,
   edit connection: Connection,
   news: tasks.Notify,
   has_news: concurrent nonblocking fn() -> Bool,
-) {
-  if has_line(connection) { return }
-  size_before = connection.buffered_size()
-  _ = connection.wait_for_more_input_or(news, @hold_time_left(), has_news)
-  if connection.buffered_size() > size_before { @heard_at = Clock.monotonic() }
+) -> List<Reply> {
+  if not @inbox.has_replies() {
+    size_before = connection.buffered_size()
+    _ = connection.wait_for_more_input_or(news, @hold_time_left(), has_news)
+    if connection.buffered_size() > size_before { @heard_at = Clock.monotonic() }
+    @inbox.take_in(edit connection)
+  }
+
+  @inbox.take_replies()
 }
 
 pub fn Link.write(edit self, edit connection: Connection, line: Str) {
@@ -58,18 +55,20 @@ pub fn Link.flush(edit self, edit connection: Connection) {
 
   // Part of a line may have gone, so no goodbye can follow a failure.
   @send(edit connection, output) catch _ { fail EndReason.aborted }
-  connection.mark_idle()
   @pause(edit connection)
+  connection.mark_idle()
 }
 
-// Gives other sessions a turn. It fails if the hold time has run out.
+// Gives other sessions a turn, and takes in what has arrived. It fails if the hold time has run
+// out.
 pub fn Link.pause(edit self, edit connection: Connection) {
   if not tasks.yield_now() { fail EndReason.draining }
-  @check_hold_time(edit connection)
+  @listen(edit connection)
+  if @hold_time_left() <= 0s { fail EndReason.idle }
 }
 
-// While the socket is full this goes on reading, since the member may be sending all that it has
-// before it reads anything.
+// While the socket is full this goes on listening. The member's changes mustn't wait, and it may be
+// sending all that it has before it reads anything.
 fn Link.send(edit self, edit connection: Connection, bytes: [u8]) {
   socket = connection.socket
   var rest = bytes, progress_at = Clock.monotonic()
@@ -84,7 +83,7 @@ fn Link.send(edit self, edit connection: Connection, bytes: [u8]) {
     @listen(edit connection)
     time_left = min(@hold_time_left(), progress_at + max_stall - Clock.monotonic())
     if time_left <= 0s { fail EndReason.aborted }
-    to_read: List<net.ConnId> = if @has_input_ended or not has_room(connection) {
+    to_read: List<net.ConnId> = if @has_input_ended or not @inbox.has_room() {
       []
     } else {
       [socket]
@@ -97,18 +96,11 @@ fn Link.send(edit self, edit connection: Connection, bytes: [u8]) {
 
 fn Link.hold_time_left(self) -> Duration { @heard_at + @hold_time - Clock.monotonic() }
 
-// The server may have been too busy to read, so this looks at the socket before it blames the
-// member.
-fn Link.check_hold_time(edit self, edit connection: Connection) {
-  if @hold_time_left() > 0s { return }
-  @listen(edit connection)
-  if @hold_time_left() <= 0s { fail EndReason.idle }
-}
-
 // Takes in what has arrived, without waiting. Input that there's no room for counts as heard too.
 fn Link.listen(edit self, edit connection: Connection) {
+  @inbox.take_in(edit connection)  // Lines that had no room come first, so the buffer stays small.
   if @has_input_ended or net.read_would_block(connection.socket) { return }
-  if has_room(connection) {
+  if @inbox.has_room() {
     connection.fill_buffer() catch :closed {
       @has_input_ended = true
       return
@@ -116,10 +108,5 @@ fn Link.listen(edit self, edit connection: Connection) {
   }
 
   @heard_at = Clock.monotonic()
-}
-
-// The buffer may double, and is copied when it does.
-fn has_room(connection: Connection) -> Bool {
-  size = connection.buffered_size()
-  size <= max_line_size or (size < max_unread_input and config.has_memory_for_growth(2 * size))
+  @inbox.take_in(edit connection)
 }

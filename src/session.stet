@@ -6,9 +6,10 @@ import server/auth_throttle
 import server/config
 import server/listener
 import ./exchange { Exchange, Shared, batch_size }
+import ./inbox { Inbox }
 import ./link { Link }
 import ./member { Member }
-import ./protocol { Command, max_line_size }
+import ./protocol { max_line_size }
 import ./route { Asn, Block }
 import ./setup { Setup }
 
@@ -31,8 +32,7 @@ fn leave(asn: Asn) {
 }
 
 type Session {
-  member: read Member,
-  member_count: Size,
+  asn: Asn,
   link: Link,
   // The stale blocks that are left from the last look, with the next at the end. They're finished
   // before the session looks again, so a block that keeps changing can't hold the others up.
@@ -55,36 +55,46 @@ pub fn handle_connection(
 
   member = sign_in(edit connection, setup, tokens) else return
   _seat = take_seat(edit connection, member) else return
+  hold_time = Duration.from_seconds(setup.hold_seconds)
   var session = Session {
-    member,
-    member_count: setup.members.size,
-    link: Link(edit connection, Duration.from_seconds(setup.hold_seconds)),
+    asn: member.asn,
+    link: Link(edit connection, Inbox(member, setup.members.size), hold_time),
   }
 
   session.link.write(edit connection, "welcome {member.asn} hold {setup.hold_seconds}\n")
   session.run(edit connection)
 }
 
-// Takes turns at sending a batch of updates and handling the lines that have arrived.
+// Takes turns at sending a batch of updates and the replies that the member is owed.
 fn Session.run(edit self, edit connection: listener.Connection) {
-  asn = @member.asn
+  asn = @asn
   loop {
     if @backlog.is_empty() { @refill_backlog() }
     @send_batch(edit connection)
 
-    @link.wait(
+    replies = @link.wait(
       edit connection,
       exchange.offers_changed,
       () => shared_state.read(Shared, state => state.tables.has_stale_blocks(asn)),
     )
 
-    while link.has_line(connection) {
-      line = connection.read_line(max_line_size) catch :too_long {
-        return @say_goodbye(edit connection, "line-too-long")
+    for reply in replies {
+      match reply {
+        :outcome(block, outcome) =>
+          @link.write(edit connection, protocol.outcome_line(block, outcome))
+        :synced => {
+          @catch_up(edit connection)
+          @link.write(edit connection, "synced\n")
+        }
+        :listing => {
+          @catch_up(edit connection)
+          @list_table(edit connection)
+          @link.write(edit connection, "end\n")
+          @link.flush(edit connection)
+        }
+        :bad_line => return @say_goodbye(edit connection, "bad-line")
+        :line_too_long => return @say_goodbye(edit connection, "line-too-long")
       }
-
-      command = protocol.parse_command(line) else return @say_goodbye(edit connection, "bad-line")
-      @obey(edit connection, command)
     }
   }
 }
@@ -95,36 +105,6 @@ fn Session.say_goodbye(edit self, edit connection: listener.Connection, reason: 
   @link.flush(edit connection)
 }
 
-fn Session.obey(edit self, edit connection: listener.Connection, command: Command) {
-  member = @member
-  match command {
-    :announce(block, offer) => {
-      member_count = @member_count
-      reserve = shared_state.read(Shared, state => state.memory_to_reserve(member_count))
-      has_memory = config.has_memory_for_growth(reserve)
-      outcome = shared_state.change(
-        Shared,
-        (state, tx) => state.announce(edit tx, member, block, offer, Clock.monotonic(), has_memory),
-      )
-      @link.write(edit connection, protocol.outcome_line(block, outcome))
-    }
-    :withdraw(block) => shared_state.change(
-      Shared,
-      (state, tx) => state.withdraw(edit tx, member.asn, block, Clock.monotonic()),
-    )
-    :sync => {
-      @catch_up(edit connection)
-      @link.write(edit connection, "synced\n")
-    }
-    :list_table => {
-      @catch_up(edit connection)
-      @list_table(edit connection)
-      @link.write(edit connection, "end\n")
-      @link.flush(edit connection)
-    }
-  }
-}
-
 // Sends the updates for every change that has been made so far.
 fn Session.catch_up(edit self, edit connection: listener.Connection) {
   @refill_backlog()
@@ -132,7 +112,7 @@ fn Session.catch_up(edit self, edit connection: listener.Connection) {
 }
 
 fn Session.list_table(edit self, edit connection: listener.Connection) {
-  asn = @member.asn
+  asn = @asn
   blocks = shared_state.read(Shared, state => state.tables.blocks_of(asn))
   for batch in blocks.chunks(batch_size) {
     for block in batch {
@@ -146,14 +126,14 @@ fn Session.list_table(edit self, edit connection: listener.Connection) {
 }
 
 fn Session.refill_backlog(edit self) {
-  asn = @member.asn
+  asn = @asn
   @backlog = shared_state.read(Shared, state => state.tables.stale_blocks(asn))
   @backlog.reverse()
 }
 
 // Sends the output so far, and the updates for a batch of the backlog.
 fn Session.send_batch(edit self, edit connection: listener.Connection) {
-  asn = @member.asn
+  asn = @asn
   batch = @backlog.split_off(max(@backlog.size - batch_size, 0)).reversed()
   if not batch.is_empty() {
     updates = shared_state.change(Shared, (state, _) => state.take_updates(asn, batch))

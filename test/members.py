@@ -230,6 +230,21 @@ def sends_before_reading():
         assert len(replies) == len(routes) + 2 and sender.table == routes
 
 
+def many_replies_owed():
+    """Lines past the limit on replies only wait, and those after a bad one needn't be read."""
+    with server(2):
+        announcer = Member(1)
+        announcer.send(f"announce {block(i)} 1" + " 4000000000" * 300 for i in range(6000))
+        assert announcer.sync() == []
+        sender = Member(2)
+        names = [block(i) for i in range(11_000)]
+        sender.send(f"announce {name} 9" for name in names)
+        time.sleep(0.2)
+        assert sender.sync() == [["refused", name, "wrong-first-network"] for name in names]
+        sender.send(["table", "dance"] + ["sync" + " " * 4000] * 5000)
+        assert sender.lines.read().endswith("\nend\nbye bad-line\n")
+
+
 def peak_megabytes(process):
     with open(f"/proc/{process.pid}/status") as status:
         return next(int(line.split()[1]) for line in status if line.startswith("VmHWM:")) / 1024
@@ -274,6 +289,7 @@ if __name__ == "__main__":
     timed(stalled_members, 200)
     timed(busy_session)
     timed(sends_before_reading)
+    timed(many_replies_owed)
     for line in ("withdraw 192.0.2.0/24", "announce 2001:db8::/32 9", "sync", "table"):
         timed(flood_without_reading, line)
     for behavior in ("does nothing", "reads", "speaks"):

@@ -1,0 +1,79 @@
+// A member's lines, from when they arrive until they're answered.
+//
+// An announcement or a withdrawal matters to the other members, so it takes effect at once, however
+// much its own member is still to be sent. Only the replies wait their turn. The member can't tell,
+// since its own routes are never in its table.
+import shared_state
+import server/config
+import server/listener { Connection }
+import ./exchange { Outcome, Shared }
+import ./member { Member }
+import ./protocol { Command, max_line_size }
+import ./route { Block }
+
+// A member that's owed this many replies has to read some before more of its lines are taken in.
+const max_replies = 10_000
+
+pub type Reply = outcome(Block, Outcome) | synced | listing | bad_line | line_too_long
+
+pub type Inbox {
+  member: read Member,
+  member_count: Size,
+  replies: List<Reply> = [],
+  is_closed: Bool = false,  // A line has ended the session, so what follows it is thrown away.
+}
+
+pub fn Inbox.new(member: Member, member_count: Size) -> Inbox { Inbox { member, member_count } }
+
+pub fn Inbox.has_room(self) -> Bool { @is_closed or @replies.size < max_replies }
+
+pub fn Inbox.has_replies(self) -> Bool { not @replies.is_empty() }
+
+// Returns the replies that the member is owed, in the order of its lines.
+pub fn Inbox.take_replies(edit self) -> List<Reply> { replace(edit @replies, []) }
+
+// Acts on the whole lines in the connection's buffer, as far as there's room for their replies.
+pub fn Inbox.take_in(edit self, edit connection: Connection) {
+  while not @is_closed and @has_room() and has_line(connection) {
+    line = connection.read_line(max_line_size) catch :too_long {
+      @close(:line_too_long)
+      break
+    }
+
+    if protocol.parse_command(line) is some(command) { @obey(command) } else { @close(:bad_line) }
+  }
+
+  if @is_closed { connection.skip(connection.buffered_size()) }
+}
+
+// Whether `read_line` can return a line, or refuse one as too long, without waiting.
+fn has_line(connection: Connection) -> Bool {
+  connection.buffered().has('\n') or connection.buffered_size() > max_line_size + "\r".size
+}
+
+fn Inbox.close(edit self, last_reply: Reply) {
+  @replies.push(last_reply)
+  @is_closed = true
+}
+
+fn Inbox.obey(edit self, command: Command) {
+  member = @member
+  match command {
+    :announce(block, offer) => {
+      member_count = @member_count
+      reserve = shared_state.read(Shared, state => state.memory_to_reserve(member_count))
+      has_memory = config.has_memory_for_growth(reserve)
+      outcome = shared_state.change(
+        Shared,
+        (state, tx) => state.announce(edit tx, member, block, offer, Clock.monotonic(), has_memory),
+      )
+      if outcome is not :accepted { @replies.push(:outcome(block, outcome)) }
+    }
+    :withdraw(block) => shared_state.change(
+      Shared,
+      (state, tx) => state.withdraw(edit tx, member.asn, block, Clock.monotonic()),
+    )
+    :sync => @replies.push(:synced)
+    :list_table => @replies.push(:listing)
+  }
+}
