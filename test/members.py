@@ -167,6 +167,31 @@ def stalled_members(count):
         Member(1).expect_table({})
 
 
+def departure_from_full_server(bulk):
+    """A member leaves blocks for which another's routes fill the server, while a third is behind."""
+    with server(4, {"STET_MEMORY": "64M"}):
+        leaver, stayer, reader, slow = Member(1), Member(2), Member(3), Member(4)
+        long_path = "1" + " 4000000000" * 300
+        leaver.send(f"announce {block(100_000 + i)} {long_path} only:4" for i in range(1000))
+        count = 0
+        while not leaver.sync() + stayer.sync():
+            names = [block(count + i) for i in range(200)]
+            leaver.send(f"announce {name} 1" for name in names)
+            stayer.send(f"announce {name} 2 7 {bulk}" for name in names)
+            count += len(names)
+        reader.sync()
+        slow.sync()
+        slow.send(["table"] * 10)
+        time.sleep(0.2)
+        leaver.close()
+        time.sleep(0.2)
+        Member(1).sync()
+        reader.sync()
+        assert all(route.startswith("2 7") for route in reader.table.values())
+        assert len(reader.table) >= count - 200
+        slow.close()
+
+
 def behind_member(behavior):
     """Member 1 has far more updates waiting than its socket holds. Only speaking keeps it in."""
     hold = 2
@@ -278,7 +303,7 @@ def flood_without_reading(line):
 def timed(check, *arguments):
     start = time.monotonic()
     check(*arguments)
-    print(f"{check.__name__}{arguments}: {time.monotonic() - start:.1f} s", flush=True)
+    print(f"{check.__name__}{arguments!s:.40}: {time.monotonic() - start:.1f} s", flush=True)
 
 
 if __name__ == "__main__":
@@ -287,6 +312,7 @@ if __name__ == "__main__":
     timed(longest_lines, 2000)
     timed(full_server)
     timed(stalled_members, 200)
+    timed(departure_from_full_server, "not:99 " * 500)
     timed(busy_session)
     timed(sends_before_reading)
     timed(many_replies_owed)
