@@ -167,8 +167,9 @@ def stalled_members(count):
         Member(1).expect_table({})
 
 
-def departure_from_full_server(bulk):
-    """A member leaves blocks for which another's routes fill the server, while a third is behind."""
+def departure_from_full_server(part):
+    """A member can leave while another is behind, whichever part of a third's routes is large."""
+    bulk = " ".join(map(part.format, range(100, 480))) + " only:3 only:4"
     with server(4, {"STET_MEMORY": "64M"}):
         leaver, stayer, reader, slow = Member(1), Member(2), Member(3), Member(4)
         long_path = "1" + " 4000000000" * 300
@@ -303,7 +304,7 @@ def flood_without_reading(line):
 def timed(check, *arguments):
     start = time.monotonic()
     check(*arguments)
-    print(f"{check.__name__}{arguments!s:.40}: {time.monotonic() - start:.1f} s", flush=True)
+    print(f"{check.__name__}{arguments}: {time.monotonic() - start:.1f} s", flush=True)
 
 
 if __name__ == "__main__":
@@ -312,7 +313,8 @@ if __name__ == "__main__":
     timed(longest_lines, 2000)
     timed(full_server)
     timed(stalled_members, 200)
-    timed(departure_from_full_server, "not:99 " * 500)
+    for part in ("{}", "label:{}", "not:{}", "only:{}"):
+        timed(departure_from_full_server, part)
     timed(busy_session)
     timed(sends_before_reading)
     timed(many_replies_owed)
