@@ -42,7 +42,8 @@ fn parse_offer(words: [Str]) -> Offer? {
   // The same labels in another order aren't a change.
   labels.sort()
   labels.dedup()
-  Offer { route: Frozen.of(Route { path: try AsPath.of(path), labels }), audience }
+  route = Route { path: try AsPath.of(path), labels }
+  Offer { route: Frozen.of(route), audience: Frozen.of(audience) }
 }
 
 // The reply to an announcement, which is nothing if all is well.

@@ -3,7 +3,8 @@ import ./samples
 test "an announcement has a block, a path and then tags" {
   line = "announce 192.0.2.0/24 1 1 4294967295 not:7 label:b only:8 label:a-1 only:9 label:b"
   route = Route { path: [1, 1, 4_294_967_295], labels: ["a-1", "b"] }
-  offer = Offer { route: Frozen.of(route), audience: Audience { only: [8, 9], never_to: [7] } }
+  audience = Audience { only: [8, 9], never_to: [7] }
+  offer = Offer { route: Frozen.of(route), audience: Frozen.of(audience) }
   expect parse_command(line) == :announce(samples.block("192.0.2.0/24"), offer)
 }
 

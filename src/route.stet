@@ -74,4 +74,7 @@ pub fn Audience.includes(self, member: Asn) -> Bool {
 
 // A route as it was announced. The audience is kept apart from the route, so that members don't
 // learn who else hears of it.
-pub data Offer { route: Frozen<Route>, audience: Audience = Audience {} }
+//
+// Keep every part Frozen. A block's offers are copied whenever one of them changes, even by a
+// withdrawal, and the memory that's reserved for that doesn't allow for their size.
+pub data Offer { route: Frozen<Route>, audience: Frozen<Audience> = Frozen.of(Audience {}) }

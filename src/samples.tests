@@ -6,7 +6,7 @@ import ./route { AsPath, Asn, Audience, Block, Offer, Route }
 pub fn block(text: Str) -> Block { addr.parse_net(text) else panic("a test's block is valid") }
 
 pub fn offer(path: AsPath, only: List<Asn> = [], never_to: List<Asn> = []) -> Offer {
-  Offer { route: Frozen.of(Route { path }), audience: Audience { only, never_to } }
+  Offer { route: Frozen.of(Route { path }), audience: Frozen.of(Audience { only, never_to }) }
 }
 
 pub fn member(asn: Asn) -> Member { Member { asn, may_announce: [block("0.0.0.0/0")] } }
