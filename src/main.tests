@@ -485,6 +485,18 @@ test "more than a batch of suppressed routes return together, and go with their 
   })
 }
 
+test "a small member's route doesn't wait for a large member's to be withdrawn" {
+  (first, second) = each(("1", "2"), ("2", "1"))
+  with_server(() => {
+    expect join("1") == "" and join("2") == ""
+    _ = send("1", List.filled_by(1600, i => "announce 10.{i / 256}.{i % 256}.0/24 1\n").join(""))
+    _ = send("2", "announce ::/0 2\n")
+    _ = join("3")
+    _ = tasks.all(() => close(first), () => close(second))
+    expect receive("3").lines().find("withdraw ::/0") is some(at) and at <= 1000
+  })
+}
+
 test "a session that keeps dropping is flapping too" {
   with_server(() => {
     for _ in 0..3 {
