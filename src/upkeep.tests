@@ -1,0 +1,35 @@
+import ./damping { Damping }
+import ./samples
+
+// Has a member join, announce this many routes and leave.
+fn come_and_go(asn: Asn, route_count: Size) {
+  member = samples.member(asn)
+  shared_state.change(Shared, (state, tx) => {
+    expect state.join(member) is :joined
+    for i in 0..route_count {
+      block = samples.block("{asn}.{i / 256}.{i % 256}.0/24")
+      expect state.announce(edit tx, member, block, samples.offer([asn]), Clock.monotonic())
+        is :accepted
+    }
+
+    state.leave(edit tx, asn)
+  })
+}
+
+fn routes_left(asn: Asn) -> Int {
+  shared_state.read(Shared, state => state.announced_blocks(asn).size)
+}
+
+// Whether nobody who is still departing has fallen more than a batch behind another.
+fn is_fair(route_counts: [Size]) -> Bool {
+  withdrawn = List.filled_by(route_counts.size, at => route_counts[at] - routes_left(Asn(at + 1)))
+  departing_members().all(asn => withdrawn.all(count => count <= withdrawn[asn - 1] + batch_size))
+}
+
+test "departures share upkeep's time, whatever their sizes and their order"
+    with Shared = exchange.new(Damping {}) {
+  route_counts = List.filled_by(3, _ => Size(each(0, 1, 2 * batch_size + 1)))
+  for at, count in route_counts { come_and_go(Asn(at + 1), count) }
+  always(() => is_fair(route_counts), () => { _ = tasks.within(10s, run) })
+  expect departing_members().is_empty()
+}
