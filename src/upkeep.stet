@@ -2,7 +2,7 @@
 import shared_state
 import tasks
 import ./exchange { Shared, batch_size, departures_changed }
-import ./route { Asn }
+import ./route { Asn, Block }
 
 const interval = 1s
 
@@ -29,28 +29,43 @@ fn review_penalties() {
   }
 }
 
+// Departing members take turns, so that a small one doesn't wait for a large one. None can join
+// while it's departing, so it announces nothing between its turns.
 fn clear_departures() {
   _ = departures_changed.wait_until(forever, () => not departing_members().is_empty())
-  for asn in departing_members() { withdraw_routes(asn) }
+  var blocks_left = Map<Asn, List<Block>>()
+  while not departing_members().is_empty() {
+    for asn in departing_members() {
+      edit blocks = blocks_left.get_or_insert_by(asn, () => announced_blocks(asn))
+      if blocks.size > batch_size {
+        withdraw_batch(asn, blocks.split_off(blocks.size - batch_size))
+      } else {
+        finish_departure(asn)
+        blocks_left.swap_remove(asn)
+      }
+
+      if not tasks.yield_now() { return }
+    }
+  }
 }
 
 fn departing_members() -> List<Asn> {
   shared_state.read(Shared, state => state.departing_members())
 }
 
-// `finish_departure` alone would do, but it would hold every session up for a large table. The
-// member can't join while it's departing, so it announces nothing between these changes.
-fn withdraw_routes(asn: Asn) {
-  blocks = shared_state.read(Shared, state => state.announced_blocks(asn))
-  for batch in blocks.chunks(batch_size) {
-    shared_state.change(Shared, (state, tx) => {
-      now = Clock.monotonic()
-      for block in batch { state.withdraw(edit tx, asn, block, now) }
-    })
+fn announced_blocks(asn: Asn) -> List<Block> {
+  shared_state.read(Shared, state => state.announced_blocks(asn))
+}
 
-    if not tasks.yield_now() { return }
-  }
+// `finish_departure` alone would do, but it would hold every session up for a large table.
+fn withdraw_batch(asn: Asn, blocks: [Block]) {
+  shared_state.change(Shared, (state, tx) => {
+    now = Clock.monotonic()
+    for block in blocks { state.withdraw(edit tx, asn, block, now) }
+  })
+}
 
+fn finish_departure(asn: Asn) {
   shared_state.change(
     Shared,
     (state, tx) => state.finish_departure(edit tx, asn, Clock.monotonic()),

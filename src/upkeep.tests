@@ -16,13 +16,10 @@ fn come_and_go(asn: Asn, route_count: Size) {
   })
 }
 
-fn routes_left(asn: Asn) -> Int {
-  shared_state.read(Shared, state => state.announced_blocks(asn).size)
-}
-
 // Whether nobody who is still departing has fallen more than a batch behind another.
 fn is_fair(route_counts: [Size]) -> Bool {
-  withdrawn = List.filled_by(route_counts.size, at => route_counts[at] - routes_left(Asn(at + 1)))
+  withdrawn =
+    List.filled_by(route_counts.size, at => route_counts[at] - announced_blocks(Asn(at + 1)).size)
   departing_members().all(asn => withdrawn.all(count => count <= withdrawn[asn - 1] + batch_size))
 }
 
