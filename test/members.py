@@ -19,9 +19,9 @@ def block(number):
 
 
 @contextlib.contextmanager
-def server(member_count, environment={}, **config):
+def server(member_count, environment={}, each_member={}, **config):
     asns = range(1, member_count + 1)
-    config["members"] = [{"asn": asn, "may_announce": ["0.0.0.0/0"]} for asn in asns]
+    config["members"] = [{"asn": asn, "may_announce": ["0.0.0.0/0"], **each_member} for asn in asns]
     with open("config.json", "w") as file:
         json.dump(config, file)
     process = subprocess.Popen(
@@ -116,6 +116,25 @@ def large_table(size):
         announcer.close()
         reader.read_until_empty()
         slow.expect_table({})
+
+
+def seconds_to_pass_on(routes, **each_member):
+    with server(2, each_member=each_member):
+        announcer, reader = Member(1), Member(2)
+        start = time.monotonic()
+        announcer.send(f"announce {name} {path}" for name, path in routes.items())
+        assert announcer.sync() == []
+        reader.sync()
+        assert reader.table == routes
+        return time.monotonic() - start
+
+
+def long_list_in_config():
+    """A member whose blocks are listed one by one announces them about as fast as any other."""
+    routes = {block(i): "1 7" for i in range(100_000)}
+    plain = seconds_to_pass_on(routes)
+    listed = seconds_to_pass_on(routes, may_announce=list(routes))
+    assert listed < 5 * plain + 1, f"{listed:.1f} s against {plain:.1f} s"
 
 
 def longest_lines(count):
@@ -310,6 +329,7 @@ def timed(check, *arguments):
 if __name__ == "__main__":
     timed(many_members, 100, 50)
     timed(large_table, 100_000)
+    timed(long_list_in_config)
     timed(longest_lines, 2000)
     timed(full_server)
     timed(stalled_members, 200)
