@@ -129,12 +129,17 @@ def seconds_to_pass_on(routes, **each_member):
         return time.monotonic() - start
 
 
-def long_list_in_config():
-    """A member whose blocks are listed one by one announces them about as fast as any other."""
+def long_lists_in_config():
+    """Routes pass about as fast when any of the config's lists has 100,000 items or more."""
     routes = {block(i): "1 7" for i in range(100_000)}
+    networks = list(range(10, 500_000))
+    only_listed = [{"within": list(routes), "then": {"prefer": 100}}, {"then": "reject"}]
+    cases = {"may_announce": {"may_announce": list(routes)}, "within": {"policy": only_listed}}
+    for condition in ("from", "through", "origin"):
+        cases[condition] = {"policy": [{condition: networks, "then": "reject"}]}
     plain = seconds_to_pass_on(routes)
-    listed = seconds_to_pass_on(routes, may_announce=list(routes))
-    assert listed < 5 * plain + 1, f"{listed:.1f} s against {plain:.1f} s"
+    times = {name: seconds_to_pass_on(routes, **settings) for name, settings in cases.items()}
+    assert max(times.values()) < 4 * plain + 1, (plain, times)
 
 
 def longest_lines(count):
@@ -329,7 +334,7 @@ def timed(check, *arguments):
 if __name__ == "__main__":
     timed(many_members, 100, 50)
     timed(large_table, 100_000)
-    timed(long_list_in_config)
+    timed(long_lists_in_config)
     timed(longest_lines, 2000)
     timed(full_server)
     timed(stalled_members, 200)
