@@ -4,7 +4,7 @@ import tasks
 import ./agenda { Agenda, Appointment }
 import ./damping { Damping, Penalty }
 import ./member { Member }
-import ./route { Asn, Block, Offer, is_within }
+import ./route { Asn, Block, Offer }
 import ./tables { Tables, Update }
 
 // Long work is done in changes of this many blocks, so that other sessions can run in between.
@@ -288,7 +288,7 @@ pub fn Exchange.announce(
 
   // Whatever it sends, a member gets no block that isn't its to announce, and no more than its
   // quota.
-  claim is_within(block, member.may_announce) or @entry(member.asn, block).offer is none
+  claim member.may_announce.holds(block) or @entry(member.asn, block).offer is none
   claim @block_count(member.asn) <= max((old self).block_count(member.asn), member.max_blocks)
 
   if @refusal(member, block, offer, has_memory) is some(reason) {
@@ -313,7 +313,7 @@ spec fn Exchange.has_grounds(
   earlier = @entry(member.asn, block)
   match reason {
     :wrong_first_network => offer.route.path[0] != member.asn
-    :block_not_allowed => not is_within(block, member.may_announce)
+    :block_not_allowed => not member.may_announce.holds(block)
     :too_many_blocks => earlier.offer is none
       and earlier.penalty is none
       and @block_count(member.asn) >= member.max_blocks
@@ -332,7 +332,7 @@ fn Exchange.refusal(
   has_memory: Bool,
 ) -> Refusal? {
   if offer.route.announcer() != member.asn { return :wrong_first_network }
-  if not member.may_announce.any(outer => outer.contains_net(block)) { return :block_not_allowed }
+  if not member.may_announce.has(block) { return :block_not_allowed }
 
   earlier = @entry(member.asn, block)
   if earlier.is_empty() and @block_count(member.asn) >= member.max_blocks {

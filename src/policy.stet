@@ -1,6 +1,7 @@
 // A member's filters and preferences, as the config file gives them.
 import json { Json }
-import ./route { Asn, Block, Label, Route, is_within }
+import ./route { Block, Label, Route }
+import ./sets { AsnSet, BlockSet }
 
 pub const default_preference = 100
 
@@ -13,11 +14,11 @@ pub type PrefixLength = Int where 0 <= it <= 128
 
 // A rule matches a route that meets every condition that it has.
 pub data Rule is Json {
-  within: List<Block>? = none,        // The block is inside one of these, or is one of them.
+  within: BlockSet? = none,           // The block is inside one of these, or is one of them.
   longer_than: PrefixLength? = none,  // The block's prefix has more bits than this.
-  from: List<Asn>? = none,            // One of these announced it.
-  through: List<Asn>? = none,         // One of these is anywhere in its path.
-  origin: List<Asn>? = none,          // Its path ends at one of these.
+  from: AsnSet? = none,               // One of these announced it.
+  through: AsnSet? = none,            // One of these is anywhere in its path.
+  origin: AsnSet? = none,             // Its path ends at one of these.
   label: Label? = none,               // It has this label.
   then: Verdict,
 }
@@ -25,21 +26,21 @@ pub data Rule is Json {
 // This is README.md's table of conditions. Only claims use it.
 spec fn meets_conditions(rule: Rule, block: Block, route: Route) -> Bool {
   path = route.path
-  (rule.within is not some(outer) or is_within(block, outer))
+  (rule.within is not some(outer) or outer.holds(block))
     and (rule.longer_than is not some(bits) or block.prefix_length > bits)
-    and (rule.from is not some(announcers) or announcers.has(path[0]))
-    and (rule.through is not some(networks) or any hop in path { networks.has(hop) })
-    and (rule.origin is not some(origins) or origins.has(path[path.size - 1]))
+    and (rule.from is not some(announcers) or announcers.holds(path[0]))
+    and (rule.through is not some(networks) or any hop in path { networks.holds(hop) })
+    and (rule.origin is not some(origins) or origins.holds(path[path.size - 1]))
     and (rule.label is not some(label) or route.labels.has(label))
 }
 
 fn Rule.matches(self, block: Block, route: Route) -> Bool {
   claim result == meets_conditions(self, block, route)
 
-  if @within is some(outer) and not outer.any(each => each.contains_net(block)) { return false }
+  if @within is some(outer) and not outer.has(block) { return false }
   if @longer_than is some(length) and block.prefix_length <= length { return false }
   if @from is some(networks) and not networks.has(route.announcer()) { return false }
-  if @through is some(networks) and not networks.any(each => route.path.has(each)) { return false }
+  if @through is some(networks) and not route.path.any(hop => networks.has(hop)) { return false }
   if @origin is some(networks) and not networks.has(route.origin()) { return false }
   if @label is some(label) and not route.labels.has(label) { return false }
   true

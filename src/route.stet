@@ -13,7 +13,7 @@ pub spec fn is_within(block: Block, outer_blocks: [Block]) -> Bool {
 }
 
 // IPv4 comes before IPv6, and a block before those inside it.
-fn address_key(block: Block) -> (Int, u64, u64, Int) {
+pub fn address_key(block: Block) -> (Int, u64, u64, Int) {
   match block.first {
     :v4(address) => (4, 0, address, block.prefix_length)
     :v6(high, low) => (6, high, low, block.prefix_length)

@@ -2,6 +2,7 @@
 import addr
 import ./member { Member }
 import ./route { AsPath, Asn, Audience, Block, Offer, Route }
+import ./sets { BlockSet }
 
 pub fn block(text: Str) -> Block { addr.parse_net(text) else panic("a test's block is valid") }
 
@@ -9,4 +10,4 @@ pub fn offer(path: AsPath, only: List<Asn> = [], never_to: List<Asn> = []) -> Of
   Offer { route: Frozen.of(Route { path }), audience: Frozen.of(Audience { only, never_to }) }
 }
 
-pub fn member(asn: Asn) -> Member { Member { asn, may_announce: [block("0.0.0.0/0")] } }
+pub fn member(asn: Asn) -> Member { Member { asn, may_announce: BlockSet([block("0.0.0.0/0")]) } }
