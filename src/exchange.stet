@@ -173,7 +173,9 @@ pub fn Exchange.join(edit self, member: Member) -> Admission {
   claim (result is :joined)
     == not ((old @tables).has_feed(member.asn) or (old @departing).has(member.asn))
   claim if result is :joined {
-    @tables.has_feed(member.asn) and @has_no_routes_from(member.asn)
+    @tables.has_feed(member.asn)
+      and @tables.member_of(member.asn) == member
+      and @has_no_routes_from(member.asn)
   }
 
   if @tables.has_feed(member.asn) { return :already_connected }

@@ -12,6 +12,7 @@ import ./member { Member }
 import ./protocol { max_line_size }
 import ./route { Asn, Block }
 import ./setup { Setup }
+import ./tables { Tables }
 
 pub const options: listener.Options = listener.Options {
   files_per_connection: 0,
@@ -51,6 +52,19 @@ pub fn handle_connection(
 
   claim before Exchange.withdraw(asn: announcer) {
     any sign_in returned signed_in { signed_in?.asn == announcer }
+  }
+
+  // It joins as that member too, and is given only that member's updates and table.
+  claim before Exchange.join(member: joiner) {
+    any sign_in returned signed_in { signed_in == joiner }
+  }
+
+  claim before Exchange.take_updates(asn: reader) {
+    any sign_in returned signed_in { signed_in?.asn == reader }
+  }
+
+  claim before Tables.route_of(asn: reader) {
+    any sign_in returned signed_in { signed_in?.asn == reader }
   }
 
   member = sign_in(edit connection, setup, tokens) else return

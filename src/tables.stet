@@ -61,7 +61,7 @@ pub spec fn Tables.has_offer(self, block: Block, offer: Offer) -> Bool {
   offers_in(@offers, block).has(offer)
 }
 
-spec fn Tables.member_of(self, asn: Asn) -> Member? {
+pub spec fn Tables.member_of(self, asn: Asn) -> Member? {
   if @feeds.get(asn) is some(feed) { feed.member.value } else { none }
 }
 
@@ -100,7 +100,7 @@ pub fn Tables.has_feed(self, asn: Asn) -> Bool { @feeds.has(asn) }
 
 // Starts a member's updates from an empty table.
 pub fn Tables.open_feed(edit self, member: Member) {
-  claim @sent_to(member.asn).is_empty()
+  claim @member_of(member.asn) == member and @sent_to(member.asn).is_empty()
   claim identical(@offers, old @offers)
 
   feed = Feed { member: Frozen.of(member), stale: as_if_empty(@offers, member.asn) }
