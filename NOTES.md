@@ -5,7 +5,15 @@
   This one has a line protocol of its own, so a router needs an adapter to use it.
 - **Who sets a member's policy?** Here the operator does, in a file that's read at the start.
 - **Is changing a route a flap?** The spec penalizes routes that "vanish and return", so only a
-  withdrawal costs anything. A route whose path or tags keep changing is never suppressed.
+  withdrawal costs anything. A route whose path or tags keep changing is never suppressed. So a
+  member that switches `only:` with its own number on and off makes its route vanish and return for
+  everyone, at no cost. Penalizing changes would stop that, but honest changes would count too.
+- **Should memory be divided among the members?** Here they share it, and `max_blocks` counts routes
+  and not their size. So one member can fill the server, and then any other that changes a route is
+  refused and loses it. A quota in bytes would stop that, but the operator would have to set it.
+- **Is a pause of about a second acceptable?** With a million routes, each `table` and each join holds
+  every session up for up to that long, and a member may ask as often as it likes. A limit on how
+  often would only make it rarer. Ending it means keeping the blocks sorted, which slows announcing.
 - **How secret is a withheld route?** Here it doesn't show in a member's lines. It still takes memory,
   which can make the server full for everyone, and time, which a member could measure. Flapping while
   it's withheld also counts against it once it's offered to that member.
@@ -27,7 +35,8 @@
   goes with its session, or is replaced by a refused one, is penalized as if it were withdrawn.
 - A penalty is rounded to a whole number at each withdrawal, and forgotten once it has faded to 100.
   Until then, a withdrawn block counts toward its member's `max_blocks`.
-- A suppressed route returns up to a second after its time.
+- A suppressed route returns up to a second after its time, or later if very many are due at once.
+- Departing members' routes are withdrawn in turns, so a small member doesn't wait for a large one.
 - A member that's behind is sent only the net change to a block, so it may never hear of a route that
   came and went. Updates for different blocks come in no promised order.
 - An announcement or a withdrawal takes effect when it arrives, even if its member is behind. Replies
@@ -40,9 +49,9 @@
   an unknown tag and an empty line are bad lines, which end the session.
 - A second session for a member is refused, and the first carries on. A member that reconnects waits
   up to 10 seconds for its old routes to be withdrawn, and is then told to try later.
-- A connection has 10 seconds to say hello. A member that reads nothing for 60 seconds while there's
-  output for it is disconnected, with no `bye`. So is one whose hold time runs out while its socket
-  is full.
+- A connection has 10 seconds in all to say hello. A member whose socket stays full for 60 seconds is
+  disconnected, with no `bye`, even if it's reading a trickle. So is one whose hold time runs out
+  while its socket is full.
 - Any input restarts the hold time, even part of a line, or input that the server has no room to read
   yet. Reading updates doesn't.
 - A member in the config that has no token can't sign in. A token for anyone else stops the server
