@@ -40,7 +40,7 @@
 - A member that's behind is sent only the net change to a block, so it may never hear of a route that
   came and went. Updates for different blocks come in no promised order.
 - An announcement or a withdrawal takes effect when it arrives, even if its member is behind. Replies
-  come in the order of their lines. Once a member is owed 10,000, its later lines wait until it reads.
+  come in the order of their lines. If it's owed over 10,000, its later lines may wait until it reads.
 - After a bad line, or when a member closes its side, its session and its routes last until its
   earlier lines have been answered.
 - A table is listed by address, with IPv4 first, and a block before those inside it.

@@ -10,7 +10,7 @@ import ./inbox { Inbox, Reply }
 // Output is sent once there's this much, so a member that has stopped reading holds little of it.
 const max_output_size = 32 << 10
 
-// How long a member may read nothing while there's output for it.
+// How long a member's socket may stay full.
 const max_stall = 60s
 
 pub type Link {

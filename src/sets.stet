@@ -33,7 +33,8 @@ pub type BlockSet { outer: List<Block>, prefix_lengths: List<Int> }
     is_well_formed(block) and @prefix_lengths.has(block.prefix_length)
   }
 
-// Every block that `addr` makes is, but its type doesn't tell the prover so. `Net.new` does.
+// This is true of every block that `addr` makes. Only `Net.new` tells the prover so, which is why
+// `BlockSet.new` remakes each block.
 spec fn is_well_formed(block: Block) -> Bool {
   addr.is_network_start(block.first, block.prefix_length)
 }
