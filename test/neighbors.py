@@ -11,9 +11,9 @@ sys.dont_write_bytecode = True
 from members import PORT, Member, block, server, timed, token
 
 
-def send_and_hang_up(asn):
+def send_and_hang_up(asn, lines=""):
     with socket.create_connection(("127.0.0.1", PORT), timeout=60) as connection:
-        connection.sendall(f"hello {token(asn)}\n".encode())
+        connection.sendall(f"hello {token(asn)}\n{lines}".encode())
         assert connection.recv(100)
 
 
@@ -44,19 +44,32 @@ def seconds_to_pass_on(announcer, reader, path):
     return time.monotonic() - start
 
 
-def restless_member():
-    """Routes pass about as fast while a member keeps reconnecting to a large exchange."""
-    with server(4, hold_seconds=600):
-        large, announcer, reader = Member(1), Member(2), Member(3)
+def restless_members():
+    """Routes pass about as fast at a large exchange, whichever request a member keeps repeating."""
+    with server(6, hold_seconds=600):
+        large, announcer, reader, restless = Member(1), Member(2), Member(3), Member(4)
 
-        # The server has to look at each of these for the restless member, but sends it none.
-        large.send(f"announce {block(i * 7919 % 300_000)} 1 4 not:2 not:3" for i in range(300_000))
-        assert large.sync() == []
-        plain = seconds_to_pass_on(announcer, reader, "2")
-        with repeating(lambda: send_and_hang_up(4)):
-            seconds = seconds_to_pass_on(announcer, reader, "2 100")
-        assert seconds < 4 * plain + 1, (plain, seconds)
+        # The server has to look at each route for members 4, 5 and 6, but sends them none.
+        shuffled = (block(i * 7919 % 300_000) for i in range(300_000))
+        large.send(f"announce {name} 1 4 5 6 not:2 not:3" for name in shuffled)
+        assert large.sync() == restless.sync() == []
+        flap = f"announce {block(0)} 4 only:1\nwithdraw {block(0)}\nsync"
+        requests = {
+            "sync": restless.sync,
+            "table": lambda: restless.expect_table({}),
+            "flap": lambda: restless.ask(flap, "synced"),
+            "second session": lambda: send_and_hang_up(4),
+            "bad token": lambda: send_and_hang_up(7),
+            "reconnect": lambda: send_and_hang_up(5),
+            "reconnect with a bad line": lambda: send_and_hang_up(6, "dance\n"),
+        }
+        plain = seconds_to_pass_on(announcer, reader, "2 4 5 6")
+        times = {}
+        for origin, (name, request) in enumerate(requests.items(), 100):
+            with repeating(request):
+                times[name] = seconds_to_pass_on(announcer, reader, f"2 4 5 6 {origin}")
+        assert max(times.values()) < 4 * plain + 1, (plain, times)
 
 
 if __name__ == "__main__":
-    timed(restless_member)
+    timed(restless_members)
