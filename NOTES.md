@@ -12,8 +12,11 @@
   and not their size. So one member can fill the server, and then any other that changes a route is
   refused and loses it. A quota in bytes would stop that, but the operator would have to set it.
 - **Is a pause of about a second acceptable?** With a million routes, each `table` and each join holds
-  every session up for up to that long, and a member may ask as often as it likes. A limit on how
-  often would only make it rarer. Ending it means keeping the blocks sorted, which slows announcing.
+  every session up for up to that long. Ending it means keeping the blocks sorted, which slows
+  announcing.
+- **Is the limit on joins right?** The spec has none. Five in a row, and then one every 10 seconds,
+  keeps a member that reconnects in a loop to about a tenth of the server's time at a million routes.
+  The limit is for each member, so ten such members at once could still hold the others up.
 - **How secret is a withheld route?** Here it doesn't show in a member's lines. It still takes memory,
   which can make the server full for everyone, and time, which a member could measure. Flapping while
   it's withheld also counts against it once it's offered to that member.

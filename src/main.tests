@@ -93,6 +93,34 @@ test "a second session that's refused leaves the first one's routes alone" {
   })
 }
 
+test "a member may join five times in a row, and then once every ten seconds" {
+  visit = hello("1") + "dance\n"
+  admitted = "welcome 1 hold 90\nbye bad-line\n"
+  with_server(() => {
+    for _ in 0..5 { expect send_last("1", visit) == admitted }
+    expect send_last("1", visit) == "bye try-later\n"
+    expect join("2") == ""
+    for _ in 0..3 {
+      wait(9s)
+      expect send_last("1", visit) == "bye try-later\n"
+      wait(1s)
+      expect send_last("1", visit) == admitted
+    }
+  })
+}
+
+test "second sessions that are refused don't use up a member's joins" {
+  with_server(() => {
+    expect join("1") == ""
+    for _ in 0..10 {
+      expect send_last("again", hello("1")) == "bye already-connected\n"
+    }
+
+    close("1")
+    expect join("1") == ""
+  })
+}
+
 test "a bad line ends the session, and the member may come back" {
   with_server(() => {
     expect join("1") == ""

@@ -5,6 +5,7 @@ import tasks
 import server/auth_throttle
 import server/config
 import server/listener
+import server/rate
 import ./exchange { Exchange, Shared, batch_size }
 import ./inbox { Inbox }
 import ./link { Link }
@@ -24,6 +25,9 @@ const max_hello_wait = 10s
 
 // How long a member that reconnects waits for its last session's routes to be withdrawn.
 const max_departure_wait = 10s
+
+// A join goes through the whole table while everyone waits, so each member's joins are limited.
+const joins = rate.Rate { name: "joins", n: 1, per: 10s, burst: 5 }
 
 // However the connection ends, even in a panic, its Seat is dropped, and that runs the cleanup.
 unique type Seat { asn: Asn } cleanup leave(asn)
@@ -165,7 +169,14 @@ fn take_seat(edit connection: listener.Connection, member: Member) -> Seat? {
     () => not shared_state.read(Shared, state => state.departing_members().has(member.asn)),
   )
 
-  match shared_state.change(Shared, (state, _) => state.join(member)) {
+  receipt = rate.try_charge(joins, "{member.asn}", 1) else {
+    connection.send("bye try-later\n")
+    return none
+  }
+
+  admission = shared_state.change(Shared, (state, _) => state.join(member))
+  if admission is :joined { rate.commit(take receipt) } else { rate.refund(joins, take receipt) }
+  match admission {
     :joined => return Seat { asn: member.asn }
     :already_connected => connection.send("bye already-connected\n")
     :still_departing => connection.send("bye try-later\n")
