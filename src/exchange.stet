@@ -189,6 +189,13 @@ pub fn Exchange.leave(edit self, edit tx: Tx, asn: Asn) {
   claim @departing.has(asn)
   claim identical(@announcers, old @announcers)
 
+  // Nobody else is disconnected, or has its routes cleared away.
+  claim every other: Asn {
+    other == asn
+      or (@tables.has_feed(other) == (old @tables).has_feed(other)
+        and @departing.has(other) == (old @departing).has(other))
+  }
+
   @tables.close_feed(asn)
   @departing.put(asn, ())
   tx.wake_all(departures_changed)

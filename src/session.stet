@@ -164,6 +164,9 @@ fn Session.send_batch(edit self, edit connection: listener.Connection) {
 // Joins the exchange, once the member's last session has been cleared away. If it can't, this says
 // goodbye.
 fn take_seat(edit connection: listener.Connection, member: Member) -> Seat? {
+  // So the end of this connection can't start another member's departure.
+  claim if succeeds and result is some(seat) { seat.asn == member.asn }
+
   _ = exchange.departures_changed.wait_until(
     max_departure_wait,
     () => not shared_state.read(Shared, state => state.departing_members().has(member.asn)),

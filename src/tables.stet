@@ -251,6 +251,7 @@ pub fn Tables.stale_blocks(self, asn: Asn) -> List<Block> {
 
   feed = @feeds.at(asn)
   blocks = feed.stale.keys()
+  prove every block in blocks { feed.stale.get(block) is not none }
   prove every block: Block { blocks.has(block) or feed.stale.get(block) is none }
   in_address_order(blocks)
 }
