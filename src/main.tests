@@ -538,6 +538,73 @@ test "a session that keeps dropping is flapping too" {
   })
 }
 
+// Runs a server with the members 1 to 4, who have all joined, and may announce anything.
+fn with_four_members(scenario: fn()) {
+  names: List<Str> = ["1", "2", "3", "4"]
+  members = names.map(asn => "\{\"asn\": {asn}, \"may_announce\": [\"0.0.0.0/0\"]}").join(", ")
+  tokens = "TOKENS=" + names.map(asn => "{asn}:the-token-of-member-{asn}").join(",")
+  config_text = "\{\"members\": [{members}]}"
+  settings: List<Str> = ["--listen", "127.0.0.1:8090", "--config", "config.json", tokens]
+  scenarios.run(main, settings: settings, files: [("config.json", config_text)], () => {
+    for member in names { expect join(member) == "" }
+    scenario()
+  })
+}
+
+fn announcement(path_and_tags: Str) -> Text { "announce 192.0.2.0/24 {path_and_tags}\n" }
+
+// A scene's lines are a tenth of a second or more apart, so the penalty has faded a little.
+fn is_suppression_of_half_an_hour(reply: Str) -> Bool {
+  reply.strip_prefix("suppressed 192.0.2.0/24 ")?.trim().to_int() is some(1798..=1800)
+}
+
+test "a route that's switched off and on by its tags is suppressed the third time" {
+  hidden = each("1 only:1", "1 not:3")
+  with_four_members(() => {
+    _ = send("2", announcement("2 8 9"))
+    expect receive("1") == announcement("2 8 9") and receive("3") == announcement("2 8 9")
+    for flap in 1..=3 {
+      expect send("1", announcement("1") + "sync\n") == "synced\n"
+      expect receive("3") == announcement("1")
+      reply = send("1", announcement(hidden) + "sync\n").trim_suffix("synced\n")
+      expect if flap < 3 { reply == "" } else { is_suppression_of_half_an_hour(reply) }
+      expect receive("3") == announcement("2 8 9")
+    }
+
+    expect is_suppression_of_half_an_hour(send("1", announcement("1")))
+    expect send("3", "table\n") == "route 192.0.2.0/24 2 8 9\nend\n"
+  })
+}
+
+test "narrowing in steps is one flap, and a network that isn't a member counts too" {
+  steps = ["1", "1 not:2", "1 not:2 not:3", "1 not:2 not:3 not:70", "1 only:4"]
+  with_four_members(() => {
+    lines = steps.map(step => announcement(step)).join("")
+    expect send("1", lines + "withdraw 192.0.2.0/24\n" + announcement("1")) == ""
+    for member in ["2", "3", "4"] { expect replay(send(member, "table\n")) == ["192.0.2.0/24 1"] }
+    expect is_suppression_of_half_an_hour(send("1", announcement("1 not:70")))
+    for member in ["2", "3", "4"] { expect receive(member) == "withdraw 192.0.2.0/24\n" }
+  })
+}
+
+test "each change that both narrows and widens is a flap" {
+  with_four_members(() => {
+    expect send("1", [2, 3, 2].map(asn => announcement("1 only:{asn}")).join("")) == ""
+    expect is_suppression_of_half_an_hour(send("1", announcement("1 only:3")))
+  })
+}
+
+test "changes that let in the same networks are free, and are all passed on" {
+  with_four_members(() => {
+    for _ in 0..50 {
+      expect send("1", announcement("1 8 only:3 only:4 not:4") + "sync\n") == "synced\n"
+      expect receive("3") == announcement("1 8")
+      expect send("1", announcement("1 9 label:backup only:3 only:1") + "sync\n") == "synced\n"
+      expect receive("3") == announcement("1 9 label:backup")
+    }
+  })
+}
+
 // Expects the server not to start with this config, and to log `reason`.
 fn expect_bad_config(config_text: Str, reason: Str) {
   files: List<(Str, [u8])> = [("config.json", config_text)]
