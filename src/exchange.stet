@@ -2,6 +2,7 @@
 import shared_state { SharedState, Table, Tx, Visitor }
 import tasks
 import ./agenda { Agenda, Appointment }
+import ./choice { is_withheld }
 import ./damping { Damping, Penalty }
 import ./member { Member }
 import ./route { Asn, Block, Offer }
@@ -293,6 +294,16 @@ pub fn Exchange.announce(
       } else {
         result is :accepted
       }
+  }
+
+  // Tags never take a route from a network at no cost.
+  claim every other: Asn {
+    if (old self).entry(member.asn, block).offer is some(replaced)
+        and other != member.asn
+        and is_withheld(offer, other)
+        and not is_withheld(replaced, other) {
+      @entry(member.asn, block).penalty is not none
+    }
   }
 
   // Whatever it sends, a member gets no block that isn't its to announce, and no more than its

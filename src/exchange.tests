@@ -16,10 +16,19 @@ fn Bench.announce(
   edit self,
   block: Str,
   path: List<Asn> = [1],
+  only: List<Asn> = [],
+  never_to: List<Asn> = [],
   has_memory: Bool = true,
 ) -> Outcome {
   member = Member { ..samples.member(1), max_blocks: 1 }
-  @exchange.announce(edit @tx, member, samples.block(block), offer(path), @now, has_memory)
+  @exchange.announce(
+    edit @tx,
+    member,
+    samples.block(block),
+    offer(path, only, never_to),
+    @now,
+    has_memory,
+  )
 }
 
 fn Bench.withdraw(edit self, block: Str) {
@@ -106,4 +115,44 @@ test "a member can't join again until its departure has taken its routes, suppre
   expect not bench.is_heard(first)
   bench.wait(2h)
   expect not bench.is_heard(first)
+}
+
+table Network | asn: Asn {
+  announcer   | 1
+  listener    | 9
+  stranger    | 70
+}
+
+type Networks = List<Network> where it.size <= 2
+type Move = plain | tagged(Networks, Networks) | refused | withdrawal | reconnection
+
+fn Bench.make(edit self, move: Move) {
+  match move {
+    :plain => _ = @announce(first)
+    :tagged(only, never_to) =>
+      _ = @announce(first, [1], only.map(each => each.asn), never_to.map(each => each.asn))
+    :refused => _ = @announce(first, [2])
+    :withdrawal => @withdraw(first)
+    :reconnection => {
+      @exchange.leave(edit @tx, 1)
+      @exchange.finish_departure(edit @tx, 1, @now)
+      expect @exchange.join(samples.member(1)) is :joined
+    }
+  }
+}
+
+test "however a route vanishes, after the third time it stays away until it has settled" (
+  moves: List<Move>,
+) {
+  var bench = Bench(), losses = 0
+  for move in moves.repeat(4) {
+    was_heard = bench.is_heard(first)
+    bench.make(move)
+    if was_heard and not bench.is_heard(first) { losses += 1 }
+    expect losses < 3 or not bench.is_heard(first)
+  }
+
+  bench.make(:plain)
+  bench.wait(1h)
+  expect bench.is_heard(first)
 }

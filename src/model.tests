@@ -11,6 +11,7 @@ import ./route { Asn }
 
 const blocks: List<Str> = ["10.0.0.0/8", "10.1.0.0/16", "11.0.0.0/8", "2001:db8::/32"]
 const member_count = 4
+const tagged_count = member_count + 1  // Tags name the members, and one other network.
 
 // `preference` says the same in code.
 const policies: List<Str> = [
@@ -28,13 +29,17 @@ const limits: List<Str> = [
   `"may_announce": ["10.0.0.0/8", "2001:db8::/33"], "max_blocks": 1`,
 ]
 
-// The defaults, and settings under which the second withdrawal suppresses a route.
+// The defaults, and settings under which the second flap suppresses a route.
 const dampings: List<Damping> = [
   Damping {},
   Damping { half_life_seconds: 70, suppress_above: 1000, reuse_at: 400, max_penalty: 2500 },
 ]
 
 data Announcement { path: List<Int>, only: List<Int>, never_to: List<Int>, is_backup: Bool }
+
+fn Announcement.lets_in(self, asn: Int) -> Bool {
+  not @never_to.has(asn) and (@only.is_empty() or @only.has(asn))
+}
 
 fn Announcement.public_text(self) -> Text {
   @path.map(asn => "{asn}").join(" ") + if @is_backup { " label:backup" } else { "" }
@@ -51,8 +56,10 @@ data ModelRoute {
   announcer: Int,
   block: Text,
   announcement: Announcement? = none,
-  penalty: F64 = 0,  // as of `withdrawn_at`
-  withdrawn_at: Int = 0,
+  penalty: F64 = 0,  // as of `charged_at`
+  charged_at: Int = 0,
+  was_charged_for_narrowing: Bool = false,
+  has_widened_since: Bool = false,
   is_suppressed: Bool = false,
 }
 
@@ -68,7 +75,7 @@ fn Model.route(edit self, announcer: Int, block: Str) -> edit ModelRoute {
 }
 
 fn ModelRoute.penalty_at(self, time: Int, damping: Damping) -> F64 {
-  @penalty * F64(0.5).pow(F64(time - @withdrawn_at) / F64(damping.half_life_seconds))
+  @penalty * F64(0.5).pow(F64(time - @charged_at) / F64(damping.half_life_seconds))
 }
 
 fn ModelRoute.settle(edit self, now: Int, damping: Damping) {
@@ -77,14 +84,31 @@ fn ModelRoute.settle(edit self, now: Int, damping: Damping) {
   if left <= 100 { @penalty = 0 }
 }
 
+fn ModelRoute.charge(edit self, now: Int, damping: Damping, is_for_narrowing: Bool) {
+  @penalty = min(@penalty_at(now, damping).round() + 1000, F64(damping.max_penalty))
+  @charged_at = now
+  @was_charged_for_narrowing = is_for_narrowing
+  @has_widened_since = false
+  if @penalty > F64(damping.suppress_above) { @is_suppressed = true }
+}
+
+// One network that no tag names stands for all the rest.
+fn ModelRoute.retag(edit self, later: Announcement, now: Int, damping: Damping) {
+  earlier = @announcement else return
+  networks = List.filled_by(tagged_count + 1, i => i + 1).filter(asn => asn != @announcer)
+  narrows = networks.any(asn => earlier.lets_in(asn) and not later.lets_in(asn))
+  widens = networks.any(asn => later.lets_in(asn) and not earlier.lets_in(asn))
+  is_free = not widens and @penalty > 0 and @was_charged_for_narrowing and not @has_widened_since
+  if widens { @has_widened_since = true }
+  if narrows and not is_free { @charge(now, damping, is_for_narrowing: true) }
+}
+
 fn Model.withdraw(edit self, asn: Int, block: Str) {
   (now, damping) = (@now, @damping)
   edit route = @route(asn, block)
   if route.announcement.take() is none { return }
   route.settle(now, damping)
-  route.penalty = min(route.penalty_at(now, damping).round() + 1000, F64(damping.max_penalty))
-  route.withdrawn_at = now
-  if route.penalty > F64(damping.suppress_above) { route.is_suppressed = true }
+  route.charge(now, damping, is_for_narrowing: false)
 }
 
 fn Model.refusal(self, asn: Int, block: Str, announcement: Announcement, has_memory: Bool) -> Str? {
@@ -120,8 +144,9 @@ fn Model.announce(
 
   (now, damping) = (@now, @damping)
   edit route = @route(asn, block)
-  route.announcement = announcement
   route.settle(now, damping)
+  route.retag(announcement, now, damping)
+  route.announcement = announcement
   if not route.is_suppressed { return "" }
   var wait = 1
   while route.penalty_at(now + wait, damping) > F64(damping.reuse_at) { wait += 1 }
@@ -131,8 +156,7 @@ fn Model.announce(
 // Returns none if the member may not have the route, or doesn't want it.
 fn preference(asn: Int, block: Str, announcement: Announcement) -> Int? {
   path = announcement.path
-  if path.has(asn) or announcement.never_to.has(asn) { return none }
-  if not announcement.only.is_empty() and not announcement.only.has(asn) { return none }
+  if path.has(asn) or not announcement.lets_in(asn) { return none }
 
   match asn {
     2 if path.has(7) => none
@@ -190,9 +214,9 @@ fn World.send(edit self, asn: Int, line: Str, has_memory: Bool = true) -> Text {
 }
 
 // Usually none, and otherwise up to three, which may repeat.
-fn some_members(edit rng: random.Rng, one_in: Int) -> List<Int> {
+fn some_networks(edit rng: random.Rng, one_in: Int) -> List<Int> {
   count = if rng.below(one_in) == 0 { 1 + rng.below(3) } else { 0 }
-  List.filled_by(count, _ => 1 + rng.below(member_count))
+  List.filled_by(count, _ => 1 + rng.below(tagged_count))
 }
 
 fn World.announce(edit self, edit rng: random.Rng, asn: Int, block: Str) {
@@ -200,8 +224,8 @@ fn World.announce(edit self, edit rng: random.Rng, asn: Int, block: Str) {
   for _ in 0..rng.below(3) { path.push(1 + rng.below(8)) }
   announcement = Announcement {
     path,
-    only: some_members(edit rng, one_in: 5),
-    never_to: some_members(edit rng, one_in: 3),
+    only: some_networks(edit rng, one_in: 5),
+    never_to: some_networks(edit rng, one_in: 3),
     is_backup: rng.below(3) == 0,
   }
 
