@@ -4,10 +4,6 @@
 - **Do members need BGP?** The spec describes what a BGP route server does, but names no protocol.
   This one has a line protocol of its own, so a router needs an adapter to use it.
 - **Who sets a member's policy?** Here the operator does, in a file that's read at the start.
-- **Is changing a route a flap?** The spec penalizes routes that "vanish and return", so only a
-  withdrawal costs anything. A route whose path or tags keep changing is never suppressed. So a
-  member that switches `only:` with its own number on and off makes its route vanish and return for
-  everyone, at no cost. Penalizing changes would stop that, but honest changes would count too.
 - **Should memory be divided among the members?** Here they share it, and `max_blocks` counts routes
   and not their size. So one member can fill the server, and then any other that changes a route is
   refused and loses it. A quota in bytes would stop that, but the operator would have to set it.
@@ -29,14 +25,17 @@
    the second best.
 4. Replaying the updates that I was sent gives exactly my table, and each of them changes it.
 5. A route that was withdrawn, or whose announcer has gone, doesn't stay in my table.
-6. A route that keeps flapping is kept from me, and comes back by itself once it has settled. One
-   withdrawal never suppresses a route.
+6. A route that keeps vanishing and returning, by withdrawals or by tags, is kept from me, and comes
+   back by itself once it has settled. One flap never suppresses a route.
 7. Nobody else can announce or withdraw routes in my name.
+8. A route that's newly withheld from me goes at once, whatever its penalty and however full the
+   server is.
 
 ## Other rules
 - A penalty belongs to one announcer's route to one block. It outlasts the session, and a route that
   goes with its session, or is replaced by a refused one, is penalized as if it were withdrawn.
-- A penalty is rounded to a whole number at each withdrawal, and forgotten once it has faded to 100.
+- Withdrawing a route that was just narrowed is a second flap. A suppressed route's flaps count too.
+- A penalty is rounded to a whole number at each flap, and forgotten once it has faded to 100.
   Until then, a withdrawn block counts toward its member's `max_blocks`.
 - A suppressed route returns up to a second after its time, or later if very many are due at once.
 - Departing members' routes are withdrawn in turns, so a small member doesn't wait for a large one.

@@ -3,7 +3,7 @@ fn after_withdrawals(pauses: [Duration]) -> Penalty {
   var now = Clock.monotonic(), penalty: Penalty? = none
   for pause in pauses {
     now += pause
-    penalty = Damping {}.penalize(penalty, now)
+    penalty = Damping {}.penalize(penalty, :withdrawal, now)
   }
 
   penalty else panic("there was a withdrawal")
@@ -12,7 +12,7 @@ fn after_withdrawals(pauses: [Duration]) -> Penalty {
 // How many whole seconds a route is suppressed for, after its last withdrawal.
 fn suppression(pauses: [Duration]) -> Int? {
   penalty = after_withdrawals(pauses)
-  ((try penalty.suppressed_until) - penalty.last_withdrawal).seconds()
+  ((try penalty.suppressed_until) - penalty.last_flap).seconds()
 }
 
 test "the third quick withdrawal suppresses a route, until 3000 has halved twice" {

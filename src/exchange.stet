@@ -3,7 +3,7 @@ import shared_state { SharedState, Table, Tx, Visitor }
 import tasks
 import ./agenda { Agenda, Appointment }
 import ./choice { is_withheld }
-import ./damping { Damping, Penalty }
+import ./damping { Damping, Penalty, Retagging }
 import ./member { Member }
 import ./route { Asn, Block, Offer }
 import ./tables { Tables, Update }
@@ -29,6 +29,14 @@ fn Entry.usable_offer(self) -> Offer? {
 }
 
 fn Entry.penalty_as_of(self, now: MonotonicTime) -> Penalty? { (try @penalty).as_of(now) }
+
+fn Entry.retagging(self, later: Offer, announcer: Asn) -> Retagging {
+  earlier = @offer else return Retagging {}
+  Retagging {
+    narrows: earlier.audience.reaches_beyond(later.audience.value, announcer),
+    widens: later.audience.reaches_beyond(earlier.audience.value, announcer),
+  }
+}
 
 type Announcer { entries: Table<Block, Entry> = Table() }
 
@@ -138,7 +146,7 @@ spec fn is_withdrawn(
       == if earlier.offer is none {
         earlier.penalty
       } else {
-        before.damping.penalize(earlier.penalty, now)
+        before.damping.penalize(earlier.penalty, :withdrawal, now)
       }
 }
 
@@ -252,7 +260,7 @@ pub fn Exchange.memory_to_reserve(self, member_count: Size) -> Int {
 
 pub type Refusal = wrong_first_network | block_not_allowed | too_many_blocks | server_full
 
-// A suppressed route is kept, and is offered after that long, unless it's withdrawn again.
+// A suppressed route is kept, and is offered after that long, unless it flaps again.
 pub type Outcome = accepted | suppressed(Duration) | refused(Refusal)
 
 // Replaces the member's route to a block. A refused announcement withdraws the earlier one, which
@@ -282,18 +290,39 @@ pub fn Exchange.announce(
     }
   }
 
-  // Announcing a route again neither adds to its penalty nor gets it out of a suppression.
+  // The penalty follows the tags, and the outcome says whether the route is then suppressed.
   claim if result is :refused(_) {
     is_withdrawn(self, old self, member.asn, block, now)
   } else {
     earlier = (old self).entry(member.asn, block)
     @entry(member.asn, block).offer == offer
-      and @entry(member.asn, block).penalty == earlier.penalty_as_of(now)
-      and if earlier.penalty?.suppressed_until is some(end) and now < end {
+      and @entry(member.asn, block).penalty == @damping.after_announcement(
+        earlier.penalty_as_of(now),
+        earlier.retagging(offer, member.asn),
+        now,
+      )
+      and if @entry(member.asn, block).penalty?.suppressed_until is some(end) {
         result == :suppressed(end - now)
       } else {
         result is :accepted
       }
+  }
+
+  // Announcing a withdrawn route again, or changing only the path or the labels, is free.
+  claim if result is not :refused(_) {
+    earlier = (old self).entry(member.asn, block)
+    (earlier.offer is some(replaced) and replaced.audience != offer.audience)
+      or @entry(member.asn, block).penalty == earlier.penalty_as_of(now)
+  }
+
+  // No announcement gets a route out of a suppression, or suppresses one that had no penalty.
+  claim if (old self).entry(member.asn, block).penalty?.suppressed_until is some(end)
+      and now < end {
+    @entry(member.asn, block).penalty?.suppressed_until is not none
+  }
+
+  claim if (old self).entry(member.asn, block).penalty is none {
+    @entry(member.asn, block).penalty?.suppressed_until is none
   }
 
   // Tags never take a route from a network at no cost.
@@ -317,7 +346,8 @@ pub fn Exchange.announce(
   }
 
   earlier = @entry(member.asn, block)
-  penalty = earlier.penalty_as_of(now)
+  change = earlier.retagging(offer, member.asn)
+  penalty = @damping.after_announcement(earlier.penalty_as_of(now), change, now)
   @store(edit tx, member.asn, block, Entry { ..earlier, offer, penalty })
   if penalty?.suppressed_until is some(end) { :suppressed(end - now) } else { :accepted }
 }
@@ -369,7 +399,7 @@ pub fn Exchange.withdraw(edit self, edit tx: Tx, asn: Asn, block: Block, now: Mo
 
   earlier = @entry(asn, block)
   if earlier.offer is none { return }
-  penalty = @damping.penalize(earlier.penalty, now)
+  penalty = @damping.penalize(earlier.penalty, :withdrawal, now)
   @store(edit tx, asn, block, Entry { ..earlier, offer: none, penalty })
 }
 

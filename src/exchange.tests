@@ -81,11 +81,21 @@ test "a full server takes no new or changed route" {
   expect not bench.is_heard(first)
 }
 
-test "changing a route, or withdrawing one that's gone, costs nothing" {
+test "changing a path, or withdrawing a route that's gone, costs nothing" {
   var bench = Bench()
   for hop in 2..8 { expect bench.announce(first, [1, Asn(hop)]) is :accepted }
   for _ in 0..8 { bench.withdraw(first) }
   expect bench.announce(first) is :accepted
+}
+
+test "a further narrowing is free only while the first one's penalty lasts" {
+  (pause, points) = each((49m, 1104), (50m, 2000))
+  var bench = Bench()
+  expect bench.announce(first) is :accepted and bench.announce(first, never_to: [2]) is :accepted
+  bench.now += pause  // Upkeep may be late, so there's no review.
+  expect bench.announce(first, never_to: [2, 3]) is :accepted
+  bench.withdraw(first)
+  expect bench.exchange.entry(1, samples.block(first)).penalty?.points == points
 }
 
 test "a route that's withdrawn while it's suppressed doesn't come back" {

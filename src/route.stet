@@ -72,6 +72,19 @@ pub fn Audience.includes(self, member: Asn) -> Bool {
   if @never_to.has(member) { false } else { @only.is_empty() or @only.has(member) }
 }
 
+// Whether `other` shuts out a network, besides the announcer, that this audience lets in. A first
+// `only` always does, since a line has no room to name every network.
+pub fn Audience.reaches_beyond(self, other: Audience, announcer: Asn) -> Bool {
+  claim result
+    == ((@only.is_empty() and not other.only.is_empty()) or any asn: Asn {
+      asn != announcer and @includes(asn) and not other.includes(asn)
+    })
+
+  if @only.is_empty() and not other.only.is_empty() { return true }
+  suspects: [Asn] = if @only.is_empty() { other.never_to } else { @only }
+  suspects.any(asn => asn != announcer and @includes(asn) and not other.includes(asn))
+}
+
 // A route as it was announced. The audience is kept apart from the route, so that members don't
 // learn who else hears of it.
 //
