@@ -1,0 +1,82 @@
+#!/usr/bin/env python3
+"""Checks that members that fill the built server leave each other member its part of the room."""
+import contextlib
+import itertools
+import sys
+
+sys.dont_write_bytecode = True
+from members import Member, block, server, timed
+
+
+class Exchange:
+    """Members who all keep reading."""
+
+    def __init__(self, count):
+        self.members = {asn: Member(asn) for asn in range(1, count + 1)}
+        self.unused = map(block, itertools.count())
+
+    def new_blocks(self, count):
+        return list(itertools.islice(self.unused, count))
+
+    def send(self, asn, lines):
+        """Returns the blocks that were refused."""
+        self.members[asn].send(lines)
+        refusals = [words for words in self.members[asn].sync() if words[0] == "refused"]
+        assert all(reason == "server-full" for _, _, reason in refusals)
+        for member in self.members.values():
+            member.sync()
+        return {name for _, name, _ in refusals}
+
+    def announce(self, asn, names, route):
+        return self.send(asn, (f"announce {name} {route}" for name in names))
+
+    def expect_accepted(self, asn, names, route):
+        refused = self.announce(asn, names, route)
+        assert not refused, f"{len(refused)} of member {asn}'s {len(names)} routes were refused"
+
+    def fill(self, asn, route):
+        """Announces new blocks until a whole batch is refused, and returns those that were kept."""
+        kept = []
+        while True:
+            names = self.new_blocks(500)
+            refused = self.announce(asn, names, route)
+            kept += [name for name in names if name not in refused]
+            if len(refused) == len(names):
+                return kept
+
+
+@contextlib.contextmanager
+def small_exchange(count=4, **config):
+    with server(count, {"STET_MEMORY": "64M"}, **config):
+        yield Exchange(count)
+
+
+def changes_beside_a_leak(label_count, least_leaked):
+    leak = "1" + "".join(f" label:{i}" for i in range(label_count))
+    with small_exchange() as exchange:
+        names = exchange.new_blocks(150)
+        exchange.expect_accepted(2, names[:100], "2 8")
+        assert len(exchange.fill(1, leak)) > least_leaked
+        for at, route in ((0, "2 9"), (50, "2 8 not:4"), (100, "2 8")):
+            exchange.members[1].send(f"announce {name} {leak}" for name in exchange.new_blocks(500))
+            exchange.expect_accepted(2, names[at : at + 50], route)
+        for asn, heard in ((3, names), (4, names[:50] + names[100:])):
+            table = exchange.members[asn].table
+            expected = {name: "2 9" if name in names[:50] else "2 8" for name in heard}
+            assert {name: table[name] for name in names if name in table} == expected
+
+
+def large_member_beside_a_leak():
+    with small_exchange() as exchange:
+        names = exchange.new_blocks(20_000)
+        exchange.expect_accepted(2, names, "2 8")
+        exchange.fill(1, "1")
+        exchange.expect_accepted(2, names, "2 9")
+        assert exchange.fill(2, "2 8")
+        exchange.expect_accepted(4, exchange.new_blocks(50), "4")
+
+
+if __name__ == "__main__":
+    timed(changes_beside_a_leak, 0, 30_000)
+    timed(changes_beside_a_leak, 300, 2000)
+    timed(large_member_beside_a_leak)
