@@ -76,7 +76,69 @@ def large_member_beside_a_leak():
         exchange.expect_accepted(4, exchange.new_blocks(50), "4")
 
 
+def adds_routes(exchange, asn, route):
+    exchange.fill(asn, route)
+
+
+def enlarges_routes(exchange, asn, route):
+    exchange.announce(asn, exchange.fill(asn, asn)[:5000], route)
+
+
+def leaves_penalties(exchange, asn, route):
+    for _ in range(3):
+        exchange.send(asn, [f"withdraw {name}" for name in exchange.fill(asn, route)])
+    exchange.fill(asn, route)
+
+
+def narrows_routes(exchange, asn, route):
+    names = exchange.fill(asn, f"{route} not:10")
+    for shut_out in (11, 12, 13):
+        exchange.announce(asn, names, f"{route} not:{shut_out}")
+
+
+def reconnects(exchange, asn, route):
+    for _ in range(2):
+        exchange.fill(asn, route)
+        exchange.members[asn].send(["dance"])
+        assert exchange.members[asn].lines.read().endswith("bye bad-line\n")
+        exchange.members[asn] = Member(asn)
+    exchange.fill(asn, route)
+
+
+GREEDS = {
+    each.__name__: each
+    for each in (adds_routes, enlarges_routes, leaves_penalties, narrows_routes, reconnects)
+}
+
+BULKS = {
+    "nothing": "",
+    "hops": " 9" * 1025,
+    "labels": "".join(f" label:{i}" for i in range(300)),
+    "a long label": " label:" + "a" * 2049,
+    "not": " not:9" * 513,
+    "only": " only:9" * 513,
+}
+
+
+def last_members_part(count, greed, bulk):
+    """However all the others take room, the last member has nearly all that README.md promises."""
+    part = 0.7 * (64 << 20) / 4 / count
+    with small_exchange(count) as exchange:
+        for asn in range(1, count):
+            GREEDS[greed](exchange, asn, f"{asn}{BULKS[bulk]}")
+        names = exchange.new_blocks(int(0.9 * part / (700 + 128 * count)))
+        exchange.expect_accepted(count, names, count)
+
+
 if __name__ == "__main__":
     timed(changes_beside_a_leak, 0, 30_000)
     timed(changes_beside_a_leak, 300, 2000)
     timed(large_member_beside_a_leak)
+    for bulk in BULKS:
+        timed(last_members_part, 4, "adds_routes", bulk)
+    for count in (2, 10):
+        timed(last_members_part, count, "adds_routes", "nothing")
+    timed(last_members_part, 4, "enlarges_routes", "a long label")
+    for greed in ("leaves_penalties", "narrows_routes", "reconnects"):
+        for bulk in ("nothing", "a long label"):
+            timed(last_members_part, 4, greed, bulk)
