@@ -4,9 +4,9 @@
 - **Do members need BGP?** The spec describes what a BGP route server does, but names no protocol.
   This one has a line protocol of its own, so a router needs an adapter to use it.
 - **Who sets a member's policy?** Here the operator does, in a file that's read at the start.
-- **Should memory be divided among the members?** Here they share it, and `max_blocks` counts routes
-  and not their size. So one member can fill the server, and then any other that changes a route is
-  refused and loses it. A quota in bytes would stop that, but the operator would have to set it.
+- **Should a withdrawal free all of a route's room?** Here a withdrawn block keeps most of a plain
+  route's room until its penalty is forgotten, since that memory is still in use. So on a full server
+  a member can announce the same blocks again at once, but only a few new ones in their place.
 - **Is a pause of about a second acceptable?** With a million routes, each `table` and each join holds
   every session up for up to that long. Ending it means keeping the blocks sorted, which slows
   announcing.
@@ -30,6 +30,7 @@
 7. Nobody else can announce or withdraw routes in my name.
 8. A route that's newly withheld from me goes at once, whatever its penalty and however full the
    server is.
+9. No other member can use up my part of the room. README.md gives the one limit, the last resort.
 
 ## Other rules
 - A penalty belongs to one announcer's route to one block. It outlasts the session, and a route that
@@ -37,6 +38,9 @@
 - Withdrawing a route that was just narrowed is a second flap. A suppressed route's flaps count too.
 - A penalty is rounded to a whole number at each flap, and forgotten once it has faded to 100.
   Until then, a withdrawn block counts toward its member's `max_blocks`.
+- While the common room is full, what a member frees is kept for it, even if that's more than a part.
+  An announcement that doesn't fit in the common room comes wholly out of its member's part.
+- The common room also counts as full while measured memory leaves no more than the parts free.
 - A suppressed route returns up to a second after its time, or later if very many are due at once.
 - Departing members' routes are withdrawn in turns, so a small member doesn't wait for a large one.
 - A member that's behind is sent only the net change to a block, so it may never hear of a route that

@@ -5,13 +5,12 @@ import ./agenda { Agenda, Appointment }
 import ./choice { is_withheld }
 import ./damping { Damping, Penalty, Retagging }
 import ./member { Member }
+import ./room { Room, bytes_per_stale_block, spares_others }
 import ./route { Asn, Block, Offer }
 import ./tables { Tables, Update }
 
 // Long work is done in changes of this many blocks, so that other sessions can run in between.
 pub const batch_size = 500
-
-const bytes_per_stale_block = 128  // This allows for a table that has just doubled.
 
 pub const offers_changed = tasks.Notify.new()
 pub const departures_changed = tasks.Notify.new()
@@ -23,6 +22,10 @@ pub shared port Shared = SharedState<Exchange>
 type Entry { offer: Offer? = none, penalty: Penalty? = none, review_at: MonotonicTime? = none }
 
 fn Entry.is_empty(self) -> Bool { @offer is none and @penalty is none }
+
+fn Entry.cost(self, room: Room) -> Int {
+  if @is_empty() { 0 } else { room.cost(@offer) }
+}
 
 fn Entry.usable_offer(self) -> Offer? {
   if @penalty?.suppressed_until is none { @offer } else { none }
@@ -42,6 +45,7 @@ type Announcer { entries: Table<Block, Entry> = Table() }
 
 pub type Exchange {
   damping: Damping,
+  pub readonly room: Room,
   pub readonly tables: Tables = Tables(),
   announcers: Table<Asn, Announcer> = Table(),
   entry_count: Int = 0,
@@ -94,10 +98,11 @@ spec fn Entry.is_offering(self, offer: Offer) -> Bool {
 }
 
 // Whether the two have the same members, routes and penalties, apart from one member's route to one
-// block and its penalty.
+// block and its penalty, and `a` has used no more of anyone else's part of the room than `b` has.
 spec fn differ_only_at(a: Exchange, b: Exchange, asn: Asn, block: Block) -> Bool {
   a.damping == b.damping
     and have_same_members(a, b)
+    and spares_others(a.room, b.room, asn)
     and every each_block: Block {
       every offer: Offer {
         (each_block == block and offer.route.path[0] == asn)
@@ -154,6 +159,7 @@ fn Exchange.visit_tables(edit self, edit visitor: Visitor) {
   @tables.visit_tables(edit visitor)
   visit_announcers(edit @announcers, edit visitor)
   @departing.visit(edit visitor)
+  @room.visit_tables(edit visitor)
   @reviews.visit_tables(edit visitor)
 }
 
@@ -169,16 +175,16 @@ fn visit_announcers(edit announcers: Table<Asn, Announcer>, edit visitor: Visito
 
 fn Announcer.visit_tables(edit self, edit visitor: Visitor) { @entries.visit(edit visitor) }
 
-pub fn Exchange.new(damping: Damping) -> Exchange { Exchange { damping } }
+pub fn Exchange.new(damping: Damping, room: Room) -> Exchange { Exchange { damping, room } }
 
-pub fn new(damping: Damping) -> SharedState<Exchange> {
-  shared_state.new(Exchange(damping), Exchange.visit_tables)
+pub fn new(damping: Damping, room: Room) -> SharedState<Exchange> {
+  shared_state.new(Exchange(damping, room), Exchange.visit_tables)
 }
 
 pub type Admission = joined | already_connected | still_departing
 
 pub fn Exchange.join(edit self, member: Member) -> Admission {
-  claim identical(@announcers, old @announcers)
+  claim identical(@announcers, old @announcers) and identical(@room, old @room)
   claim (result is :joined)
     == not ((old @tables).has_feed(member.asn) or (old @departing).has(member.asn))
   claim if result is :joined {
@@ -196,7 +202,7 @@ pub fn Exchange.join(edit self, member: Member) -> Admission {
 // Ends a member's session. Its routes may be many, so they're left for upkeep to withdraw.
 pub fn Exchange.leave(edit self, edit tx: Tx, asn: Asn) {
   claim @departing.has(asn)
-  claim identical(@announcers, old @announcers)
+  claim identical(@announcers, old @announcers) and identical(@room, old @room)
 
   // Nobody else is disconnected, or has its routes cleared away.
   claim every other: Asn {
@@ -254,9 +260,12 @@ pub fn Exchange.finish_departure(edit self, edit tx: Tx, asn: Asn, now: Monotoni
 // The memory that the feeds would need if every member fell behind on every block. It has to be
 // kept free, since withdrawals and joins make feeds grow too, and a server that had run out
 // couldn't even end a session.
-pub fn Exchange.memory_to_reserve(self, member_count: Size) -> Int {
-  @entry_count * member_count * bytes_per_stale_block
+pub fn Exchange.memory_to_reserve(self) -> Int {
+  @entry_count * @room.member_count * bytes_per_stale_block
 }
+
+// Memory is low if, besides that reserve, less of it is free than the members' parts add up to.
+pub fn Exchange.note_memory(edit self, is_low: Bool) { @room.note_memory(is_low) }
 
 pub type Refusal = wrong_first_network | block_not_allowed | too_many_blocks | server_full
 
@@ -264,7 +273,8 @@ pub type Refusal = wrong_first_network | block_not_allowed | too_many_blocks | s
 pub type Outcome = accepted | suppressed(Duration) | refused(Refusal)
 
 // Replaces the member's route to a block. A refused announcement withdraws the earlier one, which
-// the member no longer stands by, and which may have had a wider audience.
+// the member no longer stands by, and which may have had a wider audience. Without `has_memory`,
+// any change is refused as a last resort, even if it fits in the member's part.
 pub fn Exchange.announce(
   edit self,
   edit tx: Tx,
@@ -367,7 +377,11 @@ spec fn Exchange.has_grounds(
     :too_many_blocks => earlier.offer is none
       and earlier.penalty is none
       and @block_count(member.asn) >= member.max_blocks
-    :server_full => not has_memory and earlier.offer != offer
+    :server_full => {
+      growth = @room.cost(offer) - earlier.cost(@room)
+      (not @room.fits_in_common(growth) and growth > @room.part_left(member.asn))
+        or (not has_memory and earlier.offer != offer)
+    }
   }
 }
 
@@ -389,6 +403,7 @@ fn Exchange.refusal(
     return :too_many_blocks
   }
 
+  if not @room.fits(member.asn, @room.cost(offer) - earlier.cost(@room)) { return :server_full }
   if not has_memory and earlier.offer != offer { return :server_full }
   none
 }
@@ -477,7 +492,8 @@ fn entry_in(announcers: Table<Asn, Announcer>, asn: Asn, block: Block) -> Entry 
   announcer.entries.get(block) else Entry {}
 }
 
-// Every change of an entry goes through here, which keeps the tables and the reviews in step.
+// Every change of an entry goes through here, which keeps the tables, the reviews and the room in
+// step.
 fn Exchange.store(edit self, edit tx: Tx, asn: Asn, block: Block, take entry: Entry) {
   proved require if entry.offer is some(offer) { offer.route.path[0] == asn }
   proved require entry.offer is none or @tables.has_feed(asn) or @departing.has(asn)
@@ -493,7 +509,9 @@ fn Exchange.store(edit self, edit tx: Tx, asn: Asn, block: Block, take entry: En
   claim @block_count(asn)
     <= (old self).block_count(asn) + if (old self).entry(asn, block).is_empty() { 1 } else { 0 }
 
-  if entry.usable_offer() != @entry(asn, block).usable_offer() {
+  earlier = @entry(asn, block)
+  @room.record(asn, entry.cost(@room) - earlier.cost(@room))
+  if entry.usable_offer() != earlier.usable_offer() {
     @tables.set_offer(asn, block, entry.usable_offer())
     tx.wake_all(offers_changed)
   }

@@ -6,8 +6,8 @@ const second = "10.2.0.0/16"
 // An exchange in which member 1 announces, with a quota of one block, and member 9 listens.
 type Bench { exchange: Exchange, tx: Tx, now: MonotonicTime }
 
-fn Bench.new() -> Bench {
-  var exchange = Exchange(Damping {})
+fn Bench.new(room_size: Size = 1 << 30) -> Bench {
+  var exchange = Exchange(Damping {}, Room(room_size, member_count: 10))
   for asn in [1, 9] { expect exchange.join(samples.member(Asn(asn))) is :joined }
   Bench { exchange, tx: Tx.for_test(), now: Clock.monotonic() }
 }
@@ -67,17 +67,27 @@ test "memory is reserved for a block until its penalty is forgotten" {
   var bench = Bench()
   expect bench.announce(first) is :accepted and bench.announce(first, [1, 5]) is :accepted
   bench.withdraw(first)
-  expect bench.exchange.memory_to_reserve(10) == 10 * bytes_per_stale_block
+  expect bench.exchange.memory_to_reserve() == 10 * bytes_per_stale_block
   bench.wait(50m)
-  expect bench.exchange.memory_to_reserve(10) == 0
+  expect bench.exchange.memory_to_reserve() == 0
 }
 
-test "a full server takes no new or changed route" {
+test "a server that's out of memory takes no new or changed route" {
   var bench = Bench()
   expect bench.announce(first, has_memory: false) == :refused(:server_full)
   expect bench.announce(first) is :accepted
   expect bench.announce(first, has_memory: false) is :accepted and bench.is_heard(first)
   expect bench.announce(first, [1, 5], has_memory: false) == :refused(:server_full)
+  expect not bench.is_heard(first)
+}
+
+test "a route that's newly withheld goes at once, even if its tag doesn't fit" {
+  var bench = Bench(room_size: 2688)  // The route fills the common room, and a part is 67.
+  expect bench.announce(first) is :accepted
+  expect bench.announce(first, never_to: List.filled(11, Asn(70))) is :accepted
+    and bench.is_heard(first)
+  (tag_count, outcome) = each((11, Outcome.accepted), (12, Outcome.refused(:server_full)))
+  expect bench.announce(first, never_to: List.filled(tag_count, Asn(9))) == outcome
   expect not bench.is_heard(first)
 }
 

@@ -18,12 +18,11 @@ pub type Reply = outcome(Block, Outcome) | synced | listing | bad_line | line_to
 
 pub type Inbox {
   member: read Member,
-  member_count: Size,
   replies: List<Reply> = [],
   is_closed: Bool = false,  // A line has ended the session, so what follows it is thrown away.
 }
 
-pub fn Inbox.new(member: Member, member_count: Size) -> Inbox { Inbox { member, member_count } }
+pub fn Inbox.new(member: Member) -> Inbox { Inbox { member } }
 
 pub fn Inbox.has_room(self) -> Bool { @is_closed or @replies.size < max_replies }
 
@@ -60,13 +59,15 @@ fn Inbox.obey(edit self, command: Command) {
   member = @member
   match command {
     :announce(block, offer) => {
-      member_count = @member_count
-      reserve = shared_state.read(Shared, state => state.memory_to_reserve(member_count))
-      has_memory = config.has_memory_for_growth(reserve)
-      outcome = shared_state.change(
-        Shared,
-        (state, tx) => state.announce(edit tx, member, block, offer, Clock.monotonic(), has_memory),
-      )
+      (reserve, held_back) =
+        shared_state.read(Shared, state => (state.memory_to_reserve(), state.room.held_back()))
+      is_low = not config.has_memory_for_growth(reserve + held_back)
+      has_memory = not is_low or config.has_memory_for_growth(reserve)
+      outcome = shared_state.change(Shared, (state, tx) => {
+        state.note_memory(is_low)
+        state.announce(edit tx, member, block, offer, Clock.monotonic(), has_memory)
+      })
+
       if outcome is not :accepted { @replies.push(:outcome(block, outcome)) }
     }
     :withdraw(block) => shared_state.change(

@@ -9,6 +9,7 @@ import tasks
 import server/config
 import server/listener
 import ./exchange { Shared }
+import ./room { Room }
 import ./session
 import ./setup { Setup }
 import ./upkeep
@@ -18,13 +19,24 @@ data Options is cli.Cli {
   config: cli.File,     // the members and their policies, as JSON
 }
 
+// How many more bytes the server may keep. The library only says whether a given number would fit,
+// so this finds the largest, a bit at a time.
+fn free_memory() -> Size {
+  var bytes: Size = 0
+  for bit in reverse 0..48 {
+    if config.has_memory_for_growth(bytes + (1 << bit)) { bytes += 1 << bit }
+  }
+
+  bytes
+}
+
 // The exit code is 2 for a bad option, config or token, and 1 for any other failure.
 fn main() {
   Options { listen: address, config: file } = cli.read<Options>("route-server")
   setup = settings.json_file<Setup>(file.path())
   tokens = config.tokens_from_env("TOKENS")
   setup.check(tokens.names())
-  with Shared = exchange.new(setup.damping) {
+  with Shared = exchange.new(setup.damping, Room(free_memory(), setup.members.size)) {
     has_listened = listener.serve(
       address.host,
       address.port,

@@ -7,6 +7,7 @@ import ./damping { Damping }
 import ./exchange { Exchange }
 import ./member { Member }
 import ./protocol
+import ./room { Room }
 import ./route { Asn }
 
 const blocks: List<Str> = ["10.0.0.0/8", "10.1.0.0/16", "11.0.0.0/8", "2001:db8::/32"]
@@ -65,8 +66,37 @@ data ModelRoute {
 
 fn ModelRoute.counts_toward_quota(self) -> Bool { @announcement is not none or @penalty > 0 }
 
+fn Announcement.size(self) -> Int {
+  networks = @path + @only + @never_to
+  730
+    + 128 * member_count
+    + 6 * networks.size
+    + if @is_backup { 48 + "backup".size * 3 / 2 } else { 0 }
+}
+
+fn ModelRoute.size(self) -> Int {
+  @announcement?.size() else if @penalty > 0 { 480 + 128 * member_count } else { 0 }
+}
+
 // Its times are in seconds.
-data Model { damping: Damping, now: Int = 0, routes: List<ModelRoute> = [] }
+data Model {
+  damping: Damping,
+  room_size: Int,
+  now: Int = 0,
+  routes: List<ModelRoute> = [],
+  common_routes: List<ModelRoute> = [],  // the routes when they last all fitted in the common room
+}
+
+fn size_held_by(routes: [ModelRoute], asn: Int) -> Int {
+  routes.sum(route => if route.announcer == asn { route.size() } else { 0 })
+}
+
+fn Model.common_room_left(self) -> Int { @room_size / 4 * 3 - @routes.sum(route => route.size()) }
+
+fn Model.has_room(self, asn: Int, growth: Int) -> Bool {
+  part_used = size_held_by(@routes, asn) - size_held_by(@common_routes, asn)
+  growth <= @common_room_left() or part_used + growth <= @room_size / 4 / member_count
+}
 
 fn Model.route(edit self, announcer: Int, block: Str) -> edit ModelRoute {
   at = @routes.find_where(each => each.announcer == announcer and each.block == block)
@@ -124,6 +154,7 @@ fn Model.refusal(self, asn: Int, block: Str, announcement: Announcement, has_mem
   if announcement.path[0] != asn { return "wrong-first-network" }
   if not may_announce { return "block-not-allowed" }
   if earlier is none and held.size >= quota { return "too-many-blocks" }
+  if not @has_room(asn, announcement.size() - (earlier?.size() else 0)) { return "server-full" }
   if not has_memory and earlier?.announcement != announcement { return "server-full" }
   none
 }
@@ -299,14 +330,16 @@ fn World.read_updates(edit self, asn: Int, limit: Size) {
 test "each member's updates add up to the model's table for it" (seed: u64) {
   var rng = random.new(seed)
   damping = dampings[rng.below(dampings.size)]
+  room_size = each(6000, 12_000, 1_000_000)
   var world = World {
-    model: Model { damping },
-    exchange: Exchange(damping),
+    model: Model { damping, room_size },
+    exchange: Exchange(damping, Room(Size(room_size), member_count)),
     tx: Tx.for_test(),
     now: Clock.monotonic(),
   }
 
   for _ in 0..400 {
+    if world.model.common_room_left() >= 0 { world.model.common_routes = world.model.routes }
     asn = 1 + rng.below(member_count)
     block = blocks[rng.below(blocks.size)]
     if world.departing.has(asn) {

@@ -74,10 +74,7 @@ pub fn handle_connection(
   member = sign_in(edit connection, setup, tokens) else return
   _seat = take_seat(edit connection, member) else return
   hold_time = Duration.from_seconds(setup.hold_seconds)
-  var session = Session {
-    asn: member.asn,
-    link: Link(edit connection, Inbox(member, setup.members.size), hold_time),
-  }
+  var session = Session { asn: member.asn, link: Link(edit connection, Inbox(member), hold_time) }
 
   session.link.write(edit connection, "welcome {member.asn} hold {setup.hold_seconds}\n")
   session.run(edit connection)

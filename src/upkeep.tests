@@ -1,4 +1,5 @@
 import ./damping { Damping }
+import ./room { Room }
 import ./samples
 
 // Has a member join, announce this many routes and leave.
@@ -24,7 +25,7 @@ fn is_fair(route_counts: [Size]) -> Bool {
 }
 
 test "departures share upkeep's time, whatever their sizes and their order"
-    with Shared = exchange.new(Damping {}) {
+    with Shared = exchange.new(Damping {}, Room(1 << 30, member_count: 3)) {
   route_counts = List.filled_by(3, _ => Size(each(0, 1, 2 * batch_size + 1)))
   for at, count in route_counts { come_and_go(Asn(at + 1), count) }
   always(() => is_fair(route_counts), () => { _ = tasks.within(10s, run) })

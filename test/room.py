@@ -126,7 +126,7 @@ def last_members_part(count, greed, bulk):
     with small_exchange(count) as exchange:
         for asn in range(1, count):
             GREEDS[greed](exchange, asn, f"{asn}{BULKS[bulk]}")
-        names = exchange.new_blocks(int(0.9 * part / (700 + 128 * count)))
+        names = exchange.new_blocks(int(0.9 * part / (730 + 128 * count)))
         exchange.expect_accepted(count, names, count)
 
 

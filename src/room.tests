@@ -1,0 +1,57 @@
+// 1200 bytes are common, and each of four members has a part of 100.
+fn small_room() -> Room { Room(1600, 4) }
+
+fn Room.has_just(self, asn: Asn, bytes: Int) -> Bool {
+  @fits(asn, bytes) and not @fits(asn, bytes + 1)
+}
+
+test "the common room is used first, and then a member's own part, however much it holds" {
+  var room = small_room()
+  expect room.has_just(1, 1200)
+  room.record(1, 1200)
+  expect room.has_just(1, 100)
+  room.record(1, 100)
+  expect room.has_just(1, 0) and room.has_just(2, 100)
+}
+
+test "what a member frees is its own to use again, until every part is whole" {
+  var room = small_room()
+  room.record(1, 1200)
+  for asn in 1..=3 { room.record(Asn(asn), 100) }
+  room.record(1, -299)
+  expect room.has_just(1, 299) and room.has_just(2, 0) and room.has_just(4, 100)
+  room.record(1, -1)
+  for asn in 1..=4 { expect room.has_just(Asn(asn), 100) }
+}
+
+test "the common room is full for as long as memory is low" {
+  var room = small_room()
+  room.note_memory(is_low: true)
+  room.record(1, 60)
+  expect room.has_just(1, 40) and room.has_just(2, 100)
+  room.note_memory(is_low: false)
+  expect room.has_just(1, 1140) and room.part_left(1) == 100
+}
+
+test "a config may have no members" { expect Room(1600, 0).held_back() == 0 }
+
+type MemberNumber = Int where 1 <= it <= 4
+
+test "members never hold more than there is, and one that holds little always has room" (
+  changes: List<(MemberNumber, i8)>,
+) {
+  var room = small_room(), holdings = [1100, 0, 0, 0]
+  room.record(1, holdings[0])
+  for (member, growth) in changes.repeat(5) {
+    wanted = holdings[member - 1] + growth
+    if wanted < 0 { continue }
+    if room.fits(Asn(member), growth) {
+      room.record(Asn(member), growth)
+      holdings[member - 1] = wanted
+    } else {
+      expect wanted > 100
+    }
+
+    expect holdings.sum() <= 1600
+  }
+}
