@@ -130,10 +130,43 @@ def last_members_part(count, greed, bulk):
         exchange.expect_accepted(count, names, count)
 
 
+def fall_behind(exchange, asn):
+    """Returns a member that has stopped reading, so the server keeps the routes that it last had."""
+    member = exchange.members.pop(asn)
+    member.send(["table"] * 20)
+    member.read()
+    return member
+
+
+def replaced_routes_fill_the_common_room():
+    """The memory that a slow member keeps alive leaves less for a leak, and not for the parts."""
+    with small_exchange() as exchange:
+        names = exchange.new_blocks(1000)
+        exchange.expect_accepted(1, names, "1 8" + BULKS["labels"])
+        slow = fall_behind(exchange, 3)
+        exchange.expect_accepted(1, names, "1 9" + BULKS["labels"])
+        exchange.fill(1, "1" + BULKS["labels"])
+        exchange.expect_accepted(4, exchange.new_blocks(2000), "4")
+        slow.close()
+
+
+def last_resort():
+    """Replacements that add nothing are refused before they'd use up the memory to leave with."""
+    with small_exchange() as exchange:
+        names = exchange.fill(1, "1 8" + BULKS["labels"])
+        slow = fall_behind(exchange, 3)
+        assert 0 < len(exchange.announce(1, names, "1 9" + BULKS["labels"])) < len(names)
+        exchange.members[1].close()
+        exchange.members[2].read_until_empty()
+        slow.close()
+
+
 if __name__ == "__main__":
     timed(changes_beside_a_leak, 0, 30_000)
     timed(changes_beside_a_leak, 300, 2000)
     timed(large_member_beside_a_leak)
+    timed(replaced_routes_fill_the_common_room)
+    timed(last_resort)
     for bulk in BULKS:
         timed(last_members_part, 4, "adds_routes", bulk)
     for count in (2, 10):
