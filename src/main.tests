@@ -461,6 +461,40 @@ test "a member that reads nothing loses its routes after a minute, even with a l
   with_server(() => { expect seconds_that_a_stalled_members_route_lasts() == 61 })
 }
 
+// Has member 1 join and announce a block, with 25 times what fits in its socket still to be sent.
+fn join_far_behind() {
+  path = "2" + " 4000000000".repeat(300)
+  expect join("2") == ""
+  routes = List.filled_by(500, i => "announce 10.{i / 256}.{i % 256}.0/24 {path}\n")
+  expect send("2", routes.join("") + "sync\n") == "synced\n"
+  _ = send_and_read_once("1", hello("1") + "announce ::/0 1\n")
+  expect receive("2") == "announce ::/0 1\n"
+}
+
+// Both members speak 16 times, and member 2 mustn't lose member 1's route.
+fn expect_route_to_last(interval: Duration) {
+  for _ in 0..16 {
+    wait(interval)
+    expect not send_and_read_once("1", "sync\n").contains("synced")
+    expect send("2", "sync\n") == "synced\n"
+  }
+}
+
+test "input restarts the hold time even when there's no room to read it" {
+  with_server(config_with(`"hold_seconds": 2`), () => {
+    join_far_behind()
+    _ = send_and_read_once("1", "sync\n".repeat(11_000))
+    expect_route_to_last(interval: 500ms)
+  })
+}
+
+test "a member that keeps reading may be behind for more than a minute" {
+  with_server(() => {
+    join_far_behind()
+    expect_route_to_last(interval: 5s)
+  })
+}
+
 test "being sent updates doesn't keep a silent member's session alive" {
   with_server(config_with(`"hold_seconds": 5`), () => {
     expect join("1") == "" and join("2") == ""

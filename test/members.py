@@ -245,6 +245,29 @@ def many_replies_owed():
         assert sender.lines.read().endswith("\nend\nbye bad-line\n")
 
 
+def join_far_behind():
+    """Returns member 1, which has 20 MB of updates to read, and member 2, which has its route."""
+    watcher = Member(2)
+    watcher.send(f"announce {block(i)} 2" + " 4000000000" * 300 for i in range(6000))
+    assert watcher.sync() == []
+    behind = Member(1)
+    behind.send(["announce 192.0.2.0/24 1"])
+    watcher.read()
+    return behind, watcher
+
+
+def unread_input():
+    """A member isn't silent just because the server has no room for its lines."""
+    with server(4, hold_seconds=2):
+        behind, watcher = join_far_behind()
+        behind.send(["sync"] * 30_000)
+        for _ in range(16):
+            time.sleep(0.5)
+            behind.send(["sync"])
+            assert watcher.sync() == [] and watcher.table == {"192.0.2.0/24": "1"}
+        behind.close()
+
+
 def timed(check, *arguments):
     start = time.monotonic()
     check(*arguments)
@@ -260,5 +283,6 @@ if __name__ == "__main__":
     timed(busy_session)
     timed(sends_before_reading)
     timed(many_replies_owed)
+    timed(unread_input)
     for behavior in ("does nothing", "reads", "speaks"):
         timed(behind_member, behavior)
