@@ -33,7 +33,17 @@ fn Entry.usable_offer(self) -> Offer? {
 
 fn Entry.penalty_as_of(self, now: MonotonicTime) -> Penalty? { (try @penalty).as_of(now) }
 
+// Whether `b` is withheld from a network that `a` isn't. No line has room to name every network.
+spec fn shuts_out(a: Offer, b: Offer, announcer: Asn) -> Bool {
+  (a.audience.only.size == 0 and b.audience.only.size > 0) or any asn: Asn {
+    asn != announcer and is_withheld(b, asn) and not is_withheld(a, asn)
+  }
+}
+
 fn Entry.retagging(self, later: Offer, announcer: Asn) -> Retagging {
+  claim result.narrows == (@offer is some(earlier) and shuts_out(earlier, later, announcer))
+  claim result.widens == (@offer is some(earlier) and shuts_out(later, earlier, announcer))
+
   earlier = @offer else return Retagging {}
   Retagging {
     narrows: earlier.audience.reaches_beyond(later.audience.value, announcer),

@@ -75,11 +75,6 @@ pub fn Audience.includes(self, member: Asn) -> Bool {
 // Whether `other` shuts out a network, besides the announcer, that this audience lets in. A first
 // `only` always does, since a line has no room to name every network.
 pub fn Audience.reaches_beyond(self, other: Audience, announcer: Asn) -> Bool {
-  claim result
-    == ((@only.is_empty() and not other.only.is_empty()) or any asn: Asn {
-      asn != announcer and @includes(asn) and not other.includes(asn)
-    })
-
   if @only.is_empty() and not other.only.is_empty() { return true }
   suspects: [Asn] = if @only.is_empty() { other.never_to } else { @only }
   suspects.any(asn => asn != announcer and @includes(asn) and not other.includes(asn))
