@@ -1,26 +1,15 @@
 # Notes
 
 ## Open questions
-- **Do members need BGP?** The spec describes what a BGP route server does, but names no protocol.
-  This one has a line protocol of its own, so a router needs an adapter to use it.
-- **Who sets a member's policy?** Here the operator does, in a file that's read at the start.
 - **Should a withdrawal free all of a route's room?** Here a withdrawn block keeps most of a plain
   route's room until its penalty is forgotten, since that memory is still in use. So on a full server
   a member can announce the same blocks again at once, but only a few new ones in their place.
-- **Is a pause of about a second acceptable?** With a million routes, each `table` and each join holds
-  every session up for up to that long. Ending it means keeping the blocks sorted, which slows
-  announcing.
-- **Is the limit on joins right?** The spec has none. Five in a row, and then one every 10 seconds,
-  keeps a member that reconnects in a loop to about a tenth of the server's time at a million routes.
-  The limit is for each member, so ten such members at once could still hold the others up.
-- **How secret is a withheld route?** Here it doesn't show in a member's lines. It still takes memory,
-  which can make the server full for everyone, and time, which a member could measure. Flapping while
-  it's withheld also counts against it once it's offered to that member.
 
 ## Rules that must always hold
 1. I'm never sent a path that already contains my network.
 2. I'm never sent a route that its announcer withheld from me, and it doesn't show in the lines
-   that I'm sent, or in their order.
+   that I'm sent, or in their order. It may show through timing, `server-full`, or a penalty that it
+   earned while withheld, and in no other way.
 3. I get the best route that I'm allowed, by my own policy. Hiding the best one from me never hides
    the second best.
 4. Replaying the updates that I was sent gives exactly my table, and each of them changes it.
@@ -33,6 +22,7 @@
 9. No other member can use up my part of the room. README.md gives the one limit, the last resort.
 
 ## Other rules
+- With a million routes, each join and each `table` holds every session up for up to about a second.
 - A penalty belongs to one announcer's route to one block. It outlasts the session, and a route that
   goes with its session, or is replaced by a refused one, is penalized as if it were withdrawn.
 - Withdrawing a route that was just narrowed is a second flap. A suppressed route's flaps count too.
