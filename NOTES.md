@@ -1,9 +1,10 @@
 # Notes
 
 ## Open questions
-- **Should a withdrawal free all of a route's room?** Here a withdrawn block keeps most of a plain
-  route's room until its penalty is forgotten, since that memory is still in use. So on a full server
-  a member can announce the same blocks again at once, but only a few new ones in their place.
+- **When is a config too large for the memory?** Here it is if it can't be read in the memory that's
+  free, if it leaves no room, or if it has grown and what the server holds would overflow the whole
+  new room by more than 3.5% of the memory limit. So a full server takes a somewhat larger config,
+  but not a much larger one.
 
 ## Rules that must always hold
 1. I'm never sent a path that already contains my network.
@@ -12,7 +13,8 @@
    earned while withheld, and in no other way.
 3. I get the best route that I'm allowed, by my own policy. Hiding the best one from me never hides
    the second best.
-4. Replaying the updates that I was sent gives exactly my table, and each of them changes it.
+4. Across any reloads, replaying the updates that I was sent gives exactly my table, by my current
+   policy, and each of them changes it.
 5. A route that was withdrawn, or whose announcer has gone, doesn't stay in my table.
 6. A route that keeps vanishing and returning, by withdrawals or by tags, is kept from me, and comes
    back by itself once it has settled. One flap never suppresses a route.
@@ -20,6 +22,10 @@
 8. A route that's newly withheld from me goes at once, whatever its penalty and however full the
    server is.
 9. No other member can use up my part of the room. README.md gives the one limit, the last resort.
+10. A reload takes effect wholly or not at all. After `reloaded`, nobody has a session or a route that
+    the new files forbid. After a failure, nothing has changed.
+11. A reload that leaves my entry in the config, my token and my table as they were keeps my session,
+    and sends me nothing.
 
 ## Other rules
 - With a million routes, each join and each `table` holds every session up for up to about a second.
@@ -27,7 +33,7 @@
   goes with its session, or is replaced by a refused one, is penalized as if it were withdrawn.
 - Withdrawing a route that was just narrowed is a second flap. A suppressed route's flaps count too.
 - A penalty is rounded to a whole number at each flap, and forgotten once it has faded to 100.
-  Until then, a withdrawn block counts toward its member's `max_blocks`.
+  Until then, a withdrawn block counts toward its member's `max_blocks`, and keeps its room.
 - While the common room is full, what a member frees is kept for it, even if that's more than a part.
   An announcement that doesn't fit in the common room comes wholly out of its member's part.
 - The common room also counts as full while measured memory leaves no more than the parts free.
@@ -51,4 +57,14 @@
 - Any input restarts the hold time, even part of a line, or input that the server has no room to read
   yet. Reading updates doesn't.
 - A member in the config that has no token can't sign in. A token for anyone else stops the server
-  from starting.
+  from starting, and in a tokens file it fails a reload. A token in TOKENS works again if its member
+  is removed and then put back.
+- A reload's `refused` lines come before its `refresh`, and both come between the replies to the
+  member's earlier lines and those to its later ones.
+- A route outside its member's new `may_announce` is dropped with no flap, even if the same reload
+  ends that member's session for its token.
+- A session that a reload ends may first be sent lines that were already on their way, and a `table`
+  in progress stops with no `end`. Its member can sign in again without waiting for it to read them.
+- A reload that swaps one member for another counts as adding one.
+- What a member has used of its part is counted again at a reload's new sizes. If that's more than
+  the new part, it has none left, but can still use again what it frees.
