@@ -193,13 +193,13 @@ pub fn new(damping: Damping, room: Room) -> SharedState<Exchange> {
 
 pub type Admission = joined | already_connected | still_departing
 
-pub fn Exchange.join(edit self, member: Member) -> Admission {
+pub fn Exchange.join(edit self, member: Frozen<Member>) -> Admission {
   claim identical(@announcers, old @announcers) and identical(@room, old @room)
   claim (result is :joined)
     == not ((old @tables).has_feed(member.asn) or (old @departing).has(member.asn))
   claim if result is :joined {
     @tables.has_feed(member.asn)
-      and @tables.member_of(member.asn) == member
+      and @tables.member_of(member.asn) == member.value
       and @has_no_routes_from(member.asn)
   }
 

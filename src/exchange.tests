@@ -20,7 +20,7 @@ fn Bench.announce(
   never_to: List<Asn> = [],
   has_memory: Bool = true,
 ) -> Outcome {
-  member = Member { ..samples.member(1), max_blocks: 1 }
+  member = Member { ..samples.member(1).value, max_blocks: 1 }
   @exchange.announce(
     edit @tx,
     member,

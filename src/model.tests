@@ -278,7 +278,7 @@ fn World.leave(edit self, asn: Int) {
 
 // Does one step of upkeep's work for a departing member, while the others carry on.
 fn World.clear_away(edit self, edit rng: random.Rng, asn: Int) {
-  expect @exchange.join(member_of(asn)) is :still_departing
+  expect @exchange.join(Frozen.of(member_of(asn))) is :still_departing
   if rng.below(2) == 0 and @exchange.announced_blocks(Asn(asn)).first() is some(block) {
     return @withdraw(asn, "{block}")
   }
@@ -348,7 +348,7 @@ test "each member's updates add up to the model's table for it" (seed: u64) {
     }
 
     if not world.replayed.has(asn) {
-      expect world.exchange.join(member_of(asn)) is :joined
+      expect world.exchange.join(Frozen.of(member_of(asn))) is :joined
       world.replayed[asn] = Map()
     }
 

@@ -1,6 +1,7 @@
 // Values for other tests.
 import addr
 import ./member { Member }
+import ./policy { Rule }
 import ./route { AsPath, Asn, Audience, Block, Offer, Route }
 import ./sets { BlockSet }
 
@@ -10,4 +11,6 @@ pub fn offer(path: AsPath, only: List<Asn> = [], never_to: List<Asn> = []) -> Of
   Offer { route: Frozen.of(Route { path }), audience: Frozen.of(Audience { only, never_to }) }
 }
 
-pub fn member(asn: Asn) -> Member { Member { asn, may_announce: BlockSet([block("0.0.0.0/0")]) } }
+pub fn member(asn: Asn, policy: List<Rule> = []) -> Frozen<Member> {
+  Frozen.of(Member { asn, may_announce: BlockSet([block("0.0.0.0/0")]), policy })
+}

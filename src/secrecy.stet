@@ -67,13 +67,43 @@ pub fn like_changes_look_alike(
 }
 
 // The member, or another one, joins.
-pub fn joins_look_alike(edit a: Tables, edit b: Tables, asn: Asn, joiner: Member) -> ProofOnly<Bool>
-    fails nothing {
+pub fn joins_look_alike(
+  edit a: Tables,
+  edit b: Tables,
+  asn: Asn,
+  joiner: Frozen<Member>,
+) -> ProofOnly<Bool> fails nothing {
   proved require look_alike(a, b, asn)
   claim result
 
   a.open_feed(joiner)
   b.open_feed(joiner)
+  proof_only(look_alike(a, b, asn))
+}
+
+// A reload changes the member's entry, or another one's.
+pub fn new_entries_look_alike(
+  edit a: Tables,
+  edit b: Tables,
+  asn: Asn,
+  changed: Frozen<Member>,
+) -> ProofOnly<Bool> fails nothing {
+  proved require look_alike(a, b, asn)
+  claim result
+
+  a.set_member(changed)
+  b.set_member(changed)
+  proof_only(look_alike(a, b, asn))
+}
+
+// The member's blocks, or another one's, are rescanned for a new policy.
+pub fn rescans_look_alike(edit a: Tables, edit b: Tables, asn: Asn, changed: Asn) -> ProofOnly<Bool>
+    fails nothing {
+  proved require look_alike(a, b, asn)
+  claim result
+
+  a.rescan(changed)
+  b.rescan(changed)
   proof_only(look_alike(a, b, asn))
 }
 

@@ -60,7 +60,7 @@ pub fn handle_connection(
 
   // It joins as that member too, and is given only that member's updates and table.
   claim before Exchange.join(member: joiner) {
-    any sign_in returned signed_in { signed_in == joiner }
+    any sign_in returned signed_in { signed_in == joiner.value }
   }
 
   claim before Exchange.take_updates(asn: reader) {
@@ -174,7 +174,7 @@ fn take_seat(edit connection: listener.Connection, member: Member) -> Seat? {
     return none
   }
 
-  admission = shared_state.change(Shared, (state, _) => state.join(member))
+  admission = shared_state.change(Shared, (state, _) => state.join(Frozen.of(member)))
   if admission is :joined { rate.commit(take receipt) } else { rate.refund(joins, take receipt) }
   match admission {
     :joined => return Seat { asn: member.asn }

@@ -5,6 +5,9 @@
 // to comparing the two. So a member that's up to date costs no memory, and one that's slow costs an
 // entry for each block, however often that block changes.
 //
+// A feed also keeps the policy that those offers were judged by, so a new policy is sent as
+// differences in the same way.
+//
 // A member mustn't be able to infer a route that's withheld from it. So such a route never touches
 // its feed, and blocks are listed by address, and not in the order of a table that all members
 // share. secrecy.stet proves that this is enough.
@@ -29,16 +32,23 @@ spec fn replay(updates: [Update], block: Block) -> Frozen<Route>? {
   if last.block == block { last.route } else { replay(updates[..updates.size - 1], block) }
 }
 
+// What a member's last update for a block was worked out from.
+type Heard { offers: Offers, member: Frozen<Member> }
+
 // One connected member's updates.
 type Feed {
   member: Frozen<Member>,
-  stale: Table<Block, Offers> = Table(),           // what each changed block's offers used to be
+  // After a change of policy, and until the rescan, the member's routes are still those of its
+  // former policy, apart from the blocks that have been rejudged.
+  former: Frozen<Member>? = none,
+  rejudged: Table<Block, ()> = Table(),
+  stale: Table<Block, Heard> = Table(),  // the blocks that have changed since their last update
   sent: ProofOnly<List<Update>> = proof_only([]),  // every update that its session has taken
 }
 
 pub type Tables { offers: Table<Block, Offers> = Table(), feeds: Table<Asn, Feed> = Table() }
   claim every asn: Asn {
-    if @feeds.get(asn) is some(feed) { feed.member.asn == asn }
+    if @feeds.get(asn) is some(feed) { feed.belongs_to(asn) }
   }
   claim every block: Block { has_one_from_each(offers_in(@offers, block)) }
   // Replaying a member's updates gives its best route among the offers that it last heard about.
@@ -48,9 +58,22 @@ pub type Tables { offers: Table<Block, Offers> = Table(), feeds: Table<Asn, Feed
     }
   }
 
+spec fn Feed.belongs_to(self, asn: Asn) -> Bool {
+  @member.asn == asn and (@former is not some(former) or former.asn == asn)
+}
+
 spec fn Feed.is_in_step(self, block: Block, current: [Offer]) -> Bool {
-  heard: [Offer] = if @stale.get(block) is some(before) { before.value } else { current }
-  replay(@sent, block) == best_route(@member.value, block, heard)
+  replay(@sent, block)
+    == if @stale.get(block) is some(heard) {
+      best_route(heard.member.value, block, heard.offers.value)
+    } else {
+      best_route(@judge_of(block).value, block, current)
+    }
+}
+
+// Whose policy chose the member's route to a block that isn't stale.
+fn Feed.judge_of(self, block: Block) -> Frozen<Member> {
+  if @former is some(former) and not @rejudged.has(block) { former } else { @member }
 }
 
 fn offers_in(offers: Table<Block, Offers>, block: Block) -> [Offer] {
@@ -72,7 +95,9 @@ spec fn Tables.is_stale(self, asn: Asn, block: Block) -> Bool {
 // Whether the two have the same members, who have been sent the same updates.
 spec fn have_same_feeds(a: Tables, b: Tables) -> Bool {
   every asn: Asn {
-    a.member_of(asn) == b.member_of(asn) and a.sent_to(asn) == b.sent_to(asn)
+    a.member_of(asn) == b.member_of(asn)
+      and a.sent_to(asn) == b.sent_to(asn)
+      and a.needs_rescan(asn) == b.needs_rescan(asn)
   }
 }
 
@@ -99,31 +124,27 @@ fn Feed.visit_tables(edit self, edit visitor: Visitor) { @stale.visit(edit visit
 pub fn Tables.has_feed(self, asn: Asn) -> Bool { @feeds.has(asn) }
 
 // Starts a member's updates from an empty table.
-pub fn Tables.open_feed(edit self, member: Member) {
-  claim @member_of(member.asn) == member and @sent_to(member.asn).is_empty()
+pub fn Tables.open_feed(edit self, member: Frozen<Member>) {
+  claim @member_of(member.asn) == member.value and @sent_to(member.asn).is_empty()
   claim identical(@offers, old @offers)
 
-  feed = Feed { member: Frozen.of(member), stale: as_if_empty(@offers, member.asn) }
+  feed = Feed { member, stale: as_if_empty(@offers, member) }
   @feeds.put(member.asn, feed)
 }
 
 // Returns a table with the blocks that a member may hear of, and no offers for any of them.
-fn as_if_empty(offers: Table<Block, Offers>, asn: Asn) -> Table<Block, Offers> {
+fn as_if_empty(offers: Table<Block, Offers>, member: Frozen<Member>) -> Table<Block, Heard> {
   claim every block: Block {
-    if result.get(block) is some(found) { found.value.is_empty() }
+    if result.get(block) is some(found) { found.offers.value.is_empty() }
   }
 
   claim every block: Block {
-    result.has(block) == is_any_for(offers_in(offers, block), asn)
+    result.has(block) == is_any_for(offers_in(offers, block), member.asn)
   }
 
-  no_offers: Offers = Frozen.of([])
-  blocks = offers.keys_where((_, found) => is_any_for(found.value, asn))
-  prove every block: Block {
-    blocks.has(block) == is_any_for(offers_in(offers, block), asn)
-  }
-
-  var emptied = Table<Block, Offers>()
+  no_offers = Heard { offers: Frozen.of([]), member }
+  blocks = blocks_for(offers, member.asn)
+  var emptied = Table<Block, Heard>()
   for at, block in blocks {
     invariant every each: Block { emptied.has(each) == blocks[..at].has(each) }
 
@@ -133,11 +154,89 @@ fn as_if_empty(offers: Table<Block, Offers>, asn: Asn) -> Table<Block, Offers> {
   emptied
 }
 
+// The blocks that a member may hear of.
+fn blocks_for(offers: Table<Block, Offers>, asn: Asn) -> List<Block> {
+  claim every block: Block {
+    result.has(block) == is_any_for(offers_in(offers, block), asn)
+  }
+
+  offers.keys_where((_, found) => is_any_for(found.value, asn))
+}
+
 fn is_any_for(offers: [Offer], asn: Asn) -> Bool {
   offers.any(offer => offer.audience.includes(asn))
 }
 
 pub fn Tables.close_feed(edit self, asn: Asn) { @feeds.remove(asn) }
+
+// Has a connected member's later updates follow its new entry. This takes the same time for any
+// number of routes, and if the policy has changed it leaves a `rescan` to be done.
+pub fn Tables.set_member(edit self, member: Frozen<Member>) {
+  require not @needs_rescan(member.asn)
+  claim identical(@offers, old @offers)
+  claim every asn: Asn {
+    @has_feed(asn) == (old self).has_feed(asn)
+      and @member_of(asn)
+        == if asn == member.asn { member.value } else { (old self).member_of(asn) }
+  }
+
+  edit feed = @feeds.at_to_edit(member.asn)
+  if feed.member.policy != member.policy {
+    feed.former = feed.member
+    feed.rejudged = Table()
+  }
+
+  feed.member = member
+}
+
+pub fn Tables.needs_rescan(self, asn: Asn) -> Bool {
+  @feeds.get(asn) is some(feed) and feed.former is not none
+}
+
+// Makes a member due another look at every block that it may hear of. It costs as much as a join.
+pub fn Tables.rescan(edit self, asn: Asn) {
+  claim not @needs_rescan(asn)
+  claim identical(@offers, old @offers)
+  claim every each: Asn {
+    @has_feed(each) == (old self).has_feed(each) and @member_of(each) == (old self).member_of(each)
+  }
+
+  edit feed = @feeds.at_to_edit(asn)
+  feed.mark_all_stale(@offers, blocks_for(@offers, asn))
+  feed.former = none
+  feed.rejudged = Table()
+}
+
+fn Feed.mark_all_stale(edit self, offers: Table<Block, Offers>, blocks: [Block]) {
+  claim identical(self, Feed { ..old self, stale: @stale })
+  claim every each: Block {
+    @stale.has(each) == ((old @stale).has(each) or blocks.has(each))
+  }
+
+  claim every each: Block {
+    @is_in_step(each, offers_in(offers, each))
+      == (old self).is_in_step(each, offers_in(offers, each))
+  }
+
+  for at, block in blocks {
+    invariant every each: Block {
+      @stale.has(each) == ((old @stale).has(each) or blocks[..at].has(each))
+    }
+
+    invariant every each: Block {
+      @is_in_step(each, offers_in(offers, each))
+        == (old self).is_in_step(each, offers_in(offers, each))
+    }
+
+    @mark_stale(block, offers.at(block))
+  }
+}
+
+fn Feed.mark_stale(edit self, block: Block, offers: Offers) {
+  if not @stale.has(block) {
+    @stale.put(block, Heard { offers, member: @judge_of(block) })
+  }
+}
 
 // Replaces an announcer's offer for a block, or with none removes it.
 pub fn Tables.set_offer(edit self, announcer: Asn, block: Block, take offer: Offer?) {
@@ -177,12 +276,12 @@ pub fn Tables.set_offer(edit self, announcer: Asn, block: Block, take offer: Off
   prove has_one_from_each(after)
   prove every asn: Asn {
     if @feeds.get(asn) is some(feed) and not feed.stale.has(block) {
-      best_route(feed.member.value, block, before.value)
-        == best_route(feed.member.value, block, after)
+      best_route(feed.judge_of(block).value, block, before.value)
+        == best_route(feed.judge_of(block).value, block, after)
     }
   } by {
     if @feeds.get(asn) is some(feed) {
-      withheld_offers_are_ignored(feed.member.value, block, before.value, after)
+      withheld_offers_are_ignored(feed.judge_of(block).value, block, before.value, after)
     }
   }
 
@@ -225,7 +324,7 @@ fn Tables.mark_stale(edit self, block: Block, current: Offers, replaced: Offer?,
     }
 
     invariant every each: Asn {
-      if @feeds.get(each) is some(feed) { feed.member.asn == each }
+      if @feeds.get(each) is some(feed) { feed.belongs_to(each) }
     }
 
     invariant every each: Asn {
@@ -235,8 +334,7 @@ fn Tables.mark_stale(edit self, block: Block, current: Offers, replaced: Offer?,
     }
 
     if not is_for(replaced, asn) and not is_for(added, asn) { continue }
-    edit feed = @feeds.at_to_edit(asn)
-    if not feed.stale.has(block) { feed.stale.put(block, current) }
+    @feeds.at_to_edit(asn).mark_stale(block, current)
   }
 }
 
@@ -245,7 +343,7 @@ pub fn Tables.has_stale_blocks(self, asn: Asn) -> Bool { not @feeds.at(asn).stal
 // The blocks for which a member may be due an update.
 pub fn Tables.stale_blocks(self, asn: Asn) -> List<Block> {
   // For every other block, the member's updates already add up to its best route.
-  claim every block: Block { result.has(block) or @is_up_to_date(asn, block) }
+  claim @needs_rescan(asn) or every block: Block { result.has(block) or @is_up_to_date(asn, block) }
   claim every block: Block { result.has(block) == @is_stale(asn, block) }
   claim is_in_address_order(result)
 
@@ -285,9 +383,16 @@ pub fn Tables.take_update(edit self, asn: Asn, block: Block) -> Update? {
 
   edit feed = @feeds.at_to_edit(asn)
   before = feed.stale.get(block) else return none
-  told = best_route(feed.member.value, block, before.value)
+  told = best_route(before.member.value, block, before.offers.value)
   route = best_route(feed.member.value, block, offers_in(@offers, block))
   feed.stale.remove(block)
+
+  // No memory is reserved for `rejudged`, so it leaves out the blocks on which the policies agree.
+  if feed.former is some(former)
+      and route != best_route(former.value, block, offers_in(@offers, block)) {
+    feed.rejudged.put(block, ())
+  }
+
   if route == told { return none }
 
   update = Update { block, route }
@@ -314,11 +419,9 @@ pub fn Tables.route_of(self, asn: Asn, block: Block) -> Frozen<Route>? {
   claim result == replay(@sent_to(asn), block)
 
   feed = @feeds.at(asn)
-  heard: [Offer] = if feed.stale.get(block) is some(before) {
-    before.value
+  if feed.stale.get(block) is some(heard) {
+    best_route(heard.member.value, block, heard.offers.value)
   } else {
-    offers_in(@offers, block)
+    best_route(feed.judge_of(block).value, block, offers_in(@offers, block))
   }
-
-  best_route(feed.member.value, block, heard)
 }

@@ -1,4 +1,6 @@
+import ./policy { Rule }
 import ./samples { offer }
+import ./sets { AsnSet }
 
 fn home() -> Block { samples.block("192.0.2.0/24") }
 
@@ -81,4 +83,34 @@ test "blocks are listed by address, whatever order they came in" {
   var tables = with_member(9)
   for block in reverse blocks { tables.set_offer(1, block, offer([1])) }
   expect tables.stale_blocks(9) == blocks and tables.blocks_of(9) == blocks
+}
+
+fn rejecting(announcer: Asn) -> Frozen<Member> {
+  samples.member(9, [Rule { from: AsnSet([announcer]), then: :reject }])
+}
+
+test "a member that's behind across several policies hears only the net change" {
+  var tables = with_member(9)
+  for asn in 1..=3 { tables.set_offer(Asn(asn), home(), offer([Asn(asn)])) }
+  expect tables.take_paths(9) == [[1]]
+  last = each(1, 2)
+  for rejected in [1, 3, last] {
+    tables.set_member(rejecting(Asn(rejected)))
+    expect tables.route_of(9, home()) == offer([1]).route
+    tables.rescan(9)
+  }
+
+  paths = tables.take_paths(9)
+  expect if last == 1 { paths == [[2]] } else { paths.is_empty() }
+}
+
+test "an update that comes before the rescan follows the new policy, and isn't repeated" {
+  var tables = with_member(9)
+  for asn in 1..=3 { tables.set_offer(Asn(asn), home(), offer([Asn(asn)])) }
+  expect tables.take_paths(9) == [[1]]
+  tables.set_member(rejecting(2))
+  tables.set_offer(1, home(), none)
+  expect tables.take_paths(9) == [[3]]
+  tables.rescan(9)
+  expect tables.take_paths(9).is_empty()
 }

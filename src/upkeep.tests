@@ -9,7 +9,7 @@ fn come_and_go(asn: Asn, route_count: Size) {
     expect state.join(member) is :joined
     for i in 0..route_count {
       block = samples.block("{asn}.{i / 256}.{i % 256}.0/24")
-      expect state.announce(edit tx, member, block, samples.offer([asn]), Clock.monotonic())
+      expect state.announce(edit tx, member.value, block, samples.offer([asn]), Clock.monotonic())
         is :accepted
     }
 
