@@ -1,22 +1,23 @@
+// route-server --listen HOST:PORT --config FILE --tokens FILE
 // TOKENS=ASN:TOKEN,… route-server --listen HOST:PORT --config FILE
 //
 // Picks each member network's best route to every address block. README.md has the protocol.
 
 import cli
 import net
-import settings
 import tasks
 import server/config
 import server/listener
 import ./exchange { Shared }
 import ./room { Room }
 import ./session
-import ./setup { Setup }
+import ./setup { Sources, TokenSource }
 import ./upkeep
 
 data Options is cli.Cli {
   listen: net.Address,  // where members connect
   config: cli.File,     // the members and their policies, as JSON
+  tokens: cli.File?,    // the members' tokens, in place of TOKENS
 }
 
 // How many more bytes the server may keep. The library only says whether a given number would fit,
@@ -32,17 +33,23 @@ fn free_memory() -> Size {
 
 // The exit code is 2 for a bad option, config or token, and 1 for any other failure.
 fn main() {
-  Options { listen: address, config: file } = cli.read<Options>("route-server")
-  setup = settings.json_file<Setup>(file.path())
-  tokens = config.tokens_from_env("TOKENS")
-  setup.check(tokens.names())
-  with Shared = exchange.new(setup.damping, Room(free_memory(), setup.members.size)) {
+  options = cli.read<Options>("route-server")
+  address = options.listen
+  tokens: TokenSource = if options.tokens is some(file) {
+    :file(file.path())
+  } else {
+    :fixed(config.tokens_from_env("TOKENS"))
+  }
+
+  sources = Sources { config_file: options.config.path(), tokens }
+  roster = sources.load()
+  with Shared = exchange.new(roster.damping, Room(free_memory(), roster.members.size)) {
     has_listened = listener.serve(
       address.host,
       address.port,
       session.options,
       port => Console.line("listening on {address.line_with_port(port)}"),
-      connection => session.handle_connection(edit connection, setup, tokens),
+      connection => session.handle_connection(edit connection, roster.value),
       session.send_goodbye,
       background: upkeep.run,
     )

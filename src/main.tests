@@ -663,3 +663,39 @@ test "the server doesn't start with a bad config" {
 
   expect_bad_config(config_text, reason)
 }
+
+const file_settings: List<Str> = [
+  "--listen", "127.0.0.1:8090", "--config", "config.json", "--tokens", "tokens",
+]
+
+test "a tokens file takes the place of TOKENS" {
+  ignored = each("TOKENS=1:the-token-of-member-1", "TOKENS=nonsense")
+  files: List<(Str, [u8])> = [
+    ("config.json", plain_config),
+    ("tokens", "# Just one.\n2 0 the-token-of-member-2\n"),
+  ]
+
+  scenarios.run(main, settings: file_settings + [ignored], files: files, () => {
+    expect send_last("1", hello("1")) == "bye bad-token\n"
+    expect join("2") == ""
+  })
+}
+
+test "the server doesn't start with a bad tokens file, and doesn't show its tokens" {
+  (tokens, reason) = each(
+    ("", "empty"),
+    ("1 the-token-of-member-1\n", "line 1"),
+    ("1 0 the-token-of-member-1\n2 0 the-token-of-member-1\n", "line 2"),
+    ("9 0 the-token-of-member-9\n", "isn't a member's number"),
+    ("01 0 the-token-of-member-1\n", "isn't a member's number"),
+    ("the-token-of-member-1 0 1\n", "isn't a member's number"),
+  )
+
+  files: List<(Str, [u8])> = [("config.json", plain_config), ("tokens", tokens)]
+  scenarios.run(main, autostart: false, settings: file_settings, files: files, () => {
+    since = checkpoint()
+    _ = start([])
+    expect since.exit_codes() == [2]
+    expect since.was_logged(reason) and not since.was_logged("the-token")
+  })
+}

@@ -3,7 +3,6 @@ import net
 import shared_state
 import tasks
 import server/auth_throttle
-import server/config
 import server/listener
 import server/rate
 import ./exchange { Exchange, Shared, batch_size }
@@ -12,7 +11,7 @@ import ./link { Link }
 import ./member { Member }
 import ./protocol { max_line_size }
 import ./route { Asn, Block }
-import ./setup { Setup }
+import ./setup { Roster }
 import ./tables { Tables }
 
 pub const options: listener.Options = listener.Options {
@@ -44,11 +43,7 @@ type Session {
   backlog: List<Block> = [],
 }
 
-pub fn handle_connection(
-  edit connection: listener.Connection,
-  setup: Setup,
-  tokens: config.Tokens,
-) {
+pub fn handle_connection(edit connection: listener.Connection, roster: Roster) {
   // A connection changes only the routes of the member that it signed in as.
   claim before Exchange.announce(member: announcer) {
     any sign_in returned signed_in { signed_in == announcer }
@@ -71,12 +66,12 @@ pub fn handle_connection(
     any sign_in returned signed_in { signed_in?.asn == reader }
   }
 
-  member = sign_in(edit connection, setup, tokens) else return
+  member = sign_in(edit connection, roster) else return
   _seat = take_seat(edit connection, member) else return
-  hold_time = Duration.from_seconds(setup.hold_seconds)
+  hold_time = Duration.from_seconds(roster.hold_seconds)
   var session = Session { asn: member.asn, link: Link(edit connection, Inbox(member), hold_time) }
 
-  session.link.write(edit connection, "welcome {member.asn} hold {setup.hold_seconds}\n")
+  session.link.write(edit connection, "welcome {member.asn} hold {roster.hold_seconds}\n")
   session.run(edit connection)
 }
 
@@ -186,7 +181,7 @@ fn take_seat(edit connection: listener.Connection, member: Member) -> Seat? {
 }
 
 // Reads the hello, and returns whose token it has. If it's nobody's, this says goodbye.
-fn sign_in(edit connection: listener.Connection, setup: Setup, tokens: config.Tokens) -> Member? {
+fn sign_in(edit connection: listener.Connection, roster: Roster) -> Member? {
   claim if succeeds and result is some(member) {
     any auth_throttle.verify_token_text returned check {
       check is :valid(name) and name == "{member.asn}"
@@ -200,8 +195,11 @@ fn sign_in(edit connection: listener.Connection, setup: Setup, tokens: config.To
     return none
   }
 
-  match auth_throttle.verify_token_text(connection.socket, token, tokens) {
-    :valid(name) => return setup.member_named(name) else panic("main checked the tokens' names")
+  match auth_throttle.verify_token_text(connection.socket, token, roster.tokens) {
+    :valid(name) => {
+      asn = roster.member_named(name) else panic("the roster checked the tokens' names")
+      return roster.members[asn].value
+    }
     :invalid => connection.send("bye bad-token\n")
     :try_later => connection.send("bye try-later\n")
   }

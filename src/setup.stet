@@ -1,9 +1,10 @@
-// The operator's config file, and its checks.
+// The operator's config and tokens, and their checks.
 import json { Json }
+import settings
 import server/config
 import ./damping { Damping }
 import ./member { Member }
-import ./route { Asn }
+import ./route { Asn, parse_asn }
 
 // A session ends when its member has sent nothing for `hold_seconds`.
 pub data Setup is Json {
@@ -14,22 +15,53 @@ pub data Setup is Json {
 
 pub type Seconds = Int where 1 <= it <= 86_400
 
-// Finds the member that a token's name stands for.
-pub fn Setup.member_named(self, name: Str) -> read Member? {
-  @members.first_where(member => "{member.asn}" == name)
+// The config and the tokens together, once they've been checked.
+pub type Roster {
+  pub readonly members: Map<Asn, Frozen<Member>>,
+  pub readonly tokens: config.Tokens,
+  pub readonly hold_seconds: Seconds,
+  pub readonly damping: Damping,
 }
+  claim every asn: Asn {
+    if @members.get(asn) is some(member) { member.asn == asn }
+  }
 
 // Fails if a member is listed twice, or a token belongs to no member.
-pub fn Setup.check(self, token_names: [Text]) {
-  var seen = Set<Asn>()
-  for member in @members {
-    if not seen.add(member.asn) {
-      fail config.exit_error(2, "member {member.asn} is listed twice")
-    }
+pub fn Roster.new(take setup: Setup, take tokens: config.Tokens) -> Roster {
+  Setup { members: listed, hold_seconds, damping } = take setup
+  var members = Map<Asn, Frozen<Member>>()
+  for member in take listed {
+    asn = member.asn
+    if members.has(asn) { fail config.exit_error(2, "member {asn} is listed twice") }
+    members[asn] = Frozen.of(member)
   }
 
-  // The name isn't logged, since it would be the token itself if the two were swapped.
-  if token_names.any(name => @member_named(name) is none) {
-    fail config.exit_error(2, "TOKENS has a name that isn't a member's number")
+  roster = Roster { members, tokens, hold_seconds, damping }
+
+  // The name isn't shown, since it would be the token itself if the two were swapped.
+  if roster.tokens.names().any(name => roster.member_named(name) is none) {
+    fail config.exit_error(2, "a token has a name that isn't a member's number")
   }
+
+  roster
+}
+
+// Finds the member that a token's name stands for.
+pub fn Roster.member_named(self, name: Str) -> Asn? {
+  asn = try parse_asn(name)
+  if @members.has(asn) and "{asn}" == name { asn } else { none }
+}
+
+// Where the config and the tokens come from. TOKENS is read only once.
+pub data Sources { config_file: Path, tokens: TokenSource }
+
+pub type TokenSource = file(Path) | fixed(config.Tokens)
+
+pub fn Sources.load(self) -> Frozen<Roster> {
+  tokens = match @tokens {
+    :file(path) => config.tokens_from_file(path)
+    :fixed(fixed) => fixed
+  }
+
+  Frozen.of(Roster(settings.json_file<Setup>(@config_file), tokens))
 }
