@@ -1,12 +1,13 @@
-// The state that all sessions share: what each member has announced, and who is connected.
+// The state that all sessions share: the config, what each member has announced, and who is
+// connected.
 import shared_state { SharedState, Table, Tx, Visitor }
 import tasks
 import ./agenda { Agenda, Appointment }
 import ./choice { is_withheld }
-import ./damping { Damping, Penalty, Retagging }
-import ./member { Member }
+import ./damping { Penalty, Retagging }
 import ./room { Room, bytes_per_stale_block, spares_others }
 import ./route { Asn, Block, Offer }
+import ./setup { Roster }
 import ./tables { Tables, Update }
 
 // Long work is done in changes of this many blocks, so that other sessions can run in between.
@@ -54,7 +55,7 @@ fn Entry.retagging(self, later: Offer, announcer: Asn) -> Retagging {
 type Announcer { entries: Table<Block, Entry> = Table() }
 
 pub type Exchange {
-  damping: Damping,
+  pub readonly roster: Frozen<Roster>,
   pub readonly room: Room,
   pub readonly tables: Tables = Tables(),
   announcers: Table<Asn, Announcer> = Table(),
@@ -62,6 +63,10 @@ pub type Exchange {
   departing: Table<Asn, ()> = Table(),  // members whose ended sessions' routes are being withdrawn
   reviews: Agenda<(Asn, Block)> = Agenda(),
 }
+  // Only members are connected, and each is served by its entry in the current config.
+  claim every asn: Asn {
+    not @tables.has_feed(asn) or @tables.member_of(asn) == @roster.members.get(asn)?.value
+  }
   // Every route is in its own announcer's name.
   claim every asn: Asn {
     every block: Block {
@@ -110,7 +115,7 @@ spec fn Entry.is_offering(self, offer: Offer) -> Bool {
 // Whether the two have the same members, routes and penalties, apart from one member's route to one
 // block and its penalty, and `a` has used no more of anyone else's part of the room than `b` has.
 spec fn differ_only_at(a: Exchange, b: Exchange, asn: Asn, block: Block) -> Bool {
-  a.damping == b.damping
+  identical(a.roster, b.roster)
     and have_same_members(a, b)
     and spares_others(a.room, b.room, asn)
     and every each_block: Block {
@@ -161,7 +166,7 @@ spec fn is_withdrawn(
       == if earlier.offer is none {
         earlier.penalty
       } else {
-        before.damping.penalize(earlier.penalty, :withdrawal, now)
+        before.roster.damping.penalize(earlier.penalty, :withdrawal, now)
       }
 }
 
@@ -185,27 +190,29 @@ fn visit_announcers(edit announcers: Table<Asn, Announcer>, edit visitor: Visito
 
 fn Announcer.visit_tables(edit self, edit visitor: Visitor) { @entries.visit(edit visitor) }
 
-pub fn Exchange.new(damping: Damping, room: Room) -> Exchange { Exchange { damping, room } }
+pub fn Exchange.new(take roster: Frozen<Roster>, room_size: Size) -> Exchange {
+  Exchange { room: Room(room_size, roster.members.size), roster }
+}
 
-pub fn new(damping: Damping, room: Room) -> SharedState<Exchange> {
-  shared_state.new(Exchange(damping, room), Exchange.visit_tables)
+pub fn new(take roster: Frozen<Roster>, room_size: Size) -> SharedState<Exchange> {
+  shared_state.new(Exchange(roster, room_size), Exchange.visit_tables)
 }
 
 pub type Admission = joined | already_connected | still_departing
 
-pub fn Exchange.join(edit self, member: Frozen<Member>) -> Admission {
+pub fn Exchange.join(edit self, asn: Asn) -> Admission {
+  require @roster.members.has(asn)
   claim identical(@announcers, old @announcers) and identical(@room, old @room)
-  claim (result is :joined)
-    == not ((old @tables).has_feed(member.asn) or (old @departing).has(member.asn))
+  claim (result is :joined) == not ((old @tables).has_feed(asn) or (old @departing).has(asn))
   claim if result is :joined {
-    @tables.has_feed(member.asn)
-      and @tables.member_of(member.asn) == member.value
-      and @has_no_routes_from(member.asn)
+    @tables.has_feed(asn)
+      and @tables.member_of(asn) == @roster.member(asn)
+      and @has_no_routes_from(asn)
   }
 
-  if @tables.has_feed(member.asn) { return :already_connected }
-  if @departing.has(member.asn) { return :still_departing }
-  @tables.open_feed(member)
+  if @tables.has_feed(asn) { return :already_connected }
+  if @departing.has(asn) { return :still_departing }
+  @tables.open_feed(@roster.members[asn])
   :joined
 }
 
@@ -288,40 +295,40 @@ pub type Outcome = accepted | suppressed(Duration) | refused(Refusal)
 pub fn Exchange.announce(
   edit self,
   edit tx: Tx,
-  member: Member,
+  asn: Asn,
   block: Block,
   offer: Offer,
   now: MonotonicTime,
   has_memory: Bool = true,
 ) -> Outcome {
-  require @tables.has_feed(member.asn)
-  claim differ_only_at(self, old self, member.asn, block)
+  require @tables.has_feed(asn)
+  claim differ_only_at(self, old self, asn, block)
   claim if result is :accepted {
     @tables.has_offer(block, offer)
   } else {
-    @has_no_offer_from(member.asn, block)
+    @has_no_offer_from(asn, block)
   }
 
   // It's refused if there's a reason to, and only for a reason that's true.
   claim match result {
-    :refused(reason) => (old self).has_grounds(reason, member, block, offer, has_memory)
+    :refused(reason) => (old self).has_grounds(reason, asn, block, offer, has_memory)
     else => every reason: Refusal {
-      not (old self).has_grounds(reason, member, block, offer, has_memory)
+      not (old self).has_grounds(reason, asn, block, offer, has_memory)
     }
   }
 
   // The penalty follows the tags, and the outcome says whether the route is then suppressed.
   claim if result is :refused(_) {
-    is_withdrawn(self, old self, member.asn, block, now)
+    is_withdrawn(self, old self, asn, block, now)
   } else {
-    earlier = (old self).entry(member.asn, block)
-    @entry(member.asn, block).offer == offer
-      and @entry(member.asn, block).penalty == @damping.after_announcement(
+    earlier = (old self).entry(asn, block)
+    @entry(asn, block).offer == offer
+      and @entry(asn, block).penalty == @roster.damping.after_announcement(
         earlier.penalty_as_of(now),
-        earlier.retagging(offer, member.asn),
+        earlier.retagging(offer, asn),
         now,
       )
-      and if @entry(member.asn, block).penalty?.suppressed_until is some(end) {
+      and if @entry(asn, block).penalty?.suppressed_until is some(end) {
         result == :suppressed(end - now)
       } else {
         result is :accepted
@@ -330,66 +337,65 @@ pub fn Exchange.announce(
 
   // Announcing a withdrawn route again, or changing only the path or the labels, is free.
   claim if result is not :refused(_) {
-    earlier = (old self).entry(member.asn, block)
+    earlier = (old self).entry(asn, block)
     (earlier.offer is some(replaced) and replaced.audience != offer.audience)
-      or @entry(member.asn, block).penalty == earlier.penalty_as_of(now)
+      or @entry(asn, block).penalty == earlier.penalty_as_of(now)
   }
 
   // No announcement gets a route out of a suppression, or suppresses one that had no penalty.
-  claim if (old self).entry(member.asn, block).penalty?.suppressed_until is some(end)
-      and now < end {
-    @entry(member.asn, block).penalty?.suppressed_until is not none
+  claim if (old self).entry(asn, block).penalty?.suppressed_until is some(end) and now < end {
+    @entry(asn, block).penalty?.suppressed_until is not none
   }
 
-  claim if (old self).entry(member.asn, block).penalty is none {
-    @entry(member.asn, block).penalty?.suppressed_until is none
+  claim if (old self).entry(asn, block).penalty is none {
+    @entry(asn, block).penalty?.suppressed_until is none
   }
 
   // Tags never take a route from a network at no cost.
   claim every other: Asn {
-    if (old self).entry(member.asn, block).offer is some(replaced)
-        and other != member.asn
+    if (old self).entry(asn, block).offer is some(replaced)
+        and other != asn
         and is_withheld(offer, other)
         and not is_withheld(replaced, other) {
-      @entry(member.asn, block).penalty is not none
+      @entry(asn, block).penalty is not none
     }
   }
 
   // Whatever it sends, a member gets no block that isn't its to announce, and no more than its
   // quota.
-  claim member.may_announce.holds(block) or @entry(member.asn, block).offer is none
-  claim @block_count(member.asn) <= max((old self).block_count(member.asn), member.max_blocks)
+  claim @roster.member(asn).may_announce.holds(block) or @entry(asn, block).offer is none
+  claim @block_count(asn) <= max((old self).block_count(asn), @roster.member(asn).max_blocks)
 
-  if @refusal(member, block, offer, has_memory) is some(reason) {
-    @withdraw(edit tx, member.asn, block, now)
+  if @refusal(asn, block, offer, has_memory) is some(reason) {
+    @withdraw(edit tx, asn, block, now)
     return :refused(reason)
   }
 
-  earlier = @entry(member.asn, block)
-  change = earlier.retagging(offer, member.asn)
-  penalty = @damping.after_announcement(earlier.penalty_as_of(now), change, now)
-  @store(edit tx, member.asn, block, Entry { ..earlier, offer, penalty })
+  earlier = @entry(asn, block)
+  change = earlier.retagging(offer, asn)
+  penalty = @roster.damping.after_announcement(earlier.penalty_as_of(now), change, now)
+  @store(edit tx, asn, block, Entry { ..earlier, offer, penalty })
   if penalty?.suppressed_until is some(end) { :suppressed(end - now) } else { :accepted }
 }
 
 spec fn Exchange.has_grounds(
   self,
   reason: Refusal,
-  member: Member,
+  asn: Asn,
   block: Block,
   offer: Offer,
   has_memory: Bool,
 ) -> Bool {
-  earlier = @entry(member.asn, block)
+  earlier = @entry(asn, block)
   match reason {
-    :wrong_first_network => offer.route.path[0] != member.asn
-    :block_not_allowed => not member.may_announce.holds(block)
+    :wrong_first_network => offer.route.path[0] != asn
+    :block_not_allowed => not @roster.member(asn).may_announce.holds(block)
     :too_many_blocks => earlier.offer is none
       and earlier.penalty is none
-      and @block_count(member.asn) >= member.max_blocks
+      and @block_count(asn) >= @roster.member(asn).max_blocks
     :server_full => {
       growth = @room.cost(offer) - earlier.cost(@room)
-      (not @room.fits_in_common(growth) and growth > @room.part_left(member.asn))
+      (not @room.fits_in_common(growth) and growth > @room.part_left(asn))
         or (not has_memory and earlier.offer != offer)
     }
   }
@@ -398,22 +404,16 @@ spec fn Exchange.has_grounds(
 // The blocks for which a member has a route or a penalty.
 fn Exchange.block_count(self, asn: Asn) -> Int { @announcers.get(asn)?.entries.size() else 0 }
 
-fn Exchange.refusal(
-  self,
-  member: Member,
-  block: Block,
-  offer: Offer,
-  has_memory: Bool,
-) -> Refusal? {
-  if offer.route.announcer() != member.asn { return :wrong_first_network }
-  if not member.may_announce.has(block) { return :block_not_allowed }
+fn Exchange.refusal(self, asn: Asn, block: Block, offer: Offer, has_memory: Bool) -> Refusal? {
+  if offer.route.announcer() != asn { return :wrong_first_network }
+  if not @roster.member(asn).may_announce.has(block) { return :block_not_allowed }
 
-  earlier = @entry(member.asn, block)
-  if earlier.is_empty() and @block_count(member.asn) >= member.max_blocks {
+  earlier = @entry(asn, block)
+  if earlier.is_empty() and @block_count(asn) >= @roster.member(asn).max_blocks {
     return :too_many_blocks
   }
 
-  if not @room.fits(member.asn, @room.cost(offer) - earlier.cost(@room)) { return :server_full }
+  if not @room.fits(asn, @room.cost(offer) - earlier.cost(@room)) { return :server_full }
   if not has_memory and earlier.offer != offer { return :server_full }
   none
 }
@@ -424,7 +424,7 @@ pub fn Exchange.withdraw(edit self, edit tx: Tx, asn: Asn, block: Block, now: Mo
 
   earlier = @entry(asn, block)
   if earlier.offer is none { return }
-  penalty = @damping.penalize(earlier.penalty, :withdrawal, now)
+  penalty = @roster.damping.penalize(earlier.penalty, :withdrawal, now)
   @store(edit tx, asn, block, Entry { ..earlier, offer: none, penalty })
 }
 

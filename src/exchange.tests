@@ -1,3 +1,4 @@
+import ./member { Member }
 import ./samples { offer }
 
 const first = "10.1.0.0/16"
@@ -6,9 +7,13 @@ const second = "10.2.0.0/16"
 // An exchange in which member 1 announces, with a quota of one block, and member 9 listens.
 type Bench { exchange: Exchange, tx: Tx, now: MonotonicTime }
 
+fn ten_members() -> List<Member> {
+  List.filled_by(10, at => Member { ..samples.member(Asn(at + 1)).value, max_blocks: 1 })
+}
+
 fn Bench.new(room_size: Size = 1 << 30) -> Bench {
-  var exchange = Exchange(Damping {}, Room(room_size, member_count: 10))
-  for asn in [1, 9] { expect exchange.join(samples.member(Asn(asn))) is :joined }
+  var exchange = Exchange(samples.roster(ten_members()), room_size)
+  for asn in [1, 9] { expect exchange.join(Asn(asn)) is :joined }
   Bench { exchange, tx: Tx.for_test(), now: Clock.monotonic() }
 }
 
@@ -20,10 +25,9 @@ fn Bench.announce(
   never_to: List<Asn> = [],
   has_memory: Bool = true,
 ) -> Outcome {
-  member = Member { ..samples.member(1).value, max_blocks: 1 }
   @exchange.announce(
     edit @tx,
-    member,
+    1,
     samples.block(block),
     offer(path, only, never_to),
     @now,
@@ -129,9 +133,9 @@ test "a member can't join again until its departure has taken its routes, suppre
 
   _ = bench.announce(first)
   bench.exchange.leave(edit bench.tx, 1)
-  expect bench.exchange.join(samples.member(1)) is :still_departing
+  expect bench.exchange.join(1) is :still_departing
   bench.exchange.finish_departure(edit bench.tx, 1, bench.now)
-  expect bench.exchange.join(samples.member(1)) is :joined
+  expect bench.exchange.join(1) is :joined
   expect not bench.is_heard(first)
   bench.wait(2h)
   expect not bench.is_heard(first)
@@ -156,7 +160,7 @@ fn Bench.make(edit self, move: Move) {
     :reconnection => {
       @exchange.leave(edit @tx, 1)
       @exchange.finish_departure(edit @tx, 1, @now)
-      expect @exchange.join(samples.member(1)) is :joined
+      expect @exchange.join(1) is :joined
     }
   }
 }

@@ -7,9 +7,8 @@ import shared_state
 import server/config
 import server/listener { Connection }
 import ./exchange { Outcome, Shared }
-import ./member { Member }
 import ./protocol { Command, max_line_size }
-import ./route { Block }
+import ./route { Asn, Block }
 
 // A member that's owed this many replies has to read some before more of its lines are taken in.
 const max_replies = 10_000
@@ -17,12 +16,12 @@ const max_replies = 10_000
 pub type Reply = outcome(Block, Outcome) | synced | listing | bad_line | line_too_long
 
 pub type Inbox {
-  member: read Member,
+  asn: Asn,
   replies: List<Reply> = [],
   is_closed: Bool = false,  // A line has ended the session, so what follows it is thrown away.
 }
 
-pub fn Inbox.new(member: Member) -> Inbox { Inbox { member } }
+pub fn Inbox.new(asn: Asn) -> Inbox { Inbox { asn } }
 
 pub fn Inbox.has_room(self) -> Bool { @is_closed or @replies.size < max_replies }
 
@@ -56,7 +55,7 @@ fn Inbox.close(edit self, last_reply: Reply) {
 }
 
 fn Inbox.obey(edit self, command: Command) {
-  member = @member
+  asn = @asn
   match command {
     :announce(block, offer) => {
       (reserve, held_back) =
@@ -65,14 +64,14 @@ fn Inbox.obey(edit self, command: Command) {
       has_memory = not is_low or config.has_memory_for_growth(reserve)
       outcome = shared_state.change(Shared, (state, tx) => {
         state.note_memory(is_low)
-        state.announce(edit tx, member, block, offer, Clock.monotonic(), has_memory)
+        state.announce(edit tx, asn, block, offer, Clock.monotonic(), has_memory)
       })
 
       if outcome is not :accepted { @replies.push(:outcome(block, outcome)) }
     }
     :withdraw(block) => shared_state.change(
       Shared,
-      (state, tx) => state.withdraw(edit tx, member.asn, block, Clock.monotonic()),
+      (state, tx) => state.withdraw(edit tx, asn, block, Clock.monotonic()),
     )
     :sync => @replies.push(:synced)
     :list_table => @replies.push(:listing)

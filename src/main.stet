@@ -9,7 +9,6 @@ import tasks
 import server/config
 import server/listener
 import ./exchange { Shared }
-import ./room { Room }
 import ./session
 import ./setup { Sources, TokenSource }
 import ./upkeep
@@ -43,13 +42,13 @@ fn main() {
 
   sources = Sources { config_file: options.config.path(), tokens }
   roster = sources.load()
-  with Shared = exchange.new(roster.damping, Room(free_memory(), roster.members.size)) {
+  with Shared = exchange.new(roster, free_memory()) {
     has_listened = listener.serve(
       address.host,
       address.port,
       session.options,
       port => Console.line("listening on {address.line_with_port(port)}"),
-      connection => session.handle_connection(edit connection, roster.value),
+      session.handle_connection,
       session.send_goodbye,
       background: upkeep.run,
     )

@@ -7,8 +7,8 @@ import ./damping { Damping }
 import ./exchange { Exchange }
 import ./member { Member }
 import ./protocol
-import ./room { Room }
 import ./route { Asn }
+import ./samples
 
 const blocks: List<Str> = ["10.0.0.0/8", "10.1.0.0/16", "11.0.0.0/8", "2001:db8::/32"]
 const member_count = 4
@@ -233,7 +233,7 @@ fn member_of(asn: Int) -> Member {
 fn World.send(edit self, asn: Int, line: Str, has_memory: Bool = true) -> Text {
   match protocol.parse_command(line) {
     some(:announce(block, offer)) => {
-      outcome = @exchange.announce(edit @tx, member_of(asn), block, offer, @now, has_memory)
+      outcome = @exchange.announce(edit @tx, Asn(asn), block, offer, @now, has_memory)
       protocol.outcome_line(block, outcome)
     }
     some(:withdraw(block)) => {
@@ -278,7 +278,7 @@ fn World.leave(edit self, asn: Int) {
 
 // Does one step of upkeep's work for a departing member, while the others carry on.
 fn World.clear_away(edit self, edit rng: random.Rng, asn: Int) {
-  expect @exchange.join(Frozen.of(member_of(asn))) is :still_departing
+  expect @exchange.join(Asn(asn)) is :still_departing
   if rng.below(2) == 0 and @exchange.announced_blocks(Asn(asn)).first() is some(block) {
     return @withdraw(asn, "{block}")
   }
@@ -331,9 +331,10 @@ test "each member's updates add up to the model's table for it" (seed: u64) {
   var rng = random.new(seed)
   damping = dampings[rng.below(dampings.size)]
   room_size = each(6000, 12_000, 1_000_000)
+  members = List.filled_by(member_count, at => member_of(at + 1))
   var world = World {
     model: Model { damping, room_size },
-    exchange: Exchange(damping, Room(Size(room_size), member_count)),
+    exchange: Exchange(samples.roster(members, damping), Size(room_size)),
     tx: Tx.for_test(),
     now: Clock.monotonic(),
   }
@@ -348,7 +349,7 @@ test "each member's updates add up to the model's table for it" (seed: u64) {
     }
 
     if not world.replayed.has(asn) {
-      expect world.exchange.join(Frozen.of(member_of(asn))) is :joined
+      expect world.exchange.join(Asn(asn)) is :joined
       world.replayed[asn] = Map()
     }
 

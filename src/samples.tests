@@ -1,9 +1,12 @@
 // Values for other tests.
 import addr
+import server/config
+import ./damping { Damping }
 import ./member { Member }
 import ./policy { Rule }
 import ./route { AsPath, Asn, Audience, Block, Offer, Route }
 import ./sets { BlockSet }
+import ./setup { Roster, Setup }
 
 pub fn block(text: Str) -> Block { addr.parse_net(text) else panic("a test's block is valid") }
 
@@ -13,4 +16,9 @@ pub fn offer(path: AsPath, only: List<Asn> = [], never_to: List<Asn> = []) -> Of
 
 pub fn member(asn: Asn, policy: List<Rule> = []) -> Frozen<Member> {
   Frozen.of(Member { asn, may_announce: BlockSet([block("0.0.0.0/0")]), policy })
+}
+
+// It has no tokens, since it's the sessions that check them.
+pub fn roster(take members: List<Member>, damping: Damping = Damping {}) -> Frozen<Roster> {
+  Frozen.of(Roster(Setup { members, damping }, config.empty_tokens()))
 }

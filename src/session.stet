@@ -8,10 +8,8 @@ import server/rate
 import ./exchange { Exchange, Shared, batch_size }
 import ./inbox { Inbox }
 import ./link { Link }
-import ./member { Member }
 import ./protocol { max_line_size }
 import ./route { Asn, Block }
-import ./setup { Roster }
 import ./tables { Tables }
 
 pub const options: listener.Options = listener.Options {
@@ -35,6 +33,8 @@ fn leave(asn: Asn) {
   shared_state.change(Shared, (state, tx) => state.leave(edit tx, asn))
 }
 
+type Caller { asn: Asn, token: Text }
+
 type Session {
   asn: Asn,
   link: Link,
@@ -43,10 +43,10 @@ type Session {
   backlog: List<Block> = [],
 }
 
-pub fn handle_connection(edit connection: listener.Connection, roster: Roster) {
+pub fn handle_connection(edit connection: listener.Connection) {
   // A connection changes only the routes of the member that it signed in as.
-  claim before Exchange.announce(member: announcer) {
-    any sign_in returned signed_in { signed_in == announcer }
+  claim before Exchange.announce(asn: announcer) {
+    any sign_in returned signed_in { signed_in?.asn == announcer }
   }
 
   claim before Exchange.withdraw(asn: announcer) {
@@ -54,8 +54,8 @@ pub fn handle_connection(edit connection: listener.Connection, roster: Roster) {
   }
 
   // It joins as that member too, and is given only that member's updates and table.
-  claim before Exchange.join(member: joiner) {
-    any sign_in returned signed_in { signed_in == joiner.value }
+  claim before Exchange.join(asn: joiner) {
+    any sign_in returned signed_in { signed_in?.asn == joiner }
   }
 
   claim before Exchange.take_updates(asn: reader) {
@@ -66,12 +66,13 @@ pub fn handle_connection(edit connection: listener.Connection, roster: Roster) {
     any sign_in returned signed_in { signed_in?.asn == reader }
   }
 
-  member = sign_in(edit connection, roster) else return
-  _seat = take_seat(edit connection, member) else return
-  hold_time = Duration.from_seconds(roster.hold_seconds)
-  var session = Session { asn: member.asn, link: Link(edit connection, Inbox(member), hold_time) }
+  caller = sign_in(edit connection) else return
+  _seat = take_seat(edit connection, caller) else return
+  hold_seconds = shared_state.read(Shared, state => state.roster.hold_seconds)
+  link = Link(edit connection, Inbox(caller.asn), Duration.from_seconds(hold_seconds))
+  var session = Session { asn: caller.asn, link }
 
-  session.link.write(edit connection, "welcome {member.asn} hold {roster.hold_seconds}\n")
+  session.link.write(edit connection, "welcome {caller.asn} hold {hold_seconds}\n")
   session.run(edit connection)
 }
 
@@ -155,36 +156,41 @@ fn Session.send_batch(edit self, edit connection: listener.Connection) {
 
 // Joins the exchange, once the member's last session has been cleared away. If it can't, this says
 // goodbye.
-fn take_seat(edit connection: listener.Connection, member: Member) -> Seat? {
+fn take_seat(edit connection: listener.Connection, caller: Caller) -> Seat? {
   // So the end of this connection can't start another member's departure.
-  claim if succeeds and result is some(seat) { seat.asn == member.asn }
+  claim if succeeds and result is some(seat) { seat.asn == caller.asn }
 
   _ = exchange.departures_changed.wait_until(
     max_departure_wait,
-    () => not shared_state.read(Shared, state => state.departing_members().has(member.asn)),
+    () => not shared_state.read(Shared, state => state.departing_members().has(caller.asn)),
   )
 
-  receipt = rate.try_charge(joins, "{member.asn}", 1) else {
+  receipt = rate.try_charge(joins, "{caller.asn}", 1) else {
     connection.send("bye try-later\n")
     return none
   }
 
-  admission = shared_state.change(Shared, (state, _) => state.join(Frozen.of(member)))
-  if admission is :joined { rate.commit(take receipt) } else { rate.refund(joins, take receipt) }
+  // A reload may have taken the token away during that wait.
+  admission = shared_state.change(Shared, (state, _) => {
+    if state.roster.admits(caller.asn, caller.token) { some(state.join(caller.asn)) } else { none }
+  })
+
+  if admission == :joined { rate.commit(take receipt) } else { rate.refund(joins, take receipt) }
   match admission {
-    :joined => return Seat { asn: member.asn }
-    :already_connected => connection.send("bye already-connected\n")
-    :still_departing => connection.send("bye try-later\n")
+    some(:joined) => return Seat { asn: caller.asn }
+    some(:already_connected) => connection.send("bye already-connected\n")
+    some(:still_departing) => connection.send("bye try-later\n")
+    none => connection.send("bye bad-token\n")
   }
 
   none
 }
 
 // Reads the hello, and returns whose token it has. If it's nobody's, this says goodbye.
-fn sign_in(edit connection: listener.Connection, roster: Roster) -> Member? {
-  claim if succeeds and result is some(member) {
+fn sign_in(edit connection: listener.Connection) -> Caller? {
+  claim if succeeds and result is some(caller) {
     any auth_throttle.verify_token_text returned check {
-      check is :valid(name) and name == "{member.asn}"
+      check is :valid(name) and name == "{caller.asn}"
     }
   }
 
@@ -195,10 +201,11 @@ fn sign_in(edit connection: listener.Connection, roster: Roster) -> Member? {
     return none
   }
 
+  roster = shared_state.read(Shared, state => state.roster)
   match auth_throttle.verify_token_text(connection.socket, token, roster.tokens) {
     :valid(name) => {
       asn = roster.member_named(name) else panic("the roster checked the tokens' names")
-      return roster.members[asn].value
+      return Caller { asn, token }
     }
     :invalid => connection.send("bye bad-token\n")
     :try_later => connection.send("bye try-later\n")

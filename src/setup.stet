@@ -1,6 +1,7 @@
 // The operator's config and tokens, and their checks.
 import json { Json }
 import settings
+import server/auth
 import server/config
 import ./damping { Damping }
 import ./member { Member }
@@ -44,6 +45,13 @@ pub fn Roster.new(take setup: Setup, take tokens: config.Tokens) -> Roster {
   }
 
   roster
+}
+
+pub fn Roster.member(self, asn: Asn) -> read Member { @members[asn].value }
+
+// Whether this is one of the member's tokens. Unlike a hello, it has no limit on wrong tries.
+pub fn Roster.admits(self, asn: Asn, token: Str) -> Bool {
+  auth.verify_token_text(token, @tokens) is some(owner) and owner.id == "{asn}"
 }
 
 // Finds the member that a token's name stands for.
