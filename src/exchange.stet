@@ -24,6 +24,10 @@ type Entry { offer: Offer? = none, penalty: Penalty? = none, review_at: Monotoni
 
 fn Entry.is_empty(self) -> Bool { @offer is none and @penalty is none }
 
+fn Entry.blocks(self) -> Int {
+  if @is_empty() { 0 } else { 1 }
+}
+
 fn Entry.cost(self, room: Room) -> Int {
   if @is_empty() { 0 } else { room.cost(@offer) }
 }
@@ -59,7 +63,6 @@ pub type Exchange {
   pub readonly room: Room,
   pub readonly tables: Tables = Tables(),
   announcers: Table<Asn, Announcer> = Table(),
-  entry_count: Int = 0,
   departing: Table<Asn, ()> = Table(),  // members whose ended sessions' routes are being withdrawn
   reviews: Agenda<(Asn, Block)> = Agenda(),
 }
@@ -278,7 +281,7 @@ pub fn Exchange.finish_departure(edit self, edit tx: Tx, asn: Asn, now: Monotoni
 // kept free, since withdrawals and joins make feeds grow too, and a server that had run out
 // couldn't even end a session.
 pub fn Exchange.memory_to_reserve(self) -> Int {
-  @entry_count * @room.member_count * bytes_per_stale_block
+  @room.block_count * @room.member_count * bytes_per_stale_block
 }
 
 // Memory is low if, besides that reserve, less of it is free than the members' parts add up to.
@@ -520,7 +523,7 @@ fn Exchange.store(edit self, edit tx: Tx, asn: Asn, block: Block, take entry: En
     <= (old self).block_count(asn) + if (old self).entry(asn, block).is_empty() { 1 } else { 0 }
 
   earlier = @entry(asn, block)
-  @room.record(asn, entry.cost(@room) - earlier.cost(@room))
+  @room.record(asn, entry.cost(@room) - earlier.cost(@room), entry.blocks() - earlier.blocks())
   if entry.usable_offer() != earlier.usable_offer() {
     @tables.set_offer(asn, block, entry.usable_offer())
     tx.wake_all(offers_changed)
@@ -536,9 +539,7 @@ fn Exchange.store(edit self, edit tx: Tx, asn: Asn, block: Block, take entry: En
   }
 
   edit entries = @announcers.get_or_insert(asn, Announcer {}).entries
-  size_before = entries.size()
   if entry.is_empty() { entries.remove(block) } else { entries.put(block, entry) }
-  @entry_count += entries.size() - size_before
 }
 
 // Brings a member up to date on these blocks. The caller has to send the updates, in order.

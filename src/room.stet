@@ -11,20 +11,29 @@ const bytes_per_offer = 250
 const bytes_per_network = 6
 const bytes_per_label = 48  // and its text, with half as much again for rounding by the allocator
 
+// What a member has added, less what it has freed, since everything last fitted in the common room.
+// It can be negative, so that nobody else can take what a member has freed.
+type Taken {
+  bytes: Int = 0,
+  blocks: Int = 0,
+  // A reload may leave a part smaller than what was taken from it. The excess is kept out of
+  // `bytes`, so that the member can still use again what it frees.
+  excess: Int = 0,
+}
+
 pub type Room {
   pub readonly member_count: Size,
   pub readonly part: Size,
   common: Size,
-  held: Int = 0,  // all that the server holds
+  held: Int = 0,                      // all that the server holds
+  pub readonly block_count: Int = 0,  // the routes and withdrawn blocks in `held`
   // Memory also goes on things that aren't counted here, such as the routes that a slow member
   // keeps alive. If no more than the parts is left, the common room is full whatever `held` says.
   is_memory_low: Bool = false,
-  // What each member has added, less what it has freed, since everything last fitted in the common
-  // room. It can be negative, so that nobody else can take what a member has freed.
-  taken: Table<Asn, Int> = Table(),
+  taken: Table<Asn, Taken> = Table(),
 }
   // Nobody takes more than its part.
-  claim every asn: Asn { (@taken.get(asn) else 0) <= @part }
+  claim every asn: Asn { (@taken.get(asn)?.bytes else 0) <= @part }
   // Every part is whole while everything fits in the common room.
   claim every asn: Asn { @is_memory_low or @held > @common or not @taken.has(asn) }
 
@@ -55,7 +64,7 @@ pub fn Room.fits_in_common(self, growth: Int) -> Bool {
   not @is_memory_low and @held + growth <= @common
 }
 
-pub fn Room.part_left(self, asn: Asn) -> Int { @part - (@taken.get(asn) else 0) }
+pub fn Room.part_left(self, asn: Asn) -> Int { @part - (@taken.get(asn)?.bytes else 0) }
 
 pub fn Room.fits(self, asn: Asn, growth: Int) -> Bool {
   claim result or growth > 0
@@ -70,15 +79,66 @@ pub spec fn spares_others(after: Room, before: Room, asn: Asn) -> Bool {
   }
 }
 
-// Counts what a member has added, or with a negative `growth` what it has freed.
-pub fn Room.record(edit self, asn: Asn, growth: Int) {
+// Counts the bytes and blocks that a member has added, which are negative if it has freed them.
+pub fn Room.record(edit self, asn: Asn, growth: Int, new_blocks: Int = 0) {
   require @fits(asn, growth)
   claim spares_others(self, old self, asn)
   claim @part_left(asn)
     == if (old self).fits_in_common(growth) { @part } else { (old self).part_left(asn) - growth }
 
-  if @fits_in_common(growth) { @renew_parts() } else { @taken.get_or_insert(asn, 0) += growth }
+  if @fits_in_common(growth) {
+    @renew_parts()
+  } else {
+    edit taken = @taken.get_or_insert(asn, Taken {})
+    taken.bytes += growth
+    taken.blocks += new_blocks
+  }
+
   @held += growth
+  @block_count += new_blocks
+}
+
+// Returns the room for a new config, with all that's held counted again at its sizes.
+pub fn Room.resized(self, size: Size, member_count: Size) -> Room {
+  spec new = Room(size, member_count)
+  claim result.part == new.part
+    and result.common == new.common
+    and result.member_count == member_count
+  claim result.held == @held + @block_count * (member_count - @member_count) * bytes_per_stale_block
+
+  // It renews no part, unless everything now fits in the common room.
+  claim result.fits_in_common(0) or every asn: Asn {
+    result.used(asn)
+      == @used(asn)
+        + (@taken.get(asn)?.blocks else 0) * (member_count - @member_count) * bytes_per_stale_block
+  }
+
+  block_growth = (member_count - @member_count) * bytes_per_stale_block
+  room = Room {
+    ..Room(size, member_count),
+    held: @held + @block_count * block_growth,
+    block_count: @block_count,
+    is_memory_low: @is_memory_low,
+  }
+
+  if room.fits_in_common(0) { return room }
+
+  var recounted = Table<Asn, Taken>()
+  for asn in @taken.keys() {
+    Taken { bytes, blocks, excess } = @taken.at(asn)
+    used = bytes + excess + blocks * block_growth
+    recounted.put(asn, Taken {
+      bytes: min(used, room.part),
+      blocks,
+      excess: max(used - room.part, 0),
+    })
+  }
+
+  Room { ..room, taken: recounted }
+}
+
+spec fn Room.used(self, asn: Asn) -> Int {
+  if @taken.get(asn) is some(taken) { taken.bytes + taken.excess } else { 0 }
 }
 
 pub fn Room.note_memory(edit self, is_low: Bool) {

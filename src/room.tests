@@ -33,6 +33,36 @@ test "the common room is full for as long as memory is low" {
   expect room.has_just(1, 1140) and room.part_left(1) == 100
 }
 
+test "resizing to the same sizes changes nothing" {
+  var room = small_room()
+  room.record(1, 1200, new_blocks: 2)
+  room.record(1, 70, new_blocks: 1)
+  room = room.resized(1600, 4)
+  expect room.held == 1270 and room.has_just(1, 30) and room.has_just(2, 100)
+}
+
+test "what's held, and what's taken from a part, is counted again for fewer members" {
+  var room = Room(16_000, 4)
+  room.record(1, 12_000, new_blocks: 2)
+  room.record(2, 1000, new_blocks: 1)
+  room = room.resized(16_000, 3)
+  expect room.held == 13_000 - 3 * 128
+  expect room.has_just(2, 1333 - (1000 - 128)) and room.has_just(3, 1333)
+  room = room.resized(16_000, 1)
+  expect room.has_just(2, 4000)  // Everything fits in the common room now.
+}
+
+test "a part that shrinks and grows again isn't renewed, and what's freed can be used again" {
+  var room = small_room()
+  room.record(1, 1200)
+  room.record(1, 100)
+  room = room.resized(800, 4)
+  expect room.has_just(1, 0) and room.has_just(2, 50)
+  room.record(1, -10)
+  expect room.has_just(1, 10)
+  expect room.resized(1600, 4).has_just(1, 10)
+}
+
 test "a config may have no members" { expect Room(1600, 0).held_back() == 0 }
 
 type MemberNumber = Int where 1 <= it <= 4
