@@ -107,6 +107,31 @@ pub fn rescans_look_alike(edit a: Tables, edit b: Tables, asn: Asn, changed: Asn
   proof_only(look_alike(a, b, asn))
 }
 
+// A block that needs no update is skipped, for the member or for another one.
+pub fn skips_look_alike(
+  edit a: Tables,
+  edit b: Tables,
+  asn: Asn,
+  skipper: Asn,
+  block: Block,
+) -> ProofOnly<Bool> fails nothing {
+  proved require look_alike(a, b, asn)
+  claim result
+
+  proof if a.member_of(asn) is some(member) {
+    withheld_offers_are_ignored(
+      member,
+      block,
+      offers_in(a.offers, block),
+      offers_in(b.offers, block),
+    )
+  }
+
+  a.skip_if_unchanged(skipper, block)
+  b.skip_if_unchanged(skipper, block)
+  proof_only(look_alike(a, b, asn))
+}
+
 // The member, or another one, leaves.
 pub fn departures_look_alike(
   edit a: Tables,

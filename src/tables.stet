@@ -119,7 +119,10 @@ pub fn Tables.visit_tables(edit self, edit visitor: Visitor) {
   @feeds.visit_with_rows(edit visitor, Feed.visit_tables)
 }
 
-fn Feed.visit_tables(edit self, edit visitor: Visitor) { @stale.visit(edit visitor) }
+fn Feed.visit_tables(edit self, edit visitor: Visitor) {
+  @stale.visit(edit visitor)
+  @rejudged.visit(edit visitor)
+}
 
 pub fn Tables.has_feed(self, asn: Asn) -> Bool { @feeds.has(asn) }
 
@@ -398,6 +401,26 @@ pub fn Tables.take_update(edit self, asn: Asn, block: Block) -> Update? {
   update = Update { block, route }
   feed.sent = proof_only(feed.sent + [update])
   update
+}
+
+// Stops keeping a stale block that needs no update, without waiting for the member's session.
+pub fn Tables.skip_if_unchanged(edit self, asn: Asn, block: Block) {
+  require not @needs_rescan(asn)
+  claim identical(@offers, old @offers)
+  claim have_same_feeds(self, old self)
+  claim every each_asn: Asn {
+    every each: Block {
+      @is_stale(each_asn, each)
+        == ((old self).is_stale(each_asn, each)
+          and not (each_asn == asn and each == block and (old self).is_up_to_date(asn, block)))
+    }
+  }
+
+  edit feed = @feeds.at_to_edit(asn)
+  before = feed.stale.get(block) else return
+  told = best_route(before.member.value, block, before.offers.value)
+  route = best_route(feed.member.value, block, offers_in(@offers, block))
+  if route == told { feed.stale.remove(block) }
 }
 
 // Every block that may be in a member's table.

@@ -114,3 +114,15 @@ test "an update that comes before the rescan follows the new policy, and isn't r
   tables.rescan(9)
   expect tables.take_paths(9).is_empty()
 }
+
+test "after a rescan, only the blocks that need an update have to be kept" {
+  away = samples.block("198.51.100.0/24")
+  var tables = with_member(9)
+  tables.set_offer(1, home(), offer([1]))
+  tables.set_offer(2, away, offer([2]))
+  expect tables.take_paths(9) == [[1], [2]]
+  tables.set_member(rejecting(2))
+  tables.rescan(9)
+  for block in [home(), away] { tables.skip_if_unchanged(9, block) }
+  expect tables.stale_blocks(9) == [away] and tables.take_paths(9) == [[]]
+}
