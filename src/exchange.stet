@@ -1,5 +1,7 @@
 // The state that all sessions share: the config, what each member has announced, and who is
 // connected.
+part reloading
+
 import shared_state { SharedState, Table, Tx, Visitor }
 import tasks
 import ./agenda { Agenda, Appointment }
@@ -7,6 +9,7 @@ import ./choice { is_withheld }
 import ./damping { Penalty, Retagging }
 import ./room { Room, bytes_per_stale_block, spares_others }
 import ./route { Asn, Block, Offer }
+import ./seats { Seats, Ticket }
 import ./setup { Roster }
 import ./tables { Tables, Update }
 
@@ -62,9 +65,11 @@ pub type Exchange {
   pub readonly roster: Frozen<Roster>,
   pub readonly room: Room,
   pub readonly tables: Tables = Tables(),
+  pub readonly seats: Seats = Seats(),
   announcers: Table<Asn, Announcer> = Table(),
   departing: Table<Asn, ()> = Table(),  // members whose ended sessions' routes are being withdrawn
   reviews: Agenda<(Asn, Block)> = Agenda(),
+  pub readonly aftermath: Frozen<Aftermath>? = none,  // of the reload that's under way
 }
   // Only members are connected, and each is served by its entry in the current config.
   claim every asn: Asn {
@@ -176,6 +181,7 @@ spec fn is_withdrawn(
 fn Exchange.visit_tables(edit self, edit visitor: Visitor) {
   @tables.visit_tables(edit visitor)
   visit_announcers(edit @announcers, edit visitor)
+  @seats.visit_tables(edit visitor)
   @departing.visit(edit visitor)
   @room.visit_tables(edit visitor)
   @reviews.visit_tables(edit visitor)
@@ -201,13 +207,14 @@ pub fn new(take roster: Frozen<Roster>, room_size: Size) -> SharedState<Exchange
   shared_state.new(Exchange(roster, room_size), Exchange.visit_tables)
 }
 
-pub type Admission = joined | already_connected | still_departing
+pub type Admission = joined(Ticket) | already_connected | still_departing
 
-pub fn Exchange.join(edit self, asn: Asn) -> Admission {
+pub fn Exchange.join(edit self, asn: Asn, token: Str) -> Admission {
   require @roster.members.has(asn)
   claim identical(@announcers, old @announcers) and identical(@room, old @room)
-  claim (result is :joined) == not ((old @tables).has_feed(asn) or (old @departing).has(asn))
-  claim if result is :joined {
+  claim (result is :joined(_)) == not ((old @tables).has_feed(asn) or (old @departing).has(asn))
+  claim if result is :joined(ticket) { ticket.asn == asn }
+  claim if result is :joined(_) {
     @tables.has_feed(asn)
       and @tables.member_of(asn) == @roster.member(asn)
       and @has_no_routes_from(asn)
@@ -216,11 +223,24 @@ pub fn Exchange.join(edit self, asn: Asn) -> Admission {
   if @tables.has_feed(asn) { return :already_connected }
   if @departing.has(asn) { return :still_departing }
   @tables.open_feed(@roster.members[asn])
-  :joined
+  :joined(@seats.occupy(asn, token))
 }
 
-// Ends a member's session. Its routes may be many, so they're left for upkeep to withdraw.
-pub fn Exchange.leave(edit self, edit tx: Tx, asn: Asn) {
+// Ends a session whose connection has closed, unless a reload has ended it already.
+pub fn Exchange.end_session(edit self, edit tx: Tx, ticket: Ticket) {
+  // So an old connection can't take its member's newer session with it.
+  claim if (old @seats).is_current(ticket) {
+    @departing.has(ticket.asn)
+  } else {
+    have_same_members(self, old self)
+  }
+
+  if @seats.is_current(ticket) { @leave(edit tx, ticket.asn) }
+  @seats.vacate(ticket)
+}
+
+// Disconnects a member. Its routes may be many, so they're left for upkeep to withdraw.
+fn Exchange.leave(edit self, edit tx: Tx, asn: Asn) {
   claim @departing.has(asn)
   claim identical(@announcers, old @announcers) and identical(@room, old @room)
 

@@ -1,3 +1,4 @@
+import ./damping { Damping }
 import ./member { Member }
 import ./samples { offer }
 
@@ -13,7 +14,7 @@ fn ten_members() -> List<Member> {
 
 fn Bench.new(room_size: Size = 1 << 30) -> Bench {
   var exchange = Exchange(samples.roster(ten_members()), room_size)
-  for asn in [1, 9] { expect exchange.join(Asn(asn)) is :joined }
+  for asn in [1, 9] { expect exchange.join(Asn(asn), "token") is :joined(_) }
   Bench { exchange, tx: Tx.for_test(), now: Clock.monotonic() }
 }
 
@@ -133,9 +134,9 @@ test "a member can't join again until its departure has taken its routes, suppre
 
   _ = bench.announce(first)
   bench.exchange.leave(edit bench.tx, 1)
-  expect bench.exchange.join(1) is :still_departing
+  expect bench.exchange.join(1, "token") is :still_departing
   bench.exchange.finish_departure(edit bench.tx, 1, bench.now)
-  expect bench.exchange.join(1) is :joined
+  expect bench.exchange.join(1, "token") is :joined(_)
   expect not bench.is_heard(first)
   bench.wait(2h)
   expect not bench.is_heard(first)
@@ -160,7 +161,7 @@ fn Bench.make(edit self, move: Move) {
     :reconnection => {
       @exchange.leave(edit @tx, 1)
       @exchange.finish_departure(edit @tx, 1, @now)
-      expect @exchange.join(1) is :joined
+      expect @exchange.join(1, "token") is :joined(_)
     }
   }
 }
@@ -179,4 +180,55 @@ test "however a route vanishes, after the third time it stays away until it has 
   bench.make(:plain)
   bench.wait(1h)
   expect bench.is_heard(first)
+}
+
+// Switches to these members, and returns the objection, if any.
+fn Bench.switch_to(
+  edit self,
+  take members: List<Member>,
+  room_size: Int? = none,
+  revoked: [Asn] = [],
+  damping: Damping = Damping {},
+) -> Objection? {
+  size = room_size else @exchange.room.size
+  @exchange.switch_to(edit @tx, samples.roster(members, damping), size, revoked)
+}
+
+test "a reload may not change the damping" {
+  var bench = Bench()
+  expect bench.switch_to([], damping: Damping { half_life_seconds: 60 }) == :damping_changed
+  expect bench.exchange.tables.has_feed(1)
+}
+
+test "a full server takes no new member, even in place of another" {
+  var bench = Bench(room_size: 2688)  // The route fills the common room.
+  expect bench.announce(first) is :accepted
+  newcomer = samples.member(11).value
+  expect bench.switch_to(ten_members() + [newcomer]) == :no_room_to_add
+  expect bench.announce(first, [1, 5]) is :accepted
+  expect bench.switch_to(ten_members()[..9] + [newcomer]) == :no_room_to_add
+  expect bench.announce(first) is :accepted
+  expect bench.switch_to(ten_members()[..9] + [newcomer]) is none
+}
+
+test "a config is too large if it leaves no room, or takes much of what routes are using" {
+  var bench = Bench(room_size: 2688)
+  expect bench.switch_to(ten_members(), room_size: 0) == :config_too_large
+  expect bench.announce(first) is :accepted
+  expect bench.switch_to(ten_members(), room_size: 2015) == :config_too_large
+  for room_size in [2016, 1950] {
+    expect bench.switch_to(ten_members(), room_size) is none and bench.is_heard(first)
+    bench.exchange.finish_reload()
+  }
+}
+
+test "a connection that a reload has dismissed doesn't end its member's next session" {
+  var bench = Bench()
+  :joined(ticket) = bench.exchange.join(2, "old") else panic("it's the first session")
+  expect bench.switch_to(ten_members(), revoked: [2]) is none
+  bench.exchange.finish_departure(edit bench.tx, 2, bench.now)
+  :joined(next) = bench.exchange.join(2, "new") else panic("its departure is over")
+  expect bench.exchange.seats.check(ticket) fails :bad_token
+  bench.exchange.end_session(edit bench.tx, ticket)
+  expect bench.exchange.seats.is_current(next) and bench.exchange.tables.has_feed(2)
 }

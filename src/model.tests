@@ -9,6 +9,7 @@ import ./member { Member }
 import ./protocol
 import ./route { Asn }
 import ./samples
+import ./seats { Ticket }
 
 const blocks: List<Str> = ["10.0.0.0/8", "10.1.0.0/16", "11.0.0.0/8", "2001:db8::/32"]
 const member_count = 4
@@ -220,6 +221,7 @@ type World {
   tx: Tx,
   now: MonotonicTime,
   replayed: Map<Int, Map<Text, Text>> = Map(),
+  tickets: Map<Int, Ticket> = Map(),
   departing: Set<Int> = Set(),
 }
 
@@ -271,14 +273,14 @@ fn World.withdraw(edit self, asn: Int, block: Str) {
 }
 
 fn World.leave(edit self, asn: Int) {
-  @exchange.leave(edit @tx, Asn(asn))
+  @exchange.end_session(edit @tx, @tickets[asn])
   @replayed.swap_remove(asn)
   @departing.add(asn)
 }
 
 // Does one step of upkeep's work for a departing member, while the others carry on.
 fn World.clear_away(edit self, edit rng: random.Rng, asn: Int) {
-  expect @exchange.join(Asn(asn)) is :still_departing
+  expect @exchange.join(Asn(asn), "token") is :still_departing
   if rng.below(2) == 0 and @exchange.announced_blocks(Asn(asn)).first() is some(block) {
     return @withdraw(asn, "{block}")
   }
@@ -349,7 +351,8 @@ test "each member's updates add up to the model's table for it" (seed: u64) {
     }
 
     if not world.replayed.has(asn) {
-      expect world.exchange.join(Asn(asn)) is :joined
+      :joined(ticket) = world.exchange.join(Asn(asn), "token") else panic("it has no session")
+      world.tickets[asn] = ticket
       world.replayed[asn] = Map()
     }
 

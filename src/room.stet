@@ -22,6 +22,7 @@ type Taken {
 }
 
 pub type Room {
+  pub readonly size: Size,
   pub readonly member_count: Size,
   pub readonly part: Size,
   common: Size,
@@ -40,7 +41,7 @@ pub type Room {
 // Holds a quarter of `size` back, in equal parts.
 pub fn Room.new(size: Size, member_count: Size) -> Room {
   part = if member_count == 0 { 0 } else { size / 4 / member_count }
-  Room { member_count, part, common: size - size / 4 }
+  Room { size, member_count, part, common: size - size / 4 }
 }
 
 pub fn Room.visit_tables(edit self, edit visitor: Visitor) { @taken.visit(edit visitor) }
@@ -135,6 +136,14 @@ pub fn Room.resized(self, size: Size, member_count: Size) -> Room {
   }
 
   Room { ..room, taken: recounted }
+}
+
+pub fn Room.holds_all_in_common(self) -> Bool { @held <= @common }
+
+// Whether a larger config has taken memory that routes are using. Up to a twentieth of the room is
+// let pass, since it may take a somewhat larger config to stop a leak on a full server.
+pub fn Room.is_overrun_since(self, earlier: Room) -> Bool {
+  @held > @size and @size < earlier.size - earlier.size / 20
 }
 
 spec fn Room.used(self, asn: Asn) -> Int {

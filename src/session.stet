@@ -10,6 +10,7 @@ import ./inbox { Inbox }
 import ./link { Link }
 import ./protocol { max_line_size }
 import ./route { Asn, Block }
+import ./seats { Ticket }
 import ./tables { Tables }
 
 pub const options: listener.Options = listener.Options {
@@ -27,10 +28,10 @@ const max_departure_wait = 10s
 const joins = rate.Rate { name: "joins", n: 1, per: 10s, burst: 5 }
 
 // However the connection ends, even in a panic, its Seat is dropped, and that runs the cleanup.
-unique type Seat { asn: Asn } cleanup leave(asn)
+unique type Seat { ticket: Ticket } cleanup leave(ticket)
 
-fn leave(asn: Asn) {
-  shared_state.change(Shared, (state, tx) => state.leave(edit tx, asn))
+fn leave(ticket: Ticket) {
+  shared_state.change(Shared, (state, tx) => state.end_session(edit tx, ticket))
 }
 
 type Caller { asn: Asn, token: Text }
@@ -158,7 +159,7 @@ fn Session.send_batch(edit self, edit connection: listener.Connection) {
 // goodbye.
 fn take_seat(edit connection: listener.Connection, caller: Caller) -> Seat? {
   // So the end of this connection can't start another member's departure.
-  claim if succeeds and result is some(seat) { seat.asn == caller.asn }
+  claim if succeeds and result is some(seat) { seat.ticket.asn == caller.asn }
 
   _ = exchange.departures_changed.wait_until(
     max_departure_wait,
@@ -172,12 +173,21 @@ fn take_seat(edit connection: listener.Connection, caller: Caller) -> Seat? {
 
   // A reload may have taken the token away during that wait.
   admission = shared_state.change(Shared, (state, _) => {
-    if state.roster.admits(caller.asn, caller.token) { some(state.join(caller.asn)) } else { none }
+    if state.roster.admits(caller.asn, caller.token) {
+      some(state.join(caller.asn, caller.token))
+    } else {
+      none
+    }
   })
 
-  if admission == :joined { rate.commit(take receipt) } else { rate.refund(joins, take receipt) }
+  if admission is some(:joined(_)) {
+    rate.commit(take receipt)
+  } else {
+    rate.refund(joins, take receipt)
+  }
+
   match admission {
-    some(:joined) => return Seat { asn: caller.asn }
+    some(:joined(ticket)) => return Seat { ticket }
     some(:already_connected) => connection.send("bye already-connected\n")
     some(:still_departing) => connection.send("bye try-later\n")
     none => connection.send("bye bad-token\n")

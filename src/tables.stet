@@ -126,6 +126,12 @@ fn Feed.visit_tables(edit self, edit visitor: Visitor) {
 
 pub fn Tables.has_feed(self, asn: Asn) -> Bool { @feeds.has(asn) }
 
+pub fn Tables.connected_members(self) -> List<Asn> {
+  claim every asn: Asn { result.has(asn) == @has_feed(asn) }
+
+  @feeds.keys()
+}
+
 // Starts a member's updates from an empty table.
 pub fn Tables.open_feed(edit self, member: Frozen<Member>) {
   claim @member_of(member.asn) == member.value and @sent_to(member.asn).is_empty()

@@ -3,14 +3,14 @@ import ./samples
 // Has a member join, announce this many routes and leave.
 fn come_and_go(asn: Asn, route_count: Size) {
   shared_state.change(Shared, (state, tx) => {
-    expect state.join(asn) is :joined
+    :joined(ticket) = state.join(asn, "token") else panic("it's the first session")
     for i in 0..route_count {
       block = samples.block("{asn}.{i / 256}.{i % 256}.0/24")
       expect state.announce(edit tx, asn, block, samples.offer([asn]), Clock.monotonic())
         is :accepted
     }
 
-    state.leave(edit tx, asn)
+    state.end_session(edit tx, ticket)
   })
 }
 

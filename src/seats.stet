@@ -1,0 +1,56 @@
+// Which session each connected member has. A reload can end a session while its connection is still
+// open, and its member may then start another, so each session has a number of its own.
+import shared_state { Table, Visitor }
+import ./route { Asn }
+
+pub data Ticket { asn: Asn, number: Int }
+
+// Why a reload ended a session.
+pub type Dismissal = removed | bad_token
+
+type Occupant { number: Int, token: Text }
+
+pub type Seats {
+  occupants: Table<Asn, Occupant> = Table(),
+  dismissals: Table<Int, Dismissal> = Table(),  // by number, until the connection has closed
+  next_number: Int = 0,
+}
+
+pub fn Seats.new() -> Seats { Seats {} }
+
+pub fn Seats.visit_tables(edit self, edit visitor: Visitor) {
+  @occupants.visit(edit visitor)
+  @dismissals.visit(edit visitor)
+}
+
+pub fn Seats.occupy(edit self, asn: Asn, token: Str) -> Ticket {
+  number = @next_number
+  @next_number += 1
+  @occupants.put(asn, Occupant { number, token })
+  Ticket { asn, number }
+}
+
+pub fn Seats.is_current(self, ticket: Ticket) -> Bool {
+  @occupants.get(ticket.asn)?.number == ticket.number
+}
+
+// Fails with the reason, if a reload has ended the session.
+pub fn Seats.check(self, ticket: Ticket) {
+  claim succeeds == @is_current(ticket)
+
+  if not @is_current(ticket) { fail @dismissals.at(ticket.number) }
+}
+
+pub fn Seats.dismiss(edit self, asn: Asn, reason: Dismissal) {
+  @dismissals.put(@occupants.at(asn).number, reason)
+  @occupants.remove(asn)
+}
+
+// Forgets a session whose connection has closed.
+pub fn Seats.vacate(edit self, ticket: Ticket) {
+  if @is_current(ticket) {
+    @occupants.remove(ticket.asn)
+  } else {
+    @dismissals.remove(ticket.number)
+  }
+}
