@@ -9,7 +9,7 @@ import ./choice { is_withheld }
 import ./damping { Penalty, Retagging }
 import ./room { Room, bytes_per_stale_block, spares_others }
 import ./route { Asn, Block, Offer }
-import ./seats { Seats, Ticket }
+import ./seats { Notice, Seats, Ticket }
 import ./setup { Roster }
 import ./tables { Tables, Update }
 
@@ -160,7 +160,8 @@ spec fn have_same_members(a: Exchange, b: Exchange) -> Bool {
   }
 }
 
-// Whether `after` has `before`'s route to a block withdrawn, and penalized if there was one.
+// Whether `after` has `before`'s route to a block withdrawn, and penalized if there was one, unless
+// a reload had forbidden it.
 spec fn is_withdrawn(
   after: Exchange,
   before: Exchange,
@@ -171,7 +172,7 @@ spec fn is_withdrawn(
   earlier = before.entry(asn, block)
   after.entry(asn, block).offer is none
     and after.entry(asn, block).penalty
-      == if earlier.offer is none {
+      == if earlier.offer is none or before.roster.forbids(asn, block) {
         earlier.penalty
       } else {
         before.roster.damping.penalize(earlier.penalty, :withdrawal, now)
@@ -377,6 +378,7 @@ pub fn Exchange.announce(
   // Tags never take a route from a network at no cost.
   claim every other: Asn {
     if (old self).entry(asn, block).offer is some(replaced)
+        and not @roster.forbids(asn, block)
         and other != asn
         and is_withheld(offer, other)
         and not is_withheld(replaced, other) {
@@ -447,7 +449,14 @@ pub fn Exchange.withdraw(edit self, edit tx: Tx, asn: Asn, block: Block, now: Mo
 
   earlier = @entry(asn, block)
   if earlier.offer is none { return }
-  penalty = @roster.damping.penalize(earlier.penalty, :withdrawal, now)
+
+  // A route that a reload has forbidden is no flap, even if it goes before the reload gets to it.
+  penalty = if @roster.forbids(asn, block) {
+    earlier.penalty
+  } else {
+    @roster.damping.penalize(earlier.penalty, :withdrawal, now)
+  }
+
   @store(edit tx, asn, block, Entry { ..earlier, offer: none, penalty })
 }
 

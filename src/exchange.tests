@@ -1,6 +1,7 @@
 import ./damping { Damping }
 import ./member { Member }
 import ./samples { offer }
+import ./sets { BlockSet }
 
 const first = "10.1.0.0/16"
 const second = "10.2.0.0/16"
@@ -218,7 +219,7 @@ test "a config is too large if it leaves no room, or takes much of what routes a
   expect bench.switch_to(ten_members(), room_size: 2015) == :config_too_large
   for room_size in [2016, 1950] {
     expect bench.switch_to(ten_members(), room_size) is none and bench.is_heard(first)
-    bench.exchange.finish_reload()
+    bench.exchange.finish_reload(edit bench.tx)
   }
 }
 
@@ -231,4 +232,32 @@ test "a connection that a reload has dismissed doesn't end its member's next ses
   expect bench.exchange.seats.check(ticket) fails :bad_token
   bench.exchange.end_session(edit bench.tx, ticket)
   expect bench.exchange.seats.is_current(next) and bench.exchange.tables.has_feed(2)
+}
+
+// The ten members, with these ones allowed to announce nothing.
+fn silencing(silenced: [Asn]) -> List<Member> {
+  ten_members().map(member => {
+    if silenced.has(member.asn) { Member { ..member, may_announce: BlockSet([]) } } else { member }
+  })
+}
+
+test "a forbidden route is no flap, even if it goes before the reload gets to it" {
+  var bench = Bench()
+  expect bench.announce(first) is :accepted
+  expect bench.switch_to(silencing([1])) is none
+  bench.make(each(Move.plain, Move.refused, Move.withdrawal, Move.reconnection))
+  expect bench.exchange.entry(1, samples.block(first)).is_empty()
+}
+
+test "a block's forbidden routes go together, so none of them is sent as a second choice" {
+  var bench = Bench()
+  block = samples.block(first)
+  expect bench.exchange.join(2, "token") is :joined(_) and bench.announce(first) is :accepted
+  expect bench.exchange.announce(edit bench.tx, 2, block, offer([2]), bench.now) is :accepted
+  expect bench.switch_to(silencing([1, 2])) is none
+  bench.exchange.drop_forbidden(edit bench.tx, 1, [block], bench.now)
+  expect not bench.is_heard(first)
+  for asn in [1, 2] {
+    expect bench.exchange.take_notices(Asn(asn)) == [:dropped(block)]
+  }
 }

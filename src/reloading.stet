@@ -12,7 +12,9 @@ pub table Objection | reason: Str {
 
 // What's left to do after a switch.
 pub data Aftermath {
-  departing: List<Asn>,  // Their routes may be ones that the new config forbids.
+  restricted: List<Asn>,  // connected members that may no longer announce some block
+  invited: List<Asn>,     // connected members that are due a `refresh`
+  departing: List<Asn>,   // Their routes may be ones that the new config forbids.
 }
 
 // Switches to a new config, or else says why not. It ends the sessions of the members that have
@@ -61,14 +63,74 @@ pub fn Exchange.switch_to(
     @leave(edit tx, asn)
   }
 
-  for asn in @tables.connected_members() { @tables.set_member(roster.members[asn]) }
+  staying = @tables.connected_members()
+  @aftermath = Frozen.of(Aftermath {
+    restricted: staying.filter(
+      asn => @roster.member(asn).may_announce.reaches_beyond(roster.member(asn).may_announce)
+    ),
+    invited: staying.filter(asn => roster.member(asn).allows_more_than(@roster.member(asn))),
+    departing: @departing.keys(),
+  })
 
-  @aftermath = Frozen.of(Aftermath { departing: @departing.keys() })
+  for asn in staying { @tables.set_member(roster.members[asn]) }
   @roster = roster
   @room = room
   tx.wake_all(offers_changed)
   none
 }
+
+// Drops those of a member's routes to these blocks that it may no longer announce.
+pub fn Exchange.drop_forbidden(
+  edit self,
+  edit tx: Tx,
+  asn: Asn,
+  blocks: [Block],
+  now: MonotonicTime,
+) {
+  claim every block in blocks {
+    not @roster.forbids(asn, block) or @entry(asn, block).offer is none
+  }
+
+  claim has_lost_only_forbidden_routes(self, old self)
+
+  for block in blocks {
+    if not @drop_if_forbidden(edit tx, asn, block, now) { continue }
+
+    // Otherwise a member might be sent a second choice that's about to be dropped too.
+    for other in @tables.announcers_of(block) { _ = @drop_if_forbidden(edit tx, other, block, now) }
+  }
+}
+
+// Whether the two have the same config and penalties, and the same routes apart from forbidden
+// ones.
+spec fn has_lost_only_forbidden_routes(after: Exchange, before: Exchange) -> Bool {
+  identical(after.roster, before.roster) and every asn: Asn {
+    every block: Block {
+      after.entry(asn, block).penalty == before.entry(asn, block).penalty
+        and (after.entry(asn, block).offer == before.entry(asn, block).offer
+          or (after.entry(asn, block).offer is none and before.roster.forbids(asn, block)))
+    }
+  }
+}
+
+fn Exchange.drop_if_forbidden(
+  edit self,
+  edit tx: Tx,
+  asn: Asn,
+  block: Block,
+  now: MonotonicTime,
+) -> Bool {
+  claim not @roster.forbids(asn, block) or @entry(asn, block).offer is none
+  claim has_lost_only_forbidden_routes(self, old self)
+
+  if not @roster.forbids(asn, block) or @entry(asn, block).offer is none { return false }
+  @withdraw(edit tx, asn, block, now)
+  @seats.notify(asn, :dropped(block))
+  tx.wake_all(offers_changed)
+  true
+}
+
+pub fn Exchange.take_notices(edit self, asn: Asn) -> List<Notice> { @seats.take_notices(asn) }
 
 // Makes a member due the differences that its new policy makes, if it has one and is still here.
 pub fn Exchange.rescan(edit self, edit tx: Tx, asn: Asn) {
@@ -82,4 +144,9 @@ pub fn Exchange.skip_unchanged(edit self, asn: Asn, blocks: [Block]) {
   for block in blocks { @tables.skip_if_unchanged(asn, block) }
 }
 
-pub fn Exchange.finish_reload(edit self) { @aftermath = none }
+// Sends the invitations to announce again, and lets the next reload begin.
+pub fn Exchange.finish_reload(edit self, edit tx: Tx) {
+  aftermath = @aftermath.take() else panic("a reload is under way")
+  for asn in aftermath.invited { @seats.notify(asn, :refresh) }
+  tx.wake_all(offers_changed)
+}

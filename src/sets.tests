@@ -25,3 +25,13 @@ test "a set of blocks has just those that were listed, and those inside them" (
     expect set.has(block) == outer.any(each => each.contains_net(block))
   }
 }
+
+test "a set reaches beyond another just if it has a block that the other doesn't" (
+  first: List<Sketch>,
+  second: List<Sketch>,
+) {
+  (a, b) = (first.map(each => each.block()), second.map(each => each.block()))
+  expect BlockSet(a).reaches_beyond(BlockSet(b))
+    == a.any(block => not b.any(each => each.contains_net(block)))
+  expect not BlockSet(a).reaches_beyond(BlockSet(a + b))
+}

@@ -5,7 +5,7 @@ import server/auth
 import server/config
 import ./damping { Damping }
 import ./member { Member }
-import ./route { Asn, parse_asn }
+import ./route { Asn, Block, parse_asn }
 
 // A session ends when its member has sent nothing for `hold_seconds`.
 pub data Setup is Json {
@@ -48,6 +48,13 @@ pub fn Roster.new(take setup: Setup, take tokens: config.Tokens) -> Roster {
 }
 
 pub fn Roster.member(self, asn: Asn) -> read Member { @members[asn].value }
+
+// Whether the network is a member, and the block is outside what it may announce.
+pub fn Roster.forbids(self, asn: Asn, block: Block) -> Bool {
+  claim result == (@members.get(asn) is some(member) and not member.may_announce.holds(block))
+
+  @members.get(asn) is some(member) and not member.may_announce.has(block)
+}
 
 // Whether this is one of the member's tokens. Unlike a hello, it has no limit on wrong tries.
 pub fn Roster.admits(self, asn: Asn, token: Str) -> Bool {
