@@ -10,10 +10,11 @@ import ./protocol
 import ./route { Asn }
 import ./samples
 import ./seats { Ticket }
+import ./setup { Roster }
 
 const blocks: List<Str> = ["10.0.0.0/8", "10.1.0.0/16", "11.0.0.0/8", "2001:db8::/32"]
-const member_count = 4
-const tagged_count = member_count + 1  // Tags name the members, and one other network.
+const max_members = 4
+const tagged_count = max_members + 1  // Tags name the members, and one other network.
 
 // `preference` says the same in code.
 const policies: List<Str> = [
@@ -23,13 +24,32 @@ const policies: List<Str> = [
   `[{"within": ["10.0.0.0/8"], "longer_than": 8, "origin": [1, 2], "then": "reject"}]`,
 ]
 
-// `Model.refusal` says the same in code.
+// `Terms.allows` and `Terms.quota` say the same in code.
 const limits: List<Str> = [
   `"may_announce": ["0.0.0.0/0", "::/0"]`,
   `"may_announce": ["0.0.0.0/0", "::/0"], "max_blocks": 2`,
   `"may_announce": ["10.0.0.0/15", "2001:db8::/32"]`,
   `"may_announce": ["10.0.0.0/8", "2001:db8::/33"], "max_blocks": 1`,
 ]
+
+// A member's entry in the config, as places in those two lists.
+data Terms { policy: Int, limit: Int }
+
+fn Terms.allows(self, block: Str) -> Bool {
+  match @limit {
+    2 => block == "10.1.0.0/16" or block == "2001:db8::/32"
+    3 => block.starts_with("10.")
+    else => true
+  }
+}
+
+fn Terms.quota(self) -> Int {
+  match @limit {
+    1 => 2
+    3 => 1
+    else => 1_000_000
+  }
+}
 
 // The defaults, and settings under which the second flap suppresses a route.
 const dampings: List<Damping> = [
@@ -67,7 +87,7 @@ data ModelRoute {
 
 fn ModelRoute.counts_toward_quota(self) -> Bool { @announcement is not none or @penalty > 0 }
 
-fn Announcement.size(self) -> Int {
+fn Announcement.size(self, member_count: Int) -> Int {
   networks = @path + @only + @never_to
   730
     + 128 * member_count
@@ -75,28 +95,42 @@ fn Announcement.size(self) -> Int {
     + if @is_backup { 48 + "backup".size * 3 / 2 } else { 0 }
 }
 
-fn ModelRoute.size(self) -> Int {
-  @announcement?.size() else if @penalty > 0 { 480 + 128 * member_count } else { 0 }
+fn ModelRoute.size(self, member_count: Int) -> Int {
+  @announcement?.size(member_count) else if @penalty > 0 { 480 + 128 * member_count } else { 0 }
 }
 
 // Its times are in seconds.
 data Model {
   damping: Damping,
+  members: Map<Int, Terms>,
   room_size: Int,
   now: Int = 0,
   routes: List<ModelRoute> = [],
-  common_routes: List<ModelRoute> = [],  // the routes when they last all fitted in the common room
+  common_routes: List<ModelRoute> = [],   // the routes when they last all fitted in the common room
+  used_at_reload: Map<Int, Int> = Map(),  // of each part, if there's been a reload since then
 }
 
-fn size_held_by(routes: [ModelRoute], asn: Int) -> Int {
-  routes.sum(route => if route.announcer == asn { route.size() } else { 0 })
+fn Model.size_held_by(self, routes: [ModelRoute], asn: Int) -> Int {
+  routes.sum(route => if route.announcer == asn { route.size(@members.size) } else { 0 })
 }
 
-fn Model.common_room_left(self) -> Int { @room_size / 4 * 3 - @routes.sum(route => route.size()) }
+fn Model.common_room_left(self) -> Int {
+  @room_size / 4 * 3 - @routes.sum(route => route.size(@members.size))
+}
+
+fn Model.part_used(self, asn: Int) -> Int {
+  @size_held_by(@routes, asn) - @size_held_by(@common_routes, asn)
+}
+
+fn Model.renew_parts_if_all_fits(edit self) {
+  if @common_room_left() < 0 { return }
+  @common_routes = @routes
+  @used_at_reload = Map()
+}
 
 fn Model.has_room(self, asn: Int, growth: Int) -> Bool {
-  part_used = size_held_by(@routes, asn) - size_held_by(@common_routes, asn)
-  growth <= @common_room_left() or part_used + growth <= @room_size / 4 / member_count
+  part = max(@room_size / 4 / @members.size, @used_at_reload.get(asn) else 0)
+  growth <= @common_room_left() or @part_used(asn) + growth <= part
 }
 
 fn Model.route(edit self, announcer: Int, block: Str) -> edit ModelRoute {
@@ -143,19 +177,14 @@ fn Model.withdraw(edit self, asn: Int, block: Str) {
 }
 
 fn Model.refusal(self, asn: Int, block: Str, announcement: Announcement, has_memory: Bool) -> Str? {
-  (may_announce, quota) = match asn {
-    2 => (true, 2)
-    3 => (block == "10.1.0.0/16" or block == "2001:db8::/32", blocks.size)
-    4 => (block.starts_with("10."), 1)
-    else => (true, blocks.size)
-  }
-
+  terms = @members[asn]
   held = @routes.filter(route => route.announcer == asn and route.counts_toward_quota())
   earlier = held.first_where(route => route.block == block)
   if announcement.path[0] != asn { return "wrong-first-network" }
-  if not may_announce { return "block-not-allowed" }
-  if earlier is none and held.size >= quota { return "too-many-blocks" }
-  if not @has_room(asn, announcement.size() - (earlier?.size() else 0)) { return "server-full" }
+  if not terms.allows(block) { return "block-not-allowed" }
+  if earlier is none and held.size >= terms.quota() { return "too-many-blocks" }
+  growth = announcement.size(@members.size) - (earlier?.size(@members.size) else 0)
+  if not @has_room(asn, growth) { return "server-full" }
   if not has_memory and earlier?.announcement != announcement { return "server-full" }
   none
 }
@@ -186,15 +215,15 @@ fn Model.announce(
 }
 
 // Returns none if the member may not have the route, or doesn't want it.
-fn preference(asn: Int, block: Str, announcement: Announcement) -> Int? {
+fn Model.preference(self, asn: Int, block: Str, announcement: Announcement) -> Int? {
   path = announcement.path
   if path.has(asn) or not announcement.lets_in(asn) { return none }
 
-  match asn {
-    2 if path.has(7) => none
-    3 if path[0] == 4 => 200
-    3 if announcement.is_backup => 50
-    4 if block == "10.1.0.0/16" and path[path.size - 1] <= 2 => none
+  match @members[asn].policy {
+    1 if path.has(7) => none
+    2 if path[0] == 4 => 200
+    2 if announcement.is_backup => 50
+    3 if block == "10.1.0.0/16" and path[path.size - 1] <= 2 => none
     else => 100
   }
 }
@@ -205,13 +234,40 @@ fn Model.table_of(self, asn: Int) -> Map<Text, Text> {
     usable = @routes
       .filter(route => route.block == block and not route.is_suppressed)
       .filter_map(route => route.announcement)
-      .filter(each => preference(asn, block, each) is not none)
+      .filter(each => @preference(asn, block, each) is not none)
     best =
-      usable.min_by(each => (-(preference(asn, block, each) else 0), each.path.size, each.path[0]))
+      usable.min_by(each => (-(@preference(asn, block, each) else 0), each.path.size, each.path[0]))
     if best is some(found) { table[block] = found.public_text() }
   }
 
   table
+}
+
+// Returns the lines that each member would be sent about its own routes, or none if it fails.
+fn Model.reload(edit self, members: Map<Int, Terms>, room_size: Int) -> Map<Int, List<Text>>? {
+  var next = Model { ..self, members, room_size }
+  if members.any((asn, _) => not @members.has(asn)) and next.common_room_left() < 0 { return none }
+
+  var notices = Map<Int, List<Text>>()
+  for asn, terms in members {
+    next.used_at_reload[asn] = next.part_used(asn)
+    edit lines = notices.get_or_insert(asn, [])
+    for block in blocks {
+      if not terms.allows(block) and next.route(asn, block).announcement.take() is not none {
+        lines.push("refused {block} block-not-allowed\n")
+      }
+    }
+
+    earlier = @members.get(asn) else continue
+    if terms.quota() > earlier.quota()
+        or (terms.limit < 2 and earlier.limit >= 2)
+        or blocks.any(block => terms.allows(block) and not earlier.allows(block)) {
+      lines.push("refresh\n")
+    }
+  }
+
+  self = next
+  notices
 }
 
 // The real exchange, and the table that each connected member has made by replaying its updates.
@@ -223,12 +279,17 @@ type World {
   replayed: Map<Int, Map<Text, Text>> = Map(),
   tickets: Map<Int, Ticket> = Map(),
   departing: Set<Int> = Set(),
+  unscanned: Set<Int> = Set(),  // members whose new policies haven't been applied in full
 }
 
-fn member_of(asn: Int) -> Member {
-  json.decode_strict<Member>(
-    "\{\"asn\": {asn}, {limits[asn - 1]}, \"policy\": {policies[asn - 1]}}"
+fn roster_of(members: Map<Int, Terms>, damping: Damping) -> Frozen<Roster> {
+  listed = members.map(
+    (asn, terms) => json.decode_strict<Member>(
+      "\{\"asn\": {asn}, {limits[terms.limit]}, \"policy\": {policies[terms.policy]}}"
+    )
   )
+
+  samples.roster(listed, damping)
 }
 
 // Returns the reply.
@@ -275,12 +336,13 @@ fn World.withdraw(edit self, asn: Int, block: Str) {
 fn World.leave(edit self, asn: Int) {
   @exchange.end_session(edit @tx, @tickets[asn])
   @replayed.swap_remove(asn)
+  @unscanned.swap_remove(asn)
   @departing.add(asn)
 }
 
 // Does one step of upkeep's work for a departing member, while the others carry on.
 fn World.clear_away(edit self, edit rng: random.Rng, asn: Int) {
-  expect @exchange.join(Asn(asn), "token") is :still_departing
+  expect not @model.members.has(asn) or @exchange.join(Asn(asn), "token") is :still_departing
   if rng.below(2) == 0 and @exchange.announced_blocks(Asn(asn)).first() is some(block) {
     return @withdraw(asn, "{block}")
   }
@@ -288,6 +350,53 @@ fn World.clear_away(edit self, edit rng: random.Rng, asn: Int) {
   @exchange.finish_departure(edit @tx, Asn(asn), @now)
   @departing.swap_remove(asn)
   for block in blocks { @model.withdraw(asn, block) }
+}
+
+// Reloads with some entries changed, removed or added, and some tokens revoked. The rescans and the
+// departures are left to be done among the members' other steps.
+fn World.reload(edit self, edit rng: random.Rng, room_size: Int) {
+  var members = Map<Int, Terms>(), revoked = List<Asn>()
+  for asn in 1..=max_members {
+    drawn = Terms { policy: rng.below(policies.size), limit: rng.below(limits.size) }
+    if rng.below(12) == 0 { continue }
+    members[asn] = if rng.below(2) == 0 { drawn } else { @model.members.get(asn) else drawn }
+    if rng.below(12) == 0 { revoked.push(Asn(asn)) }
+  }
+
+  objection = @exchange.switch_to(edit @tx, roster_of(members, @model.damping), room_size, revoked)
+  earlier = copy @model.members
+  notices = @model.reload(members, room_size) else {
+    expect objection == :no_room_to_add
+    return
+  }
+
+  aftermath = @exchange.aftermath else panic("the reload has begun")
+  for asn in @replayed.keys() {
+    if members.has(asn) and not revoked.has(Asn(asn)) {
+      if members[asn].policy != earlier[asn].policy { @unscanned.add(asn) }
+      continue
+    }
+
+    expect not @exchange.seats.is_current(@tickets[asn])
+    @leave(asn)
+  }
+
+  for asn in aftermath.restricted + aftermath.departing {
+    @exchange.drop_forbidden(edit @tx, asn, @exchange.announced_blocks(asn), @now)
+  }
+
+  @exchange.finish_reload(edit @tx)
+  for asn in @replayed.keys() {
+    lines = @exchange.take_notices(Asn(asn)).map(notice => protocol.notice_line(notice))
+    expect lines.sorted() == notices[asn].sorted()
+  }
+}
+
+fn World.rescan(edit self, edit rng: random.Rng, asn: Int) {
+  @exchange.rescan(edit @tx, Asn(asn))
+  @unscanned.swap_remove(asn)
+  stale = @exchange.tables.stale_blocks(Asn(asn))
+  @exchange.skip_unchanged(Asn(asn), stale.first_items(rng.below(blocks.size + 1)))
 }
 
 // Whole half-lives land exactly on the limits. Upkeep may be late, so a review needn't follow.
@@ -326,30 +435,35 @@ fn World.read_updates(edit self, asn: Int, limit: Size) {
 
   expect @listing(asn)
     == blocks.filter_map(block => "route {block} {try @replayed[asn].get(block)}\n")
-  if limit >= stale.size { expect @replayed[asn] == @model.table_of(asn) }
+  if limit >= stale.size and not @unscanned.has(asn) {
+    expect @replayed[asn] == @model.table_of(asn)
+  }
 }
 
 test "each member's updates add up to the model's table for it" (seed: u64) {
   var rng = random.new(seed)
   damping = dampings[rng.below(dampings.size)]
   room_size = each(6000, 12_000, 1_000_000)
-  members = List.filled_by(member_count, at => member_of(at + 1))
+  has_reloads = each(false, true)
+  members =
+    Map.of_pairs(List.filled_by(max_members, at => (at + 1, Terms { policy: at, limit: at })))
   var world = World {
-    model: Model { damping, room_size },
-    exchange: Exchange(samples.roster(members, damping), Size(room_size)),
+    model: Model { damping, members, room_size },
+    exchange: Exchange(roster_of(members, damping), Size(room_size)),
     tx: Tx.for_test(),
     now: Clock.monotonic(),
   }
 
   for _ in 0..400 {
-    if world.model.common_room_left() >= 0 { world.model.common_routes = world.model.routes }
-    asn = 1 + rng.below(member_count)
+    world.model.renew_parts_if_all_fits()
+    asn = 1 + rng.below(max_members)
     block = blocks[rng.below(blocks.size)]
     if world.departing.has(asn) {
       world.clear_away(edit rng, asn)
       continue
     }
 
+    if not world.model.members.has(asn) { continue }
     if not world.replayed.has(asn) {
       :joined(ticket) = world.exchange.join(Asn(asn), "token") else panic("it has no session")
       world.tickets[asn] = ticket
@@ -362,6 +476,9 @@ test "each member's updates add up to the model's table for it" (seed: u64) {
       3..=22 => world.announce(edit rng, asn, block)
       23..=30 => world.withdraw(asn, block)
       31..=36 => world.read_updates(asn, 1)
+      37..=42 if world.unscanned.has(asn) => world.rescan(edit rng, asn)
+      43..=45 if has_reloads and world.unscanned.is_empty() =>
+        world.reload(edit rng, room_size - room_size / 100 * 4 * rng.below(2))
       else => world.read_updates(asn, blocks.size)
     }
   }

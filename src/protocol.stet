@@ -2,6 +2,7 @@
 import addr
 import ./exchange { Outcome }
 import ./route { AsPath, Asn, Audience, Block, Label, Offer, Route, parse_asn }
+import ./seats { Notice }
 import ./tables { Update }
 
 pub const max_line_size = 4096
@@ -52,6 +53,13 @@ pub fn outcome_line(block: Block, outcome: Outcome) -> Text {
     :accepted => ""
     :suppressed(wait) => "suppressed {block} {wait.round_up(1s).seconds()}\n"
     :refused(reason) => "refused {block} {reason.name.replace("_", "-")}\n"
+  }
+}
+
+pub fn notice_line(notice: Notice) -> Text {
+  match notice {
+    :dropped(block) => outcome_line(block, :refused(:block_not_allowed))
+    :refresh => "refresh\n"
   }
 }
 
