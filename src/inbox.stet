@@ -8,20 +8,27 @@ import server/config
 import server/listener { Connection }
 import ./exchange { Outcome, Shared }
 import ./protocol { Command, max_line_size }
-import ./route { Asn, Block }
+import ./route { Block }
+import ./seats { Notice, Ticket }
 
 // A member that's owed this many replies has to read some before more of its lines are taken in.
 const max_replies = 10_000
 
-pub type Reply = outcome(Block, Outcome) | synced | listing | bad_line | line_too_long
+pub type Reply =
+  | outcome(Block, Outcome)
+  | notices(List<Notice>)
+  | synced
+  | listing
+  | bad_line
+  | line_too_long
 
 pub type Inbox {
-  asn: Asn,
+  ticket: Ticket,
   replies: List<Reply> = [],
-  is_closed: Bool = false,  // A line has ended the session, so what follows it is thrown away.
+  is_closed: Bool = false,  // A line or a reload has ended the session, so the rest is thrown away.
 }
 
-pub fn Inbox.new(asn: Asn) -> Inbox { Inbox { asn } }
+pub fn Inbox.new(ticket: Ticket) -> Inbox { Inbox { ticket } }
 
 pub fn Inbox.has_room(self) -> Bool { @is_closed or @replies.size < max_replies }
 
@@ -32,16 +39,33 @@ pub fn Inbox.take_replies(edit self) -> List<Reply> { replace(edit @replies, [])
 
 // Acts on the whole lines in the connection's buffer, as far as there's room for their replies.
 pub fn Inbox.take_in(edit self, edit connection: Connection) {
+  @take_news()
   while not @is_closed and @has_room() and has_line(connection) {
     line = connection.read_line(max_line_size) catch :too_long {
       @close(:line_too_long)
       break
     }
 
+    // Nothing can come between this look and the line's effect.
+    @take_news()
+    if @is_closed { break }
     if protocol.parse_command(line) is some(command) { @obey(command) } else { @close(:bad_line) }
   }
 
   if @is_closed { connection.skip(connection.buffered_size()) }
+}
+
+// Notes what reloads have done to the session. Their notices come before any later line's reply.
+fn Inbox.take_news(edit self) {
+  ticket = @ticket
+  if not shared_state.read(Shared, state => state.seats.has_news(ticket)) { return }
+  if shared_state.read(Shared, state => state.seats.is_current(ticket)) {
+    @replies.push(
+      :notices(shared_state.change(Shared, (state, _) => state.take_notices(ticket.asn)))
+    )
+  } else {
+    @is_closed = true
+  }
 }
 
 // Whether `read_line` can return a line, or refuse one as too long, without waiting.
@@ -55,7 +79,7 @@ fn Inbox.close(edit self, last_reply: Reply) {
 }
 
 fn Inbox.obey(edit self, command: Command) {
-  asn = @asn
+  asn = @ticket.asn
   match command {
     :announce(block, offer) => {
       (reserve, held_back) =

@@ -4,11 +4,12 @@
 // Picks each member network's best route to every address block. README.md has the protocol.
 
 import cli
-import net
+import net { Reload }
 import tasks
 import server/config
 import server/listener
 import ./exchange { Shared }
+import ./reload
 import ./session
 import ./setup { Sources, TokenSource }
 import ./upkeep
@@ -32,6 +33,7 @@ fn free_memory() -> Size {
 
 // The exit code is 2 for a bad option, config or token, and 1 for any other failure.
 fn main() {
+  _ = Reload.wait(-1)  // From here on, a SIGHUP waits for the server to start, and doesn't end it.
   options = cli.read<Options>("route-server")
   address = options.listen
   tokens: TokenSource = if options.tokens is some(file) {
@@ -50,7 +52,7 @@ fn main() {
       port => Console.line("listening on {address.line_with_port(port)}"),
       session.handle_connection,
       session.send_goodbye,
-      background: upkeep.run,
+      background: () => { _ = tasks.all(upkeep.run, () => reload.run(sources)) },
     )
     if not has_listened { tasks.quit(1) }
   }

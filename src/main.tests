@@ -2,7 +2,8 @@
 // 1, 2 and 3, and each has a connection that's named by its number.
 import tasks
 import server/scenarios {
-  becomes_true, checkpoint, close, send_sigterm, start, wait, write_bytes, write_bytes_until,
+  becomes_true, checkpoint, close, reload_config, remove_file, send_sigterm, start, wait,
+  write_bytes, write_bytes_until,
 }
 
 with scenarios
@@ -697,5 +698,228 @@ test "the server doesn't start with a bad tokens file, and doesn't show its toke
     _ = start([])
     expect since.exit_codes() == [2]
     expect since.was_logged(reason) and not since.was_logged("the-token")
+  })
+}
+
+const b = "192.0.2.0/24"
+const c = "198.51.100.0/24"
+const anything = `"may_announce": ["0.0.0.0/0"]`
+const just_c = `"may_announce": ["198.51.100.0/24"]`
+const four: List<Str> = ["1", "2", "3", "4"]
+
+// The operator's two files.
+data Files {
+  entries: Map<Text, Text> = Map(),  // each member's fields, apart from its number
+  tokens: Map<Text, Text> = Map(),
+  other_fields: Text = "",
+}
+
+fn Files.new(members: [Str] = four) -> Files {
+  Files {
+    entries: Map.of(members, asn => (copy asn, copy anything)),
+    tokens: Map.of(members, asn => (copy asn, "the-token-of-member-{asn}")),
+  }
+}
+
+fn Files.with_entry(take self, member: Str, fields: Str) -> Files {
+  @entries[member] = fields
+  self
+}
+
+fn Files.with_policy(take self, member: Str, policy: Str) -> Files {
+  @with_entry(member, "{anything}, \"policy\": {policy}")
+}
+
+fn Files.config_text(self) -> Text {
+  members = @entries.map((asn, fields) => "\{\"asn\": {asn}, {fields}}").join(", ")
+  "\{{@other_fields}\"members\": [{members}]}"
+}
+
+fn Files.tokens_text(self) -> Text { @tokens.map((asn, token) => "{asn} 0 {token}\n").join("") }
+
+// Runs a server with a tokens file and the members 1 to 4, who have all joined.
+fn with_reloadable_server(scenario: fn()) {
+  (config_text, tokens) = (Files().config_text(), Files().tokens_text())
+  files: List<(Str, [u8])> = [("config.json", config_text), ("tokens", tokens)]
+  scenarios.run(main, settings: file_settings, files: files, () => {
+    for member in four { expect join(member) == "" }
+    scenario()
+  })
+}
+
+// Writes these files and sends SIGHUP. Returns what the server prints, as soon as it does.
+fn hang_up(files: [(Str, [u8])]) -> Text {
+  since = checkpoint()
+  reload_config(files)
+  expect becomes_true(1s, () => not since.output().is_empty())
+  since.output()
+}
+
+fn reload_with(files: Files) {
+  expect hang_up([("config.json", files.config_text()), ("tokens", files.tokens_text())])
+    == "reloaded\n"
+}
+
+// Returns what each of the four members has been sent, up to a sync.
+fn sync_all() -> List<Text> {
+  four.map(member => {
+    heard = send(member, "sync\n")
+    copy heard.strip_suffix("synced\n") else panic("member {member} got {heard}")
+  })
+}
+
+// Has a member send lines that get no reply, and lets everyone read the updates.
+fn send_accepted(member: Str, lines: Str) {
+  expect send(member, lines + "sync\n") == "synced\n"
+  _ = sync_all()
+}
+
+test "a member that a reload adds can sign in, and nobody else is sent anything" {
+  with_reloadable_server(() => {
+    send_accepted("1", "announce {b} 1\nannounce {c} 1 not:5\n")
+    files = Files(four + ["5"])
+    scenarios.write_file("config.json", files.config_text())
+    scenarios.write_file("tokens", files.tokens_text())
+    wait(10s)
+    expect send_last("5", hello("5")) == "bye bad-token\n"
+    reload_with(files)
+    expect send("5", hello("5")) == "welcome 5 hold 90\nannounce {b} 1\n"
+    expect sync_all() == ["", "", "", ""]
+    reload_with(files)
+    expect sync_all() == ["", "", "", ""] and send("5", "sync\n") == "synced\n"
+  })
+}
+
+test "a member whose policy changes is sent just the differences, without asking" {
+  with_reloadable_server(() => {
+    send_accepted("1", "announce {b} 1\nannounce {c} 1\n")
+    send_accepted("2", "announce {b} 2 8\nannounce 203.0.113.0/24 2\n")
+    for _ in 0..10 {
+      reload_with(Files().with_policy("3", `[{"from": [1], "then": "reject"}]`))
+      expect receive("3") == "announce {b} 2 8\nwithdraw {c}\n"
+      reload_with(Files())
+      expect receive("3") == "announce {b} 1\nannounce {c} 1\n"
+      expect sync_all() == ["", "", "", ""]
+    }
+  })
+}
+
+test "a route that's no longer allowed is dropped, and returns only when it's announced again" {
+  with_reloadable_server(() => {
+    send_accepted("1", "announce {b} 1\nannounce {c} 1\n")
+    send_accepted("2", "announce {b} 2 8\n")
+    for _ in 0..5 {
+      reload_with(Files().with_entry("1", just_c))
+      expect receive("1") == "refused {b} block-not-allowed\n"
+      expect receive("3") == "announce {b} 2 8\n"
+      _ = sync_all()
+      reload_with(Files())
+      expect receive("1") == "refresh\n" and sync_all() == ["", "", "", ""]
+      expect send("1", "announce {b} 1\n") == ""
+      expect sync_all() == ["", "announce {b} 1\n", "announce {b} 1\n", "announce {b} 1\n"]
+    }
+  })
+}
+
+fn seconds_suppressed(reply: Str) -> Int {
+  reply.strip_prefix("suppressed {b} ")?.trim().to_int() else panic("the reply was {reply}")
+}
+
+test "a penalty outlasts a drop and a removal, and only the removal is a flap" {
+  with_reloadable_server(() => {
+    flaps = "announce {b} 1\nwithdraw {b}\n".repeat(3)
+    expect seconds_suppressed(send("1", flaps + "announce {b} 1\n")) == 1800
+    reload_with(Files().with_entry("1", just_c))
+    expect receive("1") == "refused {b} block-not-allowed\n"
+    reload_with(Files())
+    expect receive("1") == "refresh\n"
+    expect seconds_suppressed(send("1", "announce {b} 1\n")) is 1797..=1800
+    reload_with(Files(four[1..]))
+    expect send_last("1", "") == "bye removed\n"
+    reload_with(Files())
+    expect join("1") == ""
+    expect seconds_suppressed(send("1", "announce {b} 1\n")) is 2169..=2174
+  })
+}
+
+test "a removal or a new token ends a session, and its routes are gone by `reloaded`" {
+  with_reloadable_server(() => {
+    send_accepted("1", "announce {b} 1\n")
+    send_accepted("2", "announce {b} 2 8\n")
+    send_accepted("4", "announce {b} 4 8 9\n")
+    var files = Files(four[1..])
+    files.tokens["2"] = "another-token-for-member-2"
+    reload_with(files)
+    expect send("3", "table\n").ends_with("\nroute {b} 4 8 9\nend\n")
+    expect send_last("1", "") == "bye removed\n" and send_last("2", "") == "bye bad-token\n"
+    for member in ["1", "2"] { expect send_last(member, hello(member)) == "bye bad-token\n" }
+    expect send("2", "hello another-token-for-member-2\n")
+      == "welcome 2 hold 90\nannounce {b} 4 8 9\n"
+  })
+}
+
+test "with TOKENS, a removed member's token signs nobody in until it's put back" {
+  with_four_members(() => {
+    send_accepted("1", "announce {b} 1\n")
+    expect hang_up([("config.json", Files(four[1..]).config_text())]) == "reloaded\n"
+    expect send("3", "table\n") == "withdraw {b}\nend\n"
+    expect send_last("1", "") == "bye removed\n"
+    expect send_last("1", hello("1")) == "bye bad-token\n"
+    expect hang_up([("config.json", Files().config_text())]) == "reloaded\n"
+    expect join("1") == ""
+  })
+}
+
+test "a lower quota refuses only new blocks, and a new hold time is for new sessions" {
+  with_reloadable_server(() => {
+    send_accepted("1", [1, 2, 3].map(n => "announce 10.{n}.0.0/16 1\n").join(""))
+    files = Files { ..Files(), other_fields: `"hold_seconds": 2, ` }
+    reload_with(files.with_entry("1", "{anything}, \"max_blocks\": 2"))
+    wait(4s)
+    expect sync_all() == ["", "", "", ""]
+    expect send("1", "announce 10.1.0.0/16 1 7\nannounce {b} 1\n")
+      == "refused {b} too-many-blocks\n"
+    reload_with(files.with_entry("1", "{anything}, \"max_blocks\": 4"))
+    expect receive("1") == "refresh\n" and send("1", "announce {b} 1\n") == ""
+    expect receive("3") == "announce 10.1.0.0/16 1 7\nannounce {b} 1\n"
+    close("4")
+    expect send("4", hello("4")).starts_with("welcome 4 hold 2\n")
+  })
+}
+
+test "a reload that fails changes nothing, and shows no token" {
+  files = Files().with_policy("3", `[{"then": "reject"}]`)
+  (good_config, good_tokens) = (files.config_text(), files.tokens_text())
+  damped = Files { ..files, other_fields: `"damping": {"half_life_seconds": 60}, ` }
+  faults: List<(Text, Text?, Str)> = [
+    (good_config.first_bytes(good_config.size / 2), good_tokens, "ends too soon"),
+    (good_config.replace(`"asn": 4`, `"asn": 2`), good_tokens, "member 2 is listed twice"),
+    (good_config, none, "can't be read"),
+    (good_config, good_tokens + "9 0 the-token-of-member-9\n", "isn't a member's number"),
+    (good_config, good_tokens + "the-token-of-member-9 0 9\n", "isn't a member's number"),
+    (good_config, good_tokens + "4 the-token-of-member-9\n", "line 5"),
+    (good_tokens, good_tokens, "must be JSON"),
+    (damped.config_text(), good_tokens, "damping"),
+  ]
+
+  with_reloadable_server(() => {
+    send_accepted("1", "announce {b} 1\n")
+    since = checkpoint()
+    for (config_text, tokens, reason) in faults {
+      if tokens is some(text) {
+        scenarios.write_file("tokens", text)
+      } else {
+        remove_file("tokens")
+      }
+
+      printed = hang_up([("config.json", config_text)])
+      expect printed.starts_with("reload failed: ") and printed.contains(reason)
+      expect printed.count("\n") == 1
+      expect sync_all() == ["", "", "", ""] and send("3", "table\n") == "route {b} 1\nend\n"
+    }
+
+    expect not since.output().contains("the-token") and not since.was_logged("the-token")
+    reload_with(files)
+    expect receive("3") == "withdraw {b}\n"
   })
 }

@@ -4,10 +4,16 @@
 // can be refused. It leaves an aftermath of long work, which reload.stet does in batches.
 part of exchange
 
-pub table Objection | reason: Str {
-  damping_changed   | "the damping values can't change without a restart"
-  config_too_large  | "the config is too large for the memory"
-  no_room_to_add    | "what the server holds wouldn't fit in the common room with a new member"
+pub type Objection = damping_changed | config_too_large | no_room_to_add
+
+pub Objection is Shown {
+  fn text(self) -> LogLine {
+    match self {
+      :damping_changed => "the damping values can't change without a restart"
+      :config_too_large => "the config is too large for the memory"
+      :no_room_to_add => "what the server holds wouldn't fit in the common room with a new member"
+    }
+  }
 }
 
 // What's left to do after a switch.
@@ -132,9 +138,8 @@ fn Exchange.drop_if_forbidden(
 
 pub fn Exchange.take_notices(edit self, asn: Asn) -> List<Notice> { @seats.take_notices(asn) }
 
-// Makes a member due the differences that its new policy makes, if it has one and is still here.
+// Makes a member due the differences that its new policy makes.
 pub fn Exchange.rescan(edit self, edit tx: Tx, asn: Asn) {
-  if not @tables.needs_rescan(asn) { return }
   @tables.rescan(asn)
   tx.wake_all(offers_changed)
 }

@@ -2,6 +2,7 @@
 // open, and its member may then start another, so each session has a number of its own.
 import shared_state { Queue, Table, Visitor }
 import ./route { Asn, Block }
+import ./setup { Roster }
 
 pub data Ticket { asn: Asn, number: Int }
 
@@ -44,6 +45,11 @@ pub fn Seats.check(self, ticket: Ticket) {
   claim succeeds == @is_current(ticket)
 
   if not @is_current(ticket) { fail @dismissals.at(ticket.number) }
+}
+
+// The connected members whose sessions' tokens wouldn't sign them in under this roster.
+pub fn Seats.revoked_by(self, roster: Roster) -> List<Asn> {
+  @occupants.keys().filter(asn => not roster.admits(asn, @occupants.at(asn).token))
 }
 
 pub fn Seats.dismiss(edit self, asn: Asn, reason: Dismissal) {

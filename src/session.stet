@@ -10,7 +10,7 @@ import ./inbox { Inbox }
 import ./link { Link }
 import ./protocol { max_line_size }
 import ./route { Asn, Block }
-import ./seats { Ticket }
+import ./seats { Dismissal, Ticket }
 import ./tables { Tables }
 
 pub const options: listener.Options = listener.Options {
@@ -36,8 +36,9 @@ fn leave(ticket: Ticket) {
 
 type Caller { asn: Asn, token: Text }
 
+// Any look at the member's updates or table fails with a Dismissal once a reload has ended this.
 type Session {
-  asn: Asn,
+  ticket: Ticket,
   link: Link,
   // The stale blocks that are left from the last look, with the next at the end. They're finished
   // before the session looks again, so a block that keeps changing can't hold the others up.
@@ -68,32 +69,40 @@ pub fn handle_connection(edit connection: listener.Connection) {
   }
 
   caller = sign_in(edit connection) else return
-  _seat = take_seat(edit connection, caller) else return
+  seat = take_seat(edit connection, caller) else return
   hold_seconds = shared_state.read(Shared, state => state.roster.hold_seconds)
-  link = Link(edit connection, Inbox(caller.asn), Duration.from_seconds(hold_seconds))
-  var session = Session { asn: caller.asn, link }
+  link = Link(edit connection, Inbox(seat.ticket), Duration.from_seconds(hold_seconds))
+  var session = Session { ticket: seat.ticket, link }
 
   session.link.write(edit connection, "welcome {caller.asn} hold {hold_seconds}\n")
-  session.run(edit connection)
+  session.run(edit connection) catch Dismissal(reason) {
+    session.say_goodbye(edit connection, reason.name.replace("_", "-"))
+  }
 }
 
 // Takes turns at sending a batch of updates and the replies that the member is owed.
 fn Session.run(edit self, edit connection: listener.Connection) {
-  asn = @asn
+  ticket = @ticket
   loop {
     if @backlog.is_empty() { @refill_backlog() }
     @send_batch(edit connection)
 
+    has_backlog = not @backlog.is_empty()
     replies = @link.wait(
       edit connection,
       exchange.offers_changed,
-      () => shared_state.read(Shared, state => state.tables.has_stale_blocks(asn)),
+      () => has_backlog or shared_state.read(Shared, state => {
+        state.seats.has_news(ticket) or state.tables.has_stale_blocks(ticket.asn)
+      }),
     )
 
     for reply in replies {
       match reply {
         :outcome(block, outcome) =>
           @link.write(edit connection, protocol.outcome_line(block, outcome))
+        :notices(notices) => {
+          for notice in notices { @link.write(edit connection, protocol.notice_line(notice)) }
+        }
         :synced => {
           @catch_up(edit connection)
           @link.write(edit connection, "synced\n")
@@ -124,11 +133,11 @@ fn Session.catch_up(edit self, edit connection: listener.Connection) {
 }
 
 fn Session.list_table(edit self, edit connection: listener.Connection) {
-  asn = @asn
-  blocks = shared_state.read(Shared, state => state.tables.blocks_of(asn))
+  ticket = @ticket
+  blocks = read_tables(ticket, tables => tables.blocks_of(ticket.asn))
   for batch in blocks.chunks(batch_size) {
     for block in batch {
-      route = shared_state.read(Shared, state => state.tables.route_of(asn, block)) else continue
+      route = read_tables(ticket, tables => tables.route_of(ticket.asn, block)) else continue
       @link.write(edit connection, protocol.table_line(block, route.value))
     }
 
@@ -138,21 +147,32 @@ fn Session.list_table(edit self, edit connection: listener.Connection) {
 }
 
 fn Session.refill_backlog(edit self) {
-  asn = @asn
-  @backlog = shared_state.read(Shared, state => state.tables.stale_blocks(asn))
+  ticket = @ticket
+  @backlog = read_tables(ticket, tables => tables.stale_blocks(ticket.asn))
   @backlog.reverse()
 }
 
 // Sends the output so far, and the updates for a batch of the backlog.
 fn Session.send_batch(edit self, edit connection: listener.Connection) {
-  asn = @asn
+  ticket = @ticket
   batch = @backlog.split_off(max(@backlog.size - batch_size, 0)).reversed()
   if not batch.is_empty() {
-    updates = shared_state.change(Shared, (state, _) => state.take_updates(asn, batch))
+    updates = shared_state.change(Shared, (state, _) => {
+      state.seats.check(ticket)
+      state.take_updates(ticket.asn, batch)
+    })
+
     for update in updates { @link.write(edit connection, protocol.update_line(update)) }
   }
 
   @link.flush(edit connection)
+}
+
+fn read_tables<R: Owned>(ticket: Ticket, look: pure fn(Tables) -> R) -> R {
+  shared_state.read(Shared, state => {
+    state.seats.check(ticket)
+    look(state.tables)
+  })
 }
 
 // Joins the exchange, once the member's last session has been cleared away. If it can't, this says
@@ -214,8 +234,8 @@ fn sign_in(edit connection: listener.Connection) -> Caller? {
   roster = shared_state.read(Shared, state => state.roster)
   match auth_throttle.verify_token_text(connection.socket, token, roster.tokens) {
     :valid(name) => {
-      asn = roster.member_named(name) else panic("the roster checked the tokens' names")
-      return Caller { asn, token }
+      if roster.member_named(name) is some(asn) { return Caller { asn, token } }
+      connection.send("bye bad-token\n")  // TOKENS still has a member that's been removed.
     }
     :invalid => connection.send("bye bad-token\n")
     :try_later => connection.send("bye try-later\n")

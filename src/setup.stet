@@ -27,7 +27,7 @@ pub type Roster {
     if @members.get(asn) is some(member) { member.asn == asn }
   }
 
-// Fails if a member is listed twice, or a token belongs to no member.
+// Fails if a member is listed twice.
 pub fn Roster.new(take setup: Setup, take tokens: config.Tokens) -> Roster {
   Setup { members: listed, hold_seconds, damping } = take setup
   var members = Map<Asn, Frozen<Member>>()
@@ -37,14 +37,7 @@ pub fn Roster.new(take setup: Setup, take tokens: config.Tokens) -> Roster {
     members[asn] = Frozen.of(member)
   }
 
-  roster = Roster { members, tokens, hold_seconds, damping }
-
-  // The name isn't shown, since it would be the token itself if the two were swapped.
-  if roster.tokens.names().any(name => roster.member_named(name) is none) {
-    fail config.exit_error(2, "a token has a name that isn't a member's number")
-  }
-
-  roster
+  Roster { members, tokens, hold_seconds, damping }
 }
 
 pub fn Roster.member(self, asn: Asn) -> read Member { @members[asn].value }
@@ -58,7 +51,7 @@ pub fn Roster.forbids(self, asn: Asn, block: Block) -> Bool {
 
 // Whether this is one of the member's tokens. Unlike a hello, it has no limit on wrong tries.
 pub fn Roster.admits(self, asn: Asn, token: Str) -> Bool {
-  auth.verify_token_text(token, @tokens) is some(owner) and owner.id == "{asn}"
+  auth.verify_token_text(token, @tokens) is some(owner) and @member_named(owner.id) == asn
 }
 
 // Finds the member that a token's name stands for.
@@ -72,11 +65,21 @@ pub data Sources { config_file: Path, tokens: TokenSource }
 
 pub type TokenSource = file(Path) | fixed(config.Tokens)
 
-pub fn Sources.load(self) -> Frozen<Roster> {
+pub fn Sources.load(self, is_reload: Bool = false) -> Frozen<Roster> {
   tokens = match @tokens {
     :file(path) => config.tokens_from_file(path)
     :fixed(fixed) => fixed
   }
 
-  Frozen.of(Roster(settings.json_file<Setup>(@config_file), tokens))
+  roster = Roster(settings.json_file<Setup>(@config_file), tokens)
+
+  // A reload may remove a member that TOKENS names, since the operator can't change that.
+  may_have_strays = is_reload and @tokens is :fixed(_)
+
+  // The name isn't shown, since it would be the token itself if the two were swapped.
+  if not may_have_strays and roster.tokens.names().any(name => roster.member_named(name) is none) {
+    fail config.exit_error(2, "a token has a name that isn't a member's number")
+  }
+
+  Frozen.of(roster)
 }

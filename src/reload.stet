@@ -1,0 +1,97 @@
+// Rereads the config and the tokens at each SIGHUP, and sees each reload through.
+import net { Reload }
+import shared_state
+import tasks
+import ./exchange { Aftermath, Shared, batch_size, departures_changed }
+import ./route { Asn }
+import ./setup { Sources }
+
+const retry_interval = 1s
+
+// Runs until it's canceled. Any SIGHUPs that come during a reload cause one more.
+pub fn run(sources: Sources) {
+  var seen = 0
+  while Reload.wait(seen) is :again(count) {
+    seen = count
+    reload(sources)
+  }
+}
+
+fn reload(sources: Sources) {
+  tasks.isolated(() => switch(sources)) catch why {
+    // Work may be stopped even after its change, so only the state can say what happened.
+    if aftermath() is none { return Console.line("reload failed: {why}") }
+  }
+
+  // There's no going back now, so work that's stopped is tried again.
+  while aftermath() is some(work) {
+    if tasks.is_canceled() { return }
+    tasks.isolated(() => settle(work.value)) catch why {
+      Log.line("a reload was held up: {why}")
+      _ = tasks.sleep(retry_interval)
+    }
+  }
+
+  Console.print("reloaded")
+}
+
+fn aftermath() -> Frozen<Aftermath>? { shared_state.read(Shared, state => state.aftermath) }
+
+fn switch(sources: Sources) {
+  roster = sources.load(is_reload: true)
+  shared_state.change(Shared, (state, tx) => {
+    room_size = state.room.size
+    revoked = state.seats.revoked_by(roster.value)
+    if state.switch_to(edit tx, roster, room_size, revoked) is some(objection) { fail objection }
+  })
+}
+
+// Routes go before new policies are applied, so that a policy doesn't choose one that's about to
+// go.
+fn settle(work: Aftermath) {
+  for asn in work.restricted { drop_forbidden_routes(asn) }
+  for asn in work.departing {
+    _ = departures_changed.wait_until(
+      forever,
+      () => not shared_state.read(Shared, state => state.departing_members().has(asn)),
+    )
+  }
+
+  for asn in shared_state.read(Shared, state => state.tables.connected_members()) { rescan(asn) }
+
+  // Once it's canceled, the steps above give up.
+  if tasks.is_canceled() { return }
+  shared_state.change(Shared, (state, tx) => state.finish_reload(edit tx))
+}
+
+fn drop_forbidden_routes(asn: Asn) {
+  if not tasks.yield_now() { return }
+  blocks = shared_state.read(Shared, state => state.announced_blocks(asn))
+  for batch in blocks.chunks(batch_size) {
+    if not tasks.yield_now() { return }
+    shared_state.change(
+      Shared,
+      (state, tx) => state.drop_forbidden(edit tx, asn, batch, Clock.monotonic()),
+    )
+  }
+}
+
+// A rescan makes a member's whole table stale. Skipping what hasn't changed before going on to the
+// next member keeps them from all needing that memory at once.
+fn rescan(asn: Asn) {
+  if not tasks.yield_now()
+      or not shared_state.read(Shared, state => state.tables.needs_rescan(asn)) {
+    return
+  }
+
+  shared_state.change(Shared, (state, tx) => state.rescan(edit tx, asn))
+  if not tasks.yield_now() or not shared_state.read(Shared, state => state.tables.has_feed(asn)) {
+    return
+  }
+
+  blocks = shared_state.read(Shared, state => state.tables.stale_blocks(asn))
+  for batch in blocks.chunks(batch_size) {
+    if not tasks.yield_now() { return }
+    shared_state.change(Shared, (state, _) => state.skip_unchanged(asn, batch))
+  }
+}
