@@ -923,3 +923,121 @@ test "a reload that fails changes nothing, and shows no token" {
     expect receive("3") == "withdraw {b}\n"
   })
 }
+
+test "a member that's behind is sent the differences, and a reload doesn't wait for it" {
+  is_held_up_in_a_table = each(false, true)
+  with_reloadable_server(() => {
+    expect send("3", "announce {b} 3\n") == ""
+    _ = fill_first_members_socket()
+    var heard = if is_held_up_in_a_table {
+      receive("1") + send_and_read_once("1", "table\n")
+    } else {
+      ""
+    }
+
+    for rejected in [2, 3, 2] {
+      reload_with(Files().with_policy("1", "[\{\"from\": [{rejected}], \"then\": \"reject\"}]"))
+    }
+
+    heard.add(receive("1"))
+    updates = heard.lines().filter(line => not line.starts_with("route") and line != "end")
+    expect replay(updates.join("\n") + "\n" + send("1", "table\n")) == ["{b} 3"]
+  })
+}
+
+test "a dismissed member's waiting lines have no effect, even on its next session" {
+  with_reloadable_server(() => {
+    expect send("1", "announce {b} 1\n") == ""
+    _ = fill_first_members_socket()
+    _ = send_and_read_once("1", "sync\n".repeat(10_001) + "announce 11.0.0.0/8 1\nwithdraw {c}\n")
+    var files = Files()
+    files.tokens["1"] = "another-token-for-member-1"
+    reload_with(files)
+    expect send("3", "table\n") == "announce {b} 1\nwithdraw {b}\nend\n"
+    expect send("new", "hello another-token-for-member-1\nannounce {c} 1\n").starts_with("welcome")
+    expect send_last("1", "withdraw {c}\n").ends_with("\nbye bad-token\n")
+    expect send("3", "table\n") == "announce {c} 1\nroute {c} 1\nend\n"
+    expect send("new", "sync\n") == "synced\n"
+  })
+}
+
+test "a member that's behind gets a reload's notices in their turn among its replies" {
+  with_reloadable_server(() => {
+    expect send("1", "announce {b} 1\n") == ""
+    updates = fill_first_members_socket()
+    var heard = send_and_read_once("1", "sync\n")
+    reload_with(Files().with_entry("1", just_c + `, "max_blocks": 2000000`))
+    heard.add(send("1", "announce 11.0.0.0/8 1\n"))
+    expect heard
+      == updates
+        + "synced\nrefused {b} block-not-allowed\nrefresh\nrefused 11.0.0.0/8 block-not-allowed\n"
+  })
+}
+
+test "only a limit that lets in something new brings a refresh" {
+  (fields, notice) = each(
+    (`"may_announce": ["10.0.0.0/9", "10.128.0.0/9", "10.1.0.0/16"], "max_blocks": 5`, ""),
+    (`"may_announce": ["10.0.0.0/9"], "max_blocks": 4`, ""),
+    (`"may_announce": ["10.0.0.0/8"], "max_blocks": 4`, "refresh\n"),
+    (`"may_announce": ["::/0"], "max_blocks": 6`, "refresh\n"),
+    (`"may_announce": [], "max_blocks": 6`, "refresh\n"),
+  )
+
+  with_reloadable_server(() => {
+    halves = `"may_announce": ["10.0.0.0/9", "10.128.0.0/9"], "max_blocks": 5`
+    reload_with(Files().with_entry("1", halves))
+    reload_with(Files().with_entry("1", fields))
+    expect sync_all() == [notice, "", "", ""]
+  })
+}
+
+test "a new policy isn't applied to routes that the same reload takes away" {
+  blocks = List.filled_by(1100, i => "10.{i / 256}.{i % 256}.0/24")
+  preferring_2 = `[{"from": [2], "then": {"prefer": 200}}]`
+  files = each(Files().with_entry("2", just_c), Files(["1", "3", "4"]))
+  with_reloadable_server(() => {
+    for member in ["1", "2"] {
+      _ = send(member, blocks.map(block => "announce {block} {member}\n").join(""))
+    }
+
+    _ = sync_all()
+    reload_with(files.with_policy("3", preferring_2))
+    expect send("3", "sync\n") == "synced\n" and send("4", "sync\n") == "synced\n"
+  })
+}
+
+test "members that act during reloads replay to the tables that the last files give" {
+  restricted = Files(["1", "2", "3"])
+    .with_entry("1", just_c)
+    .with_policy("3", `[{"through": [8], "then": "reject"}]`)
+  scripts = [
+    "announce {b} 1\nannounce {c} 1 7\n",
+    "announce {b} 2 8\nannounce {c} 2\nwithdraw {c}\n",
+    "announce {b} 3 7 7\n",
+    "announce {c} 4\n",
+  ]
+
+  with_reloadable_server(() => {
+    since = checkpoint()
+    (heard, _) = simulate(
+      only: [],
+      () => tasks.all(
+        () => tasks.map_index(4, i => send("{i + 1}", scripts[i])),
+        () => {
+          for files in [Files().with_policy("3", `[{"then": "reject"}]`), restricted] {
+            reload_config([("config.json", files.config_text()), ("tokens", files.tokens_text())])
+          }
+        },
+      ),
+    )
+
+    wait(1s)
+    expect since.output().ends_with("reloaded\n")
+    refusal = "refused {b} block-not-allowed\n"
+    first = heard[0] + send("1", "table\n")
+    expect first.count(refusal) == 1 and replay(first.replace(refusal, "")) == ["{b} 2 8"]
+    expect replay(heard[1] + send("2", "table\n")) == ["{b} 3 7 7", "{c} 1 7"]
+    expect replay(heard[2] + send("3", "table\n")) == ["{c} 1 7"]
+    expect (heard[3] + receive("4")).ends_with("bye removed\n")
+  })
+}
