@@ -187,7 +187,7 @@ test "however a route vanishes, after the third time it stays away until it has 
 fn Bench.switch_to(
   edit self,
   take members: List<Member>,
-  room_size: Int? = none,
+  room_size: Size? = none,
   revoked: [Asn] = [],
   damping: Damping = Damping {},
 ) -> Objection? {
@@ -218,7 +218,7 @@ test "a config is too large if it leaves no room, or takes much of what routes a
   expect bench.announce(first) is :accepted
   expect bench.switch_to(ten_members(), room_size: 2015) == :config_too_large
   for room_size in [2016, 1950] {
-    expect bench.switch_to(ten_members(), room_size) is none and bench.is_heard(first)
+    expect bench.switch_to(ten_members(), Size(room_size)) is none and bench.is_heard(first)
     bench.exchange.finish_reload(edit bench.tx)
   }
 }

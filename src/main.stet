@@ -43,8 +43,10 @@ fn main() {
   }
 
   sources = Sources { config_file: options.config.path(), tokens }
+  capacity = free_memory()  // for the config and the room together
   roster = sources.load()
-  with Shared = exchange.new(roster, free_memory()) {
+  room_size = roster.room_left(capacity)
+  with Shared = exchange.new(take roster, room_size) {
     has_listened = listener.serve(
       address.host,
       address.port,
@@ -52,7 +54,9 @@ fn main() {
       port => Console.line("listening on {address.line_with_port(port)}"),
       session.handle_connection,
       session.send_goodbye,
-      background: () => { _ = tasks.all(upkeep.run, () => reload.run(sources)) },
+      background: () => {
+        _ = tasks.all(upkeep.run, () => reload.run(sources, capacity))
+      },
     )
     if not has_listened { tasks.quit(1) }
   }

@@ -363,7 +363,8 @@ fn World.reload(edit self, edit rng: random.Rng, room_size: Int) {
     if rng.below(12) == 0 { revoked.push(Asn(asn)) }
   }
 
-  objection = @exchange.switch_to(edit @tx, roster_of(members, @model.damping), room_size, revoked)
+  objection =
+    @exchange.switch_to(edit @tx, roster_of(members, @model.damping), Size(room_size), revoked)
   earlier = copy @model.members
   notices = @model.reload(members, room_size) else {
     expect objection == :no_room_to_add

@@ -9,16 +9,16 @@ import ./setup { Sources }
 const retry_interval = 1s
 
 // Runs until it's canceled. Any SIGHUPs that come during a reload cause one more.
-pub fn run(sources: Sources) {
+pub fn run(sources: Sources, capacity: Size) {
   var seen = 0
   while Reload.wait(seen) is :again(count) {
     seen = count
-    reload(sources)
+    reload(sources, capacity)
   }
 }
 
-fn reload(sources: Sources) {
-  tasks.isolated(() => switch(sources)) catch why {
+fn reload(sources: Sources, capacity: Size) {
+  tasks.isolated(() => switch(sources, capacity)) catch why {
     // Work may be stopped even after its change, so only the state can say what happened.
     if aftermath() is none { return Console.line("reload failed: {why}") }
   }
@@ -37,10 +37,10 @@ fn reload(sources: Sources) {
 
 fn aftermath() -> Frozen<Aftermath>? { shared_state.read(Shared, state => state.aftermath) }
 
-fn switch(sources: Sources) {
+fn switch(sources: Sources, capacity: Size) {
   roster = sources.load(is_reload: true)
+  room_size = roster.room_left(capacity)
   shared_state.change(Shared, (state, tx) => {
-    room_size = state.room.size
     revoked = state.seats.revoked_by(roster.value)
     if state.switch_to(edit tx, roster, room_size, revoked) is some(objection) { fail objection }
   })

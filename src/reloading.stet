@@ -29,7 +29,7 @@ pub fn Exchange.switch_to(
   edit self,
   edit tx: Tx,
   roster: Frozen<Roster>,
-  room_size: Int,
+  room_size: Size,
   revoked: [Asn],
 ) -> Objection? {
   require @aftermath is none
@@ -55,8 +55,8 @@ pub fn Exchange.switch_to(
   }
 
   if roster.damping != @roster.damping { return :damping_changed }
-  if room_size <= 0 { return :config_too_large }
-  room = @room.resized(Size(room_size), roster.members.size)
+  if room_size == 0 { return :config_too_large }
+  room = @room.resized(room_size, roster.members.size)
   if room.is_overrun_since(@room) { return :config_too_large }
   if roster.members.any((asn, _) => not @roster.members.has(asn))
       and not room.holds_all_in_common() {

@@ -59,8 +59,11 @@ pub fn BlockSet.new(listed: [Block]) -> BlockSet {
     one_block_of_each_length(each, each.first)
   }
 
-  remade = listed.filter_map(each => addr.Net.new(each.first, each.prefix_length))
-  outer = in_address_order(remade)
+  remade = listed.map(
+    each => addr.Net.new(each.first, each.prefix_length) else panic("a block's length is valid")
+  )
+  var outer = in_address_order(remade)
+  outer.shrink_to_fit()  // `Roster.room_left` doesn't count spare capacity.
   prove if every each in listed { is_well_formed(each) } {
     every each in outer { listed.has(each) }
   }

@@ -1,4 +1,5 @@
 // The operator's config and tokens, and their checks.
+import bytes
 import json { Json }
 import settings
 import server/auth
@@ -31,13 +32,23 @@ pub type Roster {
 pub fn Roster.new(take setup: Setup, take tokens: config.Tokens) -> Roster {
   Setup { members: listed, hold_seconds, damping } = take setup
   var members = Map<Asn, Frozen<Member>>()
-  for member in take listed {
+  for each in take listed {
+    var member = each
+    member.policy.shrink_to_fit()  // `room_left` doesn't count spare capacity.
     asn = member.asn
     if members.has(asn) { fail config.exit_error(2, "member {asn} is listed twice") }
     members[asn] = Frozen.of(member)
   }
 
   Roster { members, tokens, hold_seconds, damping }
+}
+
+// What this leaves of `capacity` for routes. Its size is estimated and not measured, so that the
+// same files leave the same room at a start and at any reload.
+pub fn Roster.room_left(self, capacity: Size) -> Size {
+  members_size = bytes.memory_size(@members) else panic("a member is plain data")
+  tokens_size = bytes.memory_size(@tokens) else panic("tokens are only hashes")
+  Size(max(capacity - members_size - tokens_size, 0))
 }
 
 pub fn Roster.member(self, asn: Asn) -> read Member { @members[asn].value }

@@ -18,15 +18,26 @@ def block(number):
     return f"{1 + (number >> 16)}.{number >> 8 & 255}.{number & 255}.0/24"
 
 
-@contextlib.contextmanager
-def server(member_count, environment={}, each_member={}, **config):
+def write_files(member_count, each_member={}, entries={}, **config):
+    """`entries` has further fields for some of the members, by their numbers."""
     asns = range(1, member_count + 1)
-    config["members"] = [{"asn": asn, "may_announce": ["0.0.0.0/0"], **each_member} for asn in asns]
+    config["members"] = [
+        {"asn": asn, "may_announce": ["0.0.0.0/0"], **each_member, **entries.get(asn, {})}
+        for asn in asns
+    ]
     with open("config.json", "w") as file:
         json.dump(config, file)
+    with open("tokens", "w") as file:
+        file.writelines(f"{asn} 0 {token(asn)}\n" for asn in asns)
+
+
+@contextlib.contextmanager
+def server(member_count, environment={}, **files):
+    write_files(member_count, **files)
+    options = ["--listen", f"127.0.0.1:{PORT}", "--config", "config.json", "--tokens", "tokens"]
     process = subprocess.Popen(
-        [os.environ["PROGRAM"], "--listen", f"127.0.0.1:{PORT}", "--config", "config.json"],
-        env={**os.environ, **environment, "TOKENS": ",".join(f"{n}:{token(n)}" for n in asns)},
+        [os.environ["PROGRAM"], *options],
+        env={**os.environ, **environment},
         stdout=subprocess.PIPE,
     )
     try:
