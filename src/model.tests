@@ -394,9 +394,8 @@ fn World.reload(edit self, edit rng: random.Rng, room_size: Int) {
 }
 
 fn World.rescan(edit self, edit rng: random.Rng, asn: Int) {
-  @exchange.rescan(edit @tx, Asn(asn))
+  stale = @exchange.rescan(edit @tx, Asn(asn))
   @unscanned.swap_remove(asn)
-  stale = @exchange.tables.stale_blocks(Asn(asn))
   @exchange.skip_unchanged(Asn(asn), stale.first_items(rng.below(blocks.size + 1)))
 }
 

@@ -79,17 +79,8 @@ fn drop_forbidden_routes(asn: Asn) {
 // A rescan makes a member's whole table stale. Skipping what hasn't changed before going on to the
 // next member keeps them from all needing that memory at once.
 fn rescan(asn: Asn) {
-  if not tasks.yield_now()
-      or not shared_state.read(Shared, state => state.tables.needs_rescan(asn)) {
-    return
-  }
-
-  shared_state.change(Shared, (state, tx) => state.rescan(edit tx, asn))
-  if not tasks.yield_now() or not shared_state.read(Shared, state => state.tables.has_feed(asn)) {
-    return
-  }
-
-  blocks = shared_state.read(Shared, state => state.tables.stale_blocks(asn))
+  if not tasks.yield_now() { return }
+  blocks = shared_state.change(Shared, (state, tx) => state.rescan(edit tx, asn))
   for batch in blocks.chunks(batch_size) {
     if not tasks.yield_now() { return }
     shared_state.change(Shared, (state, _) => state.skip_unchanged(asn, batch))

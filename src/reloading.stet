@@ -138,10 +138,13 @@ fn Exchange.drop_if_forbidden(
 
 pub fn Exchange.take_notices(edit self, asn: Asn) -> List<Notice> { @seats.take_notices(asn) }
 
-// Makes a member due the differences that its new policy makes.
-pub fn Exchange.rescan(edit self, edit tx: Tx, asn: Asn) {
-  @tables.rescan(asn)
+// Applies a member's new policy, if it has one, and returns the blocks that it may have changed.
+pub fn Exchange.rescan(edit self, edit tx: Tx, asn: Asn) -> List<Block> {
+  claim not @tables.needs_rescan(asn)
+
+  if not @tables.needs_rescan(asn) { return [] }
   tx.wake_all(offers_changed)
+  @tables.rescan(asn)
 }
 
 pub fn Exchange.skip_unchanged(edit self, asn: Asn, blocks: [Block]) {

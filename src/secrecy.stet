@@ -102,8 +102,8 @@ pub fn rescans_look_alike(edit a: Tables, edit b: Tables, asn: Asn, changed: Asn
   proved require look_alike(a, b, asn)
   claim result
 
-  a.rescan(changed)
-  b.rescan(changed)
+  _ = a.rescan(changed)
+  _ = b.rescan(changed)
   proof_only(look_alike(a, b, asn))
 }
 

@@ -202,18 +202,21 @@ pub fn Tables.needs_rescan(self, asn: Asn) -> Bool {
   @feeds.get(asn) is some(feed) and feed.former is not none
 }
 
-// Makes a member due another look at every block that it may hear of. It costs as much as a join.
-pub fn Tables.rescan(edit self, asn: Asn) {
+// Makes a member due another look at every block that it may hear of, and returns those. It costs
+// about as much as a join.
+pub fn Tables.rescan(edit self, asn: Asn) -> List<Block> {
   claim not @needs_rescan(asn)
   claim identical(@offers, old @offers)
   claim every each: Asn {
     @has_feed(each) == (old self).has_feed(each) and @member_of(each) == (old self).member_of(each)
   }
 
+  blocks = blocks_for(@offers, asn)
   edit feed = @feeds.at_to_edit(asn)
-  feed.mark_all_stale(@offers, blocks_for(@offers, asn))
+  feed.mark_all_stale(@offers, blocks)
   feed.former = none
   feed.rejudged = Table()
+  blocks
 }
 
 fn Feed.mark_all_stale(edit self, offers: Table<Block, Offers>, blocks: [Block]) {
