@@ -393,10 +393,14 @@ fn World.reload(edit self, edit rng: random.Rng, room_size: Int) {
   }
 }
 
-fn World.rescan(edit self, edit rng: random.Rng, asn: Int) {
-  stale = @exchange.rescan(edit @tx, Asn(asn))
+// Does one step of applying a member's new policy.
+fn World.rescan(edit self, edit rng: random.Rng, asn: Int, block: Str) {
+  if rng.below(2) == 0 {
+    return @exchange.rejudge(edit @tx, Asn(asn), [samples.block(block)])
+  }
+
+  @exchange.finish_rescan(edit @tx, Asn(asn))
   @unscanned.swap_remove(asn)
-  @exchange.skip_unchanged(Asn(asn), stale.first_items(rng.below(blocks.size + 1)))
 }
 
 // Whole half-lives land exactly on the limits. Upkeep may be late, so a review needn't follow.
@@ -476,8 +480,8 @@ test "each member's updates add up to the model's table for it" (seed: u64) {
       3..=22 => world.announce(edit rng, asn, block)
       23..=30 => world.withdraw(asn, block)
       31..=36 => world.read_updates(asn, 1)
-      37..=42 if world.unscanned.has(asn) => world.rescan(edit rng, asn)
-      43..=45 if has_reloads and world.unscanned.is_empty() =>
+      37..=45 if world.unscanned.has(asn) => world.rescan(edit rng, asn, block)
+      46..=48 if has_reloads and world.unscanned.is_empty() =>
         world.reload(edit rng, room_size - room_size / 100 * 4 * rng.below(2))
       else => world.read_updates(asn, blocks.size)
     }

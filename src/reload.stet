@@ -57,7 +57,9 @@ fn settle(work: Aftermath) {
     )
   }
 
-  for asn in shared_state.read(Shared, state => state.tables.connected_members()) { rescan(asn) }
+  for asn in shared_state.read(Shared, state => state.tables.connected_members()) {
+    if tasks.yield_now() { rescan(asn) }
+  }
 
   // Once it's canceled, the steps above give up.
   if tasks.is_canceled() { return }
@@ -76,13 +78,15 @@ fn drop_forbidden_routes(asn: Asn) {
   }
 }
 
-// A rescan makes a member's whole table stale. Skipping what hasn't changed before going on to the
-// next member keeps them from all needing that memory at once.
+// `finish_rescan` alone would do, but it would hold every session up for a large table. The blocks
+// are in address order, so the updates' order doesn't show a withheld route.
 fn rescan(asn: Asn) {
-  if not tasks.yield_now() { return }
-  blocks = shared_state.change(Shared, (state, tx) => state.rescan(edit tx, asn))
+  if not shared_state.read(Shared, state => state.tables.needs_rescan(asn)) { return }
+  blocks = shared_state.read(Shared, state => state.tables.blocks_of(asn))
   for batch in blocks.chunks(batch_size) {
     if not tasks.yield_now() { return }
-    shared_state.change(Shared, (state, _) => state.skip_unchanged(asn, batch))
+    shared_state.change(Shared, (state, tx) => state.rejudge(edit tx, asn, batch))
   }
+
+  shared_state.change(Shared, (state, tx) => state.finish_rescan(edit tx, asn))
 }

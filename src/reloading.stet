@@ -138,18 +138,20 @@ fn Exchange.drop_if_forbidden(
 
 pub fn Exchange.take_notices(edit self, asn: Asn) -> List<Notice> { @seats.take_notices(asn) }
 
-// Applies a member's new policy, if it has one, and returns the blocks that it may have changed.
-pub fn Exchange.rescan(edit self, edit tx: Tx, asn: Asn) -> List<Block> {
-  claim not @tables.needs_rescan(asn)
-
-  if not @tables.needs_rescan(asn) { return [] }
-  tx.wake_all(offers_changed)
-  @tables.rescan(asn)
+// Applies a member's new policy to these blocks, unless its session has ended.
+pub fn Exchange.rejudge(edit self, edit tx: Tx, asn: Asn, blocks: [Block]) {
+  if not @tables.needs_rescan(asn) { return }
+  for block in blocks { @tables.rejudge(asn, block) }
+  if @tables.has_stale_blocks(asn) { tx.wake_all(offers_changed) }
 }
 
-pub fn Exchange.skip_unchanged(edit self, asn: Asn, blocks: [Block]) {
-  if not @tables.has_feed(asn) { return }
-  for block in blocks { @tables.skip_if_unchanged(asn, block) }
+// Applies it to the rest.
+pub fn Exchange.finish_rescan(edit self, edit tx: Tx, asn: Asn) {
+  claim not @tables.needs_rescan(asn)
+
+  if not @tables.needs_rescan(asn) { return }
+  @tables.finish_rescan(asn)
+  tx.wake_all(offers_changed)
 }
 
 // Sends the invitations to announce again, and lets the next reload begin.

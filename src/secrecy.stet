@@ -96,29 +96,43 @@ pub fn new_entries_look_alike(
   proof_only(look_alike(a, b, asn))
 }
 
-// The member's blocks, or another one's, are rescanned for a new policy.
-pub fn rescans_look_alike(edit a: Tables, edit b: Tables, asn: Asn, changed: Asn) -> ProofOnly<Bool>
-    fails nothing {
-  proved require look_alike(a, b, asn)
-  claim result
-
-  _ = a.rescan(changed)
-  _ = b.rescan(changed)
-  proof_only(look_alike(a, b, asn))
-}
-
-// A block that needs no update is skipped, for the member or for another one.
-pub fn skips_look_alike(
+// A new policy of the member's, or of another one's, is applied to one block.
+pub fn rejudgings_look_alike(
   edit a: Tables,
   edit b: Tables,
   asn: Asn,
-  skipper: Asn,
+  changed: Asn,
   block: Block,
 ) -> ProofOnly<Bool> fails nothing {
   proved require look_alike(a, b, asn)
   claim result
 
-  proof if a.member_of(asn) is some(member) {
+  proof are_up_to_date_alike(a, b, asn, block)
+  a.rejudge(changed, block)
+  b.rejudge(changed, block)
+  proof_only(look_alike(a, b, asn))
+}
+
+// It's applied to the rest.
+pub fn rescans_look_alike(edit a: Tables, edit b: Tables, asn: Asn, changed: Asn) -> ProofOnly<Bool>
+    fails nothing {
+  proved require look_alike(a, b, asn)
+  claim result
+
+  prove every block: Block { a.is_up_to_date(asn, block) == b.is_up_to_date(asn, block) } by {
+    are_up_to_date_alike(a, b, asn, block)
+  }
+
+  a.finish_rescan(changed)
+  b.finish_rescan(changed)
+  proof_only(look_alike(a, b, asn))
+}
+
+proof fn are_up_to_date_alike(a: Tables, b: Tables, asn: Asn, block: Block) {
+  require look_alike(a, b, asn)
+  claim a.is_up_to_date(asn, block) == b.is_up_to_date(asn, block)
+
+  if a.member_of(asn) is some(member) {
     withheld_offers_are_ignored(
       member,
       block,
@@ -126,10 +140,6 @@ pub fn skips_look_alike(
       offers_in(b.offers, block),
     )
   }
-
-  a.skip_if_unchanged(skipper, block)
-  b.skip_if_unchanged(skipper, block)
-  proof_only(look_alike(a, b, asn))
 }
 
 // The member, or another one, leaves.

@@ -38,7 +38,7 @@ type Heard { offers: Offers, member: Frozen<Member> }
 // One connected member's updates.
 type Feed {
   member: Frozen<Member>,
-  // After a change of policy, and until the rescan, the member's routes are still those of its
+  // After a change of policy, and until its rescan ends, the member's routes are still those of its
   // former policy, apart from the blocks that have been rejudged.
   former: Frozen<Member>? = none,
   rejudged: Table<Block, ()> = Table(),
@@ -179,7 +179,7 @@ fn is_any_for(offers: [Offer], asn: Asn) -> Bool {
 pub fn Tables.close_feed(edit self, asn: Asn) { @feeds.remove(asn) }
 
 // Has a connected member's later updates follow its new entry. This takes the same time for any
-// number of routes, and if the policy has changed it leaves a `rescan` to be done.
+// number of routes, and if the policy has changed it leaves a rescan to be done.
 pub fn Tables.set_member(edit self, member: Frozen<Member>) {
   require not @needs_rescan(member.asn)
   claim identical(@offers, old @offers)
@@ -202,27 +202,58 @@ pub fn Tables.needs_rescan(self, asn: Asn) -> Bool {
   @feeds.get(asn) is some(feed) and feed.former is not none
 }
 
-// Makes a member due another look at every block that it may hear of, and returns those. It costs
-// about as much as a join.
-pub fn Tables.rescan(edit self, asn: Asn) -> List<Block> {
+// Applies a member's new policy to one block, which becomes stale if that changes its route.
+pub fn Tables.rejudge(edit self, asn: Asn, block: Block) {
+  require @needs_rescan(asn)
+  claim identical(@offers, old @offers)
+  claim have_same_feeds(self, old self)
+  claim every each_asn: Asn {
+    every each: Block {
+      @is_stale(each_asn, each)
+        == ((old self).is_stale(each_asn, each)
+          or (each_asn == asn and each == block and not (old self).is_up_to_date(asn, block)))
+    }
+  }
+
+  edit feed = @feeds.at_to_edit(asn)
+  feed.mark_if_changed(@offers, block)
+  feed.rejudged.put(block, ())
+}
+
+// Applies it to whichever blocks are left. This is quick if most have been rejudged.
+pub fn Tables.finish_rescan(edit self, asn: Asn) {
   claim not @needs_rescan(asn)
   claim identical(@offers, old @offers)
   claim every each: Asn {
-    @has_feed(each) == (old self).has_feed(each) and @member_of(each) == (old self).member_of(each)
+    @has_feed(each) == (old self).has_feed(each)
+      and @member_of(each) == (old self).member_of(each)
+      and @sent_to(each) == (old self).sent_to(each)
   }
 
-  blocks = blocks_for(@offers, asn)
+  claim every each_asn: Asn {
+    every each: Block {
+      @is_stale(each_asn, each)
+        == ((old self).is_stale(each_asn, each)
+          or (each_asn == asn and not (old self).is_up_to_date(asn, each)))
+    }
+  }
+
   edit feed = @feeds.at_to_edit(asn)
-  feed.mark_all_stale(@offers, blocks)
+  feed.mark_all_changed(@offers)
   feed.former = none
   feed.rejudged = Table()
-  blocks
 }
 
-fn Feed.mark_all_stale(edit self, offers: Table<Block, Offers>, blocks: [Block]) {
+// Whether the member's current policy chooses another route than the block's judge does.
+spec fn Feed.is_misjudged(self, offers: Table<Block, Offers>, block: Block) -> Bool {
+  best_route(@judge_of(block).value, block, offers_in(offers, block))
+    != best_route(@member.value, block, offers_in(offers, block))
+}
+
+fn Feed.mark_all_changed(edit self, offers: Table<Block, Offers>) {
   claim identical(self, Feed { ..old self, stale: @stale })
   claim every each: Block {
-    @stale.has(each) == ((old @stale).has(each) or blocks.has(each))
+    @stale.has(each) == ((old @stale).has(each) or (old self).is_misjudged(offers, each))
   }
 
   claim every each: Block {
@@ -230,9 +261,14 @@ fn Feed.mark_all_stale(edit self, offers: Table<Block, Offers>, blocks: [Block])
       == (old self).is_in_step(each, offers_in(offers, each))
   }
 
+  blocks = offers.keys_where((block, _) => not @rejudged.has(block))
+  prove every each: Block { blocks.has(each) or not @is_misjudged(offers, each) }
   for at, block in blocks {
+    invariant identical(self, Feed { ..old self, stale: @stale })
     invariant every each: Block {
-      @stale.has(each) == ((old @stale).has(each) or blocks[..at].has(each))
+      @stale.has(each)
+        == ((old @stale).has(each)
+          or (blocks[..at].has(each) and (old self).is_misjudged(offers, each)))
     }
 
     invariant every each: Block {
@@ -240,7 +276,27 @@ fn Feed.mark_all_stale(edit self, offers: Table<Block, Offers>, blocks: [Block])
         == (old self).is_in_step(each, offers_in(offers, each))
     }
 
-    @mark_stale(block, offers.at(block))
+    @mark_if_changed(offers, block)
+  }
+}
+
+fn Feed.mark_if_changed(edit self, offers: Table<Block, Offers>, block: Block) {
+  claim identical(self, Feed { ..old self, stale: @stale })
+  claim every each: Block {
+    @stale.has(each)
+      == ((old @stale).has(each) or (each == block and (old self).is_misjudged(offers, block)))
+  }
+
+  claim every each: Block {
+    @is_in_step(each, offers_in(offers, each))
+      == (old self).is_in_step(each, offers_in(offers, each))
+  }
+
+  if @former is none { return }
+  current = offers.get(block) else return
+  if best_route(@judge_of(block).value, block, current.value)
+      != best_route(@member.value, block, current.value) {
+    @mark_stale(block, current)
   }
 }
 
@@ -398,12 +454,13 @@ pub fn Tables.take_update(edit self, asn: Asn, block: Block) -> Update? {
   }
 
   edit feed = @feeds.at_to_edit(asn)
+  feed.mark_if_changed(@offers, block)
   before = feed.stale.get(block) else return none
   told = best_route(before.member.value, block, before.offers.value)
   route = best_route(feed.member.value, block, offers_in(@offers, block))
   feed.stale.remove(block)
 
-  // No memory is reserved for `rejudged`, so it leaves out the blocks on which the policies agree.
+  // Many members may be waiting for their rescans, so this only notes the blocks that it has to.
   if feed.former is some(former)
       and route != best_route(former.value, block, offers_in(@offers, block)) {
     feed.rejudged.put(block, ())
@@ -414,26 +471,6 @@ pub fn Tables.take_update(edit self, asn: Asn, block: Block) -> Update? {
   update = Update { block, route }
   feed.sent = proof_only(feed.sent + [update])
   update
-}
-
-// Stops keeping a stale block that needs no update, without waiting for the member's session.
-pub fn Tables.skip_if_unchanged(edit self, asn: Asn, block: Block) {
-  require not @needs_rescan(asn)
-  claim identical(@offers, old @offers)
-  claim have_same_feeds(self, old self)
-  claim every each_asn: Asn {
-    every each: Block {
-      @is_stale(each_asn, each)
-        == ((old self).is_stale(each_asn, each)
-          and not (each_asn == asn and each == block and (old self).is_up_to_date(asn, block)))
-    }
-  }
-
-  edit feed = @feeds.at_to_edit(asn)
-  before = feed.stale.get(block) else return
-  told = best_route(before.member.value, block, before.offers.value)
-  route = best_route(feed.member.value, block, offers_in(@offers, block))
-  if route == told { feed.stale.remove(block) }
 }
 
 // Every block that may be in a member's table.

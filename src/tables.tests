@@ -97,7 +97,7 @@ test "a member that's behind across several policies hears only the net change" 
   for rejected in [1, 3, last] {
     tables.set_member(rejecting(Asn(rejected)))
     expect tables.route_of(9, home()) == offer([1]).route
-    _ = tables.rescan(9)
+    tables.finish_rescan(9)
   }
 
   paths = tables.take_paths(9)
@@ -111,18 +111,18 @@ test "an update that comes before the rescan follows the new policy, and isn't r
   tables.set_member(rejecting(2))
   tables.set_offer(1, home(), none)
   expect tables.take_paths(9) == [[3]]
-  _ = tables.rescan(9)
+  tables.finish_rescan(9)
   expect tables.take_paths(9).is_empty()
 }
 
-test "after a rescan, only the blocks that need an update have to be kept" {
+test "only the blocks whose routes a new policy changes become stale" {
   away = samples.block("198.51.100.0/24")
   var tables = with_member(9)
   tables.set_offer(1, home(), offer([1]))
   tables.set_offer(2, away, offer([2]))
   expect tables.take_paths(9) == [[1], [2]]
   tables.set_member(rejecting(2))
-  _ = tables.rescan(9)
-  for block in [home(), away] { tables.skip_if_unchanged(9, block) }
+  for block in [home(), away].first_items(each(0..=2)) { tables.rejudge(9, block) }
+  tables.finish_rescan(9)
   expect tables.stale_blocks(9) == [away] and tables.take_paths(9) == [[]]
 }

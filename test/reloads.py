@@ -122,7 +122,7 @@ def longest_wait(member, work):
 
 
 def pauses(count, size):
-    """No pause is much longer than a join's, even if the policies all change, or every route goes."""
+    """No pause is much longer than a join's, even if every policy changes, or every route goes."""
     with server(count, hold_seconds=600) as process:
         announcer = Member(1)
         path = unsent_path(count)
@@ -143,10 +143,7 @@ def pauses(count, size):
 
         joining = longest_wait(watcher, join)
         policy = [{"through": [100 + i], "then": "reject"} for i in range(50)]
-
-        # The watcher keeps its policy, since a sync would wait for its own table as after a join.
-        policies = {asn: {"policy": policy} for asn in range(1, count + 1) if asn != 2}
-        rejudging = longest_wait(watcher, lambda: change(entries=policies))
+        rejudging = longest_wait(watcher, lambda: change(each_member={"policy": policy}))
         dropping = longest_wait(watcher, lambda: change(entries={1: {"may_announce": []}}))
         print(f"pauses: {joining=:.2f} {rejudging=:.2f} {dropping=:.2f}")
         assert max(rejudging, dropping) < 3 * joining + 0.2
