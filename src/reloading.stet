@@ -41,10 +41,7 @@ pub fn Exchange.switch_to(
   // Just the sessions that the new files forbid are ended, and their routes are due to go.
   claim if result is none {
     every asn: Asn {
-      was_connected = (old @tables).has_feed(asn)
-      @tables.has_feed(asn) == (was_connected and roster.members.has(asn) and not revoked.has(asn))
-        and @departing.has(asn)
-          == ((old @departing).has(asn) or (was_connected and not @tables.has_feed(asn)))
+      is_dismissed_just_if(not roster.members.has(asn) or revoked.has(asn), self, old self, asn)
     }
   }
 
@@ -53,6 +50,13 @@ pub fn Exchange.switch_to(
   claim every asn: Asn {
     (old @roster).members.has(asn) or not @roster.members.has(asn) or @room.holds_all_in_common()
   }
+
+  // However full the server is, it takes any other config that leaves nearly as much room.
+  claim result is none
+    or roster.damping != (old @roster).damping
+    or roster.members.any((asn, _) => not (old @roster).members.has(asn))
+    or room_size == 0
+    or room_size < (old @room).size - (old @room).size / 20
 
   if roster.damping != @roster.damping { return :damping_changed }
   if room_size == 0 { return :config_too_large }
@@ -63,12 +67,7 @@ pub fn Exchange.switch_to(
     return :no_room_to_add
   }
 
-  for asn in @tables.connected_members() {
-    if roster.members.has(asn) and not revoked.has(asn) { continue }
-    @seats.dismiss(asn, if roster.members.has(asn) { :bad_token } else { :removed })
-    @leave(edit tx, asn)
-  }
-
+  @dismiss_forbidden(edit tx, roster.value, revoked)
   staying = @tables.connected_members()
   @aftermath = Frozen.of(Aftermath {
     restricted: staying.filter(
@@ -78,11 +77,73 @@ pub fn Exchange.switch_to(
     departing: @departing.keys(),
   })
 
-  for asn in staying { @tables.set_member(roster.members[asn]) }
+  serve_by(edit @tables, roster.value)
   @roster = roster
   @room = room
   tx.wake_all(offers_changed)
   none
+}
+
+spec fn is_dismissed_just_if(
+  is_forbidden: Bool,
+  after: Exchange,
+  before: Exchange,
+  asn: Asn,
+) -> Bool {
+  after.tables.has_feed(asn) == (before.tables.has_feed(asn) and not is_forbidden)
+    and after.departing.has(asn)
+      == (before.departing.has(asn) or (before.tables.has_feed(asn) and is_forbidden))
+}
+
+fn Exchange.dismiss_forbidden(edit self, edit tx: Tx, roster: Roster, revoked: [Asn]) {
+  claim identical(@announcers, old @announcers) and identical(@roster, old @roster)
+  claim every asn: Asn {
+    is_dismissed_just_if(not roster.members.has(asn) or revoked.has(asn), self, old self, asn)
+  }
+
+  connected = @tables.connected_members()
+  for at, asn in connected {
+    invariant identical(@announcers, old @announcers) and identical(@roster, old @roster)
+    invariant every each: Asn {
+      is_forbidden = not roster.members.has(each) or revoked.has(each)
+      is_dismissed_just_if(connected[..at].has(each) and is_forbidden, self, old self, each)
+    }
+
+    if roster.members.has(asn) and not revoked.has(asn) { continue }
+    @seats.dismiss(asn, if roster.members.has(asn) { :bad_token } else { :removed })
+    @leave(edit tx, asn)
+  }
+}
+
+// Gives each connected member its entry in this roster.
+fn serve_by(edit tables: Tables, roster: Roster) {
+  claim every block: Block {
+    every offer: Offer {
+      tables.has_offer(block, offer) == (old tables).has_offer(block, offer)
+    }
+  }
+
+  claim every asn: Asn {
+    tables.has_feed(asn) == (old tables).has_feed(asn)
+      and (not tables.has_feed(asn) or tables.member_of(asn) == roster.members.get(asn)?.value)
+  }
+
+  connected = tables.connected_members()
+  for at, asn in connected {
+    invariant every block: Block {
+      every offer: Offer {
+        tables.has_offer(block, offer) == (old tables).has_offer(block, offer)
+      }
+    }
+
+    invariant every each: Asn {
+      tables.has_feed(each) == (old tables).has_feed(each)
+        and (not connected[..at].has(each)
+          or tables.member_of(each) == roster.members.get(each)?.value)
+    }
+
+    tables.set_member(roster.members[asn])
+  }
 }
 
 // Drops those of a member's routes to these blocks that it may no longer announce.

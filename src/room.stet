@@ -101,17 +101,14 @@ pub fn Room.record(edit self, asn: Asn, growth: Int, new_blocks: Int = 0) {
 
 // Returns the room for a new config, with all that's held counted again at its sizes.
 pub fn Room.resized(self, size: Size, member_count: Size) -> Room {
-  spec new = Room(size, member_count)
-  claim result.part == new.part
-    and result.common == new.common
-    and result.member_count == member_count
-  claim result.held == @held + @block_count * (member_count - @member_count) * bytes_per_stale_block
+  spec fresh = Room(size, member_count)
+  spec extra = (member_count - @member_count) * bytes_per_stale_block
+  claim result.part == fresh.part and result.common == fresh.common
+  claim result.member_count == member_count and result.held == @held + @block_count * extra
 
   // It renews no part, unless everything now fits in the common room.
   claim result.fits_in_common(0) or every asn: Asn {
-    result.used(asn)
-      == @used(asn)
-        + (@taken.get(asn)?.blocks else 0) * (member_count - @member_count) * bytes_per_stale_block
+    used(result.taken.get(asn), 0) == used(@taken.get(asn), extra)
   }
 
   block_growth = (member_count - @member_count) * bytes_per_stale_block
@@ -124,18 +121,31 @@ pub fn Room.resized(self, size: Size, member_count: Size) -> Room {
 
   if room.fits_in_common(0) { return room }
 
+  takers = @taken.keys()
+  prove every asn: Asn { takers.has(asn) or @taken.get(asn) is none }
   var recounted = Table<Asn, Taken>()
-  for asn in @taken.keys() {
+  for at, asn in takers {
+    invariant every each: Asn { (recounted.get(each)?.bytes else 0) <= room.part }
+    invariant every each: Asn {
+      used(recounted.get(each), 0)
+        == if takers[..at].has(each) { used(@taken.get(each), extra) } else { 0 }
+    }
+
     Taken { bytes, blocks, excess } = @taken.at(asn)
-    used = bytes + excess + blocks * block_growth
+    total = bytes + excess + blocks * block_growth
     recounted.put(asn, Taken {
-      bytes: min(used, room.part),
+      bytes: min(total, room.part),
       blocks,
-      excess: max(used - room.part, 0),
+      excess: max(total - room.part, 0),
     })
   }
 
   Room { ..room, taken: recounted }
+}
+
+// What a member has used of its part, if each of its blocks counts as `extra` more.
+spec fn used(taken: Taken?, extra: Int) -> Int {
+  if taken is some(found) { found.bytes + found.excess + found.blocks * extra } else { 0 }
 }
 
 pub fn Room.holds_all_in_common(self) -> Bool { @held <= @common }
@@ -144,10 +154,6 @@ pub fn Room.holds_all_in_common(self) -> Bool { @held <= @common }
 // let pass, since it may take a somewhat larger config to stop a leak on a full server.
 pub fn Room.is_overrun_since(self, earlier: Room) -> Bool {
   @held > @size and @size < earlier.size - earlier.size / 20
-}
-
-spec fn Room.used(self, asn: Asn) -> Int {
-  if @taken.get(asn) is some(taken) { taken.bytes + taken.excess } else { 0 }
 }
 
 pub fn Room.note_memory(edit self, is_low: Bool) {

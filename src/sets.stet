@@ -94,7 +94,7 @@ pub fn BlockSet.has(self, block: Block) -> Bool {
 
 // Whether this has a block that `other` doesn't.
 pub fn BlockSet.reaches_beyond(self, other: BlockSet) -> Bool {
-  @outer.any(block => not other.lists(block) and not other.has(block))
+  @outer != other.outer and @outer.any(block => not other.lists(block) and not other.has(block))
 }
 
 fn BlockSet.lists(self, block: Block) -> Bool {
