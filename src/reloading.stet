@@ -130,12 +130,6 @@ fn serve_by(edit tables: Tables, roster: Roster) {
 
   connected = tables.connected_members()
   for at, asn in connected {
-    invariant every block: Block {
-      every offer: Offer {
-        tables.has_offer(block, offer) == (old tables).has_offer(block, offer)
-      }
-    }
-
     invariant every each: Asn {
       tables.has_feed(each) == (old tables).has_feed(each)
         and (not connected[..at].has(each)

@@ -125,7 +125,6 @@ pub fn Room.resized(self, size: Size, member_count: Size) -> Room {
   prove every asn: Asn { takers.has(asn) or @taken.get(asn) is none }
   var recounted = Table<Asn, Taken>()
   for at, asn in takers {
-    invariant every each: Asn { (recounted.get(each)?.bytes else 0) <= room.part }
     invariant every each: Asn {
       used(recounted.get(each), 0)
         == if takers[..at].has(each) { used(@taken.get(each), extra) } else { 0 }

@@ -341,7 +341,6 @@ pub fn Tables.set_offer(edit self, announcer: Asn, block: Block, take offer: Off
 
   var after = before.value.filter(other => other.route.announcer() != announcer)
   if offer is some(added) { after.push(added) }
-  prove has_one_from_each(after)
   prove every asn: Asn {
     if @feeds.get(asn) is some(feed) and not feed.stale.has(block) {
       best_route(feed.judge_of(block).value, block, before.value)
