@@ -405,7 +405,11 @@ fn Tables.mark_stale(edit self, block: Block, current: Offers, replaced: Offer?,
     }
 
     if not is_for(replaced, asn) and not is_for(added, asn) { continue }
-    @feeds.at_to_edit(asn).mark_stale(block, current)
+    edit feed = @feeds.at_to_edit(asn)
+    feed.mark_stale(block, current)
+
+    // Without this step, the proof needs the longer search.
+    prove every other: Block { feed.is_in_step(other, offers_in(@offers, other)) }
   }
 }
 
