@@ -248,16 +248,3 @@ test "a forbidden route is no flap, even if it goes before the reload gets to it
   bench.make(each(Move.plain, Move.refused, Move.withdrawal, Move.reconnection))
   expect bench.exchange.entry(1, samples.block(first)).is_empty()
 }
-
-test "a block's forbidden routes go together, so none of them is sent as a second choice" {
-  var bench = Bench()
-  block = samples.block(first)
-  expect bench.exchange.join(2, "token") is :joined(_) and bench.announce(first) is :accepted
-  expect bench.exchange.announce(edit bench.tx, 2, block, offer([2]), bench.now) is :accepted
-  expect bench.switch_to(silencing([1, 2])) is none
-  bench.exchange.drop_forbidden(edit bench.tx, 1, [block], bench.now)
-  expect not bench.is_heard(first)
-  for asn in [1, 2] {
-    expect bench.exchange.take_notices(Asn(asn)) == [:dropped(block)]
-  }
-}

@@ -1006,6 +1006,17 @@ test "a new policy isn't applied to routes that the same reload takes away" {
   })
 }
 
+test "a withheld route doesn't show in the order of a reload's refusals" {
+  secret = each("", "announce {c} 1 not:2\n")
+  nothing = `"may_announce": []`
+  with_reloadable_server(() => {
+    send_accepted("1", secret)
+    send_accepted("2", "announce {c} 2\nannounce {b} 2\n")
+    reload_with(Files().with_entry("1", nothing).with_entry("2", nothing))
+    expect receive("2") == "refused {b} block-not-allowed\nrefused {c} block-not-allowed\n"
+  })
+}
+
 test "members that act during reloads replay to the tables that the last files give" {
   restricted = Files(["1", "2", "3"])
     .with_entry("1", just_c)

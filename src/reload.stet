@@ -3,7 +3,7 @@ import net { Reload }
 import shared_state
 import tasks
 import ./exchange { Aftermath, Shared, batch_size, departures_changed }
-import ./route { Asn }
+import ./route { Asn, Block, in_address_order }
 import ./setup { Sources }
 
 const retry_interval = 1s
@@ -49,7 +49,7 @@ fn switch(sources: Sources, capacity: Size) {
 // Routes go before new policies are applied, so that a policy doesn't choose one that's about to
 // go.
 fn settle(work: Aftermath) {
-  for asn in work.restricted { drop_forbidden_routes(asn) }
+  drop_forbidden_routes(work.restricted)
   for asn in work.departing {
     _ = departures_changed.wait_until(
       forever,
@@ -66,16 +66,29 @@ fn settle(work: Aftermath) {
   shared_state.change(Shared, (state, tx) => state.finish_reload(edit tx))
 }
 
-fn drop_forbidden_routes(asn: Asn) {
-  if not tasks.yield_now() { return }
-  blocks = shared_state.read(Shared, state => state.announced_blocks(asn))
-  for batch in blocks.chunks(batch_size) {
+// Going by address keeps a withheld route from showing in the order of anyone's lines. It also
+// takes a block's forbidden routes together, so none of them is sent as a second choice.
+fn drop_forbidden_routes(restricted: [Asn]) {
+  for batch in forbidden_blocks(restricted).chunks(batch_size) {
     if not tasks.yield_now() { return }
-    shared_state.change(
-      Shared,
-      (state, tx) => state.drop_forbidden(edit tx, asn, batch, Clock.monotonic()),
-    )
+    shared_state.change(Shared, (state, tx) => {
+      for asn in restricted { state.drop_forbidden(edit tx, asn, batch, Clock.monotonic()) }
+    })
   }
+}
+
+fn forbidden_blocks(restricted: [Asn]) -> List<Block> {
+  roster = shared_state.read(Shared, state => state.roster)
+  var forbidden = Set<Block>()
+  for asn in restricted {
+    blocks = shared_state.read(Shared, state => state.announced_blocks(asn))
+    for batch in blocks.chunks(batch_size) {
+      if not tasks.yield_now() { return [] }
+      forbidden.extend(batch.filter(block => roster.forbids(asn, block)))
+    }
+  }
+
+  in_address_order(forbidden.keys())
 }
 
 // `finish_rescan` alone would do, but it would hold every session up for a large table. The blocks

@@ -37,6 +37,9 @@ pub fn Exchange.switch_to(
   // It happens wholly or not at all, and itself touches no route or penalty.
   claim if result is none { identical(@roster, roster) } else { identical(self, old self) }
   claim identical(@announcers, old @announcers)
+  claim if result is none {
+    identical(@room, (old @room).resized(room_size, roster.members.size))
+  }
 
   // Just the sessions that the new files forbid are ended, and their routes are due to go.
   claim if result is none {
@@ -154,11 +157,16 @@ pub fn Exchange.drop_forbidden(
 
   claim has_lost_only_forbidden_routes(self, old self)
 
-  for block in blocks {
-    if not @drop_if_forbidden(edit tx, asn, block, now) { continue }
+  for at, block in blocks {
+    invariant has_lost_only_forbidden_routes(self, old self)
+    invariant every each in blocks[..at] {
+      not @roster.forbids(asn, each) or @entry(asn, each).offer is none
+    }
 
-    // Otherwise a member might be sent a second choice that's about to be dropped too.
-    for other in @tables.announcers_of(block) { _ = @drop_if_forbidden(edit tx, other, block, now) }
+    if @entry(asn, block).offer is none or not @roster.forbids(asn, block) { continue }
+    @withdraw(edit tx, asn, block, now)
+    @seats.notify(asn, :dropped(block))
+    tx.wake_all(offers_changed)
   }
 }
 
@@ -172,23 +180,6 @@ spec fn has_lost_only_forbidden_routes(after: Exchange, before: Exchange) -> Boo
           or (after.entry(asn, block).offer is none and before.roster.forbids(asn, block)))
     }
   }
-}
-
-fn Exchange.drop_if_forbidden(
-  edit self,
-  edit tx: Tx,
-  asn: Asn,
-  block: Block,
-  now: MonotonicTime,
-) -> Bool {
-  claim not @roster.forbids(asn, block) or @entry(asn, block).offer is none
-  claim has_lost_only_forbidden_routes(self, old self)
-
-  if not @roster.forbids(asn, block) or @entry(asn, block).offer is none { return false }
-  @withdraw(edit tx, asn, block, now)
-  @seats.notify(asn, :dropped(block))
-  tx.wake_all(offers_changed)
-  true
 }
 
 pub fn Exchange.take_notices(edit self, asn: Asn) -> List<Notice> { @seats.take_notices(asn) }

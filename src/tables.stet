@@ -355,10 +355,6 @@ pub fn Tables.set_offer(edit self, announcer: Asn, block: Block, take offer: Off
   if after.is_empty() { @offers.remove(block) } else { @offers.put(block, Frozen.of(after)) }
 }
 
-pub fn Tables.announcers_of(self, block: Block) -> List<Asn> {
-  offers_in(@offers, block).map(offer => offer.route.announcer())
-}
-
 fn Tables.offer_from(self, announcer: Asn, block: Block) -> read Offer? {
   offers_in(@offers, block).first_where(offer => offer.route.announcer() == announcer)
 }

@@ -151,6 +151,26 @@ def pauses(count, size):
         assert all(other.sync() == [] and not other.table for other in others)
 
 
+def no_passing_choices():
+    """Routes that a reload is about to drop aren't sent meanwhile, under either policy."""
+    with server(5) as process:
+        members = {asn: Member(asn) for asn in range(1, 6)}
+        names = [block(i) for i in range(50_000)]
+        for asn, path in ((1, "1 2 3"), (2, "2 1 3"), (3, "3 1 2")):
+            members[asn].send(f"announce {name} {path}" for name in names)
+            assert members[asn].sync() == []
+        for member in members.values():
+            member.sync()
+        silenced = {"may_announce": []}
+        preferring_2 = {"policy": [{"from": [2], "then": {"prefer": 200}}]}
+        assert reload(process, 5, entries={1: silenced, 2: silenced, 5: preferring_2}) == "reloaded"
+        for asn in (4, 5):
+            for name in names:
+                assert members[asn].lines.readline() == f"announce {name} 3 1 2\n"
+            members[asn].send(["sync"])
+            assert members[asn].lines.readline() == "synced\n"
+
+
 def hangup_during_a_reload():
     with server(3) as process:
         announcer, reader = Member(1), Member(2)
@@ -180,4 +200,5 @@ if __name__ == "__main__":
     timed(new_policies_on_a_full_server, 4)
     timed(new_policies_on_a_full_server, 50)
     timed(pauses, 12, 200_000)
+    timed(no_passing_choices)
     timed(hangup_during_a_reload)
