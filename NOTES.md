@@ -1,10 +1,11 @@
 # Notes
 
 ## Open questions
-- **When is a config too large for the memory?** Here it is if it can't be read in the memory that's
-  free, if it leaves no room, or if it has grown and what the server holds would overflow the whole
-  new room by more than 3.5% of the memory limit. So a full server takes a somewhat larger config,
-  but not a much larger one.
+- **When is a config too large for the memory?** Here it is if it can't be read beside the old one, if
+  it leaves no room, or if it takes over a twentieth of the room away and what the server holds then
+  overflows the whole new room. So a full server takes a somewhat larger config, but not a much larger
+  one. No memory is held back for the reading, since the room has to be as at a start. So a config
+  that takes a large share of the memory may start a server and yet fail to reload (README.md, Memory).
 
 ## Rules that must always hold
 1. I'm never sent a path that already contains my network.
@@ -60,9 +61,11 @@
   from starting, and in a tokens file it fails a reload. A token in TOKENS works again if its member
   is removed and then put back.
 - A reload's `refused` lines come before its `refresh`, and both come between the replies to the
-  member's earlier lines and those to its later ones.
+  member's earlier lines and those to its later ones. `refresh` is sent just before `reloaded`.
 - A route outside its member's new `may_announce` is dropped with no flap, even if the same reload
-  ends that member's session for its token.
+  ends that member's session for its token, or the member withdraws it before the reload gets to it.
+- `reloaded` also waits for the routes of any member that was already departing.
+- A SIGHUP that comes while the server is starting causes a reload once it has started.
 - A session that a reload ends may first be sent lines that were already on their way, and a `table`
   in progress stops with no `end`. Its member can sign in again without waiting for it to read them.
 - A reload that swaps one member for another counts as adding one.
