@@ -1,11 +1,9 @@
 # Notes
 
 ## Open questions
-- **When is a config too large for the memory?** Here it is if it can't be read beside the old one, if
-  it leaves no room, or if it takes over a twentieth of the room away and what the server holds then
-  overflows the whole new room. So a full server takes a somewhat larger config, but not a much larger
-  one. No memory is held back for the reading, since the room has to be as at a start. So a config
-  that takes a large share of the memory may start a server and yet fail to reload (README.md, Memory).
+- **Should `why` list a route that's withheld from the asker, or whose path contains it?** The ticket
+  asks for a line for each announced route, but rules 1 and 2 forbid those, and they outrank it. So
+  such a route has no line, even if it's rejected or suppressed, and nor has the asker's own.
 
 ## Rules that must always hold
 1. I'm never sent a path that already contains my network.
@@ -27,6 +25,9 @@
     the new files forbid. After a failure, nothing has changed.
 11. A reload that leaves my entry in the config, my token and my table as they were keeps my session,
     and sends me nothing.
+12. The `chosen` line of a `why` is the route that my updates so far give me for that block, even while
+    routes change or a reload is under way. There's none just when I have no route.
+13. Asking `why` changes no route, penalty or table.
 
 ## Other rules
 - With a million routes, each join and each `table` holds every session up for up to about a second.
@@ -68,6 +69,12 @@
 - A SIGHUP that comes while the server is starting causes a reload once it has started.
 - A session that a reload ends may first be sent lines that were already on their way, and a `table`
   in progress stops with no `end`. Its member can sign in again without waiting for it to read them.
+- A config is too large to reload if it can't be read beside the old one, if it leaves no room, or if
+  it takes over a twentieth of the room away and what the server holds then overflows the whole new
+  room. So a config may start a server and yet be too large to reload.
 - A reload that swaps one member for another counts as adding one.
 - What a member has used of its part is counted again at a reload's new sizes. If that's more than
   the new part, it has none left, but can still use again what it frees.
+- While a reload is under way, `why` judges by the asker's new policy, unless that would choose another
+  route than the one that the asker still has. Then the whole reply is by its former policy.
+- A suppressed route whose time has come is `damped` with `seconds:0`, until it returns.
