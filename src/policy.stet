@@ -66,7 +66,11 @@ pub fn judge(policy: [Rule], block: Block, route: Route) -> Verdict {
     }
   }
 
-  rule =
-    policy.first_where(rule => rule.matches(block, route)) else return :prefer(default_preference)
-  rule.then
+  at = deciding_rule(policy, block, route) else return :prefer(default_preference)
+  policy[at].then
+}
+
+// The index of the first rule that matches.
+pub fn deciding_rule(policy: [Rule], block: Block, route: Route) -> Int? {
+  policy.find_where(rule => rule.matches(block, route))
 }
