@@ -1,12 +1,13 @@
 // The state that all sessions share: the config, what each member has announced, and who is
 // connected.
-part reloading
+part explaining, reloading
 
 import shared_state { SharedState, Table, Tx, Visitor }
 import tasks
 import ./agenda { Agenda, Appointment }
 import ./choice { is_withheld }
 import ./damping { Penalty, Retagging }
+import ./explanation { Announced, Finding, explain }
 import ./room { Room, bytes_per_stale_block, spares_others }
 import ./route { Asn, Block, Offer }
 import ./seats { Notice, Seats, Ticket }

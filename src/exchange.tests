@@ -1,5 +1,7 @@
 import ./damping { Damping }
+import ./explanation { Standing }
 import ./member { Member }
+import ./policy { Rule }
 import ./samples { offer }
 import ./sets { BlockSet }
 
@@ -247,4 +249,48 @@ test "a forbidden route is no flap, even if it goes before the reload gets to it
   expect bench.switch_to(silencing([1])) is none
   bench.make(each(Move.plain, Move.refused, Move.withdrawal, Move.reconnection))
   expect bench.exchange.entry(1, samples.block(first)).is_empty()
+}
+
+// What member 9 is told of a block, which has no update waiting.
+fn Bench.standings(edit self, block: Str) -> List<Standing> {
+  answer = @exchange.answer_why(9, samples.block(block), @now)
+  expect answer.update is none
+  answer.findings.map(finding => finding.standing)
+}
+
+// Starts a reload that gives member 9 a policy that rejects every route.
+fn Bench.start_rejecting(edit self) {
+  members = ten_members().map(member => {
+    if member.asn == 9 { Member { ..member, policy: [Rule { then: :reject }] } } else { member }
+  })
+
+  expect @switch_to(members) is none
+}
+
+test "asking why doesn't apply a new policy to the member's table ahead of the reload" {
+  var bench = Bench()
+  expect bench.announce(first) is :accepted and bench.is_heard(first)
+  bench.start_rejecting()
+  expect bench.standings(first) == [:eligible(100)]
+  bench.exchange.finish_rescan(edit bench.tx, 9)
+  expect not bench.is_heard(first) and bench.standings(first) == [:rejected]
+}
+
+test "a withheld route doesn't show in which policy explains a block during a reload" {
+  var bench = Bench()
+  for _ in 0..3 {
+    _ = bench.announce(first)
+    bench.withdraw(first)
+  }
+
+  expect bench.announce(first) is :suppressed(_) and not bench.is_heard(first)
+  if each(false, true) {
+    _ = bench.exchange.join(2, "token")
+    secret = offer([2], never_to: [9])
+    _ = bench.exchange.announce(edit bench.tx, 2, samples.block(first), secret, bench.now)
+  }
+
+  bench.start_rejecting()
+  bench.exchange.rejudge(edit bench.tx, 9, bench.exchange.tables.blocks_of(9))
+  expect bench.standings(first) == [:rejected]
 }

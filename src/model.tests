@@ -11,12 +11,13 @@ import ./route { Asn }
 import ./samples
 import ./seats { Ticket }
 import ./setup { Roster }
+import ./tables { Update }
 
 const blocks: List<Str> = ["10.0.0.0/8", "10.1.0.0/16", "11.0.0.0/8", "2001:db8::/32"]
 const max_members = 4
 const tagged_count = max_members + 1  // Tags name the members, and one other network.
 
-// `preference` says the same in code.
+// `ruling` says the same in code.
 const policies: List<Str> = [
   `[]`,
   `[{"through": [7], "then": "reject"}]`,
@@ -209,23 +210,56 @@ fn Model.announce(
   route.retag(announcement, now, damping)
   route.announcement = announcement
   if not route.is_suppressed { return "" }
-  var wait = 1
-  while route.penalty_at(now + wait, damping) > F64(damping.reuse_at) { wait += 1 }
-  "suppressed {block} {wait}\n"
+  "suppressed {block} {route.seconds_until_reuse(now, damping)}\n"
+}
+
+fn ModelRoute.seconds_until_reuse(self, now: Int, damping: Damping) -> Int {
+  var wait = 0
+  while @penalty_at(now + wait, damping) > F64(damping.reuse_at) { wait += 1 }
+  wait
+}
+
+// Returns the preference, or none for a rejection, and the place of the deciding rule.
+fn ruling(policy: Int, block: Str, announcement: Announcement) -> (Int?, Str) {
+  path = announcement.path
+  match policy {
+    1 if path.has(7) => (none, "1")
+    2 if path[0] == 4 => (200, "1")
+    2 if announcement.is_backup => (50, "2")
+    3 if block == "10.1.0.0/16" and path[path.size - 1] <= 2 => (none, "1")
+    else => (100, "none")
+  }
 }
 
 // Returns none if the member may not have the route, or doesn't want it.
 fn Model.preference(self, asn: Int, block: Str, announcement: Announcement) -> Int? {
-  path = announcement.path
-  if path.has(asn) or not announcement.lets_in(asn) { return none }
+  if announcement.path.has(asn) or not announcement.lets_in(asn) { return none }
+  ruling(@members[asn].policy, block, announcement).0
+}
 
-  match @members[asn].policy {
-    1 if path.has(7) => none
-    2 if path[0] == 4 => 200
-    2 if announcement.is_backup => 50
-    3 if block == "10.1.0.0/16" and path[path.size - 1] <= 2 => none
-    else => 100
+// The lines that answer a member's `why`, by one of the policies.
+fn Model.why(self, asn: Int, policy: Int, block: Str) -> List<Text> {
+  var contenders = List<(Int, Int, Text)>(), rejected = List<Text>(), damped = List<Text>()
+  for route in @routes.filter(each => each.block == block).sorted_by(each => each.announcer) {
+    announcement = route.announcement else continue
+    if announcement.path.has(asn) or not announcement.lets_in(asn) { continue }
+    text = "{block} {announcement.public_text()}"
+    match ruling(policy, block, announcement) {
+      (none, rule) => rejected.push("rejected {text} rule:{rule}\n")
+      (some(_), _) if route.is_suppressed =>
+        damped.push("damped {text} seconds:{route.seconds_until_reuse(@now, @damping)}\n")
+      (some(preference), rule) => contenders.push(
+        (-preference, announcement.path.size, "{text} prefer:{preference} rule:{rule}\n")
+      )
+    }
   }
+
+  var lines = List<Text>()
+  for (_, _, text) in contenders.sorted_by(each => (each.0, each.1)) {
+    lines.push(if lines.is_empty() { "chosen {text}" } else { "beaten {text}" })
+  }
+
+  lines + rejected + damped
 }
 
 fn Model.table_of(self, asn: Int) -> Map<Text, Text> {
@@ -279,7 +313,8 @@ type World {
   replayed: Map<Int, Map<Text, Text>> = Map(),
   tickets: Map<Int, Ticket> = Map(),
   departing: Set<Int> = Set(),
-  unscanned: Set<Int> = Set(),  // members whose new policies haven't been applied in full
+  // former policies, until the new ones have been applied in full
+  unscanned: Map<Int, Int> = Map(),
 }
 
 fn roster_of(members: Map<Int, Terms>, damping: Damping) -> Frozen<Roster> {
@@ -374,7 +409,7 @@ fn World.reload(edit self, edit rng: random.Rng, room_size: Int) {
   aftermath = @exchange.aftermath else panic("the reload has begun")
   for asn in @replayed.keys() {
     if members.has(asn) and not revoked.has(Asn(asn)) {
-      if members[asn].policy != earlier[asn].policy { @unscanned.add(asn) }
+      if members[asn].policy != earlier[asn].policy { @unscanned[asn] = earlier[asn].policy }
       continue
     }
 
@@ -424,18 +459,47 @@ fn World.listing(self, asn: Int) -> List<Text> {
   })
 }
 
-// Has a member read the updates for at most `limit` blocks. Each has to change its table.
+// Each update has to change the member's table.
+fn World.replay(edit self, asn: Int, update: Update) {
+  words = protocol.update_line(update).words().map(word => copy word)
+  if words[0] == "withdraw" {
+    expect @replayed[asn].swap_remove(words[1]) is not none
+  } else {
+    route = words[2..].join(" ")
+    expect @replayed[asn].put(words[1], route) != route
+  }
+}
+
+// The route in a reply's `chosen` line.
+fn chosen_in(lines: [Text]) -> Text? {
+  words = (try lines.first_where(line => line.starts_with("chosen "))).words().list()
+  words[2..words.size - 2].join(" ")
+}
+
+// Has a member ask about a block, however far behind it is.
+fn World.ask_why(edit self, asn: Int, name: Str) {
+  block = samples.block(name)
+  was_waiting = @exchange.tables.stale_blocks(Asn(asn)).has(block)
+  answer = @exchange.answer_why(Asn(asn), block, @now)
+  if answer.update is some(update) {
+    expect was_waiting
+    @replay(asn, update)
+  }
+
+  var lines = List<Text>()
+  for at, finding in answer.findings { lines.push(protocol.finding_line(block, finding, at == 0)) }
+  route = @replayed[asn].get(name)
+  expect chosen_in(lines) == route
+
+  current = @model.why(asn, @model.members[asn].policy, name)
+  expect lines
+    == if chosen_in(current) == route { current } else { @model.why(asn, @unscanned[asn], name) }
+}
+
+// Has a member read the updates for at most `limit` blocks.
 fn World.read_updates(edit self, asn: Int, limit: Size) {
   stale = @exchange.tables.stale_blocks(Asn(asn))
-  for update in @exchange.take_updates(Asn(asn), stale.first_items(limit)) {
-    words = protocol.update_line(update).words().map(word => copy word)
-    if words[0] == "withdraw" {
-      expect @replayed[asn].swap_remove(words[1]) is not none
-    } else {
-      route = words[2..].join(" ")
-      expect @replayed[asn].put(words[1], route) != route
-    }
-  }
+  for update in @exchange.take_updates(Asn(asn), stale.first_items(limit)) { @replay(asn, update) }
 
   expect @listing(asn)
     == blocks.filter_map(block => "route {block} {try @replayed[asn].get(block)}\n")
@@ -444,11 +508,12 @@ fn World.read_updates(edit self, asn: Int, limit: Size) {
   }
 }
 
-test "each member's updates add up to the model's table for it" (seed: u64) {
+test "each member's updates add up to the model's table for it, and it's told why" (seed: u64) {
   var rng = random.new(seed)
   damping = dampings[rng.below(dampings.size)]
   room_size = each(6000, 12_000, 1_000_000)
   has_reloads = each(false, true)
+  asks_why = each(false, true)  // Asking takes updates, so members fall further behind without it.
   members =
     Map.of_pairs(List.filled_by(max_members, at => (at + 1, Terms { policy: at, limit: at })))
   var world = World {
@@ -474,6 +539,7 @@ test "each member's updates add up to the model's table for it" (seed: u64) {
       world.replayed[asn] = Map()
     }
 
+    if asks_why and rng.below(3) == 0 { world.ask_why(asn, blocks[rng.below(blocks.size)]) }
     match rng.below(50) {
       0 => world.leave(asn)
       1..=2 => world.pass_time(edit rng)

@@ -1,6 +1,7 @@
 // The lines that members send and receive.
 import addr
 import ./exchange { Outcome }
+import ./explanation { Finding }
 import ./route { AsPath, Asn, Audience, Block, Label, Offer, Route, parse_asn }
 import ./seats { Notice }
 import ./tables { Update }
@@ -51,10 +52,12 @@ fn parse_offer(words: [Str]) -> Offer? {
 pub fn outcome_line(block: Block, outcome: Outcome) -> Text {
   match outcome {
     :accepted => ""
-    :suppressed(wait) => "suppressed {block} {wait.round_up(1s).seconds()}\n"
+    :suppressed(wait) => "suppressed {block} {whole_seconds(wait)}\n"
     :refused(reason) => "refused {block} {reason.name.replace("_", "-")}\n"
   }
 }
+
+fn whole_seconds(wait: Duration) -> Int { wait.round_up(1s).seconds() }
 
 pub fn notice_line(notice: Notice) -> Text {
   match notice {
@@ -70,9 +73,23 @@ pub fn update_line(update: Update) -> Text {
 
 pub fn table_line(block: Block, route: Route) -> Text { route_line("route", block, route) }
 
-fn route_line(verb: Str, block: Block, route: Route) -> Text {
+// The first finding is the member's route, if it's eligible.
+pub fn finding_line(block: Block, finding: Finding, is_first: Bool) -> Text {
+  rule = if finding.rule is some(at) { "rule:{at + 1}" } else { "rule:none" }
+  route = finding.route.value
+  match finding.standing {
+    :eligible(preference) => {
+      verb = if is_first { "chosen" } else { "beaten" }
+      route_line(verb, block, route, " prefer:{preference} {rule}")
+    }
+    :rejected => route_line("rejected", block, route, " {rule}")
+    :damped(wait) => route_line("damped", block, route, " seconds:{whole_seconds(wait)}")
+  }
+}
+
+fn route_line(verb: Str, block: Block, route: Route, ending: Str = "") -> Text {
   var line = "{verb} {block}"
   for asn in route.path { line.add(" {asn}") }
   for label in route.labels { line.add(" label:{label}") }
-  line + "\n"
+  line + ending + "\n"
 }

@@ -88,7 +88,7 @@ pub spec fn Tables.member_of(self, asn: Asn) -> Member? {
   if @feeds.get(asn) is some(feed) { feed.member.value } else { none }
 }
 
-spec fn Tables.is_stale(self, asn: Asn, block: Block) -> Bool {
+pub fn Tables.is_stale(self, asn: Asn, block: Block) -> Bool {
   @feeds.get(asn) is some(feed) and feed.stale.has(block)
 }
 
@@ -495,5 +495,19 @@ pub fn Tables.route_of(self, asn: Asn, block: Block) -> Frozen<Route>? {
     best_route(heard.member.value, block, heard.offers.value)
   } else {
     best_route(feed.judge_of(block).value, block, offers_in(@offers, block))
+  }
+}
+
+// The member's entry in the config, by which to explain its route to a block that isn't stale.
+// That's its current one, unless the route is still one that only its former policy would choose.
+//
+// `judge_of` won't do, since whether a block has been rejudged can depend on a withheld route.
+pub fn Tables.member_to_explain(self, asn: Asn, block: Block) -> Frozen<Member> {
+  feed = @feeds.at(asn)
+  if feed.former is some(former)
+      and @route_of(asn, block) != best_route(feed.member.value, block, offers_in(@offers, block)) {
+    former
+  } else {
+    feed.member
   }
 }
