@@ -2,7 +2,7 @@
 //
 // An announcement or a withdrawal matters to the other members, so it takes effect at once, however
 // much its own member is still to be sent. Only the replies wait their turn. The member can't tell,
-// since its own routes are never in its table.
+// since its own routes are never in its table, or in the reply to a `why`.
 import shared_state
 import server/config
 import server/listener { Connection }
@@ -19,6 +19,7 @@ pub type Reply =
   | notices(List<Notice>)
   | synced
   | listing
+  | explanation(Block)
   | bad_line
   | line_too_long
 
@@ -99,5 +100,6 @@ fn Inbox.obey(edit self, command: Command) {
     )
     :sync => @replies.push(:synced)
     :list_table => @replies.push(:listing)
+    :why(block) => @replies.push(:explanation(block))
   }
 }

@@ -148,6 +148,7 @@ table Request | line: Str               | reply: Str {
   withdrawal  | "withdraw ::/0"         | ""
   sync        | "sync"                  | "synced\n"
   listing     | "table"                 | "end\n"
+  why         | "why 12.0.0.0/8"        | "end\n"
 }
 
 type BurstSize = Int where 0 <= it <= 2000
@@ -1050,5 +1051,146 @@ test "members that act during reloads replay to the tables that the last files g
     expect replay(heard[1] + send("2", "table\n")) == ["{b} 3 7 7", "{c} 1 7"]
     expect replay(heard[2] + send("3", "table\n")) == ["{c} 1 7"]
     expect (heard[3] + receive("4")).ends_with("bye removed\n")
+  })
+}
+
+const five: List<Str> = ["1", "2", "3", "4", "5"]
+
+fn five_members() -> Files {
+  Files(five).with_entry("1", `"may_announce": ["0.0.0.0/0", "::/0"]`)
+}
+
+// Runs a server whose five members have all joined.
+fn with_five_members(files: Files = five_members(), scenario: fn()) {
+  (config_text, tokens) = (files.config_text(), files.tokens_text())
+  written: List<(Str, [u8])> = [("config.json", config_text), ("tokens", tokens)]
+  scenarios.run(main, settings: file_settings, files: written, () => {
+    for member in five { expect join(member) == "" }
+    scenario()
+  })
+}
+
+// Has each of these routes to block B announced, by the first network in its path.
+fn announce_all(routes: [Str]) {
+  for route in routes {
+    send_accepted(route.cut(' ').0, announcement(route))
+    _ = receive("5")  // `sync_all` leaves it out.
+  }
+}
+
+fn suppress(route: Str) {
+  flaps = "{announcement(route)}withdraw {b}\n".repeat(3)
+  expect send(route.cut(' ').0, flaps + announcement(route)).ends_with("suppressed {b} 1800\n")
+  _ = sync_all()
+}
+
+// What member 3 is sent when it asks about a block, apart from the `end`.
+fn why(block: Str = b) -> List<Text> {
+  reply = send("3", "why {block}\n")
+  (reply.strip_suffix("end\n") else panic("the reply was {reply}")).lines().map(line => copy line)
+}
+
+test "why lists the chosen route and those that it beat, after the updates so far" {
+  with_five_members(() => {
+    announce_all(["1 9", "2 8 9", "4 9"])
+    expect why() == [
+      "chosen {b} 1 9 prefer:100 rule:none",
+      "beaten {b} 4 9 prefer:100 rule:none",
+      "beaten {b} 2 8 9 prefer:100 rule:none",
+    ]
+
+    _ = send("1", "withdraw {b}\nsync\n")
+    expect why() == [
+      "announce {b} 4 9",
+      "chosen {b} 4 9 prefer:100 rule:none",
+      "beaten {b} 2 8 9 prefer:100 rule:none",
+    ]
+  })
+}
+
+test "why gives each route's preference, and the rule that decided" {
+  policy = `
+    [
+      {"through": [7], "then": "reject"},
+      {"label": "backup", "then": {"prefer": -5}},
+      {"from": [1, 2], "then": {"prefer": 200}}
+    ]
+    `
+
+  with_five_members(five_members().with_policy("3", policy), () => {
+    announce_all(["1 9 label:paris label:backup", "2 8 9", "4 7 9", "5 9"])
+    expect why() == [
+      "chosen {b} 2 8 9 prefer:200 rule:3",
+      "beaten {b} 5 9 prefer:100 rule:none",
+      "beaten {b} 1 9 label:backup label:paris prefer:-5 rule:2",
+      "rejected {b} 4 7 9 rule:1",
+    ]
+  })
+}
+
+fn is_damped_for_half_an_hour(line: Str) -> Bool {
+  line.strip_prefix("damped {b} 1 seconds:")?.to_int() is some(1795..=1800)
+}
+
+test "why shows a suppressed route until it's withdrawn" {
+  with_five_members(() => {
+    suppress("1")
+    announce_all(["2 8"])
+    expect why() is [chosen, damped]
+      and chosen == "chosen {b} 2 8 prefer:100 rule:none"
+      and is_damped_for_half_an_hour(damped)
+    send_accepted("2", "withdraw {b}\n")
+    expect why() is [damped] and is_damped_for_half_an_hour(damped)
+    send_accepted("1", "withdraw {b}\n")
+    expect why() == []
+  })
+}
+
+test "why follows a new policy, and a route that it rejects is rejected even if it's suppressed" {
+  with_five_members(() => {
+    suppress("1")
+    announce_all(["4", "2 8"])
+    policy = `[{"from": [5], "then": {"prefer": 1}}, {"then": "reject"}]`
+    reload_with(five_members().with_policy("3", policy))
+    expect receive("3") == "withdraw {b}\n"
+    expect why() == ["rejected {b} 1 rule:2", "rejected {b} 2 8 rule:2", "rejected {b} 4 rule:2"]
+  })
+}
+
+test "why is about exactly one block, which is read as in a withdrawal" {
+  with_five_members(() => {
+    send_accepted("1", "announce {b} 1\nannounce 2001:db8::/32 1\n")
+    for block in ["192.0.2.0/25", "192.0.0.0/16", "192.0.2.1"] { expect why(block) == [] }
+    expect why("2001:DB8:0::/32") == ["chosen 2001:db8::/32 1 prefer:100 rule:none"]
+    for line in ["why", "why 192.0.2.1/24", "why {b} {b}"] {
+      expect send_last("3", "{line}\n") == "bye bad-line\n"
+      _ = join("3")
+    }
+  })
+}
+
+test "why shows no route that's withheld, has the asker in its path, or was refused" {
+  is_suppressed = each(false, true)
+  with_five_members(() => {
+    for route in ["1 not:3", "2 only:4", "3", "4 3"] {
+      if is_suppressed { suppress(route) } else { announce_all([route]) }
+    }
+
+    _ = send("5", announcement("5") + announcement("6"))
+    _ = sync_all()
+    expect why() == []
+    reload_with(five_members().with_policy("3", `[{"then": "reject"}]`))
+    expect why() == []
+  })
+}
+
+test "a member that's behind is told why after all of its updates, by the routes as they then are" {
+  with_five_members(() => {
+    announce_all(["4 8"])
+    updates = fill_first_members_socket()
+    var heard = send_and_read_once("1", "why {b}\n")
+    _ = send("4", announcement("4 9"))
+    heard.add(receive("1"))
+    expect heard == updates + "announce {b} 4 9\nchosen {b} 4 9 prefer:100 rule:none\nend\n"
   })
 }

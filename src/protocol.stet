@@ -8,7 +8,7 @@ import ./tables { Update }
 
 pub const max_line_size = 4096
 
-pub type Command = announce(Block, Offer) | withdraw(Block) | sync | list_table
+pub type Command = announce(Block, Offer) | withdraw(Block) | sync | list_table | why(Block)
 
 // Returns the token in a session's first line.
 pub fn parse_hello(line: [u8]) -> Text? {
@@ -23,6 +23,7 @@ pub fn parse_command(line: [u8]) -> Command? {
     ["withdraw", block] => :withdraw(try addr.parse_net(block))
     ["sync"] => :sync
     ["table"] => :list_table
+    ["why", block] => :why(try addr.parse_net(block))
     else => none
   }
 }

@@ -10,6 +10,7 @@ test "an announcement has a block, a path and then tags" {
 
 test "a block is the same however it's spelled" {
   expect parse_command("withdraw 2001:DB8:0::/32") == :withdraw(samples.block("2001:db8::/32"))
+  expect parse_command("why 2001:DB8:0::/32") == :why(samples.block("2001:db8::/32"))
 }
 
 test "a line with any mistake isn't a command" {
@@ -32,6 +33,9 @@ test "a line with any mistake isn't a command" {
     "withdraw",
     "withdraw 192.0.2.0/24 1",
     "sync now",
+    "why",
+    "why 192.0.2.1/24",
+    "why 192.0.2.0/24 1",
   )
 
   expect parse_command(line) is none

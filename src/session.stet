@@ -113,6 +113,12 @@ fn Session.run(edit self, edit connection: listener.Connection) {
           @link.write(edit connection, "end\n")
           @link.flush(edit connection)
         }
+        :explanation(block) => {
+          @catch_up(edit connection)
+          @explain(edit connection, block)
+          @link.write(edit connection, "end\n")
+          @link.flush(edit connection)
+        }
         :bad_line => return @say_goodbye(edit connection, "bad-line")
         :line_too_long => return @say_goodbye(edit connection, "line-too-long")
       }
@@ -143,6 +149,19 @@ fn Session.list_table(edit self, edit connection: listener.Connection) {
 
     // A flush here would show where a batch ends, and so how many of its blocks were withheld.
     @link.pause(edit connection)
+  }
+}
+
+fn Session.explain(edit self, edit connection: listener.Connection, block: Block) {
+  ticket = @ticket
+  answer = shared_state.change(Shared, (state, _) => {
+    state.seats.check(ticket)
+    state.answer_why(ticket.asn, block, Clock.monotonic())
+  })
+
+  if answer.update is some(update) { @link.write(edit connection, protocol.update_line(update)) }
+  for at, finding in answer.findings {
+    @link.write(edit connection, protocol.finding_line(block, finding, is_first: at == 0))
   }
 }
 
