@@ -16,7 +16,7 @@ pub spec fn is_allowed(offer: Offer, member: Member, block: Block) -> Bool {
     and judge(member.policy, block, offer.route.value) is not :reject
 }
 
-spec fn is_better(a: Route, b: Route, member: Member, block: Block) -> Bool {
+pub spec fn is_better(a: Route, b: Route, member: Member, block: Block) -> Bool {
   :prefer(for_a) = judge(member.policy, block, a) else return false
   :prefer(for_b) = judge(member.policy, block, b) else return true
   if for_a != for_b { return for_a > for_b }

@@ -7,12 +7,15 @@ import tasks
 import ./agenda { Agenda, Appointment }
 import ./choice { is_withheld }
 import ./damping { Penalty, Retagging }
-import ./explanation { Announced, Finding, explain }
+import ./explanation {
+  Announced, Finding, chosen_route, explain, explains_the_choice, has_no_announcer_twice,
+  may_be_shown, withheld_routes_are_unexplained,
+}
 import ./room { Room, bytes_per_stale_block, spares_others }
 import ./route { Asn, Block, Offer }
 import ./seats { Notice, Seats, Ticket }
 import ./setup { Roster }
-import ./tables { Tables, Update }
+import ./tables { Tables, Update, look_alike, policies_to_explain_are_the_same }
 
 // Long work is done in changes of this many blocks, so that other sessions can run in between.
 pub const batch_size = 500

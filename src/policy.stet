@@ -72,5 +72,7 @@ pub fn judge(policy: [Rule], block: Block, route: Route) -> Verdict {
 
 // The index of the first rule that matches.
 pub fn deciding_rule(policy: [Rule], block: Block, route: Route) -> Int? {
+  claim result == policy.find_where(rule => meets_conditions(rule, block, route))
+
   policy.find_where(rule => rule.matches(block, route))
 }

@@ -6,9 +6,10 @@
 // table are then the same in both. Add a proof here for each new way to change or read them.
 part of tables
 
-spec fn look_alike(a: Tables, b: Tables, asn: Asn) -> Bool {
+pub spec fn look_alike(a: Tables, b: Tables, asn: Asn) -> Bool {
   have_same_offers_for(a, b, asn)
     and a.member_of(asn) == b.member_of(asn)
+    and a.former_of(asn) == b.former_of(asn)
     and a.sent_to(asn) == b.sent_to(asn)
     and every block: Block { a.is_stale(asn, block) == b.is_stale(asn, block) }
 }
@@ -229,4 +230,12 @@ pub fn listings_are_the_same(a: Tables, b: Tables, asn: Asn, block: Block) -> Bo
   in_b = b.blocks_of(asn).filter(each => b.route_of(asn, each) is not none)
   proof one_address_order(in_a, in_b)
   in_a == in_b and a.route_of(asn, block) == b.route_of(asn, block)
+}
+
+// A `why` is judged by the same policy, even during a reload. explaining.stet goes on from here.
+pub proof fn policies_to_explain_are_the_same(a: Tables, b: Tables, asn: Asn, block: Block) {
+  require look_alike(a, b, asn) and a.has_feed(asn) and not a.is_stale(asn, block)
+  claim a.member_to_explain(asn, block) == b.member_to_explain(asn, block)
+
+  are_up_to_date_alike(a, b, asn, block)
 }

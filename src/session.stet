@@ -55,7 +55,7 @@ pub fn handle_connection(edit connection: listener.Connection) {
     any sign_in returned signed_in { signed_in?.asn == announcer }
   }
 
-  // It joins as that member too, and is given only that member's updates and table.
+  // It joins as that member too, and is given only that member's updates, table and explanations.
   claim before Exchange.join(asn: joiner) {
     any sign_in returned signed_in { signed_in?.asn == joiner }
   }
@@ -65,6 +65,10 @@ pub fn handle_connection(edit connection: listener.Connection) {
   }
 
   claim before Tables.route_of(asn: reader) {
+    any sign_in returned signed_in { signed_in?.asn == reader }
+  }
+
+  claim before Exchange.answer_why(asn: reader) {
     any sign_in returned signed_in { signed_in?.asn == reader }
   }
 

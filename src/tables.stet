@@ -84,11 +84,15 @@ pub spec fn Tables.has_offer(self, block: Block, offer: Offer) -> Bool {
   offers_in(@offers, block).has(offer)
 }
 
+pub spec fn Tables.offers_for(self, block: Block) -> [Offer] { offers_in(@offers, block) }
+
 pub spec fn Tables.member_of(self, asn: Asn) -> Member? {
   if @feeds.get(asn) is some(feed) { feed.member.value } else { none }
 }
 
-pub fn Tables.is_stale(self, asn: Asn, block: Block) -> Bool {
+spec fn Tables.former_of(self, asn: Asn) -> Frozen<Member>? { @feeds.get(asn)?.former }
+
+pub spec fn Tables.is_stale(self, asn: Asn, block: Block) -> Bool {
   @feeds.get(asn) is some(feed) and feed.stale.has(block)
 }
 
@@ -97,7 +101,7 @@ spec fn have_same_feeds(a: Tables, b: Tables) -> Bool {
   every asn: Asn {
     a.member_of(asn) == b.member_of(asn)
       and a.sent_to(asn) == b.sent_to(asn)
-      and a.needs_rescan(asn) == b.needs_rescan(asn)
+      and a.former_of(asn) == b.former_of(asn)
   }
 }
 
@@ -411,6 +415,10 @@ fn Tables.mark_stale(edit self, block: Block, current: Offers, replaced: Offer?,
 
 pub fn Tables.has_stale_blocks(self, asn: Asn) -> Bool { not @feeds.at(asn).stale.is_empty() }
 
+pub fn Tables.has_stale_block(self, asn: Asn, block: Block) -> Bool {
+  @feeds.at(asn).stale.has(block)
+}
+
 // The blocks for which a member may be due an update.
 pub fn Tables.stale_blocks(self, asn: Asn) -> List<Block> {
   // For every other block, the member's updates already add up to its best route.
@@ -501,13 +509,21 @@ pub fn Tables.route_of(self, asn: Asn, block: Block) -> Frozen<Route>? {
 // The member's entry in the config, by which to explain its route to a block that isn't stale.
 // That's its current one, unless the route is still one that only its former policy would choose.
 //
-// `judge_of` won't do, since whether a block has been rejudged can depend on a withheld route.
+// `judge_of` alone won't do, since whether a block has been rejudged can depend on a withheld
+// route.
 pub fn Tables.member_to_explain(self, asn: Asn, block: Block) -> Frozen<Member> {
+  claim result.asn == asn
+  claim @needs_rescan(asn) or @member_of(asn) == result.value
+  claim @is_stale(asn, block)
+    or @route_of(asn, block) == best_route(result.value, block, @offers_for(block))
+
   feed = @feeds.at(asn)
-  if feed.former is some(former)
-      and @route_of(asn, block) != best_route(feed.member.value, block, offers_in(@offers, block)) {
-    former
-  } else {
+  if feed.former is none { return feed.member }
+  judge = feed.judge_of(block)
+  offers = offers_in(@offers, block)
+  if best_route(judge.value, block, offers) == best_route(feed.member.value, block, offers) {
     feed.member
+  } else {
+    judge
   }
 }
