@@ -1,5 +1,5 @@
 // Explains one member's route to one block, by what became of each route that it may hear of.
-import ./choice { best_route, has_one_from_each, is_better, is_withheld }
+import ./choice { best_route, has_one_from_each, is_allowed, is_better, is_withheld }
 import ./member { Member }
 import ./policy { deciding_rule, judge }
 import ./route { Asn, Block, Offer, Route }
@@ -134,6 +134,31 @@ pub proof fn explains_the_choice(
   require has_one_from_each(in_use)
   require every offer: Offer { in_use.has(offer) == routes.has(Announced { offer }) }
   claim chosen_route(explain(member, block, routes, now)) == best_route(member, block, in_use)
+
+  // Without these steps, the proof needs the longer search.
+  findings = explain(member, block, routes, now)
+  prove every finding in findings {
+    if finding.standing is :eligible(_) {
+      any offer in in_use {
+        offer.route == finding.route and is_allowed(offer, member, block)
+      }
+    }
+  }
+
+  prove every offer in in_use {
+    if is_allowed(offer, member, block) {
+      any finding in findings {
+        finding.route == offer.route and finding.standing is :eligible(_)
+      }
+    }
+  }
+
+  prove every finding in findings {
+    if finding.standing is :eligible(_) {
+      chosen_route(findings) is some(chosen)
+        and not is_better(finding.route.value, chosen.value, member, block)
+    }
+  }
 }
 
 pub spec fn has_no_announcer_twice(routes: [Announced]) -> Bool {
