@@ -403,7 +403,7 @@ pub fn Exchange.announce(
   earlier = @entry(asn, block)
   change = earlier.retagging(offer, asn)
   penalty = @roster.damping.after_announcement(earlier.penalty_as_of(now), change, now)
-  @store(edit tx, asn, block, Entry { ..earlier, offer, penalty })
+  @store(edit tx, asn, block, Entry { ..earlier, offer, penalty }, now)
   if penalty?.suppressed_until is some(end) { :suppressed(end - now) } else { :accepted }
 }
 
@@ -461,7 +461,7 @@ pub fn Exchange.withdraw(edit self, edit tx: Tx, asn: Asn, block: Block, now: Mo
     @roster.damping.penalize(earlier.penalty, :withdrawal, now)
   }
 
-  @store(edit tx, asn, block, Entry { ..earlier, offer: none, penalty })
+  @store(edit tx, asn, block, Entry { ..earlier, offer: none, penalty }, now)
 }
 
 pub fn Exchange.has_due_review(self, now: MonotonicTime) -> Bool {
@@ -505,7 +505,7 @@ fn Exchange.carry_out(
   (asn, block) = review.item
   entry = @entry(asn, block)
   if entry.review_at != review.due { return }  // An earlier review has replaced this one.
-  @store(edit tx, asn, block, Entry { offer: entry.offer, penalty: entry.penalty_as_of(now) })
+  @store(edit tx, asn, block, Entry { offer: entry.offer, penalty: entry.penalty_as_of(now) }, now)
 }
 
 // Once the reviews that are due have been done, each announced route is in use, unless it has more
@@ -540,12 +540,20 @@ fn entry_in(announcers: Table<Asn, Announcer>, asn: Asn, block: Block) -> Entry 
 
 // Every change of an entry goes through here, which keeps the tables, the reviews and the room in
 // step.
-fn Exchange.store(edit self, edit tx: Tx, asn: Asn, block: Block, take entry: Entry) {
+fn Exchange.store(
+  edit self,
+  edit tx: Tx,
+  asn: Asn,
+  block: Block,
+  take entry: Entry,
+  now: MonotonicTime,
+) {
   proved require if entry.offer is some(offer) { offer.route.path[0] == asn }
   proved require entry.offer is none or @tables.has_feed(asn) or @departing.has(asn)
   proved require entry.review_at is none or entry.review_at == @entry(asn, block).review_at
   claim if @entry(asn, block).review_at is some(due) {
     (old entry).review_at == due
+      or now < due
       or ((old entry).penalty is some(penalty) and due == penalty.next_deadline())
   }
 
@@ -564,7 +572,7 @@ fn Exchange.store(edit self, edit tx: Tx, asn: Asn, block: Block, take entry: En
 
   // A review that comes too soon schedules the next, so a flap seldom has to add one.
   if entry.penalty is some(penalty) {
-    deadline = penalty.next_deadline()
+    deadline = @roster.damping.next_review(penalty, now)
     if entry.review_at is not some(due) or deadline < due {
       entry.review_at = deadline
       @reviews.add(Appointment { due: deadline, item: (asn, block) })

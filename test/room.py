@@ -46,8 +46,8 @@ class Exchange:
 
 
 @contextlib.contextmanager
-def small_exchange(count=4, **config):
-    with server(count, {"STET_MEMORY": "64M"}, **config):
+def small_exchange(count=4, megabytes=64, **config):
+    with server(count, {"STET_MEMORY": f"{megabytes}M"}, **config):
         yield Exchange(count)
 
 
@@ -120,10 +120,10 @@ BULKS = {
 }
 
 
-def last_members_part(count, greed, bulk):
+def last_members_part(count, greed, bulk, megabytes=64):
     """However all the others take room, the last member has nearly all that README.md promises."""
-    part = 0.7 * (64 << 20) / 4 / count
-    with small_exchange(count) as exchange:
+    part = 0.7 * (megabytes << 20) / 4 / count
+    with small_exchange(count, megabytes) as exchange:
         for asn in range(1, count):
             GREEDS[greed](exchange, asn, f"{asn}{BULKS[bulk]}")
         names = exchange.new_blocks(int(0.9 * part / (730 + 128 * count)))
@@ -175,3 +175,6 @@ if __name__ == "__main__":
     for greed in ("leaves_penalties", "narrows_routes", "reconnects"):
         for bulk in ("nothing", "a long label"):
             timed(last_members_part, 4, greed, bulk)
+    # At these sizes, the tables that hold the suppressed routes have just doubled.
+    for megabytes in (60, 70):
+        timed(last_members_part, 4, "narrows_routes", "nothing", megabytes)
