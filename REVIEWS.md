@@ -86,3 +86,89 @@ README.md gives each of these. I tried them, and they could hurt a member.
 - A million routes, with a join, `table`, `why`, a reload, a reconnection, and one member that keeps
   asking for `table`. Filling and emptying the room ten times.
 - Wrong tokens, a second session, and a member that closes or half closes while another's routes churn.
+
+## 2027-01-07, second review, at c93b9ea
+
+I looked where the first review didn't, again on the built server, and found two more bugs. The code
+hasn't changed since that review. The members are as above, `hold_seconds` is 600, and there's no
+memory limit unless one is given.
+
+### Bugs, worst first
+
+**1. When many members connect and announce the same blocks, as after a restart, the server takes
+minutes, and a member can keep a withheld route for all that time.**
+
+Input: members 1 to 302.
+1. Member 302 connects, and announces `203.0.113.0/24 302`.
+2. Members 1 to 301 connect. Member 301 reads that route, and from then on only reads.
+3. Straight away, members 1 to 300 each send `announce BLOCK ASN 65000` for the same 300 /24s, and
+   then `sync`. They send at the same time, and read as fast as they can.
+4. Five seconds later, member 302 sends `announce 203.0.113.0/24 302 not:301`.
+
+Right answer: member 301 is sent `withdraw 203.0.113.0/24` at once (rule 8), and announcements take
+effect when they arrive (NOTES.md). If everyone waits for 15 seconds before step 3, the withdrawal
+takes at most 0.2 seconds, and the last `synced` comes after 31 to 56 seconds.
+
+What it did: **the last `synced` took 240 to 264 seconds**, in five runs. In half of the runs with
+200 or 300 announcers, member 301 also got its withdrawal only when all that was over: **after 248
+seconds** with 300, and after 62 to 69 with 200. In the rest it came at once. In some runs, including
+the one of 248 seconds, each announcer also added one block of its own.
+
+| Announcers | Shared blocks | Last `synced` | The same, after the wait | Longest wait for the withdrawal |
+|-|-|-|-|-|
+| 200 | 300 | 67 to 80 s | 12 s | 69 s |
+| 100 | 2,000 | 68 s | 21 s | 61 s |
+| 50 | 20,000 | 91 s | 49 s | 3 s |
+
+Policies make it worse. With 100 announcers of 1,000 blocks, it took 31 seconds with no policy, 79 with
+ten `through` rules each, and over five minutes with fifty.
+
+The server library may hold off new callers. I count this all the same, since these members had been
+welcomed and sent routes, and nothing told them or the operator that their tables were out of date.
+
+**2. When an announcer leaves, the routes that it withheld from a member show in that member's lines,**
+well enough to count them.
+
+Input: member 1 announces `192.0.2.0/24 1`, then 5,000 other blocks with `not:2`, and then
+`198.51.100.0/24 1`. Members 1 and 2 sync, and member 1 closes its connection.
+
+Right answer: member 2 gets what it gets without the 5,000, which is `withdraw 192.0.2.0/24` and then
+`withdraw 198.51.100.0/24`. A withheld route "doesn't show in the lines that I'm sent, or in their
+order" (rule 2).
+
+What it did: it sent the two in the opposite order. Each order was the same in five runs of five.
+
+Other forms:
+- **The order gives the number.** Member 1 announces blocks in address order: 5,000 that member 2 may
+  hear of, each followed by K with `not:2`. It then leaves. Member 2's withdrawals come in ascending
+  runs, whose lengths had a greatest common divisor of exactly 500 / (K + 1), for K of 0, 1, 4, 9 and
+  19. So member 2 can work out how many routes were kept from it, without using a clock.
+- **The lines differ too.** Member 1 announces `192.0.2.0/24 1`, and member 2 `192.0.2.0/24 2 9`. A
+  reload removes both, and member 3 gets just `withdraw 192.0.2.0/24`. If member 2 had gone on to announce
+  5,000 blocks with `not:3`, member 3 first gets `announce 192.0.2.0/24 2 9`. That's three runs each.
+
+README.md's proof of this is about one change at a time, and it doesn't say that it leaves out how a
+departure's changes are grouped.
+
+### Known gaps, for the owner to decide
+
+NOTES.md gives the first two.
+- **A member that's owed over 10,000 replies can't withhold a route.** Member 2 had 400,000 updates
+  unread, and sent 25,000 lines that were refused, and then a `not:3`. Member 3 kept that route for 59
+  seconds, until member 2 was disconnected.
+- **A member with no routes can be refused as `too-many-blocks`.** With `max_blocks` 100, member 1
+  announced and withdrew 100 blocks, and its next block was refused. By the default damping that lasts
+  about 50 minutes, and nothing says when to try again. A member that renumbers would meet this.
+- **`sha256:HEX` in TOKENS is taken as the token itself,** with no warning. The real token then gets
+  `bye bad-token`, and the hash signs in. README.md offers hashes only for the tokens file.
+
+### What I tried, and found nothing wrong with
+- Reloading files that were replaced by a rename, or reached through a link or a linked folder that was
+  switched. Sixty reloads of a 100,000-block policy for a member that wasn't reading, at 128M.
+- 19 odd tokens files and TOKENS values, 26 odd policy rules, and 19 odd announcements.
+- A member that floods the server with lines while its own socket is full.
+- Filling the room at 64M with repeated labels and tags, long paths and long labels. Twelve members
+  filling and leaving it in turn. A full server whose members all stall in `table`, through
+  withdrawals and a reload.
+- 500,000 IPv6 blocks in each of three patterns. Thirty members joining a million routes at once, and
+  then a shutdown.
