@@ -1,0 +1,111 @@
+#!/usr/bin/env python3
+"""Has members that keep reading do things at random to a small built server.
+
+Whatever they do, a route that fits by README.md's sizes isn't refused, and they can all leave.
+"""
+import collections
+import random
+import sys
+
+sys.dont_write_bytecode = True
+from members import Member, server, timed
+from reloads import hang_up
+from room import BULKS, Exchange
+
+# The server's room is a little less than README.md's 70%, by what it takes to start.
+DOUBT = 300_000
+
+
+class CountedExchange(Exchange):
+    """Counts the room as README.md does."""
+
+    def __init__(self, count, megabytes):
+        super().__init__(count)
+        room = 0.7 * (megabytes << 20)
+        self.common, self.part = 0.75 * room - DOUBT, room / 4 / count - DOUBT
+        self.held, self.taken, self.sizes = 0, collections.Counter(), collections.Counter()
+        self.routes = {asn: {} for asn in self.members}
+
+    def size(self, route):
+        size = 128 * len(self.members)
+        if route is None:
+            return size + 480
+        labels = [word[len("label:") :] for word in route.split() if word.startswith("label:")]
+        size += 730 + 6 * (len(route.split()) - len(labels))
+        return size + sum(48 + len(label) * 3 // 2 for label in labels)
+
+    def record(self, asn, name, size):
+        growth = size - self.sizes[asn, name]
+        self.sizes[asn, name] = size
+        self.held += growth
+        self.taken[asn] += growth
+        if self.held <= self.common:
+            self.taken.clear()
+
+    def record_withdrawal(self, asn, name):
+        if self.routes[asn].pop(name, None):
+            self.record(asn, name, self.size(None))
+
+    def offer(self, asn, names, route):
+        """Returns whether any of them was kept."""
+        size, has_kept = self.size(route), False
+        for start in range(0, len(names), 200):
+            batch = names[start : start + 200]
+            refused = self.announce(asn, batch, route)
+            for name in batch:
+                if name in refused:
+                    growth = size - self.sizes[asn, name]
+                    assert self.held + growth > self.common, "it fits in the common room"
+                    assert growth > max(self.part - self.taken[asn], 0), "it fits in the part"
+                    self.record_withdrawal(asn, name)
+                else:
+                    self.routes[asn][name], has_kept = route, True
+                    self.record(asn, name, size)
+        return has_kept
+
+    def offer_again(self, asn, change):
+        by_route = collections.defaultdict(list)
+        for name, route in self.routes[asn].items():
+            by_route[route].append(name)
+        for route, names in by_route.items():
+            self.offer(asn, names, change(route))
+
+
+def some_route(rng, asn):
+    return f"{asn}{rng.choice(list(BULKS.values()))}"
+
+
+def fills(exchange, rng, asn):
+    route = some_route(rng, asn)
+    while exchange.offer(asn, exchange.new_blocks(200), route):
+        pass
+
+
+def repeats(exchange, rng, asn):
+    exchange.offer_again(asn, lambda route: route)
+
+
+STEPS = (fills, repeats)
+
+
+def drawn_steps(seed):
+    rng = random.Random(seed)
+    count, megabytes = rng.randint(2, 5), rng.randint(48, 80)
+    with server(count, {"STET_MEMORY": f"{megabytes}M"}, hold_seconds=600) as process:
+        exchange = CountedExchange(count, megabytes)
+        busiest = rng.randint(1, count)
+        fills(exchange, rng, busiest)
+        for _ in range(6):
+            rng.choice(STEPS)(exchange, rng, rng.choice((busiest, rng.randint(1, count))))
+        for asn in exchange.members:
+            fills(exchange, rng, asn)
+        for asn in range(2, count + 1):
+            exchange.members[asn].close()
+        exchange.members[1].read_until_empty()
+        Member(2).sync()
+        assert hang_up(process) == "reloaded"
+
+
+if __name__ == "__main__":
+    for seed in range(12):
+        timed(drawn_steps, seed)
