@@ -1,9 +1,7 @@
 # Notes
 
 ## Open questions
-- **Should `why` list a route that's withheld from the asker, or whose path contains it?** The ticket
-  asks for a line for each announced route, but rules 1 and 2 forbid those, and they outrank it. So
-  such a route has no line, even if it's rejected or suppressed, and nor has the asker's own.
+None.
 
 ## Rules that must always hold
 1. I'm never sent a path that already contains my network.
@@ -14,7 +12,8 @@
    the second best.
 4. Across any reloads, replaying the updates that I was sent gives exactly my table, by my current
    policy, and each of them changes it.
-5. A route that was withdrawn, or whose announcer has gone, doesn't stay in my table.
+5. A route that was withdrawn, or whose announcer has gone, doesn't stay in my table. Whatever other
+   members send, withdrawing, withholding, leaving and joining keep working.
 6. A route that keeps vanishing and returning, by withdrawals or by tags, is kept from me, and comes
    back by itself once it has settled. One flap never suppresses a route.
 7. Nobody else can announce or withdraw routes in my name.
@@ -31,6 +30,7 @@
 
 ## Other rules
 - With a million routes, each join and each `table` holds every session up for up to about a second.
+- Repeating a route takes no more room, however often it's done.
 - A penalty belongs to one announcer's route to one block. It outlasts the session, and a route that
   goes with its session, or is replaced by a refused one, is penalized as if it were withdrawn.
 - Withdrawing a route that was just narrowed is a second flap. A suppressed route's flaps count too.
@@ -75,6 +75,8 @@
 - A reload that swaps one member for another counts as adding one.
 - What a member has used of its part is counted again at a reload's new sizes. If that's more than
   the new part, it has none left, but can still use again what it frees.
+- `why` has no line for a route that's withheld from the asker, or whose path contains it, even if
+  that's rejected or suppressed.
 - While a reload is under way, `why` judges by the asker's new policy, unless that would choose another
   route than the one that the asker still has. Then the whole reply is by its former policy.
 - A suppressed route whose time has come is `damped` with `seconds:0`, until it returns.

@@ -564,6 +564,9 @@ fn Exchange.store(
     <= (old self).block_count(asn) + if (old self).entry(asn, block).is_empty() { 1 } else { 0 }
 
   earlier = @entry(asn, block)
+
+  // An equal offer is a second copy, and the tables would go on holding the first.
+  if entry.offer == earlier.offer { entry.offer = earlier.offer }
   @room.record(asn, entry.cost(@room) - earlier.cost(@room), entry.blocks() - earlier.blocks())
   if entry.usable_offer() != earlier.usable_offer() {
     @tables.set_offer(asn, block, entry.usable_offer())
