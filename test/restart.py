@@ -1,0 +1,68 @@
+#!/usr/bin/env python3
+"""Has all the members of the built server connect and announce at once, as after a restart."""
+import os
+import sys
+import time
+from concurrent.futures import ThreadPoolExecutor
+
+sys.dont_write_bytecode = True
+from members import Member, block, server, timed
+
+B = "203.0.113.0/24"
+
+
+def announce_at_once(members, routes_of):
+    """Every member reads while it sends. Returns the replies, once they've all had `synced`."""
+
+    def read_replies(member):
+        member.socket.settimeout(300)
+        return [words for words in iter(member.read, ["synced"]) if words]
+
+    lines = {asn: [f"announce {route}" for route in routes_of(asn)] + ["sync"] for asn in members}
+    with ThreadPoolExecutor(2 * len(members)) as pool:
+        replies = pool.map(read_replies, members.values())
+        list(pool.map(lambda asn: members[asn].send(lines[asn]), members))
+        return [words for each in replies for words in each]
+
+
+def busy_seconds(process):
+    with open(f"/proc/{process.pid}/stat") as stat:
+        return sum(map(int, stat.read().split()[13:15])) / os.sysconf("SC_CLK_TCK")
+
+
+def seconds_after_a_restart(count, pause, withhold_after):
+    """Returns how long the last `synced` takes, and how long a newly withheld route takes to go.
+
+    The first is the server's own time, so that it doesn't depend on what else is running.
+    """
+    with server(count + 2, hold_seconds=600) as process, ThreadPoolExecutor() as pool:
+        owner = Member(count + 2)
+        owner.send([f"announce {B} {count + 2}"])
+        members = {asn: Member(asn) for asn in range(1, count + 1)}
+        bystander = Member(count + 1)
+        bystander.read()
+        time.sleep(pause)
+
+        def withhold():
+            time.sleep(withhold_after)
+            sent_at = time.monotonic()
+            owner.send([f"announce {B} {count + 2} not:{count + 1}"])
+            while B in bystander.table:
+                bystander.read()
+            return time.monotonic() - sent_at
+
+        withholding = pool.submit(withhold)
+        names = [block(i) for i in range(300)]
+        assert not announce_at_once(members, lambda asn: (f"{name} {asn} 65000" for name in names))
+        return busy_seconds(process), withholding.result()
+
+
+def new_members_are_served_promptly(count, withhold_after):
+    settled, _ = seconds_after_a_restart(count, 15, withhold_after)
+    new, withdrawal = seconds_after_a_restart(count, 0, withhold_after)
+    print(f"{settled=:.1f} {new=:.1f} {withdrawal=:.1f}")
+    assert withdrawal < 2 and new < 1.7 * settled
+
+
+if __name__ == "__main__":
+    timed(new_members_are_served_promptly, 100, 1)
