@@ -30,6 +30,7 @@ None.
 
 ## Other rules
 - With a million routes, each join and each `table` holds every session up for up to about a second.
+- A member that has just been welcomed is served as promptly as any other.
 - Repeating a route takes no more room, however often it's done.
 - A penalty belongs to one announcer's route to one block. It outlasts the session, and a route that
   goes with its session, or is replaced by a refused one, is penalized as if it were withdrawn.

@@ -16,6 +16,9 @@ import ./tables { Tables }
 pub const options: listener.Options = listener.Options {
   files_per_connection: 0,
   shutdown_timeout: 4s,
+  // The listener counts a session as a new caller for some seconds after its welcome, and would
+  // have the busy ones run one after another while their members' changes wait.
+  queues_new_callers: false,
 }
 
 // How long the whole hello may take. After that, the hold time applies.
