@@ -1,4 +1,7 @@
+import random
+import ./route { Offer }
 import ./samples
+import ./tables { Update }
 
 // Has a member join, announce this many routes and leave.
 fn come_and_go(asn: Asn, route_count: Size) {
@@ -31,4 +34,61 @@ test "departures share upkeep's time, whatever their sizes and their order"
   for at, count in route_counts { come_and_go(Asn(at + 1), count) }
   always(() => is_fair(route_counts), () => { _ = tasks.within(10s, run) })
   expect departing_members().is_empty()
+}
+
+fn has_updates() -> Bool {
+  shared_state.read(Shared, state => state.tables.has_stale_blocks(2))
+}
+
+fn take_updates() -> List<Update> {
+  shared_state.change(Shared, (state, _) => state.take_updates(2, state.tables.stale_blocks(2)))
+}
+
+// Returns the updates that member 2 gets while upkeep runs, if it takes each as soon as it can.
+fn updates_during_upkeep(time: Duration) -> List<Update> {
+  _ = take_updates()
+  var updates = List<Update>()
+  _ = tasks.within(
+    time,
+    () => tasks.cancel_when(() => {
+      while exchange.offers_changed.wait_until(forever, has_updates) { updates += take_updates() }
+    }, run),
+  )
+
+  updates
+}
+
+fn updates_for_departure(routes: [(Block, Offer)]) -> List<Update> {
+  with Shared = three_members() {
+    ticket = shared_state.change(Shared, (state, tx) => {
+      _ = state.join(2, "token")
+      :joined(ticket) = state.join(1, "token") else panic("it's the first session")
+      for (block, offer) in routes {
+        expect state.announce(edit tx, 1, block, offer, Clock.monotonic()) is :accepted
+      }
+
+      ticket
+    })
+
+    shared_state.change(Shared, (state, tx) => state.end_session(edit tx, ticket))
+    updates_during_upkeep(10s)
+  }
+}
+
+// Returns over a batch of member 1's routes in any order, and those few that member 2 may hear of.
+fn draw_routes(seed: u64) -> (List<(Block, Offer)>, List<(Block, Offer)>) {
+  var rng = random.new(seed)
+  var routes = List.filled_by(Size(batch_size + 1 + rng.below(batch_size)), i => {
+    never_to: List<Asn> = if rng.below(20) == 0 { [] } else { [2] }
+    (samples.block("10.{i / 256}.{i % 256}.0/24"), samples.offer([1], never_to: never_to))
+  })
+
+  rng.shuffle(edit routes)
+  (routes, routes.filter(((_, offer)) => offer.audience.includes(2)))
+}
+
+test "a departure's updates are the same with and without withheld routes" (seed: u64) {
+  (routes, visible) = draw_routes(seed)
+  updates = updates_for_departure(routes)
+  expect updates.size == visible.size and updates == updates_for_departure(visible)
 }
