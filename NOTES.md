@@ -7,7 +7,8 @@ None.
 1. I'm never sent a path that already contains my network.
 2. I'm never sent a route that its announcer withheld from me, and it doesn't show in the lines
    that I'm sent, or in their order. It may show through timing, `server-full`, or a penalty that it
-   earned while withheld, and in no other way.
+   earned while withheld, and in no other way. That holds when its announcer leaves or is removed too.
+   Where a departure overlaps another, or other changes, how they interleave counts as timing.
 3. I get the best route that I'm allowed, by my own policy. Hiding the best one from me never hides
    the second best.
 4. Across any reloads, replaying the updates that I was sent gives exactly my table, by my current

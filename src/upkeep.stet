@@ -2,7 +2,7 @@
 import shared_state
 import tasks
 import ./exchange { Shared, batch_size, departures_changed }
-import ./route { Asn, Block }
+import ./route { Asn, Block, in_address_order }
 
 const interval = 1s
 
@@ -31,12 +31,16 @@ fn review_penalties() {
 
 // Departing members take turns, so that a small one doesn't wait for a large one. None can join
 // while it's departing, so it announces nothing between its turns.
+//
+// Routes go in address order, as sessions send them. Otherwise a member could see where each batch
+// ends, and so how many of its routes were withheld.
 fn clear_departures() {
   _ = departures_changed.wait_until(forever, () => not departing_members().is_empty())
-  var blocks_left = Map<Asn, List<Block>>()
+  var blocks_left = Map<Asn, List<Block>>()  // with the next at the end
   while not departing_members().is_empty() {
     for asn in departing_members() {
-      edit blocks = blocks_left.get_or_insert_by(asn, () => announced_blocks(asn))
+      edit blocks =
+        blocks_left.get_or_insert_by(asn, () => in_address_order(announced_blocks(asn)).reversed())
       if blocks.size > batch_size {
         withdraw_batch(asn, blocks.split_off(blocks.size - batch_size))
       } else {
