@@ -130,6 +130,14 @@ def last_members_part(count, greed, bulk, megabytes=64):
         exchange.expect_accepted(count, names, count)
 
 
+def part_beside_short_suppressions():
+    with small_exchange(4, 70, damping={"reuse_at": 1900}) as exchange:
+        exchange.unused = (f"10.0.{i >> 8}.{i & 255}/32" for i in itertools.count())
+        for asn in (1, 2, 3):
+            narrows_routes(exchange, asn, asn)
+        exchange.expect_accepted(4, exchange.new_blocks(2327), 4)
+
+
 def fall_behind(exchange, asn):
     """Returns a member that has stopped reading, so the server keeps the routes that it last had."""
     member = exchange.members.pop(asn)
@@ -178,3 +186,4 @@ if __name__ == "__main__":
     # At these sizes, the tables that hold the suppressed routes have just doubled.
     for megabytes in (60, 70):
         timed(last_members_part, 4, "narrows_routes", "nothing", megabytes)
+    timed(part_beside_short_suppressions)
