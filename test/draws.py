@@ -72,7 +72,8 @@ class CountedExchange(Exchange):
 
 
 def some_route(rng, asn):
-    return f"{asn}{rng.choice(list(BULKS.values()))}"
+    """Half are plain, since it takes the most of those to fill the room."""
+    return f"{asn}{rng.choice(('', rng.choice(list(BULKS.values()))))}"
 
 
 def fills(exchange, rng, asn):
@@ -85,13 +86,30 @@ def repeats(exchange, rng, asn):
     exchange.offer_again(asn, lambda route: route)
 
 
-STEPS = (fills, repeats)
+def flaps(exchange, rng, asn):
+    """Each change both narrows and widens, so most dampings suppress the routes."""
+    for shut_out in range(10, 14):
+        exchange.offer_again(asn, lambda route: f"{route.split(' not:1')[0]} not:{shut_out}")
+
+
+STEPS = (fills, repeats, flaps)
+
+
+def some_damping(rng):
+    """No penalty is forgotten while the test runs."""
+    limit = rng.choice((1000, 2000, 2999))
+    return {
+        "suppress_above": limit,
+        "reuse_at": rng.choice((101, limit * 3 // 4, limit - 100, limit - 1)),
+        "max_penalty": rng.choice((limit + 1, 12_000)),
+    }
 
 
 def drawn_steps(seed):
     rng = random.Random(seed)
     count, megabytes = rng.randint(2, 5), rng.randint(48, 80)
-    with server(count, {"STET_MEMORY": f"{megabytes}M"}, hold_seconds=600) as process:
+    memory = {"STET_MEMORY": f"{megabytes}M"}
+    with server(count, memory, hold_seconds=600, damping=some_damping(rng)) as process:
         exchange = CountedExchange(count, megabytes)
         busiest = rng.randint(1, count)
         fills(exchange, rng, busiest)
@@ -99,6 +117,7 @@ def drawn_steps(seed):
             rng.choice(STEPS)(exchange, rng, rng.choice((busiest, rng.randint(1, count))))
         for asn in exchange.members:
             fills(exchange, rng, asn)
+            rng.choice(STEPS)(exchange, rng, asn)
         for asn in range(2, count + 1):
             exchange.members[asn].close()
         exchange.members[1].read_until_empty()
