@@ -1,4 +1,5 @@
 import random
+import ./damping { Damping }
 import ./route { Offer }
 import ./samples
 import ./tables { Update }
@@ -24,8 +25,9 @@ fn is_fair(route_counts: [Size]) -> Bool {
   departing_members().all(asn => withdrawn.all(count => count <= withdrawn[asn - 1] + batch_size))
 }
 
-fn three_members() -> shared_state.SharedState<exchange.Exchange> {
-  exchange.new(samples.roster(List.filled_by(3, at => samples.member(Asn(at + 1)).value)), 1 << 30)
+fn three_members(damping: Damping = Damping {}) -> shared_state.SharedState<exchange.Exchange> {
+  members = List.filled_by(3, at => samples.member(Asn(at + 1)).value)
+  exchange.new(samples.roster(members, damping), 1 << 30)
 }
 
 test "departures share upkeep's time, whatever their sizes and their order"
@@ -91,4 +93,29 @@ test "a departure's updates are the same with and without withheld routes" (seed
   (routes, visible) = draw_routes(seed)
   updates = updates_for_departure(routes)
   expect updates.size == visible.size and updates == updates_for_departure(visible)
+}
+
+fn updates_for_return(routes: [(Block, Offer)]) -> List<Update> {
+  with Shared = three_members(Damping { half_life_seconds: 1 }) {
+    shared_state.change(Shared, (state, tx) => {
+      for asn in [1, 2] { _ = state.join(Asn(asn), "token") }
+      now = Clock.monotonic()
+      for (block, offer) in routes {
+        for _ in 0..3 {
+          _ = state.announce(edit tx, 1, block, offer, now)
+          state.withdraw(edit tx, 1, block, now)
+        }
+
+        expect state.announce(edit tx, 1, block, offer, now) is :suppressed(_)
+      }
+    })
+
+    updates_during_upkeep(4s)
+  }
+}
+
+test "suppressed routes return in the same order with and without withheld ones" (seed: u64) {
+  (routes, visible) = draw_routes(seed)
+  updates = updates_for_return(routes)
+  expect updates.size == visible.size and updates == updates_for_return(visible)
 }
