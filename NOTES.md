@@ -20,7 +20,8 @@ None.
 7. Nobody else can announce or withdraw routes in my name.
 8. A route that's newly withheld from me goes at once, whatever its penalty and however full the
    server is.
-9. No other member can use up my part of the room. README.md gives the one limit, the last resort.
+9. No other member can use up my part of the room, whatever the damping.
+   README.md gives the one limit, the last resort.
 10. A reload takes effect wholly or not at all. After `reloaded`, nobody has a session or a route that
     the new files forbid. After a failure, nothing has changed.
 11. A reload that leaves my entry in the config, my token and my table as they were keeps my session,
@@ -42,6 +43,8 @@ None.
   An announcement that doesn't fit in the common room comes wholly out of its member's part.
 - The common room also counts as full while measured memory leaves no more than the parts free.
 - A suppressed route returns up to a second after its time, or later if very many are due at once.
+  Those that return in the same second go in address order. Finding them takes about 20 ms in such a
+  second, for each million routes that their announcers have.
 - Departing members' routes are withdrawn in turns, so a small member doesn't wait for a large one.
 - A member that's behind is sent only the net change to a block, so it may never hear of a route that
   came and went. Updates for different blocks come in no promised order.

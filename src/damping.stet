@@ -112,16 +112,6 @@ pub fn Penalty.as_of(self, now: MonotonicTime) -> Penalty? {
 // When `as_of` will next have something to do.
 pub fn Penalty.next_deadline(self) -> MonotonicTime { @suppressed_until else @forgotten_at }
 
-// When to look at a penalty again. With the default limits, a suppression lasts over a half-life,
-// so one that starts later can't end before this. A route then needs only one review at a time,
-// which is all that its room allows for.
-pub fn Damping.next_review(self, penalty: Penalty, now: MonotonicTime) -> MonotonicTime {
-  claim result <= penalty.next_deadline()
-  claim now < result or result == penalty.next_deadline()
-
-  min(penalty.next_deadline(), now + Duration.from_seconds(@half_life_seconds))
-}
-
 fn Damping.faded(self, points: Points, elapsed: Duration) -> Points {
   half_lives = elapsed.float_seconds() / F64(@half_life_seconds)
   (F64(points) / F64(2).pow(half_lives)).round().to_int(0, points) else panic("time goes forward")

@@ -46,14 +46,3 @@ test "the worst flapping is suppressed for an hour after it stops" {
 test "no route is suppressed for over an hour" (pauses: List<u32>) {
   expect (suppression([0s] + pauses.map(ms => Duration.from_ms(ms))) else 0) <= 3600
 }
-
-test "a flap never needs a review before the one that's waiting" (pauses: List<u16>) {
-  damping = Damping {}
-  var now = Clock.monotonic(), penalty = damping.penalize(none, :withdrawal, now)
-  for pause in [0, 0] + pauses {
-    waiting = damping.next_review(penalty, now)
-    now += Duration.from_ms(pause) * 20
-    penalty = damping.penalize(penalty, :withdrawal, now)
-    expect waiting <= damping.next_review(penalty, now)
-  }
-}

@@ -4,7 +4,6 @@ part explaining, reloading
 
 import shared_state { SharedState, Table, Tx, Visitor }
 import tasks
-import ./agenda { Agenda, Appointment }
 import ./choice { is_withheld }
 import ./damping { Penalty, Retagging }
 import ./explanation {
@@ -27,7 +26,7 @@ pub shared port Shared = SharedState<Exchange>
 
 // One member's route to one block. It outlives a withdrawal, and the session, until its penalty is
 // forgotten.
-type Entry { offer: Offer? = none, penalty: Penalty? = none, review_at: MonotonicTime? = none }
+type Entry { offer: Offer? = none, penalty: Penalty? = none }
 
 fn Entry.is_empty(self) -> Bool { @offer is none and @penalty is none }
 
@@ -44,6 +43,11 @@ fn Entry.usable_offer(self) -> Offer? {
 }
 
 fn Entry.penalty_as_of(self, now: MonotonicTime) -> Penalty? { (try @penalty).as_of(now) }
+
+// Whether its suppression has ended, or its penalty has faded, since it was last looked at.
+fn Entry.is_due(self, now: MonotonicTime) -> Bool {
+  @penalty is some(penalty) and penalty.next_deadline() <= now
+}
 
 // Whether `b` is withheld from a network that `a` isn't. No line has room to name every network.
 spec fn shuts_out(a: Offer, b: Offer, announcer: Asn) -> Bool {
@@ -63,7 +67,24 @@ fn Entry.retagging(self, later: Offer, announcer: Asn) -> Retagging {
   }
 }
 
-type Announcer { entries: Table<Block, Entry> = Table() }
+// The entries are searched for those that are due, and not queued, so that a flap takes no memory.
+type Announcer {
+  entries: Table<Block, Entry> = Table(),
+  review_at: MonotonicTime = MonotonicTime.distant_future(),  // None is due before this.
+}
+
+fn Announcer.first_deadline(self) -> MonotonicTime {
+  claim every block: Block {
+    if @entries.get(block)?.penalty is some(penalty) { result <= penalty.next_deadline() }
+  }
+
+  var first = MonotonicTime.distant_future()
+  @entries.each((_, entry) => {
+    if entry.penalty is some(penalty) { first = min(first, penalty.next_deadline()) }
+  })
+
+  first
+}
 
 pub type Exchange {
   pub readonly roster: Frozen<Roster>,
@@ -72,7 +93,6 @@ pub type Exchange {
   pub readonly seats: Seats = Seats(),
   announcers: Table<Asn, Announcer> = Table(),
   departing: Table<Asn, ()> = Table(),  // members whose ended sessions' routes are being withdrawn
-  reviews: Agenda<(Asn, Block)> = Agenda(),
   pub readonly aftermath: Frozen<Aftermath>? = none,  // of the reload that's under way
 }
   // Only members are connected, and each is served by its entry in the current config.
@@ -92,20 +112,11 @@ pub type Exchange {
         == entry_in(@announcers, offer.route.path[0], block).is_offering(offer)
     }
   }
-  // Every penalty has a review waiting, which is due by the time that its suppression ends or it's
-  // forgotten.
+  // Every penalty is due a review by the time that its suppression ends or it's forgotten.
   claim every asn: Asn {
     every block: Block {
-      entry = entry_in(@announcers, asn, block)
-      if entry.penalty is some(penalty) {
-        entry.review_at is some(due) and due <= penalty.next_deadline()
-      }
-    }
-  }
-  claim every asn: Asn {
-    every block: Block {
-      if entry_in(@announcers, asn, block).review_at is some(due) {
-        @reviews.has(Appointment { due, item: (asn, block) })
+      if entry_in(@announcers, asn, block).penalty is some(penalty) {
+        @announcers.get(asn)?.review_at is some(due) and due <= penalty.next_deadline()
       }
     }
   }
@@ -189,7 +200,6 @@ fn Exchange.visit_tables(edit self, edit visitor: Visitor) {
   @seats.visit_tables(edit visitor)
   @departing.visit(edit visitor)
   @room.visit_tables(edit visitor)
-  @reviews.visit_tables(edit visitor)
 }
 
 fn visit_announcers(edit announcers: Table<Asn, Announcer>, edit visitor: Visitor) {
@@ -197,6 +207,10 @@ fn visit_announcers(edit announcers: Table<Asn, Announcer>, edit visitor: Visito
     every block: Block {
       identical(entry_in(announcers, asn, block), entry_in(old announcers, asn, block))
     }
+  }
+
+  claim every asn: Asn {
+    announcers.get(asn)?.review_at == (old announcers).get(asn)?.review_at
   }
 
   announcers.visit_with_rows(edit visitor, Announcer.visit_tables)
@@ -403,7 +417,7 @@ pub fn Exchange.announce(
   earlier = @entry(asn, block)
   change = earlier.retagging(offer, asn)
   penalty = @roster.damping.after_announcement(earlier.penalty_as_of(now), change, now)
-  @store(edit tx, asn, block, Entry { ..earlier, offer, penalty }, now)
+  @store(edit tx, asn, block, Entry { offer, penalty })
   if penalty?.suppressed_until is some(end) { :suppressed(end - now) } else { :accepted }
 }
 
@@ -461,51 +475,54 @@ pub fn Exchange.withdraw(edit self, edit tx: Tx, asn: Asn, block: Block, now: Mo
     @roster.damping.penalize(earlier.penalty, :withdrawal, now)
   }
 
-  @store(edit tx, asn, block, Entry { ..earlier, offer: none, penalty }, now)
+  @store(edit tx, asn, block, Entry { penalty })
 }
 
 pub fn Exchange.has_due_review(self, now: MonotonicTime) -> Bool {
-  @reviews.first_due(now) is not none
+  @announcers.any((_, announcer) => announcer.review_at <= now)
 }
 
-// Ends a batch of the suppressions that are over, and forgets penalties that have faded.
-pub fn Exchange.review_penalties(edit self, edit tx: Tx, now: MonotonicTime) {
-  // It changes no announcement, and ends no suppression early.
+// The routes whose suppressions are over, or whose penalties have faded.
+pub fn Exchange.due_reviews(self, now: MonotonicTime) -> List<(Asn, Block)> {
   claim every asn: Asn {
     every block: Block {
-      @entry(asn, block).is_at_most_aged((old self).entry(asn, block), now)
+      result.has((asn, block)) or not @entry(asn, block).is_due(now)
     }
   }
 
-  for _ in 0..batch_size {
-    invariant every each_asn: Asn {
-      every each: Block {
-        @entry(each_asn, each).is_at_most_aged((old self).entry(each_asn, each), now)
-      }
+  var due = List<(Asn, Block)>()
+  for asn in @announcers.keys_where((_, announcer) => announcer.review_at <= now) {
+    for block in @announcers.at(asn).entries.keys_where((_, entry) => entry.is_due(now)) {
+      due.push((asn, block))
     }
-
-    review = @reviews.first_due(now) else return
-    @carry_out(edit tx, review, now)
-    @reviews.remove_first(review)
   }
+
+  due
 }
 
-fn Exchange.carry_out(
-  edit self,
-  edit tx: Tx,
-  review: Appointment<(Asn, Block)>,
-  now: MonotonicTime,
-) {
-  proved require review.due <= now
-  claim differ_only_at(self, old self, review.item.0, review.item.1)
-  claim @entry(review.item.0, review.item.1)
-    .is_at_most_aged((old self).entry(review.item.0, review.item.1), now)
-  claim @entry(review.item.0, review.item.1).review_at != review.due
+// Ends the route's suppression if that's over, and forgets its penalty if that has faded.
+pub fn Exchange.review(edit self, edit tx: Tx, asn: Asn, block: Block, now: MonotonicTime) {
+  claim differ_only_at(self, old self, asn, block) and not @entry(asn, block).is_due(now)
 
-  (asn, block) = review.item
+  // It changes no announcement, and ends no suppression early.
+  claim @entry(asn, block).offer == (old self).entry(asn, block).offer
+    and @entry(asn, block).penalty == (old self).entry(asn, block).penalty_as_of(now)
+
   entry = @entry(asn, block)
-  if entry.review_at != review.due { return }  // An earlier review has replaced this one.
-  @store(edit tx, asn, block, Entry { offer: entry.offer, penalty: entry.penalty_as_of(now) }, now)
+  @store(edit tx, asn, block, Entry { offer: entry.offer, penalty: entry.penalty_as_of(now) })
+}
+
+// Puts off the next search of each member's entries until one of them is due.
+pub fn Exchange.schedule_reviews(edit self, now: MonotonicTime) {
+  claim identical(self, Exchange { ..old self, announcers: @announcers })
+  claim every asn: Asn {
+    every block: Block { @entry(asn, block) == (old self).entry(asn, block) }
+  }
+
+  for asn in @announcers.keys_where((_, announcer) => announcer.review_at <= now) {
+    edit announcer = @announcers.at_to_edit(asn)
+    announcer.review_at = announcer.first_deadline()
+  }
 }
 
 // Once the reviews that are due have been done, each announced route is in use, unless it has more
@@ -516,19 +533,11 @@ pub proof fn settled_routes_are_back(
   asn: Asn,
   block: Block,
 ) {
-  require every review: Appointment<(Asn, Block)> {
-    not exchange.reviews.has(review) or now < review.due
-  }
-
+  require not exchange.has_due_review(now) or not exchange.entry(asn, block).is_due(now)
   claim if exchange.entry(asn, block).offer is some(offer) {
     exchange.tables.has_offer(block, offer)
       or (exchange.entry(asn, block).penalty?.suppressed_until is some(end) and now < end)
   }
-}
-
-spec fn Entry.is_at_most_aged(self, earlier: Entry, now: MonotonicTime) -> Bool {
-  @offer == earlier.offer
-    and (@penalty == earlier.penalty or @penalty == earlier.penalty_as_of(now))
 }
 
 fn Exchange.entry(self, asn: Asn, block: Block) -> Entry { entry_in(@announcers, asn, block) }
@@ -540,23 +549,9 @@ fn entry_in(announcers: Table<Asn, Announcer>, asn: Asn, block: Block) -> Entry 
 
 // Every change of an entry goes through here, which keeps the tables, the reviews and the room in
 // step.
-fn Exchange.store(
-  edit self,
-  edit tx: Tx,
-  asn: Asn,
-  block: Block,
-  take entry: Entry,
-  now: MonotonicTime,
-) {
+fn Exchange.store(edit self, edit tx: Tx, asn: Asn, block: Block, take entry: Entry) {
   proved require if entry.offer is some(offer) { offer.route.path[0] == asn }
   proved require entry.offer is none or @tables.has_feed(asn) or @departing.has(asn)
-  proved require entry.review_at is none or entry.review_at == @entry(asn, block).review_at
-  claim if @entry(asn, block).review_at is some(due) {
-    (old entry).review_at == due
-      or now < due
-      or ((old entry).penalty is some(penalty) and due == penalty.next_deadline())
-  }
-
   claim differ_only_at(self, old self, asn, block)
   claim @entry(asn, block).offer == (old entry).offer
     and @entry(asn, block).penalty == (old entry).penalty
@@ -573,17 +568,16 @@ fn Exchange.store(
     tx.wake_all(offers_changed)
   }
 
-  // A review that comes too soon schedules the next, so a flap seldom has to add one.
+  edit announcer = @announcers.get_or_insert(asn, Announcer {})
   if entry.penalty is some(penalty) {
-    deadline = @roster.damping.next_review(penalty, now)
-    if entry.review_at is not some(due) or deadline < due {
-      entry.review_at = deadline
-      @reviews.add(Appointment { due: deadline, item: (asn, block) })
-    }
+    announcer.review_at = min(announcer.review_at, penalty.next_deadline())
   }
 
-  edit entries = @announcers.get_or_insert(asn, Announcer {}).entries
-  if entry.is_empty() { entries.remove(block) } else { entries.put(block, entry) }
+  if entry.is_empty() {
+    announcer.entries.remove(block)
+  } else {
+    announcer.entries.put(block, entry)
+  }
 }
 
 // Brings a member up to date on these blocks. The caller has to send the updates, in order.

@@ -45,7 +45,8 @@ fn Bench.withdraw(edit self, block: Str) {
 
 fn Bench.wait(edit self, time: Duration) {
   @now += time
-  @exchange.review_penalties(edit @tx, @now)
+  for (asn, block) in @exchange.due_reviews(@now) { @exchange.review(edit @tx, asn, block, @now) }
+  @exchange.schedule_reviews(@now)
 }
 
 // Whether member 9 has a route to the block, once it has taken its updates.

@@ -446,7 +446,8 @@ fn World.pass_time(edit self, edit rng: random.Rng) {
   @model.now += seconds
   if rng.below(4) == 0 { return }
 
-  @exchange.review_penalties(edit @tx, @now)
+  for (asn, block) in @exchange.due_reviews(@now) { @exchange.review(edit @tx, asn, block, @now) }
+  @exchange.schedule_reviews(@now)
   expect not @exchange.has_due_review(@now)
   for edit route in @model.routes { route.settle(@model.now, @model.damping) }
 }

@@ -6,7 +6,7 @@ import ./route { Asn, Offer }
 pub const bytes_per_stale_block = 128  // This allows for a table that has just doubled.
 
 // These come from measuring the built server. test/room.py fails if they're much too low.
-const bytes_per_entry = 480  // This includes a penalty and its review, so a flap needs no room.
+const bytes_per_entry = 480  // This includes a penalty, so a flap needs no room.
 const bytes_per_offer = 250
 const bytes_per_network = 6
 const bytes_per_label = 48  // and its text, with half as much again for rounding by the allocator

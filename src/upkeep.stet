@@ -2,7 +2,7 @@
 import shared_state
 import tasks
 import ./exchange { Shared, batch_size, departures_changed }
-import ./route { Asn, Block, in_address_order }
+import ./route { Asn, Block, address_key, in_address_order }
 
 const interval = 1s
 
@@ -21,12 +21,25 @@ fn keep_doing(work: concurrent fn()) {
   }
 }
 
+// Going by address keeps a withheld route from showing in the order of anyone's lines. A block's
+// routes return together, so none is sent while a better one waits for the next batch.
 fn review_penalties() {
   _ = tasks.sleep(interval)
-  while tasks.yield_now()
-      and shared_state.read(Shared, state => state.has_due_review(Clock.monotonic())) {
-    shared_state.change(Shared, (state, tx) => state.review_penalties(edit tx, Clock.monotonic()))
+  now = Clock.monotonic()
+  if not shared_state.read(Shared, state => state.has_due_review(now)) { return }
+
+  var due = shared_state.read(Shared, state => state.due_reviews(now))
+  due.sort_by(((_, block)) => address_key(block))
+  for batch in due.chunks_by(((_, block)) => block).list().chunks(batch_size) {
+    if not tasks.yield_now() { return }
+    shared_state.change(Shared, (state, tx) => {
+      for routes in batch {
+        for (asn, block) in routes { state.review(edit tx, asn, block, now) }
+      }
+    })
   }
+
+  shared_state.change(Shared, (state, _) => state.schedule_reviews(now))
 }
 
 // Departing members take turns, so that a small one doesn't wait for a large one. None can join
