@@ -64,5 +64,18 @@ def new_members_are_served_promptly(count, withhold_after):
     assert withdrawal < 2 and new < 1.7 * settled
 
 
+def sized_server_refuses_nothing(count, size, megabytes):
+    with server(count, {"STET_MEMORY": f"{megabytes}M"}, hold_seconds=600):
+        members = {asn: Member(asn) for asn in range(1, count + 1)}
+        refusals = announce_at_once(
+            members, lambda asn: (f"{block(asn * size + i)} {asn}" for i in range(size))
+        )
+        assert not refusals, f"{len(refusals)} were refused"
+        for member in members.values():
+            assert member.sync() == [] and len(member.table) == (count - 1) * size
+            member.table.clear()
+
+
 if __name__ == "__main__":
     timed(new_members_are_served_promptly, 100, 1)
+    timed(sized_server_refuses_nothing, 10, 20_000, 790)
