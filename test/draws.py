@@ -10,6 +10,7 @@ import sys
 sys.dont_write_bytecode = True
 from members import Member, server, timed
 from reloads import hang_up
+from restart import announce_at_once
 from room import BULKS, Exchange
 
 # The server's room is a little less than README.md's 70%, by what it takes to start.
@@ -76,6 +77,11 @@ def some_route(rng, asn):
     return f"{asn}{rng.choice(('', rng.choice(list(BULKS.values()))))}"
 
 
+def some_names(exchange, rng, asn):
+    share = rng.choice((0.3, 0.9, 1))
+    return [name for name in exchange.routes[asn] if rng.random() < share]
+
+
 def fills(exchange, rng, asn):
     route = some_route(rng, asn)
     while exchange.offer(asn, exchange.new_blocks(200), route):
@@ -86,13 +92,25 @@ def repeats(exchange, rng, asn):
     exchange.offer_again(asn, lambda route: route)
 
 
+def replaces(exchange, rng, asn):
+    exchange.offer(asn, some_names(exchange, rng, asn), some_route(rng, asn))
+
+
+def withdraws(exchange, rng, asn):
+    names = some_names(exchange, rng, asn)
+    for start in range(0, len(names), 200):
+        exchange.send(asn, [f"withdraw {name}" for name in names[start : start + 200]])
+    for name in names:
+        exchange.record_withdrawal(asn, name)
+
+
 def flaps(exchange, rng, asn):
     """Each change both narrows and widens, so most dampings suppress the routes."""
     for shut_out in range(10, 14):
         exchange.offer_again(asn, lambda route: f"{route.split(' not:1')[0]} not:{shut_out}")
 
 
-STEPS = (fills, repeats, flaps)
+STEPS = (fills, repeats, replaces, withdraws, flaps)
 
 
 def some_damping(rng):
@@ -125,6 +143,26 @@ def drawn_steps(seed):
         assert hang_up(process) == "reloaded"
 
 
+def drawn_restart(seed):
+    """Members fill the common room all at once, with blocks of their own or the same ones."""
+    rng = random.Random(seed)
+    count, megabytes = rng.choice((3, 10, 30, 60)), rng.randint(150, 300)
+    with server(count, {"STET_MEMORY": f"{megabytes}M"}, hold_seconds=600):
+        exchange = CountedExchange(count, megabytes)
+        size = int(exchange.common / exchange.size("1") / count)
+        shared = exchange.new_blocks(int(size * rng.choice((0, 0.5, 1))))
+        assert not announce_at_once(
+            exchange.members,
+            lambda asn: (f"{name} {asn}" for name in shared + exchange.new_blocks(size - len(shared))),
+        )
+
+        # None of that came out of the parts.
+        names = exchange.new_blocks(int((exchange.part + DOUBT) * 0.98 / exchange.size("1")))
+        assert not announce_at_once(exchange.members, lambda asn: (f"{name} {asn}" for name in names))
+
+
 if __name__ == "__main__":
     for seed in range(12):
         timed(drawn_steps, seed)
+    for seed in range(6):
+        timed(drawn_restart, seed)
