@@ -29,6 +29,8 @@ None.
 12. The `chosen` line of a `why` is the route that my updates so far give me for that block, even while
     routes change or a reload is under way. There's none just when I have no route.
 13. Asking `why` changes no route, penalty or table.
+14. Unless members that are behind are keeping replaced routes alive, a route that fits in the common
+    room or in my part is never refused as `server-full`, whether members announce together or in turn.
 
 ## Other rules
 - With a million routes, each join and each `table` holds every session up for up to about a second.
@@ -41,7 +43,9 @@ None.
   Until then, a withdrawn block counts toward its member's `max_blocks`, and keeps its room.
 - While the common room is full, what a member frees is kept for it, even if that's more than a part.
   An announcement that doesn't fit in the common room comes wholly out of its member's part.
-- The common room also counts as full while measured memory leaves no more than the parts free.
+- The common room also counts as full while the replaced and withdrawn routes that members may be
+  keeping alive would overflow it, and measured memory leaves no more than the parts free. Those routes
+  are counted from when nobody was behind.
 - A suppressed route returns up to a second after its time, or later if very many are due at once.
   Those that return in the same second go in address order. Finding them takes about 20 ms in such a
   second, for each million routes that their announcers have.

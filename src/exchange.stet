@@ -10,7 +10,7 @@ import ./explanation {
   Announced, Finding, chosen_route, explain, explains_the_choice, has_no_announcer_twice,
   may_be_shown, withheld_routes_are_unexplained,
 }
-import ./room { Room, bytes_per_stale_block, spares_others }
+import ./room { Room, spares_others }
 import ./route { Asn, Block, Offer }
 import ./seats { Notice, Seats, Ticket }
 import ./setup { Roster }
@@ -86,6 +86,12 @@ fn Announcer.first_deadline(self) -> MonotonicTime {
   first
 }
 
+// At most what's kept alive by members that are behind. It's counted from when none was.
+type Leftovers {
+  bytes: Int = 0,   // of routes that have been replaced or withdrawn
+  blocks: Int = 0,  // that have been forgotten too
+}
+
 pub type Exchange {
   pub readonly roster: Frozen<Roster>,
   pub readonly room: Room,
@@ -93,6 +99,7 @@ pub type Exchange {
   pub readonly seats: Seats = Seats(),
   announcers: Table<Asn, Announcer> = Table(),
   departing: Table<Asn, ()> = Table(),  // members whose ended sessions' routes are being withdrawn
+  leftovers: Leftovers = Leftovers {},
   pub readonly aftermath: Frozen<Aftermath>? = none,  // of the reload that's under way
 }
   // Only members are connected, and each is served by its entry in the current config.
@@ -271,6 +278,7 @@ fn Exchange.leave(edit self, edit tx: Tx, asn: Asn) {
   }
 
   @tables.close_feed(asn)
+  if not @tables.is_anyone_behind() { @leftovers = Leftovers {} }
   @departing.put(asn, ())
   tx.wake_all(departures_changed)
 }
@@ -316,15 +324,20 @@ pub fn Exchange.finish_departure(edit self, edit tx: Tx, asn: Asn, now: Monotoni
   tx.wake_all(departures_changed)
 }
 
-// The memory that the feeds would need if every member fell behind on every block. It has to be
-// kept free, since withdrawals and joins make feeds grow too, and a server that had run out
+// The further memory that the feeds would need if every member fell behind on every block. It has
+// to be kept free, since withdrawals and joins make feeds grow too, and a server that had run out
 // couldn't even end a session.
 pub fn Exchange.memory_to_reserve(self) -> Int {
-  @room.block_count * @room.member_count * bytes_per_stale_block
+  @tables.growth_left(@room.member_count, @room.block_count, @leftovers.blocks)
 }
 
-// Memory is low if, besides that reserve, less of it is free than the members' parts add up to.
-pub fn Exchange.note_memory(edit self, is_low: Bool) { @room.note_memory(is_low) }
+// Memory is low if, besides that reserve, less of it is free than the members' parts add up to. The
+// measure includes freed memory that's in pieces, so it only counts if leftovers can explain it.
+pub fn Exchange.note_memory(edit self, is_low: Bool) {
+  claim if @leftovers.bytes == 0 { @room.fits_in_common(0) == @room.holds_all_in_common() }
+
+  @room.note_memory(is_low and @leftovers.bytes > 0 and @room.would_overflow(@leftovers.bytes))
+}
 
 pub type Refusal = wrong_first_network | block_not_allowed | too_many_blocks | server_full
 
@@ -568,6 +581,14 @@ fn Exchange.store(edit self, edit tx: Tx, asn: Asn, block: Block, take entry: En
     tx.wake_all(offers_changed)
   }
 
+  if not earlier.is_empty() and @tables.is_anyone_behind_on(block) {
+    if earlier.offer is not none and entry.offer != earlier.offer {
+      @leftovers.bytes += earlier.cost(@room)
+    }
+
+    if entry.is_empty() { @leftovers.blocks += 1 }
+  }
+
   edit announcer = @announcers.get_or_insert(asn, Announcer {})
   if entry.penalty is some(penalty) {
     announcer.review_at = min(announcer.review_at, penalty.next_deadline())
@@ -592,5 +613,6 @@ pub fn Exchange.take_updates(edit self, asn: Asn, blocks: [Block]) -> List<Updat
     if @tables.take_update(asn, block) is some(update) { updates.push(update) }
   }
 
+  if not @tables.is_anyone_behind() { @leftovers = Leftovers {} }
   updates
 }

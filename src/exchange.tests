@@ -2,6 +2,7 @@ import ./damping { Damping }
 import ./explanation { Standing }
 import ./member { Member }
 import ./policy { Rule }
+import ./room { bytes_per_stale_block }
 import ./samples { offer }
 import ./sets { BlockSet }
 
@@ -49,6 +50,12 @@ fn Bench.wait(edit self, time: Duration) {
   @exchange.schedule_reviews(@now)
 }
 
+fn Bench.catch_up(edit self) {
+  for asn in @exchange.tables.connected_members() {
+    _ = @exchange.take_updates(asn, @exchange.tables.stale_blocks(asn))
+  }
+}
+
 // Whether member 9 has a route to the block, once it has taken its updates.
 fn Bench.is_heard(edit self, block: Str) -> Bool {
   _ = @exchange.take_updates(9, [samples.block(block)])
@@ -76,9 +83,40 @@ test "memory is reserved for a block until its penalty is forgotten" {
   var bench = Bench()
   expect bench.announce(first) is :accepted and bench.announce(first, [1, 5]) is :accepted
   bench.withdraw(first)
+  bench.catch_up()
   expect bench.exchange.memory_to_reserve() == 10 * bytes_per_stale_block
   bench.wait(50m)
   expect bench.exchange.memory_to_reserve() == 0
+}
+
+test "memory that a feed already has isn't reserved again, even once its block is forgotten" {
+  var bench = Bench()
+  expect bench.announce(first) is :accepted
+  expect bench.exchange.memory_to_reserve() == 8 * 128 + 2 * 64
+  bench.withdraw(first)
+  bench.wait(50m)
+  expect bench.announce(second, only: [70]) is :accepted
+  expect bench.exchange.memory_to_reserve() == 10 * 128 + 2 * 64
+  bench.catch_up()
+  expect bench.exchange.memory_to_reserve() == 10 * 128
+}
+
+// Whether the common room takes another byte when memory is measured to be low.
+fn Bench.ignores_low_memory(edit self) -> Bool {
+  @exchange.note_memory(is_low: true)
+  @exchange.room.fits_in_common(1)
+}
+
+test "low memory fills the common room only while replaced routes are kept alive, and could" {
+  var bench = Bench(room_size: 6000)  // Two of these routes fit in the common room.
+  expect bench.announce(first) is :accepted and bench.ignores_low_memory()
+  expect bench.announce(first) is :accepted and bench.ignores_low_memory()
+  expect bench.announce(first, [1, 5]) is :accepted and bench.ignores_low_memory()
+  expect bench.announce(first, [1, 6]) is :accepted and not bench.ignores_low_memory()
+  _ = bench.exchange.take_updates(1, [samples.block(first)])
+  expect not bench.ignores_low_memory()
+  if each(false, true) { bench.catch_up() } else { bench.exchange.leave(edit bench.tx, 9) }
+  expect bench.ignores_low_memory()
 }
 
 test "a server that's out of memory takes no new or changed route" {

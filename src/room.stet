@@ -3,7 +3,8 @@
 import shared_state { Table, Visitor }
 import ./route { Asn, Offer }
 
-pub const bytes_per_stale_block = 128  // This allows for a table that has just doubled.
+pub const bytes_per_stale_row = 64
+pub const bytes_per_stale_block = 2 * bytes_per_stale_row  // for a table that has just doubled
 
 // These come from measuring the built server. test/room.py fails if they're much too low.
 const bytes_per_entry = 480  // This includes a penalty, so a flap needs no room.
@@ -148,6 +149,8 @@ spec fn used(taken: Taken?, extra: Int) -> Int {
 }
 
 pub fn Room.holds_all_in_common(self) -> Bool { @held <= @common }
+
+pub fn Room.would_overflow(self, more: Int) -> Bool { @held + more > @common }
 
 // Whether a larger config has taken memory that routes are using. Up to a twentieth of the room is
 // let pass, since it may take a somewhat larger config to stop a leak on a full server.

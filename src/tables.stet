@@ -16,6 +16,7 @@ part secrecy
 import shared_state { Table, Visitor }
 import ./choice { best_route, has_one_from_each, is_withheld, withheld_offers_are_ignored }
 import ./member { Member }
+import ./room { bytes_per_stale_block, bytes_per_stale_row }
 import ./route {
   Asn, Block, Offer, Route, in_address_order, is_in_address_order, one_address_order,
 }
@@ -43,10 +44,15 @@ type Feed {
   former: Frozen<Member>? = none,
   rejudged: Table<Block, ()> = Table(),
   stale: Table<Block, Heard> = Table(),  // the blocks that have changed since their last update
+  most_stale: Size = 0,  // A table keeps the memory for its most rows, until it's empty.
   sent: ProofOnly<List<Update>> = proof_only([]),  // every update that its session has taken
 }
 
-pub type Tables { offers: Table<Block, Offers> = Table(), feeds: Table<Asn, Feed> = Table() }
+pub type Tables {
+  offers: Table<Block, Offers> = Table(),
+  feeds: Table<Asn, Feed> = Table(),
+  rival_count: Int = 0,  // the offers beyond each block's first
+}
   claim every asn: Asn {
     if @feeds.get(asn) is some(feed) { feed.belongs_to(asn) }
   }
@@ -310,6 +316,11 @@ fn Feed.mark_stale(edit self, block: Block, offers: Offers) {
   }
 }
 
+fn Feed.unmark(edit self, block: Block) {
+  @most_stale = if @stale.size() == 1 { 0 } else { max(@most_stale, @stale.size()) }
+  @stale.remove(block)
+}
+
 // Replaces an announcer's offer for a block, or with none removes it.
 pub fn Tables.set_offer(edit self, announcer: Asn, block: Block, take offer: Offer?) {
   require if offer is some(added) { added.route.announcer() == announcer }
@@ -356,6 +367,7 @@ pub fn Tables.set_offer(edit self, announcer: Asn, block: Block, take offer: Off
     }
   }
 
+  @rival_count += max(after.size, 1) - max(before.value.size, 1)
   if after.is_empty() { @offers.remove(block) } else { @offers.put(block, Frozen.of(after)) }
 }
 
@@ -419,6 +431,34 @@ pub fn Tables.has_stale_block(self, asn: Asn, block: Block) -> Bool {
   @feeds.at(asn).stale.has(block)
 }
 
+pub fn Tables.is_anyone_behind(self) -> Bool { @feeds.any((_, feed) => not feed.stale.is_empty()) }
+
+pub fn Tables.is_anyone_behind_on(self, block: Block) -> Bool {
+  @feeds.any((_, feed) => feed.stale.has(block))
+}
+
+// How much more memory the feeds would take if every member fell behind on every route. Some of the
+// blocks that they're behind on now may be `forgotten`, and so not among those routes.
+pub fn Tables.growth_left(self, member_count: Size, route_count: Int, forgotten: Int) -> Int {
+  // Rival routes share a row, but each feed may keep its own list of them.
+  block_count = route_count - @rival_count
+  var growth = member_count * @rival_count * bytes_per_stale_row
+
+  growth += (member_count - @feeds.size()) * block_count * bytes_per_stale_block
+  @feeds.each((_, feed) => {
+    rows = block_count + min(forgotten, feed.stale.size())
+    growth += max(rows * bytes_per_stale_block - feed.capacity() * bytes_per_stale_row, 0)
+  })
+
+  growth
+}
+
+// The stale blocks that it already has the memory for, which is a power of two.
+fn Feed.capacity(self) -> Int {
+  rows = max(@most_stale, @stale.size())
+  if rows == 0 { 0 } else { 1 << Int(rows - 1).bit_width() }
+}
+
 // The blocks for which a member may be due an update.
 pub fn Tables.stale_blocks(self, asn: Asn) -> List<Block> {
   // For every other block, the member's updates already add up to its best route.
@@ -465,7 +505,7 @@ pub fn Tables.take_update(edit self, asn: Asn, block: Block) -> Update? {
   before = feed.stale.get(block) else return none
   told = best_route(before.member.value, block, before.offers.value)
   route = best_route(feed.member.value, block, offers_in(@offers, block))
-  feed.stale.remove(block)
+  feed.unmark(block)
 
   // Many members may be waiting for their rescans, so this only notes the blocks that it has to.
   if feed.former is some(former)
