@@ -1,17 +1,19 @@
 #!/usr/bin/env python3
-"""Has members that keep reading do things at random to a small built server.
+"""Has members do things at random to a small built server.
 
-Whatever they do, a route that fits by README.md's sizes isn't refused, and they can all leave.
+Whatever they do, they can all leave. A route that fits by README.md's sizes isn't refused, unless a
+member that has stopped reading keeps replaced routes alive.
 """
 import collections
 import random
 import sys
+import time
 
 sys.dont_write_bytecode = True
 from members import Member, server, timed
 from reloads import hang_up
 from restart import announce_at_once
-from room import BULKS, Exchange
+from room import BULKS, Exchange, fall_behind
 
 # The server's room is a little less than README.md's 70%, by what it takes to start.
 DOUBT = 300_000
@@ -26,9 +28,10 @@ class CountedExchange(Exchange):
         self.common, self.part = 0.75 * room - DOUBT, room / 4 / count - DOUBT
         self.held, self.taken, self.sizes = 0, collections.Counter(), collections.Counter()
         self.routes = {asn: {} for asn in self.members}
+        self.stalled, self.keeps_replaced = [], False
 
     def size(self, route):
-        size = 128 * len(self.members)
+        size = 128 * len(self.routes)
         if route is None:
             return size + 480
         labels = [word[len("label:") :] for word in route.split() if word.startswith("label:")]
@@ -45,6 +48,7 @@ class CountedExchange(Exchange):
 
     def record_withdrawal(self, asn, name):
         if self.routes[asn].pop(name, None):
+            self.keeps_replaced |= bool(self.stalled)
             self.record(asn, name, self.size(None))
 
     def offer(self, asn, names, route):
@@ -56,10 +60,13 @@ class CountedExchange(Exchange):
             for name in batch:
                 if name in refused:
                     growth = size - self.sizes[asn, name]
-                    assert self.held + growth > self.common, "it fits in the common room"
-                    assert growth > max(self.part - self.taken[asn], 0), "it fits in the part"
+                    if not self.keeps_replaced:
+                        assert self.held + growth > self.common, "it fits in the common room"
+                        assert growth > max(self.part - self.taken[asn], 0), "it fits in the part"
                     self.record_withdrawal(asn, name)
                 else:
+                    if self.stalled and self.routes[asn].get(name, route) != route:
+                        self.keeps_replaced = True
                     self.routes[asn][name], has_kept = route, True
                     self.record(asn, name, size)
         return has_kept
@@ -123,23 +130,38 @@ def some_damping(rng):
     }
 
 
-def drawn_steps(seed):
+def join_again(asn):
+    """The server may not have seen the end of the member's last session yet."""
+    for _ in range(100):
+        try:
+            return Member(asn)
+        except AssertionError as refusal:
+            assert refusal.args == ("bye already-connected\n",), refusal
+            time.sleep(0.1)
+    raise AssertionError(f"member {asn}'s session never ended")
+
+
+def drawn_steps(seed, has_stalls=False):
     rng = random.Random(seed)
     count, megabytes = rng.randint(2, 5), rng.randint(48, 80)
     memory = {"STET_MEMORY": f"{megabytes}M"}
     with server(count, memory, hold_seconds=600, damping=some_damping(rng)) as process:
         exchange = CountedExchange(count, megabytes)
-        busiest = rng.randint(1, count)
+        readers = range(1, (rng.randint(1, count - 1) if has_stalls else count) + 1)
+        busiest = rng.choice(readers)
         fills(exchange, rng, busiest)
+        exchange.stalled = [fall_behind(exchange, asn) for asn in range(len(readers) + 1, count + 1)]
         for _ in range(6):
-            rng.choice(STEPS)(exchange, rng, rng.choice((busiest, rng.randint(1, count))))
-        for asn in exchange.members:
+            rng.choice(STEPS)(exchange, rng, rng.choice((busiest, rng.choice(readers))))
+        for asn in readers:
             fills(exchange, rng, asn)
             rng.choice(STEPS)(exchange, rng, asn)
-        for asn in range(2, count + 1):
-            exchange.members[asn].close()
-        exchange.members[1].read_until_empty()
-        Member(2).sync()
+        for member in exchange.members.values():
+            member.close()
+        returned = [join_again(asn) for asn in readers]
+        returned[-1].expect_table({})
+        for member in exchange.stalled:
+            member.close()
         assert hang_up(process) == "reloaded"
 
 
@@ -165,4 +187,5 @@ if __name__ == "__main__":
     for seed in range(12):
         timed(drawn_steps, seed)
     for seed in range(6):
+        timed(drawn_steps, seed, True)
         timed(drawn_restart, seed)
