@@ -46,6 +46,8 @@ None.
 - The common room also counts as full while the replaced and withdrawn routes that members may be
   keeping alive would overflow it, and measured memory leaves no more than the parts free. Those routes
   are counted from when nobody was behind.
+- Once a third of a member's blocks have been forgotten or dropped, the rest are moved to free that
+  memory. With a million routes, that holds every session up for less than a join does.
 - A suppressed route returns up to a second after its time, or later if very many are due at once.
   Those that return in the same second go in address order. Finding them takes about 20 ms in such a
   second, for each million routes that their announcers have.

@@ -14,6 +14,7 @@ import ./room { Room, spares_others }
 import ./route { Asn, Block, Offer }
 import ./seats { Notice, Seats, Ticket }
 import ./setup { Roster }
+import ./spare { bytes_per_rebuilt_row, is_oversized, rebuilt }
 import ./tables { Tables, Update, look_alike, policies_to_explain_are_the_same }
 
 // Long work is done in changes of this many blocks, so that other sessions can run in between.
@@ -70,8 +71,11 @@ fn Entry.retagging(self, later: Offer, announcer: Asn) -> Retagging {
 // The entries are searched for those that are due, and not queued, so that a flap takes no memory.
 type Announcer {
   entries: Table<Block, Entry> = Table(),
+  most_entries: Size = 0,                                     // since that table was built
   review_at: MonotonicTime = MonotonicTime.distant_future(),  // None is due before this.
 }
+
+fn Announcer.is_oversized(self) -> Bool { is_oversized(@entries.size(), @most_entries) }
 
 fn Announcer.first_deadline(self) -> MonotonicTime {
   claim every block: Block {
@@ -339,6 +343,34 @@ pub fn Exchange.note_memory(edit self, is_low: Bool) {
   @room.note_memory(is_low and @leftovers.bytes > 0 and @room.would_overflow(@leftovers.bytes))
 }
 
+// A withdrawn block keeps its room, so its row among the offers is still counted.
+fn Exchange.has_oversized_offers(self) -> Bool {
+  is_oversized(@room.block_count, @tables.most_blocks)
+}
+
+// The memory that `shrink_tables` needs while it runs, or none if it has nothing to do.
+pub fn Exchange.memory_to_shrink(self) -> Int? {
+  var sizes =
+    @announcers.keys_where((_, announcer) => announcer.is_oversized()).map(asn => @block_count(asn))
+  if @has_oversized_offers() { sizes.push(@room.block_count) }
+  if sizes.is_empty() { none } else { sizes.sum() * bytes_per_rebuilt_row }
+}
+
+// Frees the memory that tables have kept for blocks that the room no longer counts.
+pub fn Exchange.shrink_tables(edit self) {
+  claim have_same_members(self, old self) and identical(@room, old @room)
+  claim every asn: Asn {
+    every block: Block { @entry(asn, block) == (old self).entry(asn, block) }
+  }
+
+  if @has_oversized_offers() { @tables.shrink() }
+  for asn in @announcers.keys_where((_, announcer) => announcer.is_oversized()) {
+    edit announcer = @announcers.at_to_edit(asn)
+    announcer.entries = rebuilt(announcer.entries)
+    announcer.most_entries = announcer.entries.size()
+  }
+}
+
 pub type Refusal = wrong_first_network | block_not_allowed | too_many_blocks | server_full
 
 // A suppressed route is kept, and is offered after that long, unless it flaps again.
@@ -598,6 +630,7 @@ fn Exchange.store(edit self, edit tx: Tx, asn: Asn, block: Block, take entry: En
     announcer.entries.remove(block)
   } else {
     announcer.entries.put(block, entry)
+    announcer.most_entries = max(announcer.most_entries, announcer.entries.size())
   }
 }
 

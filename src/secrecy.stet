@@ -187,6 +187,15 @@ pub fn visits_are_unseen(
   proof_only(look_alike(a, b, asn))
 }
 
+// Spare memory is freed, in one world alone.
+pub fn shrinking_is_unseen(edit a: Tables, b: Tables, asn: Asn) -> ProofOnly<Bool> fails nothing {
+  proved require look_alike(a, b, asn)
+  claim result
+
+  a.shrink()
+  proof_only(look_alike(a, b, asn))
+}
+
 // The member has the same blocks waiting for an update, in the same order.
 pub fn backlogs_are_the_same(a: Tables, b: Tables, asn: Asn) -> Bool fails nothing {
   proved require look_alike(a, b, asn)

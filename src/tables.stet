@@ -20,6 +20,7 @@ import ./room { bytes_per_stale_block, bytes_per_stale_row }
 import ./route {
   Asn, Block, Offer, Route, in_address_order, is_in_address_order, one_address_order,
 }
+import ./spare { rebuilt }
 
 // The offers for one block, with at most one from each announcer.
 type Offers = Frozen<List<Offer>>
@@ -51,7 +52,8 @@ type Feed {
 pub type Tables {
   offers: Table<Block, Offers> = Table(),
   feeds: Table<Asn, Feed> = Table(),
-  rival_count: Int = 0,  // the offers beyond each block's first
+  pub readonly most_blocks: Size = 0,  // that `offers` has had, since it was built
+  rival_count: Int = 0,                // the offers beyond each block's first
 }
   claim every asn: Asn {
     if @feeds.get(asn) is some(feed) { feed.belongs_to(asn) }
@@ -369,6 +371,16 @@ pub fn Tables.set_offer(edit self, announcer: Asn, block: Block, take offer: Off
 
   @rival_count += max(after.size, 1) - max(before.value.size, 1)
   if after.is_empty() { @offers.remove(block) } else { @offers.put(block, Frozen.of(after)) }
+  @most_blocks = max(@most_blocks, @offers.size())
+}
+
+// Frees the memory of blocks that no longer have an offer.
+pub fn Tables.shrink(edit self) {
+  claim identical(@feeds, old @feeds)
+  claim every block: Block { identical(@offers_for(block), (old self).offers_for(block)) }
+
+  @offers = rebuilt(@offers)
+  @most_blocks = @offers.size()
 }
 
 fn Tables.offer_from(self, announcer: Asn, block: Block) -> read Offer? {

@@ -1,6 +1,7 @@
 // The work that no session does.
 import shared_state
 import tasks
+import server/config
 import ./exchange { Shared, batch_size, departures_changed }
 import ./route { Asn, Block, address_key, in_address_order }
 
@@ -8,7 +9,11 @@ const interval = 1s
 
 // Runs until it's canceled.
 pub fn run() {
-  _ = tasks.all(() => keep_doing(clear_departures), () => keep_doing(review_penalties))
+  _ = tasks.all(
+    () => keep_doing(clear_departures),
+    () => keep_doing(review_penalties),
+    () => keep_doing(shrink_tables),
+  )
 }
 
 // Work that's stopped, as it may be when memory is short, is tried again.
@@ -40,6 +45,14 @@ fn review_penalties() {
   }
 
   shared_state.change(Shared, (state, _) => state.schedule_reviews(now))
+}
+
+fn shrink_tables() {
+  _ = tasks.sleep(interval)
+  bytes = shared_state.read(Shared, state => state.memory_to_shrink()) else return
+  if config.has_memory_for_growth(bytes) {
+    shared_state.change(Shared, (state, _) => state.shrink_tables())
+  }
 }
 
 // Departing members take turns, so that a small one doesn't wait for a large one. None can join
