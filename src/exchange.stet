@@ -77,15 +77,30 @@ type Announcer {
 
 fn Announcer.is_oversized(self) -> Bool { is_oversized(@entries.size(), @most_entries) }
 
-fn Announcer.first_deadline(self) -> MonotonicTime {
+fn Announcer.due_blocks(self, now: MonotonicTime) -> List<Block> {
+  claim every block: Block {
+    result.has(block) == (@entries.get(block) is some(entry) and entry.is_due(now))
+  }
+
+  @entries.keys_where((_, entry) => entry.is_due(now))
+}
+
+// When its first entry is due, or else `limit`, which saves looking at the many later ones.
+fn Announcer.next_review(self, limit: MonotonicTime) -> MonotonicTime {
   claim every block: Block {
     if @entries.get(block)?.penalty is some(penalty) { result <= penalty.next_deadline() }
   }
 
-  var first = MonotonicTime.distant_future()
-  @entries.each((_, entry) => {
-    if entry.penalty is some(penalty) { first = min(first, penalty.next_deadline()) }
-  })
+  blocks = @due_blocks(limit)
+  var first = limit
+  for at, block in blocks {
+    invariant first <= limit
+    invariant every each in blocks[..at] {
+      if @entries.get(each)?.penalty is some(penalty) { first <= penalty.next_deadline() }
+    }
+
+    if @entries.at(block).penalty is some(penalty) { first = min(first, penalty.next_deadline()) }
+  }
 
   first
 }
@@ -124,13 +139,7 @@ pub type Exchange {
     }
   }
   // Every penalty is due a review by the time that its suppression ends or it's forgotten.
-  claim every asn: Asn {
-    every block: Block {
-      if entry_in(@announcers, asn, block).penalty is some(penalty) {
-        @announcers.get(asn)?.review_at is some(due) and due <= penalty.next_deadline()
-      }
-    }
-  }
+  claim are_reviewed_in_time(@announcers)
   // No route outlasts its announcer's departure.
   claim every asn: Asn {
     every block: Block {
@@ -141,6 +150,22 @@ pub type Exchange {
   }
   // So clearing a departed member's routes can't take those of its next session.
   claim every asn: Asn { not (@tables.has_feed(asn) and @departing.has(asn)) }
+
+spec fn are_reviewed_in_time(announcers: Table<Asn, Announcer>) -> Bool {
+  every asn: Asn {
+    every block: Block {
+      if entry_in(announcers, asn, block).penalty is some(penalty) {
+        announcers.get(asn)?.review_at is some(due) and due <= penalty.next_deadline()
+      }
+    }
+  }
+}
+
+spec fn have_same_entries(a: Table<Asn, Announcer>, b: Table<Asn, Announcer>) -> Bool {
+  every asn: Asn {
+    every block: Block { identical(entry_in(a, asn, block), entry_in(b, asn, block)) }
+  }
+}
 
 spec fn Entry.is_offering(self, offer: Offer) -> Bool {
   @offer == offer and not (@penalty is some(penalty) and penalty.suppressed_until is not none)
@@ -214,12 +239,7 @@ fn Exchange.visit_tables(edit self, edit visitor: Visitor) {
 }
 
 fn visit_announcers(edit announcers: Table<Asn, Announcer>, edit visitor: Visitor) {
-  claim every asn: Asn {
-    every block: Block {
-      identical(entry_in(announcers, asn, block), entry_in(old announcers, asn, block))
-    }
-  }
-
+  claim have_same_entries(announcers, old announcers)
   claim every asn: Asn {
     announcers.get(asn)?.review_at == (old announcers).get(asn)?.review_at
   }
@@ -359,13 +379,25 @@ pub fn Exchange.memory_to_shrink(self) -> Int? {
 // Frees the memory that tables have kept for blocks that the room no longer counts.
 pub fn Exchange.shrink_tables(edit self) {
   claim have_same_members(self, old self) and identical(@room, old @room)
-  claim every asn: Asn {
-    every block: Block { @entry(asn, block) == (old self).entry(asn, block) }
-  }
+  claim have_same_entries(@announcers, old @announcers)
 
   if @has_oversized_offers() { @tables.shrink() }
-  for asn in @announcers.keys_where((_, announcer) => announcer.is_oversized()) {
-    edit announcer = @announcers.at_to_edit(asn)
+  shrink_announcers(edit @announcers)
+}
+
+fn shrink_announcers(edit announcers: Table<Asn, Announcer>) {
+  claim have_same_entries(announcers, old announcers)
+  claim every asn: Asn {
+    announcers.get(asn)?.review_at == (old announcers).get(asn)?.review_at
+  }
+
+  for asn in announcers.keys_where((_, announcer) => announcer.is_oversized()) {
+    invariant have_same_entries(announcers, old announcers)
+    invariant every each: Asn {
+      announcers.get(each)?.review_at == (old announcers).get(each)?.review_at
+    }
+
+    edit announcer = announcers.at_to_edit(asn)
     announcer.entries = rebuilt(announcer.entries)
     announcer.most_entries = announcer.entries.size()
   }
@@ -523,8 +555,25 @@ pub fn Exchange.withdraw(edit self, edit tx: Tx, asn: Asn, block: Block, now: Mo
   @store(edit tx, asn, block, Entry { penalty })
 }
 
+fn Exchange.members_to_review(self, now: MonotonicTime) -> List<Asn> {
+  claim every asn: Asn {
+    every block: Block { result.has(asn) or not @entry(asn, block).is_due(now) }
+  }
+
+  members = @announcers.keys_where((_, announcer) => announcer.review_at <= now)
+  prove every asn: Asn {
+    if @announcers.get(asn) is some(announcer) and announcer.review_at <= now { members.has(asn) }
+  }
+
+  members
+}
+
 pub fn Exchange.has_due_review(self, now: MonotonicTime) -> Bool {
-  @announcers.any((_, announcer) => announcer.review_at <= now)
+  claim result or every asn: Asn {
+    every block: Block { not @entry(asn, block).is_due(now) }
+  }
+
+  not @members_to_review(now).is_empty()
 }
 
 // The routes whose suppressions are over, or whose penalties have faded.
@@ -535,11 +584,21 @@ pub fn Exchange.due_reviews(self, now: MonotonicTime) -> List<(Asn, Block)> {
     }
   }
 
+  members = @members_to_review(now)
   var due = List<(Asn, Block)>()
-  for asn in @announcers.keys_where((_, announcer) => announcer.review_at <= now) {
-    for block in @announcers.at(asn).entries.keys_where((_, entry) => entry.is_due(now)) {
-      due.push((asn, block))
+  for at, asn in members {
+    invariant every each: Asn {
+      every block: Block {
+        if members[..at].has(each) and @entry(each, block).is_due(now) { due.has((each, block)) }
+      }
     }
+
+    found = @announcers.at(asn).due_blocks(now).map(block => (asn, block))
+    prove every block: Block {
+      found.has((asn, block)) or not @entry(asn, block).is_due(now)
+    }
+
+    due += found
   }
 
   due
@@ -557,16 +616,23 @@ pub fn Exchange.review(edit self, edit tx: Tx, asn: Asn, block: Block, now: Mono
   @store(edit tx, asn, block, Entry { offer: entry.offer, penalty: entry.penalty_as_of(now) })
 }
 
-// Puts off the next search of each member's entries until one of them is due.
+// Puts off the next search of each member's entries until one of them is due, for up to a minute.
 pub fn Exchange.schedule_reviews(edit self, now: MonotonicTime) {
   claim identical(self, Exchange { ..old self, announcers: @announcers })
-  claim every asn: Asn {
-    every block: Block { @entry(asn, block) == (old self).entry(asn, block) }
-  }
+  claim have_same_entries(@announcers, old @announcers)
 
-  for asn in @announcers.keys_where((_, announcer) => announcer.review_at <= now) {
-    edit announcer = @announcers.at_to_edit(asn)
-    announcer.review_at = announcer.first_deadline()
+  postpone_reviews(edit @announcers, @members_to_review(now), now + 1m)
+}
+
+fn postpone_reviews(edit announcers: Table<Asn, Announcer>, members: [Asn], limit: MonotonicTime) {
+  proved require are_reviewed_in_time(announcers)
+  claim have_same_entries(announcers, old announcers) and are_reviewed_in_time(announcers)
+
+  for asn in members {
+    invariant have_same_entries(announcers, old announcers) and are_reviewed_in_time(announcers)
+
+    edit announcer = announcers.at_to_edit(asn)
+    announcer.review_at = announcer.next_review(limit)
   }
 }
 
