@@ -90,6 +90,13 @@ def leaves_penalties(exchange, asn, route):
     exchange.fill(asn, route)
 
 
+def leaves_holes(exchange, asn, route):
+    """The memory that's freed is in pieces, which the later routes can't use."""
+    names = exchange.fill(asn, route)
+    exchange.send(asn, [f"withdraw {name}" for name in names[::2]])
+    exchange.fill(asn, f"{asn}{BULKS['labels']}")
+
+
 def narrows_routes(exchange, asn, route):
     names = exchange.fill(asn, f"{route} not:10")
     for shut_out in (11, 12, 13):
@@ -107,7 +114,9 @@ def reconnects(exchange, asn, route):
 
 GREEDS = {
     each.__name__: each
-    for each in (adds_routes, enlarges_routes, leaves_penalties, narrows_routes, reconnects)
+    for each in (
+        adds_routes, enlarges_routes, leaves_penalties, leaves_holes, narrows_routes, reconnects
+    )
 }
 
 BULKS = {
@@ -183,6 +192,8 @@ if __name__ == "__main__":
     for greed in ("leaves_penalties", "narrows_routes", "reconnects"):
         for bulk in ("nothing", "a long label"):
             timed(last_members_part, 4, greed, bulk)
+    for count in (2, 4):
+        timed(last_members_part, count, "leaves_holes", "not")
     # At these sizes, the tables that hold the suppressed routes have just doubled.
     for megabytes in (60, 70):
         timed(last_members_part, 4, "narrows_routes", "nothing", megabytes)
