@@ -1,7 +1,10 @@
 # Notes
 
 ## Open questions
-None.
+- **Which should give way when freed memory is in pieces, the common room or the parts?** Withdrawing
+  or replacing scattered large routes frees memory that other routes may not be able to use, or not for
+  a second or two. There may then be too little for both, and rules 9 and 14 clash. Rule 9 is kept, so
+  the common room fills early, though nobody is behind. Otherwise one member could take every part.
 
 ## Rules that must always hold
 1. I'm never sent a path that already contains my network.
@@ -31,6 +34,7 @@ None.
 13. Asking `why` changes no route, penalty or table.
 14. Unless members that are behind are keeping replaced routes alive, a route that fits in the common
     room or in my part is never refused as `server-full`, whether members announce together or in turn.
+    The open question gives the one case in which the common room falls short.
 
 ## Other rules
 - With a million routes, each join and each `table` holds every session up for up to about a second.
@@ -43,14 +47,12 @@ None.
   Until then, a withdrawn block counts toward its member's `max_blocks`, and keeps its room.
 - While the common room is full, what a member frees is kept for it, even if that's more than a part.
   An announcement that doesn't fit in the common room comes wholly out of its member's part.
-- The common room also counts as full while the replaced and withdrawn routes that members may be
-  keeping alive would overflow it, and measured memory leaves no more than the parts free. Those routes
-  are counted from when nobody was behind.
+- The common room also counts as full while measured memory leaves no more than the parts free.
 - Once a third of a member's blocks have been forgotten or dropped, the rest are moved to free that
-  memory. With a million routes, that holds every session up for less than a join does.
+  memory. With a million routes, that holds every session up for about half a second.
 - A suppressed route returns up to a second after its time, or later if very many are due at once.
   Those that return in the same second go in address order. Finding them takes about 20 ms in such a
-  second, for each million routes that their announcers have.
+  second, and once a minute, for each million routes that their announcers have.
 - Departing members' routes are withdrawn in turns, so a small member doesn't wait for a large one.
 - A member that's behind is sent only the net change to a block, so it may never hear of a route that
   came and went. Updates for different blocks come in no promised order.

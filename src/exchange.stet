@@ -105,12 +105,6 @@ fn Announcer.next_review(self, limit: MonotonicTime) -> MonotonicTime {
   first
 }
 
-// At most what's kept alive by members that are behind. It's counted from when none was.
-type Leftovers {
-  bytes: Int = 0,   // of routes that have been replaced or withdrawn
-  blocks: Int = 0,  // that have been forgotten too
-}
-
 pub type Exchange {
   pub readonly roster: Frozen<Roster>,
   pub readonly room: Room,
@@ -118,7 +112,8 @@ pub type Exchange {
   pub readonly seats: Seats = Seats(),
   announcers: Table<Asn, Announcer> = Table(),
   departing: Table<Asn, ()> = Table(),  // members whose ended sessions' routes are being withdrawn
-  leftovers: Leftovers = Leftovers {},
+  // blocks that were forgotten while a member was behind on them, since nobody was behind
+  forgotten_count: Int = 0,
   pub readonly aftermath: Frozen<Aftermath>? = none,  // of the reload that's under way
 }
   // Only members are connected, and each is served by its entry in the current config.
@@ -302,7 +297,7 @@ fn Exchange.leave(edit self, edit tx: Tx, asn: Asn) {
   }
 
   @tables.close_feed(asn)
-  if not @tables.is_anyone_behind() { @leftovers = Leftovers {} }
+  if not @tables.is_anyone_behind() { @forgotten_count = 0 }
   @departing.put(asn, ())
   tx.wake_all(departures_changed)
 }
@@ -352,16 +347,11 @@ pub fn Exchange.finish_departure(edit self, edit tx: Tx, asn: Asn, now: Monotoni
 // to be kept free, since withdrawals and joins make feeds grow too, and a server that had run out
 // couldn't even end a session.
 pub fn Exchange.memory_to_reserve(self) -> Int {
-  @tables.growth_left(@room.member_count, @room.block_count, @leftovers.blocks)
+  @tables.growth_left(@room.member_count, @room.block_count, @forgotten_count)
 }
 
-// Memory is low if, besides that reserve, less of it is free than the members' parts add up to. The
-// measure includes freed memory that's in pieces, so it only counts if leftovers can explain it.
-pub fn Exchange.note_memory(edit self, is_low: Bool) {
-  claim if @leftovers.bytes == 0 { @room.fits_in_common(0) == @room.holds_all_in_common() }
-
-  @room.note_memory(is_low and @leftovers.bytes > 0 and @room.would_overflow(@leftovers.bytes))
-}
+// Memory is low if, besides that reserve, less of it is free than the members' parts add up to.
+pub fn Exchange.note_memory(edit self, is_low: Bool) { @room.note_memory(is_low) }
 
 // A withdrawn block keeps its room, so its row among the offers is still counted.
 fn Exchange.has_oversized_offers(self) -> Bool {
@@ -679,13 +669,7 @@ fn Exchange.store(edit self, edit tx: Tx, asn: Asn, block: Block, take entry: En
     tx.wake_all(offers_changed)
   }
 
-  if not earlier.is_empty() and @tables.is_anyone_behind_on(block) {
-    if earlier.offer is not none and entry.offer != earlier.offer {
-      @leftovers.bytes += earlier.cost(@room)
-    }
-
-    if entry.is_empty() { @leftovers.blocks += 1 }
-  }
+  if entry.is_empty() and @tables.is_anyone_behind_on(block) { @forgotten_count += 1 }
 
   edit announcer = @announcers.get_or_insert(asn, Announcer {})
   if entry.penalty is some(penalty) {
@@ -712,6 +696,6 @@ pub fn Exchange.take_updates(edit self, asn: Asn, blocks: [Block]) -> List<Updat
     if @tables.take_update(asn, block) is some(update) { updates.push(update) }
   }
 
-  if not @tables.is_anyone_behind() { @leftovers = Leftovers {} }
+  if not @tables.is_anyone_behind() { @forgotten_count = 0 }
   updates
 }

@@ -101,24 +101,6 @@ test "memory that a feed already has isn't reserved again, even once its block i
   expect bench.exchange.memory_to_reserve() == 10 * 128
 }
 
-// Whether the common room takes another byte when memory is measured to be low.
-fn Bench.ignores_low_memory(edit self) -> Bool {
-  @exchange.note_memory(is_low: true)
-  @exchange.room.fits_in_common(1)
-}
-
-test "low memory fills the common room only while replaced routes are kept alive, and could" {
-  var bench = Bench(room_size: 6000)  // Two of these routes fit in the common room.
-  expect bench.announce(first) is :accepted and bench.ignores_low_memory()
-  expect bench.announce(first) is :accepted and bench.ignores_low_memory()
-  expect bench.announce(first, [1, 5]) is :accepted and bench.ignores_low_memory()
-  expect bench.announce(first, [1, 6]) is :accepted and not bench.ignores_low_memory()
-  _ = bench.exchange.take_updates(1, [samples.block(first)])
-  expect not bench.ignores_low_memory()
-  if each(false, true) { bench.catch_up() } else { bench.exchange.leave(edit bench.tx, 9) }
-  expect bench.ignores_low_memory()
-}
-
 test "a server that's out of memory takes no new or changed route" {
   var bench = Bench()
   expect bench.announce(first, has_memory: false) == :refused(:server_full)

@@ -30,7 +30,8 @@ pub type Room {
   held: Int = 0,                      // all that the server holds
   pub readonly block_count: Int = 0,  // the routes and withdrawn blocks in `held`
   // Memory also goes on things that aren't counted here, such as the routes that a slow member
-  // keeps alive. If no more than the parts is left, the common room is full whatever `held` says.
+  // keeps alive, and freed memory that's in pieces. If no more than the parts is left, the common
+  // room is full whatever `held` says.
   is_memory_low: Bool = false,
   taken: Table<Asn, Taken> = Table(),
 }
@@ -149,8 +150,6 @@ spec fn used(taken: Taken?, extra: Int) -> Int {
 }
 
 pub fn Room.holds_all_in_common(self) -> Bool { @held <= @common }
-
-pub fn Room.would_overflow(self, more: Int) -> Bool { @held + more > @common }
 
 // Whether a larger config has taken memory that routes are using. Up to a twentieth of the room is
 // let pass, since it may take a somewhat larger config to stop a leak on a full server.

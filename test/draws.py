@@ -2,7 +2,8 @@
 """Has members do things at random to a small built server.
 
 Whatever they do, they can all leave. A route that fits by README.md's sizes isn't refused, unless a
-member that has stopped reading keeps replaced routes alive.
+member that has stopped reading keeps replaced routes alive. Once freed memory is in pieces, that's
+so only of a member's part, as NOTES.md says.
 """
 import collections
 import random
@@ -27,8 +28,9 @@ class CountedExchange(Exchange):
         room = 0.7 * (megabytes << 20)
         self.common, self.part = 0.75 * room - DOUBT, room / 4 / count - DOUBT
         self.held, self.taken, self.sizes = 0, collections.Counter(), collections.Counter()
+        self.held_by = collections.Counter()
         self.routes = {asn: {} for asn in self.members}
-        self.stalled, self.keeps_replaced = [], False
+        self.stalled, self.keeps_replaced, self.has_holes = [], False, False
 
     def size(self, route):
         size = 128 * len(self.routes)
@@ -42,6 +44,7 @@ class CountedExchange(Exchange):
         growth = size - self.sizes[asn, name]
         self.sizes[asn, name] = size
         self.held += growth
+        self.held_by[asn] += growth
         self.taken[asn] += growth
         if self.held <= self.common:
             self.taken.clear()
@@ -51,6 +54,14 @@ class CountedExchange(Exchange):
             self.keeps_replaced |= bool(self.stalled)
             self.record(asn, name, self.size(None))
 
+    def expect_no_room(self, asn, growth):
+        if self.keeps_replaced:
+            return
+        assert growth > max(self.part - self.held_by[asn], 0), "it fits in an unused part"
+        if not self.has_holes:
+            assert self.held + growth > self.common, "it fits in the common room"
+            assert growth > self.part - self.taken[asn], "it fits in the part"
+
     def offer(self, asn, names, route):
         """Returns whether any of them was kept."""
         size, has_kept = self.size(route), False
@@ -59,10 +70,7 @@ class CountedExchange(Exchange):
             refused = self.announce(asn, batch, route)
             for name in batch:
                 if name in refused:
-                    growth = size - self.sizes[asn, name]
-                    if not self.keeps_replaced:
-                        assert self.held + growth > self.common, "it fits in the common room"
-                        assert growth > max(self.part - self.taken[asn], 0), "it fits in the part"
+                    self.expect_no_room(asn, size - self.sizes[asn, name])
                     self.record_withdrawal(asn, name)
                 else:
                     if self.stalled and self.routes[asn].get(name, route) != route:
@@ -86,6 +94,7 @@ def some_route(rng, asn):
 
 def some_names(exchange, rng, asn):
     share = rng.choice((0.3, 0.9, 1))
+    exchange.has_holes |= share < 1 and bool(exchange.routes[asn])
     return [name for name in exchange.routes[asn] if rng.random() < share]
 
 
