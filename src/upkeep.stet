@@ -1,4 +1,5 @@
 // The work that no session does.
+import cores
 import shared_state
 import tasks
 import server/config
@@ -33,8 +34,8 @@ fn review_penalties() {
   now = Clock.monotonic()
   if not shared_state.read(Shared, state => state.has_due_review(now)) { return }
 
-  var due = shared_state.read(Shared, state => state.due_reviews(now))
-  due.sort_by(((_, block)) => address_key(block))
+  unsorted = shared_state.read(Shared, state => state.due_reviews(now))
+  due = cores.compute(() => unsorted.sorted_by(((_, block)) => address_key(block))) else return
   for batch in due.chunks_by(((_, block)) => block).list().chunks(batch_size) {
     if not tasks.yield_now() { return }
     shared_state.change(Shared, (state, tx) => {
@@ -65,8 +66,12 @@ fn clear_departures() {
   var blocks_left = Map<Asn, List<Block>>()  // with the next at the end
   while not departing_members().is_empty() {
     for asn in departing_members() {
-      edit blocks =
-        blocks_left.get_or_insert_by(asn, () => in_address_order(announced_blocks(asn)).reversed())
+      if not blocks_left.has(asn) {
+        unsorted = announced_blocks(asn)
+        blocks_left[asn] = cores.compute(() => in_address_order(unsorted).reversed()) else return
+      }
+
+      edit blocks = blocks_left[asn]
       if blocks.size > batch_size {
         withdraw_batch(asn, blocks.split_off(blocks.size - batch_size))
       } else {
