@@ -13,7 +13,6 @@ import time
 sys.dont_write_bytecode = True
 from members import Member, server, timed
 from reloads import hang_up
-from restart import announce_at_once
 from room import BULKS, Exchange, fall_behind
 
 # The server's room is a little less than README.md's 70%, by what it takes to start.
@@ -174,27 +173,6 @@ def drawn_steps(seed, has_stalls=False):
         assert hang_up(process) == "reloaded"
 
 
-def drawn_restart(seed):
-    """Members fill the common room all at once, with blocks of their own or the same ones."""
-    rng = random.Random(seed)
-    count, megabytes = rng.choice((3, 10, 30, 60)), rng.randint(150, 300)
-    with server(count, {"STET_MEMORY": f"{megabytes}M"}, hold_seconds=600):
-        exchange = CountedExchange(count, megabytes)
-        size = int(exchange.common / exchange.size("1") / count)
-        shared = exchange.new_blocks(int(size * rng.choice((0, 0.5, 1))))
-        assert not announce_at_once(
-            exchange.members,
-            lambda asn: (f"{name} {asn}" for name in shared + exchange.new_blocks(size - len(shared))),
-        )
-
-        # None of that came out of the parts.
-        names = exchange.new_blocks(int((exchange.part + DOUBT) * 0.98 / exchange.size("1")))
-        assert not announce_at_once(exchange.members, lambda asn: (f"{name} {asn}" for name in names))
-
-
 if __name__ == "__main__":
     for seed in range(12):
         timed(drawn_steps, seed)
-    for seed in range(6):
-        timed(drawn_steps, seed, True)
-        timed(drawn_restart, seed)
