@@ -112,7 +112,7 @@ pub type Exchange {
   pub readonly seats: Seats = Seats(),
   announcers: Table<Asn, Announcer> = Table(),
   departing: Table<Asn, ()> = Table(),  // members whose ended sessions' routes are being withdrawn
-  // blocks that were forgotten while a member was behind on them, since nobody was behind
+  // The blocks that were forgotten while a member was behind on them, until nobody is behind.
   forgotten_count: Int = 0,
   pub readonly aftermath: Frozen<Aftermath>? = none,  // of the reload that's under way
 }
@@ -550,12 +550,7 @@ fn Exchange.members_to_review(self, now: MonotonicTime) -> List<Asn> {
     every block: Block { result.has(asn) or not @entry(asn, block).is_due(now) }
   }
 
-  members = @announcers.keys_where((_, announcer) => announcer.review_at <= now)
-  prove every asn: Asn {
-    if @announcers.get(asn) is some(announcer) and announcer.review_at <= now { members.has(asn) }
-  }
-
-  members
+  @announcers.keys_where((_, announcer) => announcer.review_at <= now)
 }
 
 pub fn Exchange.has_due_review(self, now: MonotonicTime) -> Bool {
