@@ -23,8 +23,8 @@
 7. Nobody else can announce or withdraw routes in my name.
 8. A route that's newly withheld from me goes at once, whatever its penalty and however full the
    server is.
-9. No other member can use up my part of the room, whatever the damping.
-   README.md gives the one limit, the last resort.
+9. No other member can use up my part of the room, whatever the damping. README.md gives the one
+   limit, the last resort.
 10. A reload takes effect wholly or not at all. After `reloaded`, nobody has a session or a route that
     the new files forbid. After a failure, nothing has changed.
 11. A reload that leaves my entry in the config, my token and my table as they were keeps my session,
@@ -54,6 +54,7 @@
   Those that return in the same second go in address order. Finding them takes about 20 ms in such a
   second, and once a minute, for each million routes that their announcers have.
 - Departing members' routes are withdrawn in turns, so a small member doesn't wait for a large one.
+  It may wait while the large one's blocks are sorted, which takes about half a second for a million.
 - A member that's behind is sent only the net change to a block, so it may never hear of a route that
   came and went. Updates for different blocks come in no promised order.
 - An announcement or a withdrawal takes effect when it arrives, even if its member is behind. Replies
