@@ -1,61 +1,23 @@
-// These tests run the real main on a simulated network and clock. The members are the networks
-// 1, 2 and 3, and each has a connection that's named by its number.
+// These tests run the real main on a simulated network and clock. scenes.tests has their helpers.
 import tasks
 import server/scenarios {
   becomes_true, checkpoint, close, reload_config, remove_file, send_sigterm, start, wait,
   write_bytes, write_bytes_until,
 }
+import ./scenes {
+  Config, Files, announcement, anything, b, bulky_routes, c, everyone, expect_no_news,
+  fill_first_members_socket, hang_up, hello, join, join_everyone, just_c, just_ten, many_blocks,
+  receive, reload_with, replay, seconds_in, send, send_accepted, send_and_read_once, send_last,
+  sync_everyone, token, tokens_file, with_everyone_joined, with_files, with_server,
+}
 
 with scenarios
 
-const plain_config = `
-  {"members": [
-    {"asn": 1, "may_announce": ["10.0.0.0/8", "::/0"]},
-    {"asn": 2, "may_announce": ["10.0.0.0/8", "::/0"]},
-    {"asn": 3, "may_announce": ["10.0.0.0/8", "::/0"]}
-  ]}
-  `
-
-const server_settings: List<Str> = [
-  "--listen",
-  "127.0.0.1:8090",
-  "--config",
-  "config.json",
-  "TOKENS=1:the-token-of-member-1,2:the-token-of-member-2,3:the-token-of-member-3",
-]
-
-fn with_server(config_text: Str = plain_config, scenario: fn()) {
-  scenarios.run(main, settings: server_settings, files: [("config.json", config_text)], scenario)
-}
-
-// Sends text on the named connection, which stays open, and returns what arrives within a second.
-fn send(connection: Str, text: Str) -> Text {
-  write_bytes(connection, text, 1s).bytes().utf8_lossy()
-}
-
-fn receive(connection: Str) -> Text { send(connection, "") }
-
-// Sends text, and returns the reply, after which the server has to close the connection.
-fn send_last(connection: Str, text: Str) -> Text {
-  reply = write_bytes(connection, text, 1s)
-  expect reply.is_closed()
-  close(connection)
-  reply.bytes().utf8_lossy()
-}
-
-fn hello(member: Str) -> Text { "hello the-token-of-member-{member}\n" }
-
-// Signs a member in, and returns what follows its welcome.
-fn join(member: Str) -> Text {
-  (welcome, rest) = send(member, hello(member)).cut('\n')
-  expect welcome.starts_with("welcome {member} hold ")
-  rest else panic("the welcome is a whole line")
-}
-
 test "a token says which member is calling" {
-  with_server(() => {
+  settings: List<Str> = each(tokens_file, [Config().tokens_variable()])
+  with_files(Config().files(), settings, () => {
     expect send("2", hello("2") + "sync\r\n") == "welcome 2 hold 90\nsynced\n"
-    expect send_last("stranger", hello("4") + "sync\n") == "bye bad-token\n"
+    expect send_last("stranger", hello("9") + "sync\n") == "bye bad-token\n"
     expect send_last("stranger", "sync\n") == "bye bad-line\n"
   })
 }
@@ -134,7 +96,7 @@ test "a bad line ends the session, and the member may come back" {
 test "a line that's too long doesn't cost the replies to those before it" {
   // After a burst of input, the server reads enough at once to get the last three lines together.
   burst = "withdraw 10.0.0.0/8\n".repeat(2000)
-  with_server(() => {
+  with_server(Config().with_entry("1", just_ten), () => {
     expect join("1") == ""
     expect send_last("1", burst + "announce 11.0.0.0/8 1\nsync\n" + "x".repeat(5000) + "\n")
       == "refused 11.0.0.0/8 block-not-allowed\nsynced\nbye line-too-long\n"
@@ -164,7 +126,7 @@ test "each line is answered once and in order, however the session then ends" (
   )
 
   sent = List.filled(burst_size, Request.withdrawal) + requests
-  with_server(() => {
+  with_server(Config().with_entry("1", just_ten), () => {
     expect join("1") == ""
     lines = sent.map(request => "{request.line}\n").join("") + ending
     expect write_bytes_until("1", lines, 100s, _ => false).bytes().utf8_lossy()
@@ -223,8 +185,8 @@ test "a member that can't have the best route is sent the second best" {
 }
 
 test "each member is served by its own policy" {
-  rule = `"asn": 3, "policy": [{"label": "backup", "then": {"prefer": 50}}]`
-  with_server(plain_config.replace(`"asn": 3`, rule), () => {
+  policy = `[{"label": "backup", "then": {"prefer": 50}}]`
+  with_server(Config().with_policy("3", policy), () => {
     expect join("1") == "" and join("2") == ""
     _ = send("1", "announce 10.0.0.0/8 1 label:backup\n")
     expect send("2", "announce 10.0.0.0/8 2 7\n") == "announce 10.0.0.0/8 1 label:backup\n"
@@ -243,7 +205,7 @@ test "a member can't announce in another's name, and loses the route that it tri
 }
 
 test "a member announces only inside the blocks that it's allowed" {
-  with_server(() => {
+  with_server(Config().with_entry("1", just_ten), () => {
     expect join("1") == ""
     expect send("1", "announce 10.0.0.0/7 1\nannounce 10.1.0.0/16 1\nannounce 11.0.0.0/8 1\n")
       == "refused 10.0.0.0/7 block-not-allowed\nrefused 11.0.0.0/8 block-not-allowed\n"
@@ -294,7 +256,7 @@ test "a withheld route doesn't show in the order of a member's lines" {
 // Updates go out in batches, with replies in between, so a reply's place shows what filled a batch.
 test "withheld routes don't show in where a reply comes among a member's updates" {
   secret_count = each(0, 600)
-  with_server(() => {
+  with_server(Config().with_entry("3", just_ten), () => {
     expect join("1") == "" and join("2") == ""
     secrets = List.filled_by(secret_count, i => "announce 10.0.{i / 256}.{i % 256} 1 only:9\n")
     _ = send("1", secrets.join(""))
@@ -302,27 +264,6 @@ test "withheld routes don't show in where a reply comes among a member's updates
     expect send("3", hello("3") + "announce 11.0.0.0/8 3\n")
       == "welcome 3 hold 90\nannounce 10.1.0.0/16 2\nrefused 11.0.0.0/8 block-not-allowed\n"
   })
-}
-
-// Applies a session's updates to an empty table, which has to equal the one that's listed at its
-// end. Returns that table's lines, in order.
-fn replay(transcript: Str) -> List<Text> {
-  var replayed = Map<Text, Text>(), listed = Map<Text, Text>()
-  expect transcript.ends_with("end\n")
-  for line in transcript.lines() {
-    match line.words().list() {
-      ["announce", block, ..] => {
-        route = line.trim_prefix("announce ")
-        expect replayed.put(block, route) != route
-      }
-      ["withdraw", block] => expect replayed.swap_remove(block) is not none
-      ["route", block, ..] => listed[block] = line.trim_prefix("route ")
-      else => expect line == "end"
-    }
-  }
-
-  expect replayed == listed
-  listed.values().sorted()
 }
 
 test "members that change their routes at once each replay to the right table" {
@@ -360,7 +301,7 @@ test "clearing a member's last session away doesn't take its new routes" {
 }
 
 test "a member that stops reading holds nobody up, and catches up when it reads again" {
-  blocks = List.filled_by(1200, i => "10.{i / 256}.{i % 256}.0/24")
+  blocks = many_blocks(1200)
   long_path = "1" + " 4000000000".repeat(20)
   with_server(() => {
     expect join("1") == "" and join("3") == ""
@@ -370,19 +311,6 @@ test "a member that stops reading holds nobody up, and catches up when it reads 
     expect join("2") == "announce 10.0.0.0/24 {long_path}\n"
     expect replay(send("3", "table\n")) == ["10.0.0.0/24 {long_path}"]
   })
-}
-
-// Sends text, and returns no more than what the socket already holds, which is at most 64 KB.
-fn send_and_read_once(connection: Str, text: Str) -> Text {
-  write_bytes_until(connection, text, 0s, _ => true).bytes().utf8_lossy()
-}
-
-// Has member 2 announce five times what fits in member 1's socket. Returns member 1's updates.
-fn fill_first_members_socket() -> Text {
-  path = "2" + " 4000000000".repeat(300)
-  routes = List.filled_by(100, i => "announce 10.{i}.0.0/16 {path}\n").join("")
-  _ = send("2", routes.replace("\n", " only:1\n"))
-  routes
 }
 
 test "a member that's behind on its updates can still withhold its route" {
@@ -413,7 +341,7 @@ test "a change takes effect at once, whatever its member is still to be sent" (
     ),
   )
 
-  with_server(() => {
+  with_server(Config().with_entry("1", just_ten), () => {
     expect join("1") == "" and join("2") == ""
     expect send("1", "announce 10.0.0.0/8 1\nannounce 2001:db8::/32 1\n") == ""
     _ = join("3")
@@ -437,24 +365,19 @@ test "a change takes effect at once, whatever its member is still to be sent" (
   })
 }
 
-// Adds fields to the plain config.
-fn config_with(fields: Str) -> Text { "\{" + fields + ", " + plain_config.trim_prefix("\{") }
-
 // Member 1 announces a block, and then sends and reads nothing. A second later, member 2 announces
 // more than fits in member 1's socket. Returns the whole seconds for which member 1's route lasts.
 fn seconds_that_a_stalled_members_route_lasts() -> Int {
   expect join("1") == "" and join("2") == ""
   since = checkpoint()
   expect send("1", "announce ::/0 1\n") == ""
-  path = "2" + " 4000000000".repeat(300)
-  routes = List.filled_by(50, i => "announce 10.{i}.0.0/16 {path}\n")
-  expect send("2", routes.join("")) == "announce ::/0 1\n"
+  expect send("2", bulky_routes(50)) == "announce ::/0 1\n"
   expect becomes_true(100s, () => send("2", "sync\n").contains("withdraw ::/0\n"))
   (checkpoint().at - since.at) / 1000
 }
 
 test "a silent member whose socket is full loses its routes after the hold time" {
-  with_server(config_with(`"hold_seconds": 3`), () => {
+  with_server(Config().with_field(`"hold_seconds": 3`), () => {
     expect seconds_that_a_stalled_members_route_lasts() == 3
   })
 }
@@ -465,10 +388,8 @@ test "a member that reads nothing loses its routes after a minute, even with a l
 
 // Has member 1 join and announce a block, with 25 times what fits in its socket still to be sent.
 fn join_far_behind() {
-  path = "2" + " 4000000000".repeat(300)
   expect join("2") == ""
-  routes = List.filled_by(500, i => "announce 10.{i / 256}.{i % 256}.0/24 {path}\n")
-  expect send("2", routes.join("") + "sync\n") == "synced\n"
+  expect send("2", bulky_routes(500) + "sync\n") == "synced\n"
   _ = send_and_read_once("1", hello("1") + "announce ::/0 1\n")
   expect receive("2") == "announce ::/0 1\n"
 }
@@ -483,7 +404,7 @@ fn expect_route_to_last(interval: Duration) {
 }
 
 test "input restarts the hold time even when there's no room to read it" {
-  with_server(config_with(`"hold_seconds": 2`), () => {
+  with_server(Config().with_field(`"hold_seconds": 2`), () => {
     join_far_behind()
     _ = send_and_read_once("1", "sync\n".repeat(11_000))
     expect_route_to_last(interval: 500ms)
@@ -498,7 +419,7 @@ test "a member that keeps reading may be behind for more than a minute" {
 }
 
 test "being sent updates doesn't keep a silent member's session alive" {
-  with_server(config_with(`"hold_seconds": 5`), () => {
+  with_server(Config().with_field(`"hold_seconds": 5`), () => {
     expect join("1") == "" and join("2") == ""
     for hop in 10..14 {
       expect send("2", "announce ::/0 2 {hop}\n") == ""
@@ -511,7 +432,7 @@ test "being sent updates doesn't keep a silent member's session alive" {
 
 test "a line may arrive in pieces, each within the hold time, and may have 4096 bytes" {
   ending = each("\n", " ")
-  with_server(config_with(`"hold_seconds": 2`), () => {
+  with_server(Config().with_field(`"hold_seconds": 2`), () => {
     expect join("1") == ""
     for piece in ["sy", "nc", " ".repeat(4092), "\r"] { expect send("1", piece) == "" }
     expect send("1", "\n") == "synced\n"
@@ -520,7 +441,7 @@ test "a line may arrive in pieces, each within the hold time, and may have 4096 
 }
 
 test "a flapping route gives way to the second best, and returns by itself once it has settled" {
-  with_server(config_with(`"damping": {"half_life_seconds": 30}`), () => {
+  with_server(Config().with_field(`"damping": {"half_life_seconds": 30}`), () => {
     expect join("1") == "" and join("2") == ""
     _ = send("2", "announce 10.0.0.0/8 2 7\n")
     flap = "withdraw 10.0.0.0/8\nannounce 10.0.0.0/8 1\n"
@@ -534,10 +455,10 @@ test "a flapping route gives way to the second best, and returns by itself once 
 }
 
 test "more than a batch of suppressed routes return together, and go with their session" {
-  blocks = List.filled_by(1100, i => "10.{i / 256}.{i % 256}.0/24")
+  blocks = many_blocks(1100)
   announcements = blocks.map(block => "announce {block} 1\n").join("")
   withdrawals = blocks.map(block => "withdraw {block}\n").join("")
-  with_server(config_with(`"damping": {"half_life_seconds": 5}`), () => {
+  with_server(Config().with_field(`"damping": {"half_life_seconds": 5}`), () => {
     expect join("1") == ""
     since = checkpoint()
     _ = send("1", (announcements + withdrawals).repeat(3) + announcements)
@@ -553,7 +474,7 @@ test "a small member's route doesn't wait for a large member's to be withdrawn" 
   (first, second) = each(("1", "2"), ("2", "1"))
   with_server(() => {
     expect join("1") == "" and join("2") == ""
-    _ = send("1", List.filled_by(1600, i => "announce 10.{i / 256}.{i % 256}.0/24 1\n").join(""))
+    _ = send("1", many_blocks(1600).map(block => "announce {block} 1\n").join(""))
     _ = send("2", "announce ::/0 2\n")
     _ = join("3")
     _ = tasks.all(() => close(first), () => close(second))
@@ -574,64 +495,44 @@ test "a session that keeps dropping is flapping too" {
   })
 }
 
-// Runs a server with the members 1 to 4, who have all joined, and may announce anything.
-fn with_four_members(scenario: fn()) {
-  names: List<Str> = ["1", "2", "3", "4"]
-  members = names.map(asn => "\{\"asn\": {asn}, \"may_announce\": [\"0.0.0.0/0\"]}").join(", ")
-  tokens = "TOKENS=" + names.map(asn => "{asn}:the-token-of-member-{asn}").join(",")
-  config_text = "\{\"members\": [{members}]}"
-  settings: List<Str> = ["--listen", "127.0.0.1:8090", "--config", "config.json", tokens]
-  scenarios.run(main, settings: settings, files: [("config.json", config_text)], () => {
-    for member in names { expect join(member) == "" }
-    scenario()
-  })
-}
-
-fn announcement(path_and_tags: Str) -> Text { "announce 192.0.2.0/24 {path_and_tags}\n" }
-
-// A scene's lines are a tenth of a second or more apart, so the penalty has faded a little.
-fn is_suppression_of_half_an_hour(reply: Str) -> Bool {
-  reply.strip_prefix("suppressed 192.0.2.0/24 ")?.trim().to_int() is some(1798..=1800)
-}
-
 test "a route that's switched off and on by its tags is suppressed the third time" {
   hidden = each("1 only:1", "1 not:3")
-  with_four_members(() => {
+  with_everyone_joined(() => {
     _ = send("2", announcement("2 8 9"))
     expect receive("1") == announcement("2 8 9") and receive("3") == announcement("2 8 9")
     for flap in 1..=3 {
       expect send("1", announcement("1") + "sync\n") == "synced\n"
       expect receive("3") == announcement("1")
       reply = send("1", announcement(hidden) + "sync\n").trim_suffix("synced\n")
-      expect if flap < 3 { reply == "" } else { is_suppression_of_half_an_hour(reply) }
+      expect if flap < 3 { reply == "" } else { seconds_in(reply) is 1798..=1800 }
       expect receive("3") == announcement("2 8 9")
     }
 
-    expect is_suppression_of_half_an_hour(send("1", announcement("1")))
+    expect seconds_in(send("1", announcement("1"))) is 1798..=1800
     expect send("3", "table\n") == "route 192.0.2.0/24 2 8 9\nend\n"
   })
 }
 
 test "narrowing in steps is one flap, and a network that isn't a member counts too" {
   steps = ["1", "1 not:2", "1 not:2 not:3", "1 not:2 not:3 not:70", "1 only:4"]
-  with_four_members(() => {
+  with_everyone_joined(() => {
     lines = steps.map(step => announcement(step)).join("")
     expect send("1", lines + "withdraw 192.0.2.0/24\n" + announcement("1")) == ""
     for member in ["2", "3", "4"] { expect replay(send(member, "table\n")) == ["192.0.2.0/24 1"] }
-    expect is_suppression_of_half_an_hour(send("1", announcement("1 not:70")))
+    expect seconds_in(send("1", announcement("1 not:70"))) is 1798..=1800
     for member in ["2", "3", "4"] { expect receive(member) == "withdraw 192.0.2.0/24\n" }
   })
 }
 
 test "each change that both narrows and widens is a flap" {
-  with_four_members(() => {
+  with_everyone_joined(() => {
     expect send("1", [2, 3, 2].map(asn => announcement("1 only:{asn}")).join("")) == ""
-    expect is_suppression_of_half_an_hour(send("1", announcement("1 only:3")))
+    expect seconds_in(send("1", announcement("1 only:3"))) is 1798..=1800
   })
 }
 
 test "changes that let in the same networks are free, and are all passed on" {
-  with_four_members(() => {
+  with_everyone_joined(() => {
     for _ in 0..50 {
       expect send("1", announcement("1 8 only:3 only:4 not:4") + "sync\n") == "synced\n"
       expect receive("3") == announcement("1 8")
@@ -641,43 +542,34 @@ test "changes that let in the same networks are free, and are all passed on" {
   })
 }
 
-// Expects the server not to start with this config, and to log `reason`.
-fn expect_bad_config(config_text: Str, reason: Str) {
-  files: List<(Str, [u8])> = [("config.json", config_text)]
-  scenarios.run(main, autostart: false, settings: server_settings, files: files, () => {
+// Expects the server not to start, and to log `reason` but no token.
+fn expect_bad_setup(files: Files, settings: [Str], reason: Str) {
+  with_files(files, settings, autostart: false, () => {
     since = checkpoint()
     _ = start([])
     expect since.exit_codes() == [2]
-    expect since.was_logged(reason)
+    expect since.was_logged(reason) and not since.was_logged("the-token")
   })
 }
 
 test "the server doesn't start with a bad config" {
-  (config_text, reason) = each(
-    (plain_config.replace("3", "2"), "member 2 is listed twice"),
-    (plain_config.replace("3", "4"), "isn't a member's number"),
-    (plain_config.replace("3", "0"), "asn"),
-    (`{"members": [{"asn": 1}]}`, "may_announce"),
-    (plain_config.replace("members", "membres"), "membres"),
-    (config_with(`"damping": {"reuse_at": 2000}`), "reuse_at < suppress_above"),
-    (config_with(`"damping": {"suppress_above": 999}`), "at least 1000"),
+  (files, reason) = each(
+    (Config(everyone + ["2"]).files(), "member 2 is listed twice"),
+    (Config(everyone[1..]).files(), "isn't a member's number"),
+    (Config(everyone + ["0"]).files(), "asn"),
+    (Config().with_entry("1", `"policy": []`).files(), "may_announce"),
+    (Files { config: `{"membres": []}`, tokens: "" }, "membres"),
+    (Config().with_field(`"damping": {"reuse_at": 2000}`).files(), "reuse_at < suppress_above"),
+    (Config().with_field(`"damping": {"suppress_above": 999}`).files(), "at least 1000"),
   )
 
-  expect_bad_config(config_text, reason)
+  expect_bad_setup(files, [Config().tokens_variable()], reason)
 }
-
-const file_settings: List<Str> = [
-  "--listen", "127.0.0.1:8090", "--config", "config.json", "--tokens", "tokens",
-]
 
 test "a tokens file takes the place of TOKENS" {
   ignored = each("TOKENS=1:the-token-of-member-1", "TOKENS=nonsense")
-  files: List<(Str, [u8])> = [
-    ("config.json", plain_config),
-    ("tokens", "# Just one.\n2 0 the-token-of-member-2\n"),
-  ]
-
-  scenarios.run(main, settings: file_settings + [ignored], files: files, () => {
+  files = Files { ..Config().files(), tokens: "# Just one.\n2 0 the-token-of-member-2\n" }
+  with_files(files, tokens_file + [ignored], () => {
     expect send_last("1", hello("1")) == "bye bad-token\n"
     expect join("2") == ""
   })
@@ -693,164 +585,82 @@ test "the server doesn't start with a bad tokens file, and doesn't show its toke
     ("the-token-of-member-1 0 1\n", "isn't a member's number"),
   )
 
-  files: List<(Str, [u8])> = [("config.json", plain_config), ("tokens", tokens)]
-  scenarios.run(main, autostart: false, settings: file_settings, files: files, () => {
-    since = checkpoint()
-    _ = start([])
-    expect since.exit_codes() == [2]
-    expect since.was_logged(reason) and not since.was_logged("the-token")
-  })
-}
-
-const b = "192.0.2.0/24"
-const c = "198.51.100.0/24"
-const anything = `"may_announce": ["0.0.0.0/0"]`
-const just_c = `"may_announce": ["198.51.100.0/24"]`
-const four: List<Str> = ["1", "2", "3", "4"]
-
-// The operator's two files.
-data Files {
-  entries: Map<Text, Text> = Map(),  // each member's fields, apart from its number
-  tokens: Map<Text, Text> = Map(),
-  other_fields: Text = "",
-}
-
-fn Files.new(members: [Str] = four) -> Files {
-  Files {
-    entries: Map.of(members, asn => (copy asn, copy anything)),
-    tokens: Map.of(members, asn => (copy asn, "the-token-of-member-{asn}")),
-  }
-}
-
-fn Files.with_entry(take self, member: Str, fields: Str) -> Files {
-  @entries[member] = fields
-  self
-}
-
-fn Files.with_policy(take self, member: Str, policy: Str) -> Files {
-  @with_entry(member, "{anything}, \"policy\": {policy}")
-}
-
-fn Files.config_text(self) -> Text {
-  members = @entries.map((asn, fields) => "\{\"asn\": {asn}, {fields}}").join(", ")
-  "\{{@other_fields}\"members\": [{members}]}"
-}
-
-fn Files.tokens_text(self) -> Text { @tokens.map((asn, token) => "{asn} 0 {token}\n").join("") }
-
-// Runs a server with a tokens file and the members 1 to 4, who have all joined.
-fn with_reloadable_server(scenario: fn()) {
-  (config_text, tokens) = (Files().config_text(), Files().tokens_text())
-  files: List<(Str, [u8])> = [("config.json", config_text), ("tokens", tokens)]
-  scenarios.run(main, settings: file_settings, files: files, () => {
-    for member in four { expect join(member) == "" }
-    scenario()
-  })
-}
-
-// Writes these files and sends SIGHUP. Returns what the server prints, as soon as it does.
-fn hang_up(files: [(Str, [u8])]) -> Text {
-  since = checkpoint()
-  reload_config(files)
-  expect becomes_true(1s, () => not since.output().is_empty())
-  since.output()
-}
-
-fn reload_with(files: Files) {
-  expect hang_up([("config.json", files.config_text()), ("tokens", files.tokens_text())])
-    == "reloaded\n"
-}
-
-// Returns what each of the four members has been sent, up to a sync.
-fn sync_all() -> List<Text> {
-  four.map(member => {
-    heard = send(member, "sync\n")
-    copy heard.strip_suffix("synced\n") else panic("member {member} got {heard}")
-  })
-}
-
-// Has a member send lines that get no reply, and lets everyone read the updates.
-fn send_accepted(member: Str, lines: Str) {
-  expect send(member, lines + "sync\n") == "synced\n"
-  _ = sync_all()
+  expect_bad_setup(Files { ..Config().files(), tokens }, tokens_file, reason)
 }
 
 test "a member that a reload adds can sign in, and nobody else is sent anything" {
-  with_reloadable_server(() => {
-    send_accepted("1", "announce {b} 1\nannounce {c} 1 not:5\n")
-    files = Files(four + ["5"])
-    scenarios.write_file("config.json", files.config_text())
-    scenarios.write_file("tokens", files.tokens_text())
+  with_everyone_joined(() => {
+    send_accepted("1", "announce {b} 1\nannounce {c} 1 not:6\n")
+    config = Config(everyone + ["6"])
+    scenarios.write_file("config.json", config.files().config)
+    scenarios.write_file("tokens", config.files().tokens)
     wait(10s)
-    expect send_last("5", hello("5")) == "bye bad-token\n"
-    reload_with(files)
-    expect send("5", hello("5")) == "welcome 5 hold 90\nannounce {b} 1\n"
-    expect sync_all() == ["", "", "", ""]
-    reload_with(files)
-    expect sync_all() == ["", "", "", ""] and send("5", "sync\n") == "synced\n"
+    expect send_last("6", hello("6")) == "bye bad-token\n"
+    reload_with(config)
+    expect send("6", hello("6")) == "welcome 6 hold 90\nannounce {b} 1\n"
+    expect_no_news()
+    reload_with(config)
+    expect_no_news()
+    expect send("6", "sync\n") == "synced\n"
   })
 }
 
 test "a member whose policy changes is sent just the differences, without asking" {
-  with_reloadable_server(() => {
+  with_everyone_joined(() => {
     send_accepted("1", "announce {b} 1\nannounce {c} 1\n")
     send_accepted("2", "announce {b} 2 8\nannounce 203.0.113.0/24 2\n")
     for _ in 0..10 {
-      reload_with(Files().with_policy("3", `[{"from": [1], "then": "reject"}]`))
+      reload_with(Config().with_policy("3", `[{"from": [1], "then": "reject"}]`))
       expect receive("3") == "announce {b} 2 8\nwithdraw {c}\n"
-      reload_with(Files())
+      reload_with(Config())
       expect receive("3") == "announce {b} 1\nannounce {c} 1\n"
-      expect sync_all() == ["", "", "", ""]
+      expect_no_news()
     }
   })
 }
 
 test "a route that's no longer allowed is dropped, and returns only when it's announced again" {
-  with_reloadable_server(() => {
+  with_everyone_joined(() => {
     send_accepted("1", "announce {b} 1\nannounce {c} 1\n")
     send_accepted("2", "announce {b} 2 8\n")
     for _ in 0..5 {
-      reload_with(Files().with_entry("1", just_c))
+      reload_with(Config().with_entry("1", just_c))
       expect receive("1") == "refused {b} block-not-allowed\n"
       expect receive("3") == "announce {b} 2 8\n"
-      _ = sync_all()
-      reload_with(Files())
-      expect receive("1") == "refresh\n" and sync_all() == ["", "", "", ""]
+      _ = sync_everyone()
+      reload_with(Config())
+      expect receive("1") == "refresh\n"
+      expect_no_news()
       expect send("1", "announce {b} 1\n") == ""
-      expect sync_all() == ["", "announce {b} 1\n", "announce {b} 1\n", "announce {b} 1\n"]
+      expect sync_everyone()
+        == everyone.map(member => if member == "1" { "" } else { announcement("1") })
     }
   })
 }
 
-fn seconds_suppressed(reply: Str) -> Int {
-  reply.strip_prefix("suppressed {b} ")?.trim().to_int() else panic("the reply was {reply}")
-}
-
 test "a penalty outlasts a drop and a removal, and only the removal is a flap" {
-  with_reloadable_server(() => {
+  with_everyone_joined(() => {
     flaps = "announce {b} 1\nwithdraw {b}\n".repeat(3)
-    expect seconds_suppressed(send("1", flaps + "announce {b} 1\n")) == 1800
-    reload_with(Files().with_entry("1", just_c))
+    expect seconds_in(send("1", flaps + "announce {b} 1\n")) == 1800
+    reload_with(Config().with_entry("1", just_c))
     expect receive("1") == "refused {b} block-not-allowed\n"
-    reload_with(Files())
+    reload_with(Config())
     expect receive("1") == "refresh\n"
-    expect seconds_suppressed(send("1", "announce {b} 1\n")) is 1797..=1800
-    reload_with(Files(four[1..]))
+    expect seconds_in(send("1", "announce {b} 1\n")) is 1797..=1800
+    reload_with(Config(everyone[1..]))
     expect send_last("1", "") == "bye removed\n"
-    reload_with(Files())
+    reload_with(Config())
     expect join("1") == ""
-    expect seconds_suppressed(send("1", "announce {b} 1\n")) is 2169..=2174
+    expect seconds_in(send("1", "announce {b} 1\n")) is 2169..=2174
   })
 }
 
 test "a removal or a new token ends a session, and its routes are gone by `reloaded`" {
-  with_reloadable_server(() => {
+  with_everyone_joined(() => {
     send_accepted("1", "announce {b} 1\n")
     send_accepted("2", "announce {b} 2 8\n")
     send_accepted("4", "announce {b} 4 8 9\n")
-    var files = Files(four[1..])
-    files.tokens["2"] = "another-token-for-member-2"
-    reload_with(files)
+    reload_with(Config(everyone[1..]).with_token("2", "another-token-for-member-2"))
     expect send("3", "table\n").ends_with("\nroute {b} 4 8 9\nend\n")
     expect send_last("1", "") == "bye removed\n" and send_last("2", "") == "bye bad-token\n"
     for member in ["1", "2"] { expect send_last(member, hello(member)) == "bye bad-token\n" }
@@ -860,27 +670,28 @@ test "a removal or a new token ends a session, and its routes are gone by `reloa
 }
 
 test "with TOKENS, a removed member's token signs nobody in until it's put back" {
-  with_four_members(() => {
+  with_files(Config().files(), [Config().tokens_variable()], () => {
+    join_everyone()
     send_accepted("1", "announce {b} 1\n")
-    expect hang_up([("config.json", Files(four[1..]).config_text())]) == "reloaded\n"
+    reload_with(Config(everyone[1..]))
     expect send("3", "table\n") == "withdraw {b}\nend\n"
     expect send_last("1", "") == "bye removed\n"
     expect send_last("1", hello("1")) == "bye bad-token\n"
-    expect hang_up([("config.json", Files().config_text())]) == "reloaded\n"
+    reload_with(Config())
     expect join("1") == ""
   })
 }
 
 test "a lower quota refuses only new blocks, and a new hold time is for new sessions" {
-  with_reloadable_server(() => {
+  with_everyone_joined(() => {
     send_accepted("1", [1, 2, 3].map(n => "announce 10.{n}.0.0/16 1\n").join(""))
-    files = Files { ..Files(), other_fields: `"hold_seconds": 2, ` }
-    reload_with(files.with_entry("1", "{anything}, \"max_blocks\": 2"))
+    config = Config().with_field(`"hold_seconds": 2`)
+    reload_with(config.with_entry("1", "{anything}, \"max_blocks\": 2"))
     wait(4s)
-    expect sync_all() == ["", "", "", ""]
+    expect_no_news()
     expect send("1", "announce 10.1.0.0/16 1 7\nannounce {b} 1\n")
       == "refused {b} too-many-blocks\n"
-    reload_with(files.with_entry("1", "{anything}, \"max_blocks\": 4"))
+    reload_with(config.with_entry("1", "{anything}, \"max_blocks\": 4"))
     expect receive("1") == "refresh\n" and send("1", "announce {b} 1\n") == ""
     expect receive("3") == "announce 10.1.0.0/16 1 7\nannounce {b} 1\n"
     close("4")
@@ -889,21 +700,25 @@ test "a lower quota refuses only new blocks, and a new hold time is for new sess
 }
 
 test "a reload that fails changes nothing, and shows no token" {
-  files = Files().with_policy("3", `[{"then": "reject"}]`)
-  (good_config, good_tokens) = (files.config_text(), files.tokens_text())
-  damped = Files { ..files, other_fields: `"damping": {"half_life_seconds": 60}, ` }
+  config = Config().with_policy("3", `[{"then": "reject"}]`)
+  Files { config: good_config, tokens: good_tokens } = config.files()
+  damped = config.with_field(`"damping": {"half_life_seconds": 60}`)
   faults: List<(Text, Text?, Str)> = [
     (good_config.first_bytes(good_config.size / 2), good_tokens, "ends too soon"),
-    (good_config.replace(`"asn": 4`, `"asn": 2`), good_tokens, "member 2 is listed twice"),
+    (
+      Config { ..config, entries: config.entries + [config.entries[1]] }.files().config,
+      good_tokens,
+      "member 2 is listed twice",
+    ),
     (good_config, none, "can't be read"),
     (good_config, good_tokens + "9 0 the-token-of-member-9\n", "isn't a member's number"),
     (good_config, good_tokens + "the-token-of-member-9 0 9\n", "isn't a member's number"),
-    (good_config, good_tokens + "4 the-token-of-member-9\n", "line 5"),
+    (good_config, good_tokens + "4 the-token-of-member-9\n", "line 6"),
     (good_tokens, good_tokens, "must be JSON"),
-    (damped.config_text(), good_tokens, "damping"),
+    (damped.files().config, good_tokens, "damping"),
   ]
 
-  with_reloadable_server(() => {
+  with_everyone_joined(() => {
     send_accepted("1", "announce {b} 1\n")
     since = checkpoint()
     for (config_text, tokens, reason) in faults {
@@ -916,18 +731,19 @@ test "a reload that fails changes nothing, and shows no token" {
       printed = hang_up([("config.json", config_text)])
       expect printed.starts_with("reload failed: ") and printed.contains(reason)
       expect printed.count("\n") == 1
-      expect sync_all() == ["", "", "", ""] and send("3", "table\n") == "route {b} 1\nend\n"
+      expect_no_news()
+      expect send("3", "table\n") == "route {b} 1\nend\n"
     }
 
     expect not since.output().contains("the-token") and not since.was_logged("the-token")
-    reload_with(files)
+    reload_with(config)
     expect receive("3") == "withdraw {b}\n"
   })
 }
 
 test "a member that's behind is sent the differences, and a reload doesn't wait for it" {
   is_held_up_in_a_table = each(false, true)
-  with_reloadable_server(() => {
+  with_everyone_joined(() => {
     expect send("3", "announce {b} 3\n") == ""
     _ = fill_first_members_socket()
     var heard = if is_held_up_in_a_table {
@@ -937,7 +753,7 @@ test "a member that's behind is sent the differences, and a reload doesn't wait 
     }
 
     for rejected in [2, 3, 2] {
-      reload_with(Files().with_policy("1", "[\{\"from\": [{rejected}], \"then\": \"reject\"}]"))
+      reload_with(Config().with_policy("1", "[\{\"from\": [{rejected}], \"then\": \"reject\"}]"))
     }
 
     heard.add(receive("1"))
@@ -947,13 +763,11 @@ test "a member that's behind is sent the differences, and a reload doesn't wait 
 }
 
 test "a dismissed member's waiting lines have no effect, even on its next session" {
-  with_reloadable_server(() => {
+  with_everyone_joined(() => {
     expect send("1", "announce {b} 1\n") == ""
     _ = fill_first_members_socket()
     _ = send_and_read_once("1", "sync\n".repeat(10_001) + "announce 11.0.0.0/8 1\nwithdraw {c}\n")
-    var files = Files()
-    files.tokens["1"] = "another-token-for-member-1"
-    reload_with(files)
+    reload_with(Config().with_token("1", "another-token-for-member-1"))
     expect send("3", "table\n") == "announce {b} 1\nwithdraw {b}\nend\n"
     expect send("new", "hello another-token-for-member-1\nannounce {c} 1\n").starts_with("welcome")
     expect send_last("1", "withdraw {c}\n").ends_with("\nbye bad-token\n")
@@ -963,11 +777,11 @@ test "a dismissed member's waiting lines have no effect, even on its next sessio
 }
 
 test "a member that's behind gets a reload's notices in their turn among its replies" {
-  with_reloadable_server(() => {
+  with_everyone_joined(() => {
     expect send("1", "announce {b} 1\n") == ""
     updates = fill_first_members_socket()
     var heard = send_and_read_once("1", "sync\n")
-    reload_with(Files().with_entry("1", just_c + `, "max_blocks": 2000000`))
+    reload_with(Config().with_entry("1", just_c + `, "max_blocks": 2000000`))
     heard.add(send("1", "announce 11.0.0.0/8 1\n"))
     expect heard
       == updates
@@ -984,25 +798,25 @@ test "only a limit that lets in something new brings a refresh" {
     (`"may_announce": [], "max_blocks": 6`, "refresh\n"),
   )
 
-  with_reloadable_server(() => {
+  with_everyone_joined(() => {
     halves = `"may_announce": ["10.0.0.0/9", "10.128.0.0/9"], "max_blocks": 5`
-    reload_with(Files().with_entry("1", halves))
-    reload_with(Files().with_entry("1", fields))
-    expect sync_all() == [notice, "", "", ""]
+    reload_with(Config().with_entry("1", halves))
+    reload_with(Config().with_entry("1", fields))
+    expect sync_everyone() == [notice, "", "", "", ""]
   })
 }
 
 test "a new policy isn't applied to routes that the same reload takes away" {
-  blocks = List.filled_by(1100, i => "10.{i / 256}.{i % 256}.0/24")
+  blocks = many_blocks(1100)
   preferring_2 = `[{"from": [2], "then": {"prefer": 200}}]`
-  files = each(Files().with_entry("2", just_c), Files(["1", "3", "4"]))
-  with_reloadable_server(() => {
+  config = each(Config().with_entry("2", just_c), Config(["1", "3", "4", "5"]))
+  with_everyone_joined(() => {
     for member in ["1", "2"] {
       _ = send(member, blocks.map(block => "announce {block} {member}\n").join(""))
     }
 
-    _ = sync_all()
-    reload_with(files.with_policy("3", preferring_2))
+    _ = sync_everyone()
+    reload_with(config.with_policy("3", preferring_2))
     expect send("3", "sync\n") == "synced\n" and send("4", "sync\n") == "synced\n"
   })
 }
@@ -1010,16 +824,16 @@ test "a new policy isn't applied to routes that the same reload takes away" {
 test "a withheld route doesn't show in the order of a reload's refusals" {
   secret = each("", "announce {c} 1 not:2\n")
   nothing = `"may_announce": []`
-  with_reloadable_server(() => {
+  with_everyone_joined(() => {
     send_accepted("1", secret)
     send_accepted("2", "announce {c} 2\nannounce {b} 2\n")
-    reload_with(Files().with_entry("1", nothing).with_entry("2", nothing))
+    reload_with(Config().with_entry("1", nothing).with_entry("2", nothing))
     expect receive("2") == "refused {b} block-not-allowed\nrefused {c} block-not-allowed\n"
   })
 }
 
 test "members that act during reloads replay to the tables that the last files give" {
-  restricted = Files(["1", "2", "3"])
+  restricted = Config(["1", "2", "3"])
     .with_entry("1", just_c)
     .with_policy("3", `[{"through": [8], "then": "reject"}]`)
   scripts = [
@@ -1029,15 +843,16 @@ test "members that act during reloads replay to the tables that the last files g
     "announce {c} 4\n",
   ]
 
-  with_reloadable_server(() => {
+  with_everyone_joined(() => {
     since = checkpoint()
     (heard, _) = simulate(
       only: [],
       () => tasks.all(
         () => tasks.map_index(4, i => send("{i + 1}", scripts[i])),
         () => {
-          for files in [Files().with_policy("3", `[{"then": "reject"}]`), restricted] {
-            reload_config([("config.json", files.config_text()), ("tokens", files.tokens_text())])
+          for config in [Config().with_policy("3", `[{"then": "reject"}]`), restricted] {
+            files = config.files()
+            reload_config([("config.json", files.config), ("tokens", files.tokens)])
           }
         },
       ),
@@ -1054,34 +869,15 @@ test "members that act during reloads replay to the tables that the last files g
   })
 }
 
-const five: List<Str> = ["1", "2", "3", "4", "5"]
-
-fn five_members() -> Files {
-  Files(five).with_entry("1", `"may_announce": ["0.0.0.0/0", "::/0"]`)
-}
-
-// Runs a server whose five members have all joined.
-fn with_five_members(files: Files = five_members(), scenario: fn()) {
-  (config_text, tokens) = (files.config_text(), files.tokens_text())
-  written: List<(Str, [u8])> = [("config.json", config_text), ("tokens", tokens)]
-  scenarios.run(main, settings: file_settings, files: written, () => {
-    for member in five { expect join(member) == "" }
-    scenario()
-  })
-}
-
 // Has each of these routes to block B announced, by the first network in its path.
 fn announce_all(routes: [Str]) {
-  for route in routes {
-    send_accepted(route.cut(' ').0, announcement(route))
-    _ = receive("5")  // `sync_all` leaves it out.
-  }
+  for route in routes { send_accepted(route.cut(' ').0, announcement(route)) }
 }
 
 fn suppress(route: Str) {
   flaps = "{announcement(route)}withdraw {b}\n".repeat(3)
   expect send(route.cut(' ').0, flaps + announcement(route)).ends_with("suppressed {b} 1800\n")
-  _ = sync_all()
+  _ = sync_everyone()
 }
 
 // What member 3 is sent when it asks about a block, apart from the `end`.
@@ -1091,7 +887,7 @@ fn why(block: Str = b) -> List<Text> {
 }
 
 test "why lists the chosen route and those that it beat, after the updates so far" {
-  with_five_members(() => {
+  with_everyone_joined(() => {
     announce_all(["1 9", "2 8 9", "4 9"])
     expect why() == [
       "chosen {b} 1 9 prefer:100 rule:none",
@@ -1117,7 +913,7 @@ test "why gives each route's preference, and the rule that decided" {
     ]
     `
 
-  with_five_members(five_members().with_policy("3", policy), () => {
+  with_everyone_joined(Config().with_policy("3", policy), () => {
     announce_all(["1 9 label:paris label:backup", "2 8 9", "4 7 9", "5 9"])
     expect why() == [
       "chosen {b} 2 8 9 prefer:200 rule:3",
@@ -1128,37 +924,33 @@ test "why gives each route's preference, and the rule that decided" {
   })
 }
 
-fn is_damped_for_half_an_hour(line: Str) -> Bool {
-  line.strip_prefix("damped {b} 1 seconds:")?.to_int() is some(1795..=1800)
-}
-
 test "why shows a suppressed route until it's withdrawn" {
-  with_five_members(() => {
+  with_everyone_joined(() => {
     suppress("1")
     announce_all(["2 8"])
     expect why() is [chosen, damped]
       and chosen == "chosen {b} 2 8 prefer:100 rule:none"
-      and is_damped_for_half_an_hour(damped)
+      and seconds_in(damped, after: "damped {b} 1 seconds:") is 1795..=1800
     send_accepted("2", "withdraw {b}\n")
-    expect why() is [damped] and is_damped_for_half_an_hour(damped)
+    expect why() is [damped] and seconds_in(damped, after: "damped {b} 1 seconds:") is 1795..=1800
     send_accepted("1", "withdraw {b}\n")
     expect why() == []
   })
 }
 
 test "why follows a new policy, and a route that it rejects is rejected even if it's suppressed" {
-  with_five_members(() => {
+  with_everyone_joined(() => {
     suppress("1")
     announce_all(["4", "2 8"])
     policy = `[{"from": [5], "then": {"prefer": 1}}, {"then": "reject"}]`
-    reload_with(five_members().with_policy("3", policy))
+    reload_with(Config().with_policy("3", policy))
     expect receive("3") == "withdraw {b}\n"
     expect why() == ["rejected {b} 1 rule:2", "rejected {b} 2 8 rule:2", "rejected {b} 4 rule:2"]
   })
 }
 
 test "why is about exactly one block, which is read as in a withdrawal" {
-  with_five_members(() => {
+  with_everyone_joined(() => {
     send_accepted("1", "announce {b} 1\nannounce 2001:db8::/32 1\n")
     for block in ["192.0.2.0/25", "192.0.0.0/16", "192.0.2.1"] { expect why(block) == [] }
     expect why("2001:DB8:0::/32") == ["chosen 2001:db8::/32 1 prefer:100 rule:none"]
@@ -1171,21 +963,21 @@ test "why is about exactly one block, which is read as in a withdrawal" {
 
 test "why shows no route that's withheld, has the asker in its path, or was refused" {
   is_suppressed = each(false, true)
-  with_five_members(() => {
+  with_everyone_joined(() => {
     for route in ["1 not:3", "2 only:4", "3", "4 3"] {
       if is_suppressed { suppress(route) } else { announce_all([route]) }
     }
 
     _ = send("5", announcement("5") + announcement("6"))
-    _ = sync_all()
+    _ = sync_everyone()
     expect why() == []
-    reload_with(five_members().with_policy("3", `[{"then": "reject"}]`))
+    reload_with(Config().with_policy("3", `[{"then": "reject"}]`))
     expect why() == []
   })
 }
 
 test "a member that's behind is told why after all of its updates, by the routes as they then are" {
-  with_five_members(() => {
+  with_everyone_joined(() => {
     announce_all(["4 8"])
     updates = fill_first_members_socket()
     var heard = send_and_read_once("1", "why {b}\n")
