@@ -1,9 +1,9 @@
-// Helpers for the tests that run the real main on a simulated network and clock. Each member has a
-// connection that's named by its number.
+// Helpers for the scenes, which are tests that run the real main on a simulated network and clock.
+// Each member has a connection that's named by its number.
 import server/scenarios {
   becomes_true, checkpoint, close, reload_config, write_bytes, write_bytes_until,
 }
-import ./main
+import ../main
 
 // The members, unless a test gives others.
 pub const everyone: List<Str> = ["1", "2", "3", "4", "5"]
@@ -141,6 +141,16 @@ pub fn expect_no_news() { expect sync_everyone().all(heard => heard.is_empty()) 
 pub fn send_accepted(member: Str, lines: Str) {
   expect send(member, lines + "sync\n") == "synced\n"
   _ = sync_everyone()
+}
+
+// What member 1 may send, and the reply if it's alone at the exchange and its entry is `just_ten`.
+pub table Request | line: Str               | reply: Str {
+  accepted        | "announce 10.0.0.0/8 1" | ""
+  refused         | "announce 11.0.0.0/8 1" | "refused 11.0.0.0/8 block-not-allowed\n"
+  withdrawal      | "withdraw ::/0"         | ""
+  sync            | "sync"                  | "synced\n"
+  listing         | "table"                 | "end\n"
+  why             | "why 12.0.0.0/8"        | "end\n"
 }
 
 // The line that announces block B.
