@@ -1,7 +1,8 @@
 // Scenes of the server starting and stopping. Those of its other work are in scenes/.
-import server/scenarios { checkpoint, send_sigterm, start }
+import server/scenarios { checkpoint, run_command, send_sigterm, start }
 import ./scenes/helpers {
-  Config, Files, everyone, hello, join, receive, send_last, tokens_file, with_files, with_server,
+  Config, Files, b, everyone, hello, join, receive, send, send_last, three_members, tokens_file,
+  with_files, with_server,
 }
 
 with scenarios
@@ -60,5 +61,40 @@ test "a shutdown says goodbye, and doesn't wait for an idle member" {
     expect since.exit_codes() == [0]
     expect checkpoint().at - since.at < 1000
     expect receive("1") == "bye shutting-down\n"
+  })
+}
+
+test "a second server that can't listen exits with 1, and one with no address exits with 2" {
+  (listen, exit_code) = each(("--listen 127.0.0.1:8090", 1), ("", 2))
+  with_server(three_members(), () => {
+    expect join("1") == ""
+    second = run_command("{listen} --config config.json --tokens tokens")
+    expect second.exit_code == exit_code and second.stdout == ""
+    expect send("1", "sync\n") == "synced\n"
+  })
+}
+
+const example_config: Str = embed "../example.json"
+
+test "with example.json, two members get different routes to one block" {
+  files = Files { ..Config(["64501", "64502", "64503"]).files(), config: example_config }
+  with_files(files, () => {
+    expect join("64501") == "" and join("64502") == "" and join("64503") == ""
+    expect send("64501", "announce {b} 64501 label:backup\nannounce 192.0.2.0/25 64501\nsync\n")
+      == "synced\n"
+    heard = send("64502", "announce {b} 64502 64510 64511\nsync\n")
+    expect heard == "announce {b} 64501 label:backup\nannounce 192.0.2.0/25 64501\nsynced\n"
+    expect send("64502", "table\n")
+      == "route {b} 64501 label:backup\nroute 192.0.2.0/25 64501\nend\n"
+
+    expect receive("64503").ends_with("announce {b} 64502 64510 64511\n")
+    expect send("64503", "table\n") == "route {b} 64502 64510 64511\nend\n"
+    expect send("64503", "why {b}\n").lines() == [
+      "chosen {b} 64502 64510 64511 prefer:100 rule:none",
+      "beaten {b} 64501 label:backup prefer:50 rule:2",
+      "end",
+    ]
+
+    expect send("64503", "why 192.0.2.0/25\n") == "rejected 192.0.2.0/25 64501 rule:1\nend\n"
   })
 }

@@ -37,6 +37,9 @@ pub fn Config.new(members: [Str] = everyone) -> Config {
   }
 }
 
+// Members 1 to 3, whose hold time is ten minutes.
+pub fn three_members() -> Config { Config(everyone[..3]).with_field(`"hold_seconds": 600`) }
+
 pub fn Config.with_entry(take self, member: Str, fields: Str) -> Config {
   at = @entries.find_where(((asn, _)) => asn == member) else panic("{member} isn't a member")
   @entries[at].1 = fields

@@ -1,7 +1,10 @@
 // Which routes members are sent, and in what order.
 import tasks
 import server/scenarios { close, wait }
-import ./helpers { Config, hello, join, just_ten, many_blocks, receive, replay, send, with_server }
+import ./helpers {
+  Config, announcement, hello, join, just_ten, many_blocks, receive, replay, send, three_members,
+  with_server,
+}
 
 with scenarios
 
@@ -157,5 +160,42 @@ test "a small member's route doesn't wait for a large member's to be withdrawn" 
     _ = join("3")
     _ = tasks.all(() => close(first), () => close(second))
     expect receive("3").lines().find("withdraw ::/0") is some(at) and at <= 1000
+  })
+}
+
+test "a departing member's routes go in address order" {
+  blocks = ["2001:db8::/32", "10.1.0.0/16", "10.0.0.0/16", "10.0.0.0/8", "9.0.0.0/8"]
+  with_server(three_members(), () => {
+    expect join("1") == "" and join("2") == "" and join("3") == ""
+    expect send("1", blocks.map(block => "announce {block} 1\n").join("") + "sync\n") == "synced\n"
+    expect send("2", "announce 10.0.0.0/16 2 8\nsync\n").ends_with("synced\n")
+    expect send("3", "sync\n").ends_with("synced\n")
+    close("1")
+    expect receive("3").lines() == [
+      "withdraw 9.0.0.0/8",
+      "withdraw 10.0.0.0/8",
+      "announce 10.0.0.0/16 2 8",
+      "withdraw 10.1.0.0/16",
+      "withdraw 2001:db8::/32",
+    ]
+
+    expect send("3", "sync\n") == "synced\n"
+  })
+}
+
+test "labels are sent sorted and once each, so their order is no change" {
+  steps = [
+    ("1 label:b label:a label:b", announcement("1 label:a label:b")),
+    ("1 label:a label:b", ""),
+    ("1 not:70 label:b label:a", ""),
+    ("1 not:70", announcement("1")),
+  ]
+
+  with_server(three_members(), () => {
+    expect join("1") == "" and join("2") == ""
+    for (route, update) in steps {
+      expect send("1", announcement(route) + "sync\n") == "synced\n"
+      expect receive("2") == update
+    }
   })
 }

@@ -2,8 +2,8 @@
 import tasks
 import server/scenarios { close, wait, write_bytes, write_bytes_until }
 import ./helpers {
-  Config, Request, hello, join, just_ten, receive, send, send_last, tokens_file, with_files,
-  with_server,
+  Config, Files, Request, hang_up, hello, join, just_ten, receive, send, send_last, three_members,
+  tokens_file, with_files, with_server,
 }
 
 with scenarios
@@ -150,5 +150,45 @@ test "a line may arrive in pieces, each within the hold time, and may have 4096 
     for piece in ["sy", "nc", " ".repeat(4092), "\r"] { expect send("1", piece) == "" }
     expect send("1", "\n") == "synced\n"
     expect send_last("1", "sync" + " ".repeat(4093) + ending) == "bye line-too-long\n"
+  })
+}
+
+// The hash of "first-example-token".
+const hashed = "sha256:05c0d629dd4bd580cd6b1a556e0d1baa257be22ec95122942433174c70ad53ce"
+
+test "a session lasts while its token is in the file, hashed or not, among any others" {
+  files = Files { ..three_members().files(), tokens: "1 0 second-example-token\n1 0 {hashed}\n" }
+  with_files(files, () => {
+    expect send_last("stranger", "hello {hashed}\n") == "bye bad-token\n"
+    expect send("1", "hello first-example-token\n") == "welcome 1 hold 600\n"
+    expect send_last("again", "hello second-example-token\n") == "bye already-connected\n"
+    for kept in [hashed, "first-example-token"] {
+      expect hang_up([("tokens", "1 0 {kept}\n")]) == "reloaded\n"
+      expect send("1", "sync\n") == "synced\n"
+    }
+
+    expect hang_up([("tokens", "1 0 second-example-token\n")]) == "reloaded\n"
+    expect send_last("1", "") == "bye bad-token\n"
+  })
+}
+
+test "in TOKENS, a hash is taken as the token itself" {
+  config = three_members().with_token("1", hashed)
+  with_files(config.files(), [config.tokens_variable()], () => {
+    expect send_last("1", "hello first-example-token\n") == "bye bad-token\n"
+    expect send("1", "hello {hashed}\n") == "welcome 1 hold 600\n"
+  })
+}
+
+test "the server's lines may be longer than the 4096 bytes that a member's may" {
+  path = "1" + " 3".repeat(2039)
+  (sent, update) = ("announce 1.2.3.4 {path}", "announce 1.2.3.4/32 {path}")
+  chosen = "chosen 1.2.3.4/32 {path} prefer:100 rule:none"
+  expect (sent.size, update.size, chosen.size) == (4096, 4099, 4118)
+  with_server(three_members(), () => {
+    expect join("1") == "" and join("2") == ""
+    expect send("1", "{sent}\nsync\n") == "synced\n"
+    expect receive("2") == "{update}\n"
+    expect send("2", "why 1.2.3.4\n") == "{chosen}\nend\n"
   })
 }
