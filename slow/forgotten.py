@@ -9,8 +9,9 @@ import time
 
 sys.dont_write_bytecode = True
 sys.path.insert(0, str(pathlib.Path(__file__).resolve().parent.parent / "test"))
-from members import timed
-from room import BULKS, fall_behind, small_exchange
+from rig.exchange import fall_behind, small_exchange
+from rig.routes import BULKS
+from rig.timing import timed
 
 
 def forgotten_blocks_fill_the_server():

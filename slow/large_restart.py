@@ -8,8 +8,8 @@ import sys
 
 sys.dont_write_bytecode = True
 sys.path.insert(0, str(pathlib.Path(__file__).resolve().parent.parent / "test"))
-from members import timed
 from restart import new_members_are_served_promptly, sized_server_refuses_nothing
+from rig.timing import timed
 
 if __name__ == "__main__":
     timed(new_members_are_served_promptly, 200, 5)

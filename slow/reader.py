@@ -9,7 +9,9 @@ import time
 
 sys.dont_write_bytecode = True
 sys.path.insert(0, str(pathlib.Path(__file__).resolve().parent.parent / "test"))
-from members import join_far_behind, server, timed
+from rig.member import join_far_behind
+from rig.server import server
+from rig.timing import timed
 
 
 def slow_reader():

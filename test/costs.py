@@ -5,7 +5,10 @@ import sys
 import time
 
 sys.dont_write_bytecode = True
-from members import Member, block, server, timed
+from rig.member import Member
+from rig.routes import block
+from rig.server import peak_megabytes, server
+from rig.timing import timed
 
 
 def seconds_to_pass_on(routes, **each_member):
@@ -56,11 +59,6 @@ def departure_from_full_server(part):
         assert all(route.startswith("2 7") for route in reader.table.values())
         assert len(reader.table) >= count - 200
         slow.close()
-
-
-def peak_megabytes(process):
-    with open(f"/proc/{process.pid}/status") as status:
-        return next(int(line.split()[1]) for line in status if line.startswith("VmHWM:")) / 1024
 
 
 def flood_without_reading(line):

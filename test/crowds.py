@@ -4,9 +4,10 @@ import random
 import sys
 
 sys.dont_write_bytecode = True
-from draws import DOUBT, CountedExchange, drawn_steps
-from members import server, timed
-from restart import announce_at_once
+from rig.drawing import DOUBT, CountedExchange, drawn_steps
+from rig.member import announce_at_once
+from rig.server import server
+from rig.timing import timed
 
 
 def drawn_restart(seed):

@@ -4,8 +4,9 @@ import json
 import sys
 
 sys.dont_write_bytecode = True
-from members import Member, server, timed
-from reloads import hang_up
+from rig.member import Member
+from rig.server import hang_up, server
+from rig.timing import timed
 
 
 def remove_first_member(process):

@@ -1,104 +1,15 @@
 #!/usr/bin/env python3
-"""Runs the built server under load, and plays its members over real sockets."""
+"""Checks the built server with many members, large tables, long lines and slow readers."""
 import contextlib
-import json
-import os
 import socket
-import subprocess
+import sys
 import time
 
-PORT = int(os.environ["PORT"])
-
-
-def token(asn):
-    return f"the-token-of-member-{asn}"
-
-
-def block(number):
-    return f"{1 + (number >> 16)}.{number >> 8 & 255}.{number & 255}.0/24"
-
-
-def write_files(member_count, each_member={}, entries={}, **config):
-    """`entries` has further fields for some of the members, by their numbers."""
-    asns = range(1, member_count + 1)
-    config["members"] = [
-        {"asn": asn, "may_announce": ["0.0.0.0/0"], **each_member, **entries.get(asn, {})}
-        for asn in asns
-    ]
-    with open("config.json", "w") as file:
-        json.dump(config, file)
-    with open("tokens", "w") as file:
-        file.writelines(f"{asn} 0 {token(asn)}\n" for asn in asns)
-
-
-@contextlib.contextmanager
-def server(member_count, environment={}, **files):
-    write_files(member_count, **files)
-    options = ["--listen", f"127.0.0.1:{PORT}", "--config", "config.json", "--tokens", "tokens"]
-    process = subprocess.Popen(
-        [os.environ["PROGRAM"], *options],
-        env={**os.environ, **environment},
-        stdout=subprocess.PIPE,
-    )
-    try:
-        assert process.stdout.readline().startswith(b"listening on")
-        yield process
-        process.terminate()
-        assert process.wait(30) == 0
-    finally:
-        process.kill()
-
-
-class Member:
-    """Keeps a table by replaying the updates that it reads."""
-
-    def __init__(self, asn):
-        self.socket = socket.create_connection(("127.0.0.1", PORT), timeout=60)
-        self.lines = self.socket.makefile("r")
-        self.table = {}
-        self.send([f"hello {token(asn)}"])
-        welcome = self.lines.readline()
-        assert welcome.startswith(f"welcome {asn} "), welcome
-
-    def send(self, lines):
-        self.socket.sendall("".join(line + "\n" for line in lines).encode())
-
-    def close(self):
-        self.lines.close()
-        self.socket.close()
-
-    def read(self):
-        """Applies the next line and returns None if it's an update, or else returns its words."""
-        words = self.lines.readline().rstrip("\n").split(" ", 2)
-        assert words[0] not in ("", "bye"), words
-        if words[0] == "announce":
-            assert self.table.get(words[1]) != words[2]
-            self.table[words[1]] = words[2]
-        elif words[0] == "withdraw":
-            del self.table[words[1]]
-        else:
-            return words
-
-    def ask(self, command, last_word):
-        """Returns the lines of the reply, apart from updates."""
-        self.send([command])
-        replies = []
-        while (words := self.read()) != [last_word]:
-            if words:
-                replies.append(words)
-        return replies
-
-    def sync(self):
-        return self.ask("sync", "synced")
-
-    def expect_table(self, expected):
-        listed = self.ask("table", "end")
-        assert len(listed) == len(expected)
-        assert {name: route for _, name, route in listed} == self.table == expected
-
-    def read_until_empty(self):
-        while self.table:
-            self.read()
+sys.dont_write_bytecode = True
+from rig.member import Member, join_far_behind
+from rig.routes import block
+from rig.server import server
+from rig.timing import timed
 
 
 def many_members(count, blocks_each):
@@ -256,17 +167,6 @@ def many_replies_owed():
         assert sender.lines.read().endswith("\nend\nbye bad-line\n")
 
 
-def join_far_behind():
-    """Returns member 1, which has 20 MB of updates to read, and member 2, which has its route."""
-    watcher = Member(2)
-    watcher.send(f"announce {block(i)} 2" + " 4000000000" * 300 for i in range(6000))
-    assert watcher.sync() == []
-    behind = Member(1)
-    behind.send(["announce 192.0.2.0/24 1"])
-    watcher.read()
-    return behind, watcher
-
-
 def unread_input():
     """A member isn't silent just because the server has no room for its lines."""
     with server(4, hold_seconds=2):
@@ -277,12 +177,6 @@ def unread_input():
             behind.send(["sync"])
             assert watcher.sync() == [] and watcher.table == {"192.0.2.0/24": "1"}
         behind.close()
-
-
-def timed(check, *arguments):
-    start = time.monotonic()
-    check(*arguments)
-    print(f"{check.__name__}{arguments}: {time.monotonic() - start:.1f} s", flush=True)
 
 
 if __name__ == "__main__":

@@ -1,37 +1,20 @@
 #!/usr/bin/env python3
 """Checks that a member that repeats a cheap request doesn't take the built server from the rest."""
-import contextlib
 import socket
 import sys
-import threading
 import time
-from concurrent.futures import ThreadPoolExecutor
 
 sys.dont_write_bytecode = True
-from members import PORT, Member, block, server, timed, token
+from rig.member import Member
+from rig.routes import block
+from rig.server import PORT, server, token
+from rig.timing import repeating, timed
 
 
 def send_and_hang_up(asn, lines=""):
     with socket.create_connection(("127.0.0.1", PORT), timeout=60) as connection:
         connection.sendall(f"hello {token(asn)}\n{lines}".encode())
         assert connection.recv(100)
-
-
-@contextlib.contextmanager
-def repeating(request):
-    has_ended = threading.Event()
-
-    def repeat():
-        while not has_ended.wait(0.005):
-            request()
-
-    with ThreadPoolExecutor() as pool:
-        repeats = pool.submit(repeat)
-        try:
-            yield
-        finally:
-            has_ended.set()
-        repeats.result()
 
 
 def seconds_to_pass_on(announcer, reader, path):

@@ -7,21 +7,11 @@ import time
 from concurrent.futures import ThreadPoolExecutor
 
 sys.dont_write_bytecode = True
-from members import Member, block, server, timed, write_files
-from room import Exchange
-
-SMALL = {"STET_MEMORY": "64M"}
-
-
-def hang_up(process):
-    """Returns the line that the server prints."""
-    process.send_signal(signal.SIGHUP)
-    return process.stdout.readline().decode().rstrip("\n")
-
-
-def reload(process, member_count, **files):
-    write_files(member_count, **files)
-    return hang_up(process)
+from rig.exchange import Exchange
+from rig.member import Member
+from rig.routes import block
+from rig.server import SMALL, hang_up, reload, server, write_files
+from rig.timing import timed
 
 
 def listing(count):

@@ -3,9 +3,10 @@
 import sys
 
 sys.dont_write_bytecode = True
-from members import Member, server, timed
-from reloads import SMALL, hang_up
-from room import Exchange
+from rig.exchange import Exchange
+from rig.member import Member
+from rig.server import SMALL, hang_up, server
+from rig.timing import timed
 
 B = "203.0.113.0/24"
 LABELS = "1" + "".join(f" label:{i}" for i in range(400))

@@ -1,33 +1,16 @@
 #!/usr/bin/env python3
 """Has all the members of the built server connect and announce at once, as after a restart."""
-import os
 import sys
 import time
 from concurrent.futures import ThreadPoolExecutor
 
 sys.dont_write_bytecode = True
-from members import Member, block, server, timed
+from rig.member import Member, announce_at_once
+from rig.routes import block
+from rig.server import busy_seconds, server
+from rig.timing import timed
 
 B = "203.0.113.0/24"
-
-
-def announce_at_once(members, routes_of):
-    """Every member reads while it sends. Returns the replies, once they've all had `synced`."""
-
-    def read_replies(member):
-        member.socket.settimeout(300)
-        return [words for words in iter(member.read, ["synced"]) if words]
-
-    lines = {asn: [f"announce {route}" for route in routes_of(asn)] + ["sync"] for asn in members}
-    with ThreadPoolExecutor(2 * len(members)) as pool:
-        replies = pool.map(read_replies, members.values())
-        list(pool.map(lambda asn: members[asn].send(lines[asn]), members))
-        return [words for each in replies for words in each]
-
-
-def busy_seconds(process):
-    with open(f"/proc/{process.pid}/stat") as stat:
-        return sum(map(int, stat.read().split()[13:15])) / os.sysconf("SC_CLK_TCK")
 
 
 def seconds_after_a_restart(count, pause, withhold_after):

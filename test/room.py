@@ -1,54 +1,13 @@
 #!/usr/bin/env python3
 """Checks that members that fill the built server leave each other member its part of the room."""
-import contextlib
 import itertools
 import sys
 
 sys.dont_write_bytecode = True
-from members import Member, block, server, timed
-
-
-class Exchange:
-    """Members who all keep reading."""
-
-    def __init__(self, count):
-        self.members = {asn: Member(asn) for asn in range(1, count + 1)}
-        self.unused = map(block, itertools.count())
-
-    def new_blocks(self, count):
-        return list(itertools.islice(self.unused, count))
-
-    def send(self, asn, lines):
-        """Returns the blocks that were refused."""
-        self.members[asn].send(lines)
-        refusals = [words for words in self.members[asn].sync() if words[0] == "refused"]
-        assert all(reason == "server-full" for _, _, reason in refusals)
-        for member in self.members.values():
-            member.sync()
-        return {name for _, name, _ in refusals}
-
-    def announce(self, asn, names, route):
-        return self.send(asn, (f"announce {name} {route}" for name in names))
-
-    def expect_accepted(self, asn, names, route):
-        refused = self.announce(asn, names, route)
-        assert not refused, f"{len(refused)} of member {asn}'s {len(names)} routes were refused"
-
-    def fill(self, asn, route):
-        """Announces new blocks until a whole batch is refused, and returns those that were kept."""
-        kept = []
-        while True:
-            names = self.new_blocks(500)
-            refused = self.announce(asn, names, route)
-            kept += [name for name in names if name not in refused]
-            if len(refused) == len(names):
-                return kept
-
-
-@contextlib.contextmanager
-def small_exchange(count=4, megabytes=64, **config):
-    with server(count, {"STET_MEMORY": f"{megabytes}M"}, **config):
-        yield Exchange(count)
+from rig.exchange import fall_behind, small_exchange
+from rig.member import Member
+from rig.routes import BULKS
+from rig.timing import timed
 
 
 def changes_beside_a_leak(label_count, least_leaked):
@@ -119,15 +78,6 @@ GREEDS = {
     )
 }
 
-BULKS = {
-    "nothing": "",
-    "hops": " 9" * 1025,
-    "labels": "".join(f" label:{i}" for i in range(300)),
-    "a long label": " label:" + "a" * 2049,
-    "not": " not:9" * 513,
-    "only": " only:9" * 513,
-}
-
 
 def last_members_part(count, greed, bulk, megabytes=64):
     """However all the others take room, the last member has nearly all that README.md promises."""
@@ -145,14 +95,6 @@ def part_beside_short_suppressions():
         for asn in (1, 2, 3):
             narrows_routes(exchange, asn, asn)
         exchange.expect_accepted(4, exchange.new_blocks(2327), 4)
-
-
-def fall_behind(exchange, asn):
-    """Returns a member that has stopped reading, so the server keeps the routes that it last had."""
-    member = exchange.members.pop(asn)
-    member.send(["table"] * 20)
-    member.read()
-    return member
 
 
 def replaced_routes_fill_the_common_room():

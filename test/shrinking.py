@@ -4,8 +4,9 @@ import sys
 import time
 
 sys.dont_write_bytecode = True
-from members import timed
-from room import BULKS, small_exchange
+from rig.exchange import small_exchange
+from rig.routes import BULKS
+from rig.timing import timed
 
 
 def part_beside_tables_that_shrank(count, greedy):

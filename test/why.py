@@ -5,9 +5,10 @@ import sys
 import time
 
 sys.dont_write_bytecode = True
-from members import Member, block, server, timed
-from neighbors import repeating
-from reloads import reload
+from rig.member import Member
+from rig.routes import block
+from rig.server import reload, server
+from rig.timing import repeating, timed
 
 B = "192.0.2.0/24"
 
