@@ -1,5 +1,11 @@
 # Notes
 
+## Open question
+- **Should the room count a fixed cost for each member?** One that's far behind takes up to about
+  0.25 MB more than is counted for it. README.md's sizing covers that, by adding 2 MB for each member,
+  but rule 9 doesn't. With 60 members all behind at 257 MB, the common room fills up to 6% early, and
+  the parts are kept. Counting it would make rule 9 exact, and every server's room a little smaller.
+
 ## Rules that must always hold
 1. I'm never sent a path that already contains my network.
 2. I'm never sent a route that its announcer withheld from me, and it doesn't show in the lines

@@ -9,6 +9,10 @@ from rig.member import announce_at_once
 from rig.server import server
 from rig.timing import timed
 
+# What a member that's far behind may take beyond README.md's counts, out of the 2 MB that it says to
+# add for each. Up to 30 members fit in the routes' own slack. See the open question in NOTES.md.
+UNCOUNTED = 250_000
+
 
 def drawn_restart(seed):
     """Members fill the common room all at once, with blocks of their own or the same ones."""
@@ -16,7 +20,8 @@ def drawn_restart(seed):
     count, megabytes = rng.choice((3, 10, 30, 60)), rng.randint(150, 300)
     with server(count, {"STET_MEMORY": f"{megabytes}M"}, hold_seconds=600):
         exchange = CountedExchange(count, megabytes)
-        size = int(exchange.common / exchange.size("1") / count)
+        common = exchange.common - (count * UNCOUNTED if count > 30 else 0)
+        size = int(common / exchange.size("1") / count)
         shared = exchange.new_blocks(int(size * rng.choice((0, 0.5, 1))))
         names = {asn: shared + exchange.new_blocks(size - len(shared)) for asn in exchange.members}
         assert not announce_at_once(exchange.members, lambda asn: (f"{n} {asn}" for n in names[asn]))
