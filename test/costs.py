@@ -5,33 +5,27 @@ import sys
 import time
 
 sys.dont_write_bytecode = True
-from rig.member import Member
-from rig.routes import block
+from rig.member import Member, seconds_to_pass_on
+from rig.routes import MANY_HOPS, block
 from rig.server import peak_megabytes, server
 from rig.timing import timed
 
 
-def seconds_to_pass_on(routes, **each_member):
+def seconds_with_config(names, **each_member):
     with server(2, each_member=each_member):
-        announcer, reader = Member(1), Member(2)
-        start = time.monotonic()
-        announcer.send(f"announce {name} {path}" for name, path in routes.items())
-        assert announcer.sync() == []
-        reader.sync()
-        assert reader.table == routes
-        return time.monotonic() - start
+        return seconds_to_pass_on(Member(1), Member(2), names, "1 7")
 
 
 def long_lists_in_config():
     """Routes pass about as fast when any of the config's lists has 100,000 items or more."""
-    routes = {block(i): "1 7" for i in range(100_000)}
+    names = [block(i) for i in range(100_000)]
     networks = list(range(10, 500_000))
-    only_listed = [{"within": list(routes), "then": {"prefer": 100}}, {"then": "reject"}]
-    cases = {"may_announce": {"may_announce": list(routes)}, "within": {"policy": only_listed}}
+    only_listed = [{"within": names, "then": {"prefer": 100}}, {"then": "reject"}]
+    cases = {"may_announce": {"may_announce": names}, "within": {"policy": only_listed}}
     for condition in ("from", "through", "origin"):
         cases[condition] = {"policy": [{condition: networks, "then": "reject"}]}
-    plain = seconds_to_pass_on(routes)
-    times = {name: seconds_to_pass_on(routes, **settings) for name, settings in cases.items()}
+    plain = seconds_with_config(names)
+    times = {name: seconds_with_config(names, **settings) for name, settings in cases.items()}
     assert max(times.values()) < 4 * plain + 1, (plain, times)
 
 
@@ -40,13 +34,12 @@ def departure_from_full_server(part):
     bulk = " ".join(map(part.format, range(100, 480))) + " only:3 only:4"
     with server(4, {"STET_MEMORY": "64M"}):
         leaver, stayer, reader, slow = Member(1), Member(2), Member(3), Member(4)
-        long_path = "1" + " 4000000000" * 300
-        leaver.send(f"announce {block(100_000 + i)} {long_path} only:4" for i in range(1000))
+        leaver.announce(map(block, range(100_000, 101_000)), f"1{MANY_HOPS} only:4")
         count = 0
         while not leaver.sync() + stayer.sync():
             names = [block(count + i) for i in range(200)]
-            leaver.send(f"announce {name} 1" for name in names)
-            stayer.send(f"announce {name} 2 7 {bulk}" for name in names)
+            leaver.announce(names, "1")
+            stayer.announce(names, f"2 7 {bulk}")
             count += len(names)
         reader.sync()
         slow.sync()
@@ -70,7 +63,7 @@ def flood_without_reading(line):
         for asn, sender in senders.items():
             sender.send([f"announce 200.{asn}.0.0/16 {asn}"])
             sender.sync()
-        watcher.send(f"announce {block(i)} 1" + " 4000000000" * 300 for i in range(3000))
+        watcher.announce(map(block, range(3000)), "1" + MANY_HOPS)
         watcher.sync()
         peak_before = peak_megabytes(process)
         for sender in senders.values():

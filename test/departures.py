@@ -1,24 +1,11 @@
 #!/usr/bin/env python3
 """Checks that routes that were withheld from a member don't show when their announcer goes."""
-import json
 import sys
 
 sys.dont_write_bytecode = True
 from rig.member import Member
-from rig.server import hang_up, server
+from rig.server import reload, server
 from rig.timing import timed
-
-
-def remove_first_member(process):
-    with open("config.json") as file:
-        config = json.load(file)
-    with open("tokens") as file:
-        tokens = file.readlines()
-    with open("config.json", "w") as file:
-        json.dump({**config, "members": config["members"][1:]}, file)
-    with open("tokens", "w") as file:
-        file.writelines(tokens[1:])
-    assert hang_up(process) == "reloaded"
 
 
 def lines_for_departure(routes, ending):
@@ -28,7 +15,7 @@ def lines_for_departure(routes, ending):
         leaver.send(f"announce {route}" for route in routes)
         assert leaver.sync() == reader.sync() == []
         if ending == "removed":
-            remove_first_member(process)
+            assert reload(process, 2, without=[1], hold_seconds=600) == "reloaded"
         else:
             leaver.close()
         lines = [reader.lines.readline() for _ in reader.table]

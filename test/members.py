@@ -7,7 +7,7 @@ import time
 
 sys.dont_write_bytecode = True
 from rig.member import Member, join_far_behind
-from rig.routes import block
+from rig.routes import MANY_HOPS, block
 from rig.server import server
 from rig.timing import timed
 
@@ -18,7 +18,7 @@ def many_members(count, blocks_each):
         routes = {}
         for asn, member in members.items():
             own = [block(asn * blocks_each + i) for i in range(blocks_each)]
-            member.send(f"announce {name} {asn}" for name in own)
+            member.announce(own, asn)
             routes.update(dict.fromkeys(own, str(asn)))
         for member in members.values():
             assert member.sync() == []
@@ -59,7 +59,7 @@ def full_server():
         routes, refusals = {}, []
         while not refusals:
             batch = [block(len(routes) + i) for i in range(5000)]
-            announcer.send(f"announce {name} 1" for name in batch)
+            announcer.announce(batch, "1")
             routes.update(dict.fromkeys(batch, "1"))
             refusals = announcer.sync()
         for word, name, reason in refusals:
@@ -76,8 +76,8 @@ def stalled_members(count):
     with server(2 + count, {"STET_MEMORY": "200M"}):
         announcer, reader = Member(1), Member(2)
         stalled = [Member(3 + i) for i in range(count)]
-        long_path = "1" + " 4000000000" * 300  # These routes fill the stalled members' sockets.
-        announcer.send(f"announce {block(i)} {long_path}" for i in range(2000))
+        # These routes fill the stalled members' sockets.
+        announcer.announce(map(block, range(2000)), "1" + MANY_HOPS)
         while not announcer.sync():
             reader.sync()
             announcer.send(f"announce {block(len(reader.table) + i)} 1" for i in range(1000))
@@ -95,7 +95,7 @@ def behind_member(behavior):
     with server(2, hold_seconds=hold):
         behind, watcher = Member(1), Member(2)
         own_route = [f"announce {block(0)} 1"]
-        routes = {block(i): "2" + " 4000000000" * 300 for i in range(1, 6000)}
+        routes = {block(i): "2" + MANY_HOPS for i in range(1, 6000)}
         for name, path in routes.items():
             watcher.send([f"announce {name} {path}"])
             spoke_at = time.monotonic()
@@ -125,8 +125,7 @@ def busy_session():
     """A member isn't silent just because its session is still working through its earlier lines."""
     with server(1, hold_seconds=2):
         member = Member(1)
-        for start in range(0, 100_000, 10_000):
-            member.send(f"announce {block(start + i)} 1" for i in range(10_000))
+        member.announce(map(block, range(100_000)), "1")
         assert member.sync() == []
         member.send(["table"] * 400)
         for _ in range(400):
@@ -139,7 +138,7 @@ def sends_before_reading():
     """A member may send more than its socket holds, and close its side, before it reads anything."""
     with server(2):
         announcer = Member(1)
-        routes = {block(i): "1" + " 4000000000" * 300 for i in range(6000)}
+        routes = {block(i): "1" + MANY_HOPS for i in range(6000)}
         announcer.send(f"announce {name} {path}" for name, path in routes.items())
         assert announcer.sync() == []
         sender = Member(2)
@@ -156,11 +155,11 @@ def many_replies_owed():
     """Lines past the limit on replies only wait, and those after a bad one needn't be read."""
     with server(2):
         announcer = Member(1)
-        announcer.send(f"announce {block(i)} 1" + " 4000000000" * 300 for i in range(6000))
+        announcer.announce(map(block, range(6000)), "1" + MANY_HOPS)
         assert announcer.sync() == []
         sender = Member(2)
         names = [block(i) for i in range(11_000)]
-        sender.send(f"announce {name} 9" for name in names)
+        sender.announce(names, "9")
         time.sleep(0.2)
         assert sender.sync() == [["refused", name, "wrong-first-network"] for name in names]
         sender.send(["table", "dance"] + ["sync" + " " * 4000] * 5000)

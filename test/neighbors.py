@@ -2,10 +2,9 @@
 """Checks that a member that repeats a cheap request doesn't take the built server from the rest."""
 import socket
 import sys
-import time
 
 sys.dont_write_bytecode = True
-from rig.member import Member
+from rig.member import Member, seconds_to_pass_on
 from rig.routes import block
 from rig.server import PORT, server, token
 from rig.timing import repeating, timed
@@ -15,16 +14,6 @@ def send_and_hang_up(asn, lines=""):
     with socket.create_connection(("127.0.0.1", PORT), timeout=60) as connection:
         connection.sendall(f"hello {token(asn)}\n{lines}".encode())
         assert connection.recv(100)
-
-
-def seconds_to_pass_on(announcer, reader, path):
-    routes = {block(1_000_000 + i): path for i in range(100_000)}
-    start = time.monotonic()
-    announcer.send(f"announce {name} {path}" for name in routes)
-    assert announcer.sync() == []
-    reader.sync()
-    assert reader.table == routes
-    return time.monotonic() - start
 
 
 def restless_members():
@@ -46,11 +35,12 @@ def restless_members():
             "reconnect": lambda: send_and_hang_up(5),
             "reconnect with a bad line": lambda: send_and_hang_up(6, "dance\n"),
         }
-        plain = seconds_to_pass_on(announcer, reader, "2 4 5 6")
+        names = [block(1_000_000 + i) for i in range(100_000)]
+        plain = seconds_to_pass_on(announcer, reader, names, "2 4 5 6")
         times = {}
         for origin, (name, request) in enumerate(requests.items(), 100):
             with repeating(request):
-                times[name] = seconds_to_pass_on(announcer, reader, f"2 4 5 6 {origin}")
+                times[name] = seconds_to_pass_on(announcer, reader, names, f"2 4 5 6 {origin}")
         assert max(times.values()) < 4 * plain + 1, (plain, times)
 
 

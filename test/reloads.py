@@ -64,8 +64,7 @@ def larger_config_on_a_full_server(block_count, outcome):
             printed = hang_up(process)
             assert printed.startswith(outcome), printed
         for asn, names in routes.items():
-            for start in range(0, len(names), 500):
-                exchange.expect_accepted(asn, names[start : start + 500], f"{asn} 9")
+            assert not exchange.announce_in_batches(asn, names, f"{asn} 9", 500)
         assert reload(process, 4) == "reloaded"
 
 
@@ -115,9 +114,7 @@ def pauses(count, size):
     """No pause is much longer than a join's, even if every policy changes, or every route goes."""
     with server(count, hold_seconds=600) as process:
         announcer = Member(1)
-        path = unsent_path(count)
-        for start in range(0, size, 10_000):
-            announcer.send(f"announce {block(i)} {path}" for i in range(start, start + 10_000))
+        announcer.announce(map(block, range(size)), unsent_path(count))
         assert announcer.sync() == []
         watcher = Member(2)
         watcher.sync()
@@ -147,7 +144,7 @@ def no_passing_choices():
         members = {asn: Member(asn) for asn in range(1, 6)}
         names = [block(i) for i in range(50_000)]
         for asn, path in ((1, "1 2 3"), (2, "2 1 3"), (3, "3 1 2")):
-            members[asn].send(f"announce {name} {path}" for name in names)
+            members[asn].announce(names, path)
             assert members[asn].sync() == []
         for member in members.values():
             member.sync()
@@ -165,7 +162,7 @@ def hangup_during_a_reload():
     with server(3) as process:
         announcer, reader = Member(1), Member(2)
         routes = {block(i): "1" for i in range(200_000)}
-        announcer.send(f"announce {name} 1" for name in routes)
+        announcer.announce(routes, "1")
         assert announcer.sync() == []
         reader.sync()
         write_files(3, entries={2: {"policy": [{"then": "reject"}]}})

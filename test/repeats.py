@@ -12,12 +12,6 @@ B = "203.0.113.0/24"
 LABELS = "1" + "".join(f" label:{i}" for i in range(400))
 
 
-def announce_in_batches(exchange, asn, names, route):
-    """Returns the blocks that were refused."""
-    batches = (names[start : start + 200] for start in range(0, len(names), 200))
-    return {name for batch in batches for name in exchange.announce(asn, batch, route)}
-
-
 def expect_clean_exit(process, exchange, watcher):
     """Everything goes with its announcer, and the server still takes a join and a reload."""
     assert not exchange.send(2, [f"withdraw {B}"])
@@ -34,7 +28,7 @@ def repeats_change_nothing():
         exchange.expect_accepted(2, [B], "2")
         names = exchange.new_blocks(1700)
         for _ in range(6):  # `Member.read` fails on an update that changes nothing.
-            assert not announce_in_batches(exchange, 1, names, LABELS)
+            assert not exchange.announce_in_batches(1, names, LABELS)
             assert len(exchange.members[3].table) == 1701
         expect_clean_exit(process, exchange, exchange.members[3])
 
@@ -46,8 +40,8 @@ def repeats_on_a_full_server(word, count):
         exchange.expect_accepted(2, [B], "2")
         names = exchange.fill(1, route)
         for _ in range(5):
-            assert not announce_in_batches(exchange, 1, names, route)
-        assert not announce_in_batches(exchange, 2, exchange.new_blocks(1000), "2")
+            assert not exchange.announce_in_batches(1, names, route)
+        assert not exchange.announce_in_batches(2, exchange.new_blocks(1000), "2")
         assert B in exchange.members[3].table
         exchange.expect_accepted(2, [B], "2 not:3")
         assert B not in exchange.members[3].table
@@ -58,10 +52,10 @@ def replacements_beside_a_stalled_member():
         exchange = Exchange(3)
         exchange.expect_accepted(2, [B], "2")
         names = exchange.new_blocks(1700)
-        assert not announce_in_batches(exchange, 1, names, LABELS)
+        assert not exchange.announce_in_batches(1, names, LABELS)
         stalled = exchange.members.pop(3)
         for last in (500, 501, 502):
-            announce_in_batches(exchange, 1, names, LABELS.replace(":399", f":{last}"))
+            exchange.announce_in_batches(1, names, LABELS.replace(":399", f":{last}"))
         expect_clean_exit(process, exchange, stalled)
 
 

@@ -4,7 +4,7 @@ import itertools
 import sys
 
 sys.dont_write_bytecode = True
-from rig.exchange import fall_behind, small_exchange
+from rig.exchange import expect_last_members_part, fall_behind, small_exchange
 from rig.member import Member
 from rig.routes import BULKS
 from rig.timing import timed
@@ -17,7 +17,7 @@ def changes_beside_a_leak(label_count, least_leaked):
         exchange.expect_accepted(2, names[:100], "2 8")
         assert len(exchange.fill(1, leak)) > least_leaked
         for at, route in ((0, "2 9"), (50, "2 8 not:4"), (100, "2 8")):
-            exchange.members[1].send(f"announce {name} {leak}" for name in exchange.new_blocks(500))
+            exchange.members[1].announce(exchange.new_blocks(500), leak)
             exchange.expect_accepted(2, names[at : at + 50], route)
         for asn, heard in ((3, names), (4, names[:50] + names[100:])):
             table = exchange.members[asn].table
@@ -81,12 +81,10 @@ GREEDS = {
 
 def last_members_part(count, greed, bulk, megabytes=64):
     """However all the others take room, the last member has nearly all that README.md promises."""
-    part = 0.7 * (megabytes << 20) / 4 / count
     with small_exchange(count, megabytes) as exchange:
         for asn in range(1, count):
             GREEDS[greed](exchange, asn, f"{asn}{BULKS[bulk]}")
-        names = exchange.new_blocks(int(0.9 * part / (730 + 128 * count)))
-        exchange.expect_accepted(count, names, count)
+        expect_last_members_part(exchange, megabytes)
 
 
 def part_beside_short_suppressions():

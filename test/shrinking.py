@@ -4,7 +4,7 @@ import sys
 import time
 
 sys.dont_write_bytecode = True
-from rig.exchange import small_exchange
+from rig.exchange import expect_last_members_part, small_exchange
 from rig.routes import BULKS
 from rig.timing import timed
 
@@ -17,9 +17,7 @@ def part_beside_tables_that_shrank(count, greedy):
             time.sleep(5.5)  # until the penalties are forgotten
         for asn in range(1, count):
             exchange.fill(asn, f"{asn}{BULKS['labels']}")
-        part = 0.7 * (64 << 20) / 4 / count
-        names = exchange.new_blocks(int(0.9 * part / (730 + 128 * count)))
-        exchange.expect_accepted(count, names, count)
+        expect_last_members_part(exchange)
 
 
 if __name__ == "__main__":

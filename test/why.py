@@ -14,8 +14,7 @@ B = "192.0.2.0/24"
 
 
 def announce_others(member, count):
-    for start in range(0, count, 10_000):
-        member.send(f"announce {block(i)} 1" for i in range(start, start + 10_000))
+    member.announce(map(block, range(count)), "1")
     assert member.sync() == []
 
 

@@ -8,9 +8,9 @@ import collections
 import random
 import time
 
-from rig.exchange import Exchange, fall_behind
+from rig.exchange import Exchange, fall_behind, room_sizes
 from rig.member import Member
-from rig.routes import BULKS
+from rig.routes import BULKS, batches
 from rig.server import hang_up, server
 
 # The server's room is a little less than README.md's 70%, by what it takes to start.
@@ -22,8 +22,7 @@ class CountedExchange(Exchange):
 
     def __init__(self, count, megabytes):
         super().__init__(count)
-        room = 0.7 * (megabytes << 20)
-        self.common, self.part = 0.75 * room - DOUBT, room / 4 / count - DOUBT
+        self.common, self.part = (size - DOUBT for size in room_sizes(count, megabytes))
         self.held, self.taken, self.sizes = 0, collections.Counter(), collections.Counter()
         self.held_by = collections.Counter()
         self.routes = {asn: {} for asn in self.members}
@@ -62,8 +61,7 @@ class CountedExchange(Exchange):
     def offer(self, asn, names, route):
         """Returns whether any of them was kept."""
         size, has_kept = self.size(route), False
-        for start in range(0, len(names), 200):
-            batch = names[start : start + 200]
+        for batch in batches(names, 200):
             refused = self.announce(asn, batch, route)
             for name in batch:
                 if name in refused:
@@ -111,8 +109,8 @@ def replaces(exchange, rng, asn):
 
 def withdraws(exchange, rng, asn):
     names = some_names(exchange, rng, asn)
-    for start in range(0, len(names), 200):
-        exchange.send(asn, [f"withdraw {name}" for name in names[start : start + 200]])
+    for batch in batches(names, 200):
+        exchange.send(asn, [f"withdraw {name}" for name in batch])
     for name in names:
         exchange.record_withdrawal(asn, name)
 

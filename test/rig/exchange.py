@@ -3,8 +3,14 @@ import contextlib
 import itertools
 
 from rig.member import Member
-from rig.routes import block
+from rig.routes import batches, block
 from rig.server import server
+
+
+def room_sizes(member_count, megabytes):
+    """Returns the bytes in the common room and in each part, by README.md."""
+    room = 0.7 * (megabytes << 20)
+    return 0.75 * room, room / 4 / member_count
 
 
 class Exchange:
@@ -29,6 +35,10 @@ class Exchange:
     def announce(self, asn, names, route):
         return self.send(asn, (f"announce {name} {route}" for name in names))
 
+    def announce_in_batches(self, asn, names, route, size=200):
+        """Everyone catches up after each batch, so no replaced routes pile up."""
+        return {name for each in batches(names, size) for name in self.announce(asn, each, route)}
+
     def expect_accepted(self, asn, names, route):
         refused = self.announce(asn, names, route)
         assert not refused, f"{len(refused)} of member {asn}'s {len(names)} routes were refused"
@@ -48,6 +58,14 @@ class Exchange:
 def small_exchange(count=4, megabytes=64, **config):
     with server(count, {"STET_MEMORY": f"{megabytes}M"}, **config):
         yield Exchange(count)
+
+
+def expect_last_members_part(exchange, megabytes=64):
+    """The last member can use nearly all of its part, for plain routes."""
+    count = len(exchange.members)
+    _, part = room_sizes(count, megabytes)
+    names = exchange.new_blocks(int(0.9 * part / (730 + 128 * count)))
+    exchange.expect_accepted(count, names, count)
 
 
 def fall_behind(exchange, asn):

@@ -1,8 +1,9 @@
 """Plays members over real sockets."""
 import socket
+import time
 from concurrent.futures import ThreadPoolExecutor
 
-from rig.routes import block
+from rig.routes import MANY_HOPS, batches, block
 from rig.server import PORT, token
 
 
@@ -19,6 +20,11 @@ class Member:
 
     def send(self, lines):
         self.socket.sendall("".join(line + "\n" for line in lines).encode())
+
+    def announce(self, names, route):
+        """Announces one route to all these blocks. Each batch has the socket's time limit."""
+        for batch in batches(list(names), 10_000):
+            self.send(f"announce {name} {route}" for name in batch)
 
     def close(self):
         self.lines.close()
@@ -61,7 +67,7 @@ class Member:
 def join_far_behind():
     """Returns member 1, which has 20 MB of updates to read, and member 2, which has its route."""
     watcher = Member(2)
-    watcher.send(f"announce {block(i)} 2" + " 4000000000" * 300 for i in range(6000))
+    watcher.announce(map(block, range(6000)), "2" + MANY_HOPS)
     assert watcher.sync() == []
     behind = Member(1)
     behind.send(["announce 192.0.2.0/24 1"])
@@ -81,3 +87,13 @@ def announce_at_once(members, routes_of):
         replies = pool.map(read_replies, members.values())
         list(pool.map(lambda asn: members[asn].send(lines[asn]), members))
         return [words for each in replies for words in each]
+
+
+def seconds_to_pass_on(announcer, reader, names, path):
+    """Returns how long the reader takes to get these routes, which must be its whole table."""
+    start = time.monotonic()
+    announcer.announce(names, path)
+    assert announcer.sync() == []
+    reader.sync()
+    assert reader.table == dict.fromkeys(names, path)
+    return time.monotonic() - start

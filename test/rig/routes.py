@@ -1,5 +1,9 @@
 """Blocks and paths to announce."""
 
+# A route with these 300 hops after its announcer takes 3.3 KB, so a few thousand fill a socket.
+MANY_HOPS = " 4000000000" * 300
+
+# Ways to make a route large.
 BULKS = {
     "nothing": "",
     "hops": " 9" * 1025,
@@ -12,3 +16,7 @@ BULKS = {
 
 def block(number):
     return f"{1 + (number >> 16)}.{number >> 8 & 255}.{number & 255}.0/24"
+
+
+def batches(items, size):
+    return (items[start : start + size] for start in range(0, len(items), size))

@@ -13,9 +13,12 @@ def token(asn):
     return f"the-token-of-member-{asn}"
 
 
-def write_files(member_count, each_member={}, entries={}, **config):
-    """`entries` has further fields for some of the members, by their numbers."""
-    asns = range(1, member_count + 1)
+def write_files(member_count, each_member={}, entries={}, without=(), **config):
+    """The members are numbered from 1, apart from those in `without`.
+
+    `each_member` has further fields for all of them, and `entries` for some, by their numbers.
+    """
+    asns = [asn for asn in range(1, member_count + 1) if asn not in without]
     config["members"] = [
         {"asn": asn, "may_announce": ["0.0.0.0/0"], **each_member, **entries.get(asn, {})}
         for asn in asns

@@ -5,7 +5,6 @@ import time
 from concurrent.futures import ThreadPoolExecutor
 
 
-
 def timed(check, *arguments):
     start = time.monotonic()
     check(*arguments)
