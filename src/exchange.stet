@@ -1,6 +1,6 @@
 // The state that all sessions share: the config, what each member has announced, and who is
 // connected.
-part explaining, reloading
+part exchange/why, exchange/config_switch
 
 import shared_state { SharedState, Table, Tx, Visitor }
 import tasks
@@ -20,7 +20,10 @@ import ./tables { Tables, Update, look_alike, policies_to_explain_are_the_same }
 // Long work is done in changes of this many blocks, so that other sessions can run in between.
 pub const batch_size = 500
 
-pub const offers_changed = tasks.Notify.new()
+// Woken whenever a session may have something to send: an update, a notice or a dismissal.
+pub const session_news = tasks.Notify.new()
+
+// Woken whenever a member's departure starts or finishes.
 pub const departures_changed = tasks.Notify.new()
 
 pub shared port Shared = SharedState<Exchange>
@@ -358,8 +361,8 @@ fn Exchange.has_oversized_offers(self) -> Bool {
   is_oversized(@room.block_count, @tables.most_blocks)
 }
 
-// The memory that `shrink_tables` needs while it runs, or none if it has nothing to do.
-pub fn Exchange.memory_to_shrink(self) -> Int? {
+// The memory that `compact` needs while it runs, or none if it has nothing to do.
+pub fn Exchange.memory_to_compact(self) -> Int? {
   var sizes =
     @announcers.keys_where((_, announcer) => announcer.is_oversized()).map(asn => @block_count(asn))
   if @has_oversized_offers() { sizes.push(@room.block_count) }
@@ -367,15 +370,15 @@ pub fn Exchange.memory_to_shrink(self) -> Int? {
 }
 
 // Frees the memory that tables have kept for blocks that the room no longer counts.
-pub fn Exchange.shrink_tables(edit self) {
+pub fn Exchange.compact(edit self) {
   claim have_same_members(self, old self) and identical(@room, old @room)
   claim have_same_entries(@announcers, old @announcers)
 
-  if @has_oversized_offers() { @tables.shrink() }
-  shrink_announcers(edit @announcers)
+  if @has_oversized_offers() { @tables.compact_offers() }
+  compact_announcers(edit @announcers)
 }
 
-fn shrink_announcers(edit announcers: Table<Asn, Announcer>) {
+fn compact_announcers(edit announcers: Table<Asn, Announcer>) {
   claim have_same_entries(announcers, old announcers)
   claim every asn: Asn {
     announcers.get(asn)?.review_at == (old announcers).get(asn)?.review_at
@@ -661,7 +664,7 @@ fn Exchange.store(edit self, edit tx: Tx, asn: Asn, block: Block, take entry: En
   @room.record(asn, entry.cost(@room) - earlier.cost(@room), entry.blocks() - earlier.blocks())
   if entry.usable_offer() != earlier.usable_offer() {
     @tables.set_offer(asn, block, entry.usable_offer())
-    tx.wake_all(offers_changed)
+    tx.wake_all(session_news)
   }
 
   if entry.is_empty() and @tables.is_anyone_behind_on(block) { @forgotten_count += 1 }

@@ -9,7 +9,7 @@ import tasks
 import server/config
 import server/listener
 import ./exchange { Shared }
-import ./reload
+import ./sighup
 import ./session
 import ./setup { Sources, TokenSource }
 import ./upkeep
@@ -55,7 +55,7 @@ fn main() {
       session.handle_connection,
       session.send_goodbye,
       background: () => {
-        _ = tasks.all(upkeep.run, () => reload.run(sources, capacity))
+        _ = tasks.all(upkeep.run, () => sighup.run(sources, capacity))
       },
     )
     if not has_listened { tasks.quit(1) }

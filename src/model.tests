@@ -448,8 +448,8 @@ fn World.pass_time(edit self, edit rng: random.Rng) {
 
   for (asn, block) in @exchange.due_reviews(@now) { @exchange.review(edit @tx, asn, block, @now) }
   @exchange.schedule_reviews(@now)
-  @exchange.shrink_tables()
-  expect @exchange.memory_to_shrink() is none
+  @exchange.compact()
+  expect @exchange.memory_to_compact() is none
   expect not @exchange.has_due_review(@now)
   for edit route in @model.routes { route.settle(@model.now, @model.damping) }
 }

@@ -188,11 +188,11 @@ pub fn visits_are_unseen(
 }
 
 // Spare memory is freed, in one world alone.
-pub fn shrinking_is_unseen(edit a: Tables, b: Tables, asn: Asn) -> ProofOnly<Bool> fails nothing {
+pub fn compacting_is_unseen(edit a: Tables, b: Tables, asn: Asn) -> ProofOnly<Bool> fails nothing {
   proved require look_alike(a, b, asn)
   claim result
 
-  a.shrink()
+  a.compact_offers()
   proof_only(look_alike(a, b, asn))
 }
 
@@ -241,7 +241,7 @@ pub fn listings_are_the_same(a: Tables, b: Tables, asn: Asn, block: Block) -> Bo
   in_a == in_b and a.route_of(asn, block) == b.route_of(asn, block)
 }
 
-// A `why` is judged by the same policy, even during a reload. explaining.stet goes on from here.
+// A `why` is judged by the same policy, even during a reload. exchange/why.stet goes on from here.
 pub proof fn policies_to_explain_are_the_same(a: Tables, b: Tables, asn: Asn, block: Block) {
   require look_alike(a, b, asn) and a.has_feed(asn) and not a.is_stale(asn, block)
   claim a.member_to_explain(asn, block) == b.member_to_explain(asn, block)

@@ -30,10 +30,10 @@ const max_departure_wait = 10s
 // A join goes through the whole table while everyone waits, so each member's joins are limited.
 const joins = rate.Rate { name: "joins", n: 1, per: 10s, burst: 5 }
 
-// However the connection ends, even in a panic, its Seat is dropped, and that runs the cleanup.
-unique type Seat { ticket: Ticket } cleanup leave(ticket)
+// However the connection ends, even in a panic, this is dropped, and that runs the cleanup.
+unique type HeldTicket { ticket: Ticket } cleanup end_session(ticket)
 
-fn leave(ticket: Ticket) {
+fn end_session(ticket: Ticket) {
   shared_state.change(Shared, (state, tx) => state.end_session(edit tx, ticket))
 }
 
@@ -76,10 +76,10 @@ pub fn handle_connection(edit connection: listener.Connection) {
   }
 
   caller = sign_in(edit connection) else return
-  seat = take_seat(edit connection, caller) else return
+  held = join_exchange(edit connection, caller) else return
   hold_seconds = shared_state.read(Shared, state => state.roster.hold_seconds)
-  link = Link(edit connection, Inbox(seat.ticket), Duration.from_seconds(hold_seconds))
-  var session = Session { ticket: seat.ticket, link }
+  link = Link(edit connection, Inbox(held.ticket), Duration.from_seconds(hold_seconds))
+  var session = Session { ticket: held.ticket, link }
 
   session.link.write(edit connection, "welcome {caller.asn} hold {hold_seconds}\n")
   session.run(edit connection) catch Dismissal(reason) {
@@ -97,7 +97,7 @@ fn Session.run(edit self, edit connection: listener.Connection) {
     has_backlog = not @backlog.is_empty()
     replies = @link.wait(
       edit connection,
-      exchange.offers_changed,
+      exchange.session_news,
       () => has_backlog or shared_state.read(Shared, state => {
         state.seats.has_news(ticket) or state.tables.has_stale_blocks(ticket.asn)
       }),
@@ -203,9 +203,9 @@ fn read_tables<R: Owned>(ticket: Ticket, look: pure fn(Tables) -> R) -> R {
 
 // Joins the exchange, once the member's last session has been cleared away. If it can't, this says
 // goodbye.
-fn take_seat(edit connection: listener.Connection, caller: Caller) -> Seat? {
+fn join_exchange(edit connection: listener.Connection, caller: Caller) -> HeldTicket? {
   // So the end of this connection can't start another member's departure.
-  claim if succeeds and result is some(seat) { seat.ticket.asn == caller.asn }
+  claim if succeeds and result is some(held) { held.ticket.asn == caller.asn }
 
   _ = exchange.departures_changed.wait_until(
     max_departure_wait,
@@ -233,7 +233,7 @@ fn take_seat(edit connection: listener.Connection, caller: Caller) -> Seat? {
   }
 
   match admission {
-    some(:joined(ticket)) => return Seat { ticket }
+    some(:joined(ticket)) => return HeldTicket { ticket }
     some(:already_connected) => connection.send("bye already-connected\n")
     some(:still_departing) => connection.send("bye try-later\n")
     none => connection.send("bye bad-token\n")

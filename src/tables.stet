@@ -375,7 +375,7 @@ pub fn Tables.set_offer(edit self, announcer: Asn, block: Block, take offer: Off
 }
 
 // Frees the memory of blocks that no longer have an offer.
-pub fn Tables.shrink(edit self) {
+pub fn Tables.compact_offers(edit self) {
   claim identical(@feeds, old @feeds)
   claim every block: Block { identical(@offers_for(block), (old self).offers_for(block)) }
 

@@ -13,7 +13,7 @@ pub fn run() {
   _ = tasks.all(
     () => keep_doing(clear_departures),
     () => keep_doing(review_penalties),
-    () => keep_doing(shrink_tables),
+    () => keep_doing(free_spare_memory),
   )
 }
 
@@ -48,11 +48,11 @@ fn review_penalties() {
   shared_state.change(Shared, (state, _) => state.schedule_reviews(now))
 }
 
-fn shrink_tables() {
+fn free_spare_memory() {
   _ = tasks.sleep(interval)
-  bytes = shared_state.read(Shared, state => state.memory_to_shrink()) else return
+  bytes = shared_state.read(Shared, state => state.memory_to_compact()) else return
   if config.has_memory_for_growth(bytes) {
-    shared_state.change(Shared, (state, _) => state.shrink_tables())
+    shared_state.change(Shared, (state, _) => state.compact())
   }
 }
 

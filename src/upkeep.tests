@@ -53,7 +53,7 @@ fn updates_during_upkeep(time: Duration) -> List<Update> {
   _ = tasks.within(
     time,
     () => tasks.cancel_when(() => {
-      while exchange.offers_changed.wait_until(forever, has_updates) { updates += take_updates() }
+      while exchange.session_news.wait_until(forever, has_updates) { updates += take_updates() }
     }, run),
   )
 

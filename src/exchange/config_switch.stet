@@ -1,7 +1,7 @@
 // Moves the exchange to a new config.
 //
 // The switch is one change, which is quick however many routes there are, and is the only step that
-// can be refused. It leaves an aftermath of long work, which reload.stet does in batches.
+// can be refused. It leaves an aftermath of long work, which sighup.stet does in batches.
 part of exchange
 
 pub type Objection = damping_changed | config_too_large | no_room_to_add
@@ -83,7 +83,7 @@ pub fn Exchange.switch_to(
   serve_by(edit @tables, roster.value)
   @roster = roster
   @room = room
-  tx.wake_all(offers_changed)
+  tx.wake_all(session_news)
   none
 }
 
@@ -166,7 +166,7 @@ pub fn Exchange.drop_forbidden(
     if @entry(asn, block).offer is none or not @roster.forbids(asn, block) { continue }
     @withdraw(edit tx, asn, block, now)
     @seats.notify(asn, :dropped(block))
-    tx.wake_all(offers_changed)
+    tx.wake_all(session_news)
   }
 }
 
@@ -188,7 +188,7 @@ pub fn Exchange.take_notices(edit self, asn: Asn) -> List<Notice> { @seats.take_
 pub fn Exchange.rejudge(edit self, edit tx: Tx, asn: Asn, blocks: [Block]) {
   if not @tables.needs_rescan(asn) { return }
   for block in blocks { @tables.rejudge(asn, block) }
-  if @tables.has_stale_blocks(asn) { tx.wake_all(offers_changed) }
+  if @tables.has_stale_blocks(asn) { tx.wake_all(session_news) }
 }
 
 // Applies it to the rest.
@@ -197,12 +197,12 @@ pub fn Exchange.finish_rescan(edit self, edit tx: Tx, asn: Asn) {
 
   if not @tables.needs_rescan(asn) { return }
   @tables.finish_rescan(asn)
-  tx.wake_all(offers_changed)
+  tx.wake_all(session_news)
 }
 
 // Sends the invitations to announce again, and lets the next reload begin.
 pub fn Exchange.finish_reload(edit self, edit tx: Tx) {
   aftermath = @aftermath.take() else panic("a reload is under way")
   for asn in aftermath.invited { @seats.notify(asn, :refresh) }
-  tx.wake_all(offers_changed)
+  tx.wake_all(session_news)
 }
