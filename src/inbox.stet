@@ -7,7 +7,7 @@ import shared_state
 import server/config
 import server/listener { Connection }
 import ./exchange { Outcome, Shared }
-import ./protocol { Command, max_line_size }
+import ./protocol { Command, Goodbye, max_line_size }
 import ./route { Block }
 import ./seats { Notice, Ticket }
 
@@ -20,8 +20,7 @@ pub type Reply =
   | synced
   | listing
   | explanation(Block)
-  | bad_line
-  | line_too_long
+  | goodbye(Goodbye)
 
 pub type Inbox {
   ticket: Ticket,
@@ -74,8 +73,8 @@ fn has_line(connection: Connection) -> Bool {
   connection.buffered().has('\n') or connection.buffered_size() > max_line_size + "\r".size
 }
 
-fn Inbox.close(edit self, last_reply: Reply) {
-  @replies.push(last_reply)
+fn Inbox.close(edit self, reason: Goodbye) {
+  @replies.push(:goodbye(reason))
   @is_closed = true
 }
 

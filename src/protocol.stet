@@ -1,9 +1,9 @@
-// The lines that members send and receive.
+// The lines that members send and receive. No other module spells any of them.
 import addr
 import ./exchange { Outcome }
 import ./explanation { Finding }
 import ./route { AsPath, Asn, Audience, Block, Label, Offer, Route, parse_asn }
-import ./seats { Notice }
+import ./seats { Dismissal, Notice }
 import ./tables { Update }
 
 pub const max_line_size = 4096
@@ -49,12 +49,37 @@ fn parse_offer(words: [Str]) -> Offer? {
   Offer { route: Frozen.of(route), audience: Frozen.of(audience) }
 }
 
+pub fn welcome_line(asn: Asn, hold_seconds: Int) -> Text { "welcome {asn} hold {hold_seconds}\n" }
+
+pub const synced_line = "synced\n"
+pub const end_line = "end\n"  // of the reply to `table` or `why`
+
+// Why a connection is ending.
+pub type Goodbye =
+  | bad_token
+  | removed
+  | already_connected
+  | bad_line
+  | line_too_long
+  | silent
+  | try_later
+  | shutting_down
+
+pub fn bye_line(reason: Goodbye) -> Text { "bye {hyphenated(reason.name)}\n" }
+
+pub table goodbye_for(dismissal: Dismissal) -> Goodbye {
+  :removed   => :removed
+  :bad_token => :bad_token
+}
+
+fn hyphenated(name: Str) -> Text { name.replace("_", "-") }
+
 // The reply to an announcement, which is nothing if all is well.
 pub fn outcome_line(block: Block, outcome: Outcome) -> Text {
   match outcome {
     :accepted => ""
     :suppressed(wait) => "suppressed {block} {whole_seconds(wait)}\n"
-    :refused(reason) => "refused {block} {reason.name.replace("_", "-")}\n"
+    :refused(reason) => "refused {block} {hyphenated(reason.name)}\n"
   }
 }
 

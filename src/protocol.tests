@@ -47,3 +47,26 @@ test "an update reads back as it was written" (path: AsPath, is_labeled: Bool) {
   expect parse_command(update_line(Update { block, route })) == :announce(block, Offer { route })
   expect parse_command(update_line(Update { block, route: none })) == :withdraw(block)
 }
+
+test "each reason for a goodbye is spelled as README.md gives it" {
+  expect Goodbye.all.map(reason => bye_line(reason)).join("").lines() == [
+    "bye bad-token",
+    "bye removed",
+    "bye already-connected",
+    "bye bad-line",
+    "bye line-too-long",
+    "bye silent",
+    "bye try-later",
+    "bye shutting-down",
+  ]
+}
+
+test "no line that the server sends has over 4200 bytes" {
+  // These blocks grow in their standard spelling, and no line adds more to a route than `why`'s.
+  start = "announce {each("::", "1::2:3:4:5:6:7", "::ffff:ffff:ffff")} 1 label:"
+  line = start + "a".repeat(max_line_size - start.size)
+  some(:announce(block, offer)) = parse_command(line) else panic("the line is valid")
+  rule = Int.max_value() - 1
+  finding = Finding { route: offer.route, standing: :eligible(Int.min_value()), rule }
+  expect finding_line(block, finding, is_first: true).size <= 4200
+}

@@ -8,7 +8,7 @@ import server/rate
 import ./exchange { Exchange, Shared, batch_size }
 import ./inbox { Inbox }
 import ./link { Link }
-import ./protocol { max_line_size }
+import ./protocol { Goodbye, bye_line, max_line_size }
 import ./route { Asn, Block }
 import ./seats { Dismissal, Ticket }
 import ./tables { Tables }
@@ -81,9 +81,9 @@ pub fn handle_connection(edit connection: listener.Connection) {
   link = Link(edit connection, Inbox(held.ticket), Duration.from_seconds(hold_seconds))
   var session = Session { ticket: held.ticket, link }
 
-  session.link.write(edit connection, "welcome {caller.asn} hold {hold_seconds}\n")
+  session.link.write(edit connection, protocol.welcome_line(caller.asn, hold_seconds))
   session.run(edit connection) catch Dismissal(reason) {
-    session.say_goodbye(edit connection, reason.name.replace("_", "-"))
+    session.say_goodbye(edit connection, protocol.goodbye_for(reason))
   }
 }
 
@@ -112,30 +112,29 @@ fn Session.run(edit self, edit connection: listener.Connection) {
         }
         :synced => {
           @catch_up(edit connection)
-          @link.write(edit connection, "synced\n")
+          @link.write(edit connection, protocol.synced_line)
         }
         :listing => {
           @catch_up(edit connection)
           @list_table(edit connection)
-          @link.write(edit connection, "end\n")
+          @link.write(edit connection, protocol.end_line)
           @link.flush(edit connection)
         }
         :explanation(block) => {
           @catch_up(edit connection)
           @explain(edit connection, block)
-          @link.write(edit connection, "end\n")
+          @link.write(edit connection, protocol.end_line)
           @link.flush(edit connection)
         }
-        :bad_line => return @say_goodbye(edit connection, "bad-line")
-        :line_too_long => return @say_goodbye(edit connection, "line-too-long")
+        :goodbye(reason) => return @say_goodbye(edit connection, reason)
       }
     }
   }
 }
 
 // The listener's goodbye would leave out the replies that are still to be sent.
-fn Session.say_goodbye(edit self, edit connection: listener.Connection, reason: Str) {
-  @link.write(edit connection, "bye {reason}\n")
+fn Session.say_goodbye(edit self, edit connection: listener.Connection, reason: Goodbye) {
+  @link.write(edit connection, bye_line(reason))
   @link.flush(edit connection)
 }
 
@@ -213,7 +212,7 @@ fn join_exchange(edit connection: listener.Connection, caller: Caller) -> HeldTi
   )
 
   receipt = rate.try_charge(joins, "{caller.asn}", 1) else {
-    connection.send("bye try-later\n")
+    connection.send(bye_line(:try_later))
     return none
   }
 
@@ -234,9 +233,9 @@ fn join_exchange(edit connection: listener.Connection, caller: Caller) -> HeldTi
 
   match admission {
     some(:joined(ticket)) => return HeldTicket { ticket }
-    some(:already_connected) => connection.send("bye already-connected\n")
-    some(:still_departing) => connection.send("bye try-later\n")
-    none => connection.send("bye bad-token\n")
+    some(:already_connected) => connection.send(bye_line(:already_connected))
+    some(:still_departing) => connection.send(bye_line(:try_later))
+    none => connection.send(bye_line(:bad_token))
   }
 
   none
@@ -253,7 +252,7 @@ fn sign_in(edit connection: listener.Connection) -> Caller? {
   connection.mark_idle()
   hello = tasks.limit_waits(max_hello_wait, () => connection.read_line(max_line_size))
   token = protocol.parse_hello(hello) else {
-    connection.send("bye bad-line\n")
+    connection.send(bye_line(:bad_line))
     return none
   }
 
@@ -261,10 +260,10 @@ fn sign_in(edit connection: listener.Connection) -> Caller? {
   match auth_throttle.verify_token_text(connection.socket, token, roster.tokens) {
     :valid(name) => {
       if roster.member_named(name) is some(asn) { return Caller { asn, token } }
-      connection.send("bye bad-token\n")  // TOKENS still has a member that's been removed.
+      connection.send(bye_line(:bad_token))  // TOKENS still has a member that's been removed.
     }
-    :invalid => connection.send("bye bad-token\n")
-    :try_later => connection.send("bye try-later\n")
+    :invalid => connection.send(bye_line(:bad_token))
+    :try_later => connection.send(bye_line(:try_later))
   }
 
   none
@@ -272,13 +271,13 @@ fn sign_in(edit connection: listener.Connection) -> Caller? {
 
 // The listener calls this whenever a connection ends, unless handle_connection returned normally.
 pub fn send_goodbye(socket: net.Conn, reason: listener.EndReason) {
-  why = match reason {
-    :full => "try-later"
-    :idle => "silent"
-    :draining => "shutting-down"
-    :too_long => "line-too-long"
+  goodbye: Goodbye = match reason {
+    :full => :try_later
+    :idle => :silent
+    :draining => :shutting_down
+    :too_long => :line_too_long
     :stopped(_) | :closed | :aborted => return
   }
 
-  _ = Net.write(socket, "bye {why}\n")
+  _ = Net.write(socket, bye_line(goodbye))
 }
