@@ -1,0 +1,44 @@
+// Frees the memory that's still held for blocks that have gone.
+part of exchange
+
+fn Announcer.is_oversized(self) -> Bool { is_oversized(@entries.size(), @most_entries) }
+
+// A withdrawn block keeps its room, so its row among the offers is still counted.
+fn Exchange.has_oversized_offers(self) -> Bool {
+  is_oversized(@room.block_count, @tables.most_blocks)
+}
+
+// The memory that `compact` needs while it runs, or none if it has nothing to do.
+pub fn Exchange.memory_to_compact(self) -> Int? {
+  var sizes =
+    @announcers.keys_where((_, announcer) => announcer.is_oversized()).map(asn => @block_count(asn))
+  if @has_oversized_offers() { sizes.push(@room.block_count) }
+  if sizes.is_empty() { none } else { sizes.sum() * bytes_per_rebuilt_row }
+}
+
+// Frees the memory that tables have kept for blocks that the room no longer counts.
+pub fn Exchange.compact(edit self) {
+  claim have_same_members(self, old self) and identical(@room, old @room)
+  claim have_same_entries(@announcers, old @announcers)
+
+  if @has_oversized_offers() { @tables.compact_offers() }
+  compact_announcers(edit @announcers)
+}
+
+fn compact_announcers(edit announcers: Table<Asn, Announcer>) {
+  claim have_same_entries(announcers, old announcers)
+  claim every asn: Asn {
+    announcers.get(asn)?.review_at == (old announcers).get(asn)?.review_at
+  }
+
+  for asn in announcers.keys_where((_, announcer) => announcer.is_oversized()) {
+    invariant have_same_entries(announcers, old announcers)
+    invariant every each: Asn {
+      announcers.get(each)?.review_at == (old announcers).get(each)?.review_at
+    }
+
+    edit announcer = announcers.at_to_edit(asn)
+    announcer.entries = rebuilt(announcer.entries)
+    announcer.most_entries = announcer.entries.size()
+  }
+}
