@@ -26,16 +26,10 @@ pub fn Exchange.compact(edit self) {
 }
 
 fn compact_announcers(edit announcers: Table<Asn, Announcer>) {
-  claim have_same_entries(announcers, old announcers)
-  claim every asn: Asn {
-    announcers.get(asn)?.review_at == (old announcers).get(asn)?.review_at
-  }
+  claim have_same_contents(announcers, old announcers)
 
   for asn in announcers.keys_where((_, announcer) => announcer.is_oversized()) {
-    invariant have_same_entries(announcers, old announcers)
-    invariant every each: Asn {
-      announcers.get(each)?.review_at == (old announcers).get(each)?.review_at
-    }
+    invariant have_same_contents(announcers, old announcers)
 
     edit announcer = announcers.at_to_edit(asn)
     announcer.entries = rebuilt(announcer.entries)

@@ -43,11 +43,13 @@ spec fn have_same_entries(a: Table<Asn, Announcer>, b: Table<Asn, Announcer>) ->
   }
 }
 
+// Whether the two differ only in how they're stored.
+spec fn have_same_contents(a: Table<Asn, Announcer>, b: Table<Asn, Announcer>) -> Bool {
+  have_same_entries(a, b) and every asn: Asn { a.get(asn)?.review_at == b.get(asn)?.review_at }
+}
+
 fn visit_announcers(edit announcers: Table<Asn, Announcer>, edit visitor: Visitor) {
-  claim have_same_entries(announcers, old announcers)
-  claim every asn: Asn {
-    announcers.get(asn)?.review_at == (old announcers).get(asn)?.review_at
-  }
+  claim have_same_contents(announcers, old announcers)
 
   announcers.visit_with_rows(edit visitor, Announcer.visit_tables)
 }

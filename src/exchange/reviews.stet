@@ -120,15 +120,15 @@ fn postpone_reviews(edit announcers: Table<Asn, Announcer>, members: [Asn], limi
   }
 }
 
-// Once the reviews that are due have been done, each announced route is in use, unless it has more
-// of its suppression to serve.
+// An announced route that isn't due a review is in use, unless it has more of its suppression to
+// serve. `review` leaves a route that way, and they all are when `has_due_review` is false.
 pub proof fn settled_routes_are_back(
   exchange: Exchange,
   now: MonotonicTime,
   asn: Asn,
   block: Block,
 ) {
-  require not exchange.has_due_review(now) or not exchange.entry(asn, block).is_due(now)
+  require not exchange.entry(asn, block).is_due(now)
   claim if exchange.entry(asn, block).offer is some(offer) {
     exchange.tables.has_offer(block, offer)
       or (exchange.entry(asn, block).penalty?.suppressed_until is some(end) and now < end)
