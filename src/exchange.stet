@@ -12,11 +12,11 @@ import ./explanation {
   Announced, Finding, chosen_route, explain, explains_the_choice, has_no_announcer_twice,
   may_be_shown, withheld_routes_are_unexplained,
 }
+import ./metered { Metered, bytes_per_rebuilt_row }
 import ./room { Room, spares_others }
 import ./route { Asn, Block, Offer }
 import ./seats { Notice, Seats, Ticket }
 import ./setup { Roster }
-import ./spare { bytes_per_rebuilt_row, is_oversized, rebuilt }
 import ./tables { Tables, Update, look_alike, policies_to_explain_are_the_same }
 
 // Long work is done in changes of this many blocks, so that other sessions can run in between.
@@ -124,7 +124,7 @@ pub fn new(take roster: Frozen<Roster>, room_size: Size) -> SharedState<Exchange
 fn Exchange.entry(self, asn: Asn, block: Block) -> Entry { entry_in(@announcers, asn, block) }
 
 // The blocks for which a member has a route or a penalty.
-fn Exchange.block_count(self, asn: Asn) -> Int { @announcers.get(asn)?.entries.size() else 0 }
+fn Exchange.block_count(self, asn: Asn) -> Int { @announcers.get(asn)?.entries.rows.size() else 0 }
 
 // Every change of an entry goes through here, which keeps the tables, the reviews and the room in
 // step.
@@ -158,7 +158,6 @@ fn Exchange.store(edit self, edit tx: Tx, asn: Asn, block: Block, take entry: En
     announcer.entries.remove(block)
   } else {
     announcer.entries.put(block, entry)
-    announcer.most_entries = max(announcer.most_entries, announcer.entries.size())
   }
 }
 

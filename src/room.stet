@@ -1,9 +1,9 @@
 // Divides the memory for routes into common room, and a part for each member. It counts estimated
 // bytes, since measuring the process can't tell whose they are.
 import shared_state { Table, Visitor }
+import ./metered { bytes_per_stale_row }
 import ./route { Asn, Offer }
 
-pub const bytes_per_stale_row = 64
 pub const bytes_per_stale_block = 2 * bytes_per_stale_row  // for a table that has just doubled
 
 // These come from measuring the built server. test/room.py fails if they're much too low.

@@ -16,11 +16,11 @@ part secrecy
 import shared_state { Table, Visitor }
 import ./choice { best_route, has_one_from_each, is_withheld, withheld_offers_are_ignored }
 import ./member { Member }
-import ./room { bytes_per_stale_block, bytes_per_stale_row }
+import ./metered { Metered, bytes_per_stale_row }
+import ./room { bytes_per_stale_block }
 import ./route {
   Asn, Block, Offer, Route, in_address_order, is_in_address_order, one_address_order,
 }
-import ./spare { rebuilt }
 
 // The offers for one block, with at most one from each announcer.
 type Offers = Frozen<List<Offer>>
@@ -44,16 +44,14 @@ type Feed {
   // former policy, apart from the blocks that have been rejudged.
   former: Frozen<Member>? = none,
   rejudged: Table<Block, ()> = Table(),
-  stale: Table<Block, Heard> = Table(),  // the blocks that have changed since their last update
-  most_stale: Size = 0,  // A table keeps the memory for its most rows, until it's empty.
+  stale: Metered<Block, Heard> = Metered(),  // the blocks that have changed since their last update
   sent: ProofOnly<List<Update>> = proof_only([]),  // every update that its session has taken
 }
 
 pub type Tables {
-  offers: Table<Block, Offers> = Table(),
+  offers: Metered<Block, Offers> = Metered(),
   feeds: Table<Asn, Feed> = Table(),
-  pub readonly most_blocks: Size = 0,  // that `offers` has had, since it was built
-  rival_count: Int = 0,                // the offers beyond each block's first
+  rival_count: Int = 0,  // the offers beyond each block's first
 }
   claim every asn: Asn {
     if @feeds.get(asn) is some(feed) { feed.belongs_to(asn) }
@@ -72,7 +70,7 @@ spec fn Feed.belongs_to(self, asn: Asn) -> Bool {
 
 spec fn Feed.is_in_step(self, block: Block, current: [Offer]) -> Bool {
   replay(@sent, block)
-    == if @stale.get(block) is some(heard) {
+    == if @stale.rows.get(block) is some(heard) {
       best_route(heard.member.value, block, heard.offers.value)
     } else {
       best_route(@judge_of(block).value, block, current)
@@ -84,8 +82,8 @@ fn Feed.judge_of(self, block: Block) -> Frozen<Member> {
   if @former is some(former) and not @rejudged.has(block) { former } else { @member }
 }
 
-fn offers_in(offers: Table<Block, Offers>, block: Block) -> [Offer] {
-  if offers.get(block) is some(found) { found.value } else { [] }
+fn offers_in(offers: Metered<Block, Offers>, block: Block) -> [Offer] {
+  if offers.rows.get(block) is some(found) { found.value } else { [] }
 }
 
 pub spec fn Tables.has_offer(self, block: Block, offer: Offer) -> Bool {
@@ -101,7 +99,7 @@ pub spec fn Tables.member_of(self, asn: Asn) -> Member? {
 spec fn Tables.former_of(self, asn: Asn) -> Frozen<Member>? { @feeds.get(asn)?.former }
 
 pub spec fn Tables.is_stale(self, asn: Asn, block: Block) -> Bool {
-  @feeds.get(asn) is some(feed) and feed.stale.has(block)
+  @feeds.get(asn) is some(feed) and feed.stale.rows.has(block)
 }
 
 // Whether the two have the same members, who have been sent the same updates.
@@ -154,20 +152,20 @@ pub fn Tables.open_feed(edit self, member: Frozen<Member>) {
 }
 
 // Returns a table with the blocks that a member may hear of, and no offers for any of them.
-fn as_if_empty(offers: Table<Block, Offers>, member: Frozen<Member>) -> Table<Block, Heard> {
+fn as_if_empty(offers: Metered<Block, Offers>, member: Frozen<Member>) -> Metered<Block, Heard> {
   claim every block: Block {
-    if result.get(block) is some(found) { found.offers.value.is_empty() }
+    if result.rows.get(block) is some(found) { found.offers.value.is_empty() }
   }
 
   claim every block: Block {
-    result.has(block) == is_any_for(offers_in(offers, block), member.asn)
+    result.rows.has(block) == is_any_for(offers_in(offers, block), member.asn)
   }
 
   no_offers = Heard { offers: Frozen.of([]), member }
   blocks = blocks_for(offers, member.asn)
-  var emptied = Table<Block, Heard>()
+  var emptied = Metered<Block, Heard>()
   for at, block in blocks {
-    invariant every each: Block { emptied.has(each) == blocks[..at].has(each) }
+    invariant every each: Block { emptied.rows.has(each) == blocks[..at].has(each) }
 
     emptied.put(block, no_offers)
   }
@@ -176,12 +174,12 @@ fn as_if_empty(offers: Table<Block, Offers>, member: Frozen<Member>) -> Table<Bl
 }
 
 // The blocks that a member may hear of.
-fn blocks_for(offers: Table<Block, Offers>, asn: Asn) -> List<Block> {
+fn blocks_for(offers: Metered<Block, Offers>, asn: Asn) -> List<Block> {
   claim every block: Block {
     result.has(block) == is_any_for(offers_in(offers, block), asn)
   }
 
-  offers.keys_where((_, found) => is_any_for(found.value, asn))
+  offers.rows.keys_where((_, found) => is_any_for(found.value, asn))
 }
 
 fn is_any_for(offers: [Offer], asn: Asn) -> Bool {
@@ -257,15 +255,15 @@ pub fn Tables.finish_rescan(edit self, asn: Asn) {
 }
 
 // Whether the member's current policy chooses another route than the block's judge does.
-spec fn Feed.is_misjudged(self, offers: Table<Block, Offers>, block: Block) -> Bool {
+spec fn Feed.is_misjudged(self, offers: Metered<Block, Offers>, block: Block) -> Bool {
   best_route(@judge_of(block).value, block, offers_in(offers, block))
     != best_route(@member.value, block, offers_in(offers, block))
 }
 
-fn Feed.mark_all_changed(edit self, offers: Table<Block, Offers>) {
+fn Feed.mark_all_changed(edit self, offers: Metered<Block, Offers>) {
   claim identical(self, Feed { ..old self, stale: @stale })
   claim every each: Block {
-    @stale.has(each) == ((old @stale).has(each) or (old self).is_misjudged(offers, each))
+    @stale.rows.has(each) == ((old @stale).rows.has(each) or (old self).is_misjudged(offers, each))
   }
 
   claim every each: Block {
@@ -273,13 +271,13 @@ fn Feed.mark_all_changed(edit self, offers: Table<Block, Offers>) {
       == (old self).is_in_step(each, offers_in(offers, each))
   }
 
-  blocks = offers.keys_where((block, _) => not @rejudged.has(block))
+  blocks = offers.rows.keys_where((block, _) => not @rejudged.has(block))
   prove every each: Block { blocks.has(each) or not @is_misjudged(offers, each) }
   for at, block in blocks {
     invariant identical(self, Feed { ..old self, stale: @stale })
     invariant every each: Block {
-      @stale.has(each)
-        == ((old @stale).has(each)
+      @stale.rows.has(each)
+        == ((old @stale).rows.has(each)
           or (blocks[..at].has(each) and (old self).is_misjudged(offers, each)))
     }
 
@@ -292,11 +290,11 @@ fn Feed.mark_all_changed(edit self, offers: Table<Block, Offers>) {
   }
 }
 
-fn Feed.mark_if_changed(edit self, offers: Table<Block, Offers>, block: Block) {
+fn Feed.mark_if_changed(edit self, offers: Metered<Block, Offers>, block: Block) {
   claim identical(self, Feed { ..old self, stale: @stale })
   claim every each: Block {
-    @stale.has(each)
-      == ((old @stale).has(each) or (each == block and (old self).is_misjudged(offers, block)))
+    @stale.rows.has(each)
+      == ((old @stale).rows.has(each) or (each == block and (old self).is_misjudged(offers, block)))
   }
 
   claim every each: Block {
@@ -305,7 +303,7 @@ fn Feed.mark_if_changed(edit self, offers: Table<Block, Offers>, block: Block) {
   }
 
   if @former is none { return }
-  current = offers.get(block) else return
+  current = offers.rows.get(block) else return
   if best_route(@judge_of(block).value, block, current.value)
       != best_route(@member.value, block, current.value) {
     @mark_stale(block, current)
@@ -313,14 +311,9 @@ fn Feed.mark_if_changed(edit self, offers: Table<Block, Offers>, block: Block) {
 }
 
 fn Feed.mark_stale(edit self, block: Block, offers: Offers) {
-  if not @stale.has(block) {
+  if not @stale.rows.has(block) {
     @stale.put(block, Heard { offers, member: @judge_of(block) })
   }
-}
-
-fn Feed.unmark(edit self, block: Block) {
-  @most_stale = if @stale.size() == 1 { 0 } else { max(@most_stale, @stale.size()) }
-  @stale.remove(block)
 }
 
 // Replaces an announcer's offer for a block, or with none removes it.
@@ -352,14 +345,14 @@ pub fn Tables.set_offer(edit self, announcer: Asn, block: Block, take offer: Off
     }
   }
 
-  before: Offers = @offers.get(block) else Frozen.of([])
+  before: Offers = @offers.rows.get(block) else Frozen.of([])
   replaced = @offer_from(announcer, block)
   @mark_stale(block, before, replaced, offer)
 
   var after = before.value.filter(other => other.route.announcer() != announcer)
   if offer is some(added) { after.push(added) }
   prove every asn: Asn {
-    if @feeds.get(asn) is some(feed) and not feed.stale.has(block) {
+    if @feeds.get(asn) is some(feed) and not feed.stale.rows.has(block) {
       best_route(feed.judge_of(block).value, block, before.value)
         == best_route(feed.judge_of(block).value, block, after)
     }
@@ -371,7 +364,10 @@ pub fn Tables.set_offer(edit self, announcer: Asn, block: Block, take offer: Off
 
   @rival_count += max(after.size, 1) - max(before.value.size, 1)
   if after.is_empty() { @offers.remove(block) } else { @offers.put(block, Frozen.of(after)) }
-  @most_blocks = max(@most_blocks, @offers.size())
+}
+
+pub fn Tables.has_oversized_offers(self, counted_blocks: Int) -> Bool {
+  @offers.is_oversized_for(counted_blocks)
 }
 
 // Frees the memory of blocks that no longer have an offer.
@@ -379,8 +375,7 @@ pub fn Tables.compact_offers(edit self) {
   claim identical(@feeds, old @feeds)
   claim every block: Block { identical(@offers_for(block), (old self).offers_for(block)) }
 
-  @offers = rebuilt(@offers)
-  @most_blocks = @offers.size()
+  @offers.rebuild()
 }
 
 fn Tables.offer_from(self, announcer: Asn, block: Block) -> read Offer? {
@@ -437,16 +432,18 @@ fn Tables.mark_stale(edit self, block: Block, current: Offers, replaced: Offer?,
   }
 }
 
-pub fn Tables.has_stale_blocks(self, asn: Asn) -> Bool { not @feeds.at(asn).stale.is_empty() }
+pub fn Tables.has_stale_blocks(self, asn: Asn) -> Bool { not @feeds.at(asn).stale.rows.is_empty() }
 
 pub fn Tables.has_stale_block(self, asn: Asn, block: Block) -> Bool {
-  @feeds.at(asn).stale.has(block)
+  @feeds.at(asn).stale.rows.has(block)
 }
 
-pub fn Tables.is_anyone_behind(self) -> Bool { @feeds.any((_, feed) => not feed.stale.is_empty()) }
+pub fn Tables.is_anyone_behind(self) -> Bool {
+  @feeds.any((_, feed) => not feed.stale.rows.is_empty())
+}
 
 pub fn Tables.is_anyone_behind_on(self, block: Block) -> Bool {
-  @feeds.any((_, feed) => feed.stale.has(block))
+  @feeds.any((_, feed) => feed.stale.rows.has(block))
 }
 
 // How much more memory the feeds would take if every member fell behind on every route. Some of the
@@ -458,17 +455,11 @@ pub fn Tables.growth_left(self, member_count: Size, route_count: Int, forgotten:
 
   growth += (member_count - @feeds.size()) * block_count * bytes_per_stale_block
   @feeds.each((_, feed) => {
-    rows = block_count + min(forgotten, feed.stale.size())
-    growth += max(rows * bytes_per_stale_block - feed.capacity() * bytes_per_stale_row, 0)
+    rows = block_count + min(forgotten, feed.stale.rows.size())
+    growth += max(rows * bytes_per_stale_block - feed.stale.capacity() * bytes_per_stale_row, 0)
   })
 
   growth
-}
-
-// The stale blocks that it already has the memory for, which is a power of two.
-fn Feed.capacity(self) -> Int {
-  rows = max(@most_stale, @stale.size())
-  if rows == 0 { 0 } else { 1 << Int(rows - 1).bit_width() }
 }
 
 // The blocks for which a member may be due an update.
@@ -479,9 +470,9 @@ pub fn Tables.stale_blocks(self, asn: Asn) -> List<Block> {
   claim is_in_address_order(result)
 
   feed = @feeds.at(asn)
-  blocks = feed.stale.keys()
-  prove every block in blocks { feed.stale.get(block) is not none }
-  prove every block: Block { blocks.has(block) or feed.stale.get(block) is none }
+  blocks = feed.stale.rows.keys()
+  prove every block in blocks { feed.stale.rows.get(block) is not none }
+  prove every block: Block { blocks.has(block) or feed.stale.rows.get(block) is none }
   in_address_order(blocks)
 }
 
@@ -514,10 +505,10 @@ pub fn Tables.take_update(edit self, asn: Asn, block: Block) -> Update? {
 
   edit feed = @feeds.at_to_edit(asn)
   feed.mark_if_changed(@offers, block)
-  before = feed.stale.get(block) else return none
+  before = feed.stale.rows.get(block) else return none
   told = best_route(before.member.value, block, before.offers.value)
   route = best_route(feed.member.value, block, offers_in(@offers, block))
-  feed.unmark(block)
+  feed.stale.remove(block)
 
   // Many members may be waiting for their rescans, so this only notes the blocks that it has to.
   if feed.former is some(former)
@@ -538,11 +529,11 @@ pub fn Tables.blocks_of(self, asn: Asn) -> List<Block> {
   claim is_in_address_order(result)
 
   feed = @feeds.at(asn)
-  offered = @offers.keys()
-  stale = feed.stale.keys()
-  prove every block: Block { offered.has(block) or @offers.get(block) is none }
-  prove every block: Block { stale.has(block) or feed.stale.get(block) is none }
-  in_address_order(offered + stale.filter(block => not @offers.has(block)))
+  offered = @offers.rows.keys()
+  stale = feed.stale.rows.keys()
+  prove every block: Block { offered.has(block) or @offers.rows.get(block) is none }
+  prove every block: Block { stale.has(block) or feed.stale.rows.get(block) is none }
+  in_address_order(offered + stale.filter(block => not @offers.rows.has(block)))
 }
 
 // A member's route to a block, as of its last update. So a table that's listed a few blocks at a
@@ -551,7 +542,7 @@ pub fn Tables.route_of(self, asn: Asn, block: Block) -> Frozen<Route>? {
   claim result == replay(@sent_to(asn), block)
 
   feed = @feeds.at(asn)
-  if feed.stale.get(block) is some(heard) {
+  if feed.stale.rows.get(block) is some(heard) {
     best_route(heard.member.value, block, heard.offers.value)
   } else {
     best_route(feed.judge_of(block).value, block, offers_in(@offers, block))

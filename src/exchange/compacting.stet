@@ -1,12 +1,10 @@
 // Frees the memory that's still held for blocks that have gone.
 part of exchange
 
-fn Announcer.is_oversized(self) -> Bool { is_oversized(@entries.size(), @most_entries) }
+fn Announcer.is_oversized(self) -> Bool { @entries.is_oversized_for(@entries.rows.size()) }
 
 // A withdrawn block keeps its room, so its row among the offers is still counted.
-fn Exchange.has_oversized_offers(self) -> Bool {
-  is_oversized(@room.block_count, @tables.most_blocks)
-}
+fn Exchange.has_oversized_offers(self) -> Bool { @tables.has_oversized_offers(@room.block_count) }
 
 // The memory that `compact` needs while it runs, or none if it has nothing to do.
 pub fn Exchange.memory_to_compact(self) -> Int? {
@@ -16,7 +14,7 @@ pub fn Exchange.memory_to_compact(self) -> Int? {
   if sizes.is_empty() { none } else { sizes.sum() * bytes_per_rebuilt_row }
 }
 
-// Frees the memory that tables have kept for blocks that the room no longer counts.
+// Frees the memory that's been kept for blocks that the room no longer counts.
 pub fn Exchange.compact(edit self) {
   claim have_same_members(self, old self) and identical(@room, old @room)
   claim have_same_entries(@announcers, old @announcers)
@@ -31,8 +29,6 @@ fn compact_announcers(edit announcers: Table<Asn, Announcer>) {
   for asn in announcers.keys_where((_, announcer) => announcer.is_oversized()) {
     invariant have_same_contents(announcers, old announcers)
 
-    edit announcer = announcers.at_to_edit(asn)
-    announcer.entries = rebuilt(announcer.entries)
-    announcer.most_entries = announcer.entries.size()
+    announcers.at_to_edit(asn).entries.rebuild()
   }
 }

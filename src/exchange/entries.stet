@@ -27,14 +27,13 @@ spec fn Entry.is_offering(self, offer: Offer) -> Bool {
 
 // The entries are searched for those that are due, and not queued, so that a flap takes no memory.
 type Announcer {
-  entries: Table<Block, Entry> = Table(),
-  most_entries: Size = 0,                                     // since that table was built
+  entries: Metered<Block, Entry> = Metered(),
   review_at: MonotonicTime = MonotonicTime.distant_future(),  // None is due before this.
 }
 
 fn entry_in(announcers: Table<Asn, Announcer>, asn: Asn, block: Block) -> Entry {
   announcer = announcers.get(asn) else return Entry {}
-  announcer.entries.get(block) else Entry {}
+  announcer.entries.rows.get(block) else Entry {}
 }
 
 spec fn have_same_entries(a: Table<Asn, Announcer>, b: Table<Asn, Announcer>) -> Bool {

@@ -57,9 +57,11 @@ pub fn Exchange.announced_blocks(self, asn: Asn) -> List<Block> {
   claim every block: Block { result.has(block) or @entry(asn, block).offer is none }
 
   announcer = @announcers.get(asn) else return []
-  blocks = announcer.entries.keys_where((_, entry) => entry.offer is not none)
+  blocks = announcer.entries.rows.keys_where((_, entry) => entry.offer is not none)
   prove every block: Block {
-    if announcer.entries.get(block) is some(entry) and entry.offer is not none { blocks.has(block) }
+    if announcer.entries.rows.get(block) is some(entry) and entry.offer is not none {
+      blocks.has(block)
+    }
   }
 
   blocks

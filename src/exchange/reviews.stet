@@ -18,16 +18,16 @@ fn Entry.is_due(self, now: MonotonicTime) -> Bool {
 
 fn Announcer.due_blocks(self, now: MonotonicTime) -> List<Block> {
   claim every block: Block {
-    result.has(block) == (@entries.get(block) is some(entry) and entry.is_due(now))
+    result.has(block) == (@entries.rows.get(block) is some(entry) and entry.is_due(now))
   }
 
-  @entries.keys_where((_, entry) => entry.is_due(now))
+  @entries.rows.keys_where((_, entry) => entry.is_due(now))
 }
 
 // When its first entry is due, or else `limit`, which saves looking at the many later ones.
 fn Announcer.next_review(self, limit: MonotonicTime) -> MonotonicTime {
   claim every block: Block {
-    if @entries.get(block)?.penalty is some(penalty) { result <= penalty.next_deadline() }
+    if @entries.rows.get(block)?.penalty is some(penalty) { result <= penalty.next_deadline() }
   }
 
   blocks = @due_blocks(limit)
@@ -35,10 +35,12 @@ fn Announcer.next_review(self, limit: MonotonicTime) -> MonotonicTime {
   for at, block in blocks {
     invariant first <= limit
     invariant every each in blocks[..at] {
-      if @entries.get(each)?.penalty is some(penalty) { first <= penalty.next_deadline() }
+      if @entries.rows.get(each)?.penalty is some(penalty) { first <= penalty.next_deadline() }
     }
 
-    if @entries.at(block).penalty is some(penalty) { first = min(first, penalty.next_deadline()) }
+    if @entries.rows.at(block).penalty is some(penalty) {
+      first = min(first, penalty.next_deadline())
+    }
   }
 
   first
