@@ -6,14 +6,15 @@ part exchange/compacting, exchange/why, exchange/config_switch
 
 import shared_state { SharedState, Table, Tx, Visitor }
 import tasks
+import server/config
 import ./choice { is_withheld }
 import ./damping { Penalty, Retagging }
 import ./explanation {
   Announced, Finding, chosen_route, explain, explains_the_choice, has_no_announcer_twice,
   may_be_shown, withheld_routes_are_unexplained,
 }
-import ./metered { Metered, bytes_per_rebuilt_row }
-import ./room { Room, spares_others }
+import ./metered { Metered, bytes_per_rebuilt_row, bytes_per_stale_row }
+import ./room { Memory, Room, bytes_per_stale_block, spares_others }
 import ./route { Asn, Block, Offer }
 import ./seats { Notice, Seats, Ticket }
 import ./setup { Roster }
@@ -37,8 +38,6 @@ pub type Exchange {
   pub readonly seats: Seats = Seats(),
   announcers: Table<Asn, Announcer> = Table(),
   departing: Table<Asn, ()> = Table(),  // members whose ended sessions' routes are being withdrawn
-  // The blocks that were forgotten while a member was behind on them, until nobody is behind.
-  forgotten_count: Int = 0,
   pub readonly aftermath: Frozen<Aftermath>? = none,  // of the reload that's under way
 }
   // Only members are connected, and each is served by its entry in the current config.
@@ -147,7 +146,7 @@ fn Exchange.store(edit self, edit tx: Tx, asn: Asn, block: Block, take entry: En
     tx.wake_all(session_news)
   }
 
-  if entry.is_empty() and @tables.is_anyone_behind_on(block) { @forgotten_count += 1 }
+  if entry.is_empty() { @tables.note_forgotten(block) }
 
   edit announcer = @announcers.get_or_insert(asn, Announcer {})
   if entry.penalty is some(penalty) {
@@ -173,6 +172,5 @@ pub fn Exchange.take_updates(edit self, asn: Asn, blocks: [Block]) -> List<Updat
     if @tables.take_update(asn, block) is some(update) { updates.push(update) }
   }
 
-  if not @tables.is_anyone_behind() { @forgotten_count = 0 }
   updates
 }

@@ -2,7 +2,6 @@ import ./damping { Damping }
 import ./explanation { Standing }
 import ./member { Member }
 import ./policy { Rule }
-import ./room { bytes_per_stale_block }
 import ./samples { offer }
 import ./sets { BlockSet }
 
@@ -28,16 +27,10 @@ fn Bench.announce(
   path: List<Asn> = [1],
   only: List<Asn> = [],
   never_to: List<Asn> = [],
-  has_memory: Bool = true,
+  memory: Memory = :ample,
 ) -> Outcome {
-  @exchange.announce(
-    edit @tx,
-    1,
-    samples.block(block),
-    offer(path, only, never_to),
-    @now,
-    has_memory,
-  )
+  @exchange.note_memory(memory)
+  @exchange.announce(edit @tx, 1, samples.block(block), offer(path, only, never_to), @now)
 }
 
 fn Bench.withdraw(edit self, block: Str) {
@@ -84,30 +77,37 @@ test "memory is reserved for a block until its penalty is forgotten" {
   expect bench.announce(first) is :accepted and bench.announce(first, [1, 5]) is :accepted
   bench.withdraw(first)
   bench.catch_up()
-  expect bench.exchange.memory_to_reserve() == 10 * bytes_per_stale_block
+  expect bench.exchange.reserve() == 10 * bytes_per_stale_block
   bench.wait(50m)
-  expect bench.exchange.memory_to_reserve() == 0
+  expect bench.exchange.reserve() == 0
 }
 
 test "memory that a feed already has isn't reserved again, even once its block is forgotten" {
   var bench = Bench()
   expect bench.announce(first) is :accepted
-  expect bench.exchange.memory_to_reserve() == 8 * 128 + 2 * 64
+  expect bench.exchange.reserve() == 8 * 128 + 2 * 64
   bench.withdraw(first)
   bench.wait(50m)
   expect bench.announce(second, only: [70]) is :accepted
-  expect bench.exchange.memory_to_reserve() == 10 * 128 + 2 * 64
+  expect bench.exchange.reserve() == 10 * 128 + 2 * 64
   bench.catch_up()
-  expect bench.exchange.memory_to_reserve() == 10 * 128
+  expect bench.exchange.reserve() == 10 * 128
 }
 
 test "a server that's out of memory takes no new or changed route" {
   var bench = Bench()
-  expect bench.announce(first, has_memory: false) == :refused(:server_full)
+  expect bench.announce(first, memory: :exhausted) == :refused(:server_full)
   expect bench.announce(first) is :accepted
-  expect bench.announce(first, has_memory: false) is :accepted and bench.is_heard(first)
-  expect bench.announce(first, [1, 5], has_memory: false) == :refused(:server_full)
+  expect bench.announce(first, memory: :exhausted) is :accepted and bench.is_heard(first)
+  expect bench.announce(first, [1, 5], memory: :exhausted) == :refused(:server_full)
   expect not bench.is_heard(first)
+}
+
+test "a server that's low on memory takes just the routes that fit in their members' parts" {
+  (room_size, outcome) = each((80_640, Outcome.accepted), (80_600, Outcome.refused(:server_full)))
+  var bench = Bench(Size(room_size))  // The route takes 2016 bytes, and a part is a fortieth.
+  expect bench.announce(first, memory: :low) == outcome
+  expect bench.announce(first) is :accepted
 }
 
 test "a route that's newly withheld goes at once, even if its tag doesn't fit" {

@@ -4,7 +4,6 @@
 // much its own member is still to be sent. Only the replies wait their turn. The member can't tell,
 // since its own routes are never in its table, or in the reply to a `why`.
 import shared_state
-import server/config
 import server/listener { Connection }
 import ./exchange { Outcome, Shared }
 import ./protocol { Command, Goodbye, max_line_size }
@@ -82,13 +81,10 @@ fn Inbox.obey(edit self, command: Command) {
   asn = @ticket.asn
   match command {
     :announce(block, offer) => {
-      (reserve, held_back) =
-        shared_state.read(Shared, state => (state.memory_to_reserve(), state.room.held_back()))
-      is_low = not config.has_memory_for_growth(reserve + held_back)
-      has_memory = not is_low or config.has_memory_for_growth(reserve)
+      memory = exchange.measure_memory()
       outcome = shared_state.change(Shared, (state, tx) => {
-        state.note_memory(is_low)
-        state.announce(edit tx, asn, block, offer, Clock.monotonic(), has_memory)
+        state.note_memory(memory)
+        state.announce(edit tx, asn, block, offer, Clock.monotonic())
       })
 
       if outcome is not :accepted { @replies.push(:outcome(block, outcome)) }

@@ -331,7 +331,9 @@ fn roster_of(members: Map<Int, Terms>, damping: Damping) -> Frozen<Roster> {
 fn World.send(edit self, asn: Int, line: Str, has_memory: Bool = true) -> Text {
   match protocol.parse_command(line) {
     some(:announce(block, offer)) => {
-      outcome = @exchange.announce(edit @tx, Asn(asn), block, offer, @now, has_memory)
+      if not has_memory { @exchange.note_memory(:exhausted) }
+      outcome = @exchange.announce(edit @tx, Asn(asn), block, offer, @now)
+      if not has_memory { @exchange.note_memory(:ample) }
       protocol.outcome_line(block, outcome)
     }
     some(:withdraw(block)) => {

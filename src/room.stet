@@ -22,6 +22,10 @@ type Taken {
   excess: Int = 0,
 }
 
+// How much real memory was last measured to be free, as exchange/reserve.stet explains. Unless it's
+// ample, the common room is full whatever it holds.
+pub type Memory = ample | low | exhausted
+
 pub type Room {
   pub readonly size: Size,
   pub readonly member_count: Size,
@@ -29,16 +33,15 @@ pub type Room {
   common: Size,
   held: Int = 0,                      // all that the server holds
   pub readonly block_count: Int = 0,  // the routes and withdrawn blocks in `held`
-  // Memory also goes on things that aren't counted here, such as the routes that a slow member
-  // keeps alive, and freed memory that's in pieces. If no more than the parts is left, the common
-  // room is full whatever `held` says.
-  is_memory_low: Bool = false,
+  pub readonly memory: Memory = :ample,
   taken: Table<Asn, Taken> = Table(),
 }
   // Nobody takes more than its part.
   claim every asn: Asn { (@taken.get(asn)?.bytes else 0) <= @part }
   // Every part is whole while everything fits in the common room.
-  claim every asn: Asn { @is_memory_low or @held > @common or not @taken.has(asn) }
+  claim every asn: Asn {
+    @memory is not :ample or @held > @common or not @taken.has(asn)
+  }
 
 // Holds a quarter of `size` back, in equal parts.
 pub fn Room.new(size: Size, member_count: Size) -> Room {
@@ -64,7 +67,7 @@ pub fn Room.cost(self, offer: Offer?) -> Int {
 }
 
 pub fn Room.fits_in_common(self, growth: Int) -> Bool {
-  not @is_memory_low and @held + growth <= @common
+  @memory is :ample and @held + growth <= @common
 }
 
 pub fn Room.part_left(self, asn: Asn) -> Int { @part - (@taken.get(asn)?.bytes else 0) }
@@ -118,7 +121,7 @@ pub fn Room.resized(self, size: Size, member_count: Size) -> Room {
     ..Room(size, member_count),
     held: @held + @block_count * block_growth,
     block_count: @block_count,
-    is_memory_low: @is_memory_low,
+    memory: @memory,
   }
 
   if room.fits_in_common(0) { return room }
@@ -157,11 +160,11 @@ pub fn Room.is_overrun_since(self, earlier: Room) -> Bool {
   @held > @size and @size < earlier.size - earlier.size / 20
 }
 
-pub fn Room.note_memory(edit self, is_low: Bool) {
+pub fn Room.note_memory(edit self, memory: Memory) {
   claim every asn: Asn { spares_others(self, old self, asn) }
 
-  if not is_low and @held <= @common { @renew_parts() }
-  @is_memory_low = is_low
+  if memory is :ample and @held <= @common { @renew_parts() }
+  @memory = memory
 }
 
 fn Room.renew_parts(edit self) { @taken = Table() }

@@ -26,10 +26,10 @@ test "what a member frees is its own to use again, until every part is whole" {
 
 test "the common room is full for as long as memory is low" {
   var room = small_room()
-  room.note_memory(is_low: true)
+  room.note_memory(each(Memory.low, Memory.exhausted))
   room.record(1, 60)
   expect room.has_just(1, 40) and room.has_just(2, 100)
-  room.note_memory(is_low: false)
+  room.note_memory(:ample)
   expect room.has_just(1, 1140) and room.part_left(1) == 100
 }
 

@@ -196,6 +196,16 @@ pub fn compacting_is_unseen(edit a: Tables, b: Tables, asn: Asn) -> ProofOnly<Bo
   proof_only(look_alike(a, b, asn))
 }
 
+// A route is forgotten, in one world alone.
+pub fn forgetting_is_unseen(edit a: Tables, b: Tables, asn: Asn, block: Block) -> ProofOnly<Bool>
+    fails nothing {
+  proved require look_alike(a, b, asn)
+  claim result
+
+  a.note_forgotten(block)
+  proof_only(look_alike(a, b, asn))
+}
+
 // The member has the same blocks waiting for an update, in the same order.
 pub fn backlogs_are_the_same(a: Tables, b: Tables, asn: Asn) -> Bool fails nothing {
   proved require look_alike(a, b, asn)

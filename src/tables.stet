@@ -16,8 +16,7 @@ part secrecy
 import shared_state { Table, Visitor }
 import ./choice { best_route, has_one_from_each, is_withheld, withheld_offers_are_ignored }
 import ./member { Member }
-import ./metered { Metered, bytes_per_stale_row }
-import ./room { bytes_per_stale_block }
+import ./metered { Metered }
 import ./route {
   Asn, Block, Offer, Route, in_address_order, is_in_address_order, one_address_order,
 }
@@ -51,7 +50,9 @@ type Feed {
 pub type Tables {
   offers: Metered<Block, Offers> = Metered(),
   feeds: Table<Asn, Feed> = Table(),
-  rival_count: Int = 0,  // the offers beyond each block's first
+  pub readonly rival_count: Int = 0,  // the offers beyond each block's first
+  // The blocks that were forgotten while a member was behind on them, until nobody is behind.
+  pub readonly forgotten_count: Int = 0,
 }
   claim every asn: Asn {
     if @feeds.get(asn) is some(feed) { feed.belongs_to(asn) }
@@ -186,7 +187,10 @@ fn is_any_for(offers: [Offer], asn: Asn) -> Bool {
   offers.any(offer => offer.audience.includes(asn))
 }
 
-pub fn Tables.close_feed(edit self, asn: Asn) { @feeds.remove(asn) }
+pub fn Tables.close_feed(edit self, asn: Asn) {
+  @feeds.remove(asn)
+  @note_backlog_gone()
+}
 
 // Has a connected member's later updates follow its new entry. This takes the same time for any
 // number of routes, and if the policy has changed it leaves a rescan to be done.
@@ -438,28 +442,18 @@ pub fn Tables.has_stale_block(self, asn: Asn, block: Block) -> Bool {
   @feeds.at(asn).stale.rows.has(block)
 }
 
-pub fn Tables.is_anyone_behind(self) -> Bool {
-  @feeds.any((_, feed) => not feed.stale.rows.is_empty())
+// Gives each feed's number of stale blocks, and the number that it already has the memory for.
+pub fn Tables.each_backlog(self, visit: fn(Size, Int)) {
+  @feeds.each((_, feed) => visit(feed.stale.rows.size(), feed.stale.capacity()))
 }
 
-pub fn Tables.is_anyone_behind_on(self, block: Block) -> Bool {
-  @feeds.any((_, feed) => feed.stale.rows.has(block))
+// Call this when a route to the block is gone for good. A feed may still have a row for it.
+pub fn Tables.note_forgotten(edit self, block: Block) {
+  if @feeds.any((_, feed) => feed.stale.rows.has(block)) { @forgotten_count += 1 }
 }
 
-// How much more memory the feeds would take if every member fell behind on every route. Some of the
-// blocks that they're behind on now may be `forgotten`, and so not among those routes.
-pub fn Tables.growth_left(self, member_count: Size, route_count: Int, forgotten: Int) -> Int {
-  // Rival routes share a row, but each feed may keep its own list of them.
-  block_count = route_count - @rival_count
-  var growth = member_count * @rival_count * bytes_per_stale_row
-
-  growth += (member_count - @feeds.size()) * block_count * bytes_per_stale_block
-  @feeds.each((_, feed) => {
-    rows = block_count + min(forgotten, feed.stale.rows.size())
-    growth += max(rows * bytes_per_stale_block - feed.stale.capacity() * bytes_per_stale_row, 0)
-  })
-
-  growth
+fn Tables.note_backlog_gone(edit self) {
+  if not @feeds.any((_, feed) => not feed.stale.rows.is_empty()) { @forgotten_count = 0 }
 }
 
 // The blocks for which a member may be due an update.
@@ -516,10 +510,9 @@ pub fn Tables.take_update(edit self, asn: Asn, block: Block) -> Update? {
     feed.rejudged.put(block, ())
   }
 
-  if route == told { return none }
-
-  update = Update { block, route }
-  feed.sent = proof_only(feed.sent + [update])
+  update = if route == told { none } else { Update { block, route } }
+  if update is some(taken) { feed.sent = proof_only(feed.sent + [taken]) }
+  if feed.stale.rows.is_empty() { @note_backlog_gone() }
   update
 }
 

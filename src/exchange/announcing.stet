@@ -7,8 +7,7 @@ pub type Refusal = wrong_first_network | block_not_allowed | too_many_blocks | s
 pub type Outcome = accepted | suppressed(Duration) | refused(Refusal)
 
 // Replaces the member's route to a block. A refused announcement withdraws the earlier one, which
-// the member no longer stands by, and which may have had a wider audience. Without `has_memory`,
-// any change is refused as a last resort, even if it fits in the member's part.
+// the member no longer stands by, and which may have had a wider audience.
 pub fn Exchange.announce(
   edit self,
   edit tx: Tx,
@@ -16,7 +15,6 @@ pub fn Exchange.announce(
   block: Block,
   offer: Offer,
   now: MonotonicTime,
-  has_memory: Bool = true,
 ) -> Outcome {
   require @tables.has_feed(asn)
   claim differ_only_at(self, old self, asn, block)
@@ -28,10 +26,8 @@ pub fn Exchange.announce(
 
   // It's refused if there's a reason to, and only for a reason that's true.
   claim match result {
-    :refused(reason) => (old self).has_grounds(reason, asn, block, offer, has_memory)
-    else => every reason: Refusal {
-      not (old self).has_grounds(reason, asn, block, offer, has_memory)
-    }
+    :refused(reason) => (old self).has_grounds(reason, asn, block, offer)
+    else => every reason: Refusal { not (old self).has_grounds(reason, asn, block, offer) }
   }
 
   // The penalty follows the tags, and the outcome says whether the route is then suppressed.
@@ -84,7 +80,7 @@ pub fn Exchange.announce(
   claim @roster.member(asn).may_announce.holds(block) or @entry(asn, block).offer is none
   claim @block_count(asn) <= max((old self).block_count(asn), @roster.member(asn).max_blocks)
 
-  if @refusal(asn, block, offer, has_memory) is some(reason) {
+  if @refusal(asn, block, offer) is some(reason) {
     @withdraw(edit tx, asn, block, now)
     return :refused(reason)
   }
@@ -96,14 +92,7 @@ pub fn Exchange.announce(
   if penalty?.suppressed_until is some(end) { :suppressed(end - now) } else { :accepted }
 }
 
-spec fn Exchange.has_grounds(
-  self,
-  reason: Refusal,
-  asn: Asn,
-  block: Block,
-  offer: Offer,
-  has_memory: Bool,
-) -> Bool {
+spec fn Exchange.has_grounds(self, reason: Refusal, asn: Asn, block: Block, offer: Offer) -> Bool {
   earlier = @entry(asn, block)
   match reason {
     :wrong_first_network => offer.route.path[0] != asn
@@ -114,12 +103,12 @@ spec fn Exchange.has_grounds(
     :server_full => {
       growth = @room.cost(offer) - earlier.cost(@room)
       (not @room.fits_in_common(growth) and growth > @room.part_left(asn))
-        or (not has_memory and earlier.offer != offer)
+        or (@room.memory is :exhausted and earlier.offer != offer)
     }
   }
 }
 
-fn Exchange.refusal(self, asn: Asn, block: Block, offer: Offer, has_memory: Bool) -> Refusal? {
+fn Exchange.refusal(self, asn: Asn, block: Block, offer: Offer) -> Refusal? {
   if offer.route.announcer() != asn { return :wrong_first_network }
   if not @roster.member(asn).may_announce.has(block) { return :block_not_allowed }
 
@@ -128,9 +117,7 @@ fn Exchange.refusal(self, asn: Asn, block: Block, offer: Offer, has_memory: Bool
     return :too_many_blocks
   }
 
-  if not @room.fits(asn, @room.cost(offer) - earlier.cost(@room)) { return :server_full }
-  if not has_memory and earlier.offer != offer { return :server_full }
-  none
+  if @is_too_full(asn, earlier, offer) { :server_full } else { none }
 }
 
 pub fn Exchange.withdraw(edit self, edit tx: Tx, asn: Asn, block: Block, now: MonotonicTime) {

@@ -46,7 +46,6 @@ fn Exchange.leave(edit self, edit tx: Tx, asn: Asn) {
   }
 
   @tables.close_feed(asn)
-  if not @tables.is_anyone_behind() { @forgotten_count = 0 }
   @departing.put(asn, ())
   tx.wake_all(departures_changed)
 }
