@@ -20,17 +20,6 @@ data Options is cli.Cli {
   tokens: cli.File?,    // the members' tokens, in place of TOKENS
 }
 
-// How many more bytes the server may keep. The library only says whether a given number would fit,
-// so this finds the largest, a bit at a time.
-fn free_memory() -> Size {
-  var bytes: Size = 0
-  for bit in reverse 0..48 {
-    if config.has_memory_for_growth(bytes + (1 << bit)) { bytes += 1 << bit }
-  }
-
-  bytes
-}
-
 // The exit code is 2 for a bad option, config or token, and 1 for any other failure.
 fn main() {
   _ = Reload.wait(-1)  // From here on, a SIGHUP waits for the server to start, and doesn't end it.
@@ -43,7 +32,7 @@ fn main() {
   }
 
   sources = Sources { config_file: options.config.path(), tokens }
-  capacity = free_memory()  // for the config and the room together
+  capacity = exchange.free_memory()  // for the config and the room together
   roster = sources.load()
   room_size = roster.room_left(capacity)
   with Shared = exchange.new(take roster, room_size) {

@@ -5,7 +5,8 @@
 // - It gives that memory back only when it's emptied.
 // - Its rows take the bytes that are given below, or an eighth more in a table of up to 16,384.
 //
-// Check them after each upgrade of the toolchain.
+// Check them after each upgrade of the toolchain. test/table_memory.stet measures the first two,
+// and a large table's stale rows.
 import shared_state { Table, Visitor }
 
 pub const bytes_per_stale_row = 64     // in a feed's table of stale blocks

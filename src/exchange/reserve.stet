@@ -44,3 +44,14 @@ fn Exchange.reserve(self) -> Int {
 
   bytes + absent_count * row_count * bytes_per_stale_block
 }
+
+// How many more bytes the server may keep. The library only says whether a given number would fit,
+// so this finds the largest, a bit at a time.
+pub fn free_memory() -> Size {
+  var bytes: Size = 0
+  for bit in reverse 0..48 {
+    if config.has_memory_for_growth(bytes + (1 << bit)) { bytes += 1 << bit }
+  }
+
+  bytes
+}
