@@ -106,7 +106,6 @@ fn Exchange.dismiss_forbidden(edit self, edit tx: Tx, roster: Roster, revoked: [
 
   connected = @tables.connected_members()
   for at, asn in connected {
-    invariant identical(@announcers, old @announcers) and identical(@roster, old @roster)
     invariant every each: Asn {
       is_forbidden = not roster.members.has(each) or revoked.has(each)
       is_dismissed_just_if(connected[..at].has(each) and is_forbidden, self, old self, each)
